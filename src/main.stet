@@ -11,7 +11,7 @@ import server/members
 import server/saved_state
 import ./accounts
 import ./cluster_routes
-import ./state { database, staff_role }
+import ./state { admin_role, database, staff_role }
 
 fn add_routes(edit router: http.Router<Text>) {
   accounts.add_routes(edit router)
@@ -38,7 +38,7 @@ fn main() {
   // Check the settings first, since opening the data may upgrade it, and that can't be undone.
   http_config.validate(host)
   with saved_state.Store = database.open() {
-    members.add_admin_from_env("ADMIN_NAME", "ADMIN_PASSWORD", database, role: staff_role)
+    members.add_admin_from_env("ADMIN_NAME", "ADMIN_PASSWORD", database, role: admin_role)
 
     cores.each(config.core_count(port), _ => {
       http.serve(

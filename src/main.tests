@@ -48,6 +48,42 @@ test "a cluster that can't be used is refused, with the reason" with scenarios {
   })
 }
 
+test "clusters are listed in pages, until they're removed" with scenarios {
+  with_server(() => {
+    (admin, ann) = (log_in("admin"), sign_up("ann"))
+    for name in ["birch", "aspen"] {
+      expect admin.put("/clusters/{name}", json.encode(sample_cluster())).status() == 200
+    }
+
+    first = ann.get("/clusters?limit=1")
+    expect first.int_at("clusters.size") == 1 and first.text_at("clusters.0.name") == "aspen"
+    expect ann.get("/clusters?from={first.text_at("next")}").text_at("clusters.0.name") == "birch"
+
+    expect ann.delete("/clusters/aspen").status() == 403
+    expect admin.delete("/clusters/aspen").status() == 204
+    expect admin.delete("/clusters/aspen").status() == 404
+    expect ann.get("/clusters").int_at("clusters.size") == 1
+  })
+}
+
+test "only an admin appoints and dismisses staff" with scenarios {
+  with_server(() => {
+    (admin, sam, ann) = (log_in("admin"), sign_up("sam"), sign_up("ann"))
+    body = json.encode(sample_cluster())
+    expect sam.put("/staff/sam", "").status() == 403
+    expect admin.put("/staff/nobody", "").status() == 404
+    expect admin.put("/staff/sam", "").status() == 204
+    expect sam.put("/clusters/aspen", body).status() == 200
+
+    expect sam.put("/staff/ann", "").status() == 403
+    expect ann.put("/clusters/aspen", body).status() == 403
+    expect admin.delete("/staff/admin").status() == 403
+
+    expect admin.delete("/staff/sam").status() == 204
+    expect sam.put("/clusters/aspen", body).status() == 403
+  })
+}
+
 // The tests that use this find each route by themselves.
 fn set_up_customer(name: Str) -> Customer {
   (owner, spare, admin) = (sign_up(name), log_in(name), log_in("admin"))
@@ -55,14 +91,17 @@ fn set_up_customer(name: Str) -> Customer {
   Customer {
     people: [owner],
     staff: [admin],
-    staff_only: ["PUT /clusters/:name"],
+    staff_only: ["PUT DELETE /clusters/:name", "/staff/:name"],
     leavers: [(spare, spare.new_request("POST", "/logout", ""))],
   }
 }
 
 test "each route keeps researchers apart" with scenarios {
   set_time_limit(5m)
-  access_test.run(with_server, set_up_customer, [:shared_reply("GET /clusters/:name")])
+  access_test.run(with_server, set_up_customer, [
+    :shared_reply("GET /clusters"),
+    :shared_reply("GET /clusters/:name"),
+  ])
 }
 
 // This sends thousands of generated requests, and fails if one breaks a rule in state.stet, causes

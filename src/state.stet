@@ -3,8 +3,10 @@ import server/saved_state { Tx }
 import server/store
 import ./cluster { Cluster }
 
-// The role of support staff. A researcher's is 0.
+// A higher role includes the lower ones. An admin is support staff who can appoint others.
+pub const researcher_role = 0
 pub const staff_role = 1
+pub const admin_role = 2
 
 pub type State {
   pub clusters: store.Table<Text, Cluster> = store.Table(),  // by name
