@@ -1,5 +1,6 @@
 // Values that several modules' tests start from.
-import ./cluster { Cluster, Queue }
+import ./cluster { Cluster, Machines, Megabytes, Minutes, Queue }
+import ./trial { Outcome, ProblemSize, Proposal, RunTime, Setup, Stop, Trial, Usage }
 
 pub fn sample_cluster() -> Cluster {
   Cluster {
@@ -12,4 +13,20 @@ pub fn sample_cluster() -> Cluster {
     ],
     trial_budget: 5000,
   }
+}
+
+pub fn ran(machines: Machines, size: ProblemSize, minutes: Minutes, outcome: Outcome) -> Trial {
+  Trial { proposal: Proposal { setup: Setup { machines, size }, minutes, queue: "normal" }, outcome }
+}
+
+pub fn finished(machines: Machines, size: ProblemSize, seconds: RunTime, memory_mb: Megabytes = 1000) -> Trial {
+  ran(machines, size, seconds.ceil_div(60), :finished(Usage { seconds, memory_mb }))
+}
+
+pub fn timed_out(machines: Machines, size: ProblemSize, minutes: Minutes) -> Trial {
+  ran(machines, size, minutes, :timed_out)
+}
+
+pub fn out_of_memory(machines: Machines, size: ProblemSize) -> Trial {
+  ran(machines, size, 10, :out_of_memory(Stop { seconds: 5 }))
 }

@@ -1,0 +1,129 @@
+// A trial run, what it costs, and what its outcome shows for certain, whatever a model says.
+import json { Json }
+import ./cluster { Machines, Megabytes, Minutes, Name }
+
+// In the researcher's own unit, such as cells or particles.
+pub type ProblemSize = Int where 1 <= it <= 1_000_000_000_000_000
+
+pub type Seconds = Int where 0 <= it <= 31_536_000
+pub type RunTime = Int where 1 <= it <= 31_536_000
+
+pub data Setup { machines: Machines, size: ProblemSize }
+
+// A trial that the researcher is asked to run, with a time limit of `minutes`.
+pub data Proposal { setup: Setup, minutes: Minutes, queue: Name }
+
+// In machine minutes.
+pub fn Proposal.max_cost(self) -> Int { @setup.machines * @minutes }
+
+// `memory_mb` is the peak on the fullest machine.
+pub data Usage { seconds: RunTime, memory_mb: Megabytes }
+
+// `seconds` is how long the run lasted, if that's known.
+pub data Stop { seconds: Seconds? }
+
+// A run that timed out has no time to report, so nothing can mistake its limit for one.
+pub type Outcome = finished(Usage) | timed_out | out_of_memory(Stop) | crashed(Stop)
+pub Outcome is Json { tag = :member("outcome") }
+
+pub fn Outcome.seconds(self) -> Seconds? {
+  match self {
+    :finished(usage) => usage.seconds
+    :out_of_memory(stop) | :crashed(stop) => stop.seconds
+    :timed_out => none
+  }
+}
+
+pub fn Proposal.has_time_for(self, outcome: Outcome) -> Bool {
+  outcome.seconds() is not some(seconds) or seconds <= @minutes * 60
+}
+
+pub data Trial { proposal: Proposal, outcome: Outcome } where proposal.has_time_for(outcome)
+
+// In machine minutes.
+pub fn Trial.cost(self) -> Int {
+  claim 0 <= result <= @proposal.max_cost()
+
+  // Each machine pays for every minute that it began, and for no other.
+  claim if @outcome.seconds() is some(seconds) {
+    result == @proposal.setup.machines * ((seconds + 59) / 60)
+  } else {
+    result == @proposal.setup.machines * @proposal.minutes
+  }
+
+  seconds = @outcome.seconds() else return @proposal.max_cost()
+  @proposal.setup.machines * seconds.ceil_div(60)
+}
+
+pub fn Trial.setup(self) -> Setup { @proposal.setup }
+pub fn Trial.is_finished(self) -> Bool { @outcome is :finished(_) }
+
+pub fn finished_setups(trials: [Trial]) -> List<Setup> {
+  trials.filter(trial => trial.is_finished()).map(trial => trial.setup())
+}
+
+// Returns whether a trial has shown that `setup` lacks memory.
+//
+// Fewer machines usually each hold more of the problem, so a failure rules them out too. But if
+// fewer machines have finished as large a problem, then it's adding machines that took the memory,
+// as with a buffer for each peer, and the failure rules out more machines instead.
+pub fn lacks_memory(trials: [Trial], setup: Setup) -> Bool {
+  claim if ran_out_of_memory(trials, setup) { result }
+
+  trials.any(trial => {
+    failed = trial.setup()
+    if trial.outcome is not :out_of_memory(_) or setup.size < failed.size { return false }
+
+    fewer_finished = trials.any(other => {
+      other.is_finished()
+        and other.setup().machines < failed.machines
+        and other.setup().size >= failed.size
+    })
+
+    if fewer_finished {
+      setup.machines >= failed.machines
+    } else {
+      setup.machines <= failed.machines
+    }
+  })
+}
+
+// The spec's rule, for claims: as many machines ran out of memory on this problem or a smaller one.
+pub fn ran_out_of_memory(trials: [Trial], setup: Setup) -> Bool {
+  trials.any(trial => {
+    trial.outcome is :out_of_memory(_)
+      and trial.proposal.setup.machines == setup.machines
+      and trial.proposal.setup.size <= setup.size
+  })
+}
+
+// Returns a number of minutes that `setup` is known to need more than, which is 0 unless as many
+// machines have timed out on this problem or a smaller one.
+pub fn minutes_too_few(trials: [Trial], setup: Setup) -> Int {
+  claim result >= 0
+  claim outlasts_timeouts(trials, setup, result + 1)
+
+  var most = 0
+  for trial in trials {
+    tried = trial.setup()
+    if trial.outcome is :timed_out
+        and tried.machines == setup.machines
+        and tried.size <= setup.size {
+      most = max(most, trial.proposal.minutes)
+    }
+  }
+
+  most
+}
+
+// For claims: `minutes` is longer than every limit that was too short for `setup`.
+pub spec fn outlasts_timeouts(trials: [Trial], setup: Setup, minutes: Int) -> Bool {
+  every trial in trials {
+    tried = trial.proposal
+    if trial.outcome is :timed_out
+        and tried.setup.machines == setup.machines
+        and tried.setup.size <= setup.size {
+      minutes > tried.minutes
+    }
+  }
+}
