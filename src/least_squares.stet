@@ -1,0 +1,106 @@
+// Least squares in four unknowns, none of which may be negative, where some rows are only lower
+// bounds.
+
+pub const unknowns = 4
+
+pub type Vector = [F64; unknowns]
+
+// The equation `factors · weights = target`.
+pub data Row { factors: Vector, target: F64 }
+
+pub data Solution { weights: Vector, loss: F64 }
+
+// Returns the weights with the least sum of squared misses. A row in `floors` only counts as
+// missed while the weights fall short of its target.
+pub fn solve(rows: [Row], floors: [Row]) -> Solution {
+  weights = solve_equations(rows)
+  var best = Solution { weights, loss: loss(rows, floors, weights) }
+
+  // This is Newton's method: treat the floors that are missed now as equations, and move toward
+  // their solution. It ends in a few rounds, once those floors stay the same.
+  for _ in 0..50 {
+    missed = floors.filter(floor => floor.miss(best.weights) < 0.0)
+    if missed.is_empty() and best.weights == weights { break }
+    best = step_toward(rows, floors, best, solve_equations(rows + missed)) else break
+  }
+
+  best
+}
+
+// Returns a better solution on the way to `goal`. The whole way may cross another floor.
+fn step_toward(rows: [Row], floors: [Row], from: Solution, goal: Vector) -> Solution? {
+  var share = 1.0
+  for _ in 0..30 {
+    var weights = from.weights
+    for i in 0..unknowns { weights[i] = (1.0 - share) * weights[i] + share * goal[i] }
+    next = Solution { weights, loss: loss(rows, floors, weights) }
+    if next.loss < from.loss { return next }
+    if share == 1.0 and weights == from.weights { break }
+    share /= 2.0
+  }
+
+  none
+}
+
+fn Row.miss(self, weights: Vector) -> F64 { dot(@factors, weights) - @target }
+
+pub fn dot(a: Vector, b: Vector) -> F64 { a[0] * b[0] + a[1] * b[1] + a[2] * b[2] + a[3] * b[3] }
+
+fn loss(rows: [Row], floors: [Row], weights: Vector) -> F64 {
+  var total = 0.0
+  for row in rows { total += row.miss(weights).powi(2) }
+  for floor in floors { total += min(floor.miss(weights), 0.0).powi(2) }
+  total
+}
+
+// The normal equations, each with its right-hand side last.
+type Matrix = [[F64; unknowns + 1]; unknowns]
+
+// The best weights are the plain least-squares solution for those of them that aren't 0, so this
+// tries each subset of the unknowns.
+fn solve_equations(rows: [Row]) -> Vector {
+  var normal: Matrix = [[0.0; unknowns + 1]; unknowns]
+  for row in rows {
+    for i in 0..unknowns {
+      for j in 0..unknowns { normal[i][j] += row.factors[i] * row.factors[j] }
+      normal[i][unknowns] += row.factors[i] * row.target
+    }
+  }
+
+  var best: Vector = [0.0; unknowns], least = loss(rows, [], best)
+  for subset in 1..(1 << unknowns) {
+    weights = solve_subset(normal, subset) else continue
+    missed = loss(rows, [], weights)
+    if missed < least {
+      best = weights
+      least = missed
+    }
+  }
+
+  best
+}
+
+// Solves for the unknowns whose bits are in `subset`, by Gauss-Jordan elimination. Returns none if
+// they have no single solution, or one of them is negative.
+fn solve_subset(normal: Matrix, subset: Int) -> Vector? {
+  var matrix = normal
+  for i in 0..unknowns {
+    if (subset & (1 << i)) == 0 { continue }
+    pivot = matrix[i]
+    if not (pivot[i] > 0.0) { return none }
+    for other in 0..unknowns {
+      if other == i { continue }
+      ratio = matrix[other][i] / pivot[i]
+      for j in 0..=unknowns { matrix[other][j] -= ratio * pivot[j] }
+    }
+  }
+
+  var weights: Vector = [0.0; unknowns]
+  for i in 0..unknowns {
+    if (subset & (1 << i)) == 0 { continue }
+    weights[i] = matrix[i][unknowns] / matrix[i][i]
+    if not (weights[i] >= 0.0) { return none }
+  }
+
+  weights
+}
