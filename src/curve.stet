@@ -1,0 +1,123 @@
+// How a program's time, or its memory on each machine, depends on the setup:
+//
+//     shared * size^exponent / machines    what the machines divide between them
+//       + serial * size^exponent           what they can't divide, or each have a copy of
+//       + fixed                            starting up
+//       + messages * log2(machines)        keeping the machines in step
+import arrays
+import ./least_squares { dot, Row, unknowns, Vector }
+import ./trial { Setup }
+
+pub type Amount = Int where it >= 1
+
+pub data Point { setup: Setup, value: Amount }
+
+pub type Curve {
+  pub readonly exponent: F64,
+  unit: F64,         // The largest size measured. Sizes are divided by it.
+  ceilings: Vector,  // The most that each coefficient could be, if its term were the only one.
+  weights: Vector,   // Each coefficient, as a share of its ceiling.
+  loss: F64,
+}
+
+// How much two runs of one setup are assumed to differ, as a share of their value.
+pub const usual_noise = 0.05
+
+const min_exponent = 1.0
+const max_exponent = 4.0
+
+// Trials often leave several curves that fit alike. These small penalties choose the simplest, in
+// which nearly everything is shared.
+const penalties: Vector = [0.01, 1.0, 1.0, 1.0]
+
+// Returns the curve that comes nearest to `measured`, without falling far short of `floors`.
+pub fn fit(measured: [Point], floors: [Point]) -> Curve {
+  require not measured.is_empty()
+
+  // Floors that the measurements already clear have no effect at all.
+  claim if best_curve(measured, []).clears(floors) { identical(result, best_curve(measured, [])) }
+
+  plain = best_curve(measured, [])
+  if plain.clears(floors) { plain } else { best_curve(measured, floors) }
+}
+
+// No Amount is under 1, though the terms can be: a curve that's all messages is 0 on one machine.
+pub fn Curve.at(self, setup: Setup) -> F64 { max(dot(@terms(setup), @weights), 1.0) }
+
+pub fn Curve.clears(self, floors: [Point]) -> Bool {
+  floors.all(floor => @at(floor.setup) >= F64(floor.value))
+}
+
+// Returns each term's value if its weight were 1.
+fn Curve.terms(self, setup: Setup) -> Vector {
+  work = (F64(setup.size) / @unit).pow(@exponent)
+  machines = F64(setup.machines)
+  [
+    @ceilings[0] * work / machines,
+    @ceilings[1] * work,
+    @ceilings[2],
+    @ceilings[3] * machines.log2(),
+  ]
+}
+
+// Searches for the exponent in even steps, and then closes in on the best of them.
+fn best_curve(measured: [Point], floors: [Point]) -> Curve {
+  var best = with_exponent(measured, floors, min_exponent), step = 0.25, next = min_exponent + 0.25
+  while next <= max_exponent {
+    tried = with_exponent(measured, floors, next)
+    if tried.loss < best.loss { best = tried }
+    next += step
+  }
+
+  for _ in 0..6 {
+    step /= 2.0
+    for exponent in [best.exponent - step, best.exponent + step] {
+      if exponent < min_exponent or exponent > max_exponent { continue }
+      tried = with_exponent(measured, floors, exponent)
+      if tried.loss < best.loss { best = tried }
+    }
+  }
+
+  best
+}
+
+fn with_exponent(measured: [Point], floors: [Point], exponent: F64) -> Curve {
+  largest = measured.max_by(point => point.setup.size) else panic("a curve needs a measurement")
+  var curve = Curve {
+    exponent,
+    unit: F64(largest.setup.size),
+    ceilings: [1.0; unknowns],
+    weights: [0.0; unknowns],
+    loss: 0.0,
+  }
+
+  var ceilings = [F64.infinity(); unknowns]
+  for point in measured {
+    // One machine sends no messages, so it puts no ceiling on them. Treat it as two for that term.
+    var terms = curve.terms(point.setup)
+    terms[3] = max(terms[3], 1.0)
+    for i in 0..unknowns { ceilings[i] = min(ceilings[i], F64(point.value) / terms[i]) }
+  }
+
+  curve.ceilings = ceilings
+
+  var rows = measured.map(point => curve.row(point))
+  for i, penalty in penalties {
+    var factors = [0.0; unknowns]
+    factors[i] = penalty
+    rows.push(Row { factors, target: 0.0 })
+  }
+
+  solution = least_squares.solve(rows, floors.map(point => curve.row(point)))
+  Curve { ..curve, weights: solution.weights, loss: solution.loss + (exponent - 1.0).powi(2) }
+}
+
+// Returns an equation whose miss is counted in multiples of the point's noise.
+fn Curve.row(self, point: Point) -> Row {
+  value = F64(point.value)
+  noise = noise_of(value) * value
+  Row { factors: arrays.map(@terms(point.setup), term => term / noise), target: value / noise }
+}
+
+// As a share of the value. It was rounded to a whole number, which matters for a small one.
+pub fn noise_of(value: F64) -> F64 { usual_noise.hypot(0.5 / value) }

@@ -1,0 +1,75 @@
+import ./cluster { Machines }
+import ./trial { ProblemSize }
+
+fn point(machines: Machines, size: ProblemSize, value: Amount) -> Point {
+  Point { setup: Setup { machines, size }, value }
+}
+
+fn Curve.is_near(self, machines: Machines, size: ProblemSize, value: F64, share: F64) -> Bool {
+  (@at(Setup { machines, size }) / value - 1.0).abs() <= share
+}
+
+// A program whose work grows as size^1.5, with all four terms.
+fn exact(machines: Machines, size: ProblemSize) -> F64 {
+  work = F64(size).pow(1.5)
+  work / F64(machines) + 0.02 * work + 200.0 + 100.0 * F64(machines).log2()
+}
+
+fn measurements() -> List<Point> {
+  var points = List<Point>()
+  for machines in [1, 4, 32] {
+    for size in [20, 300, 2000] {
+      points.push(
+        point(machines, size, exact(machines, size).round().to_int() else panic("it's small"))
+      )
+    }
+  }
+
+  points
+}
+
+test "it recovers a known curve, and predicts beyond it" {
+  curve = fit(measurements(), [])
+  expect (curve.exponent - 1.5).abs() < 0.01
+  expect curve.is_near(128, 50_000, exact(128, 50_000), 0.03)
+}
+
+test "from one run, it assumes that the work is linear and shared" {
+  curve = fit([point(2, 100, 600)], [])
+  expect curve.exponent == 1.0 and curve.is_near(4, 400, 1200.0, 0.01)
+}
+
+test "an amount that doesn't grow is fixed" {
+  curve = fit([point(1, 10, 5000), point(1, 100, 5000), point(4, 100, 5000)], [])
+  expect curve.is_near(8, 200, 5000.0, 0.02)
+}
+
+test "a curve that's all messages is still positive on one machine" {
+  expect fit([point(3, 1, 4), point(2, 1, 1)], []).at(Setup { machines: 1, size: 1 }) == 1.0
+}
+
+test "a floor under the curve changes nothing" {
+  with_floor = fit(measurements(), [point(8, 4000, 60)])
+  expect with_floor == fit(measurements(), [])
+}
+
+test "a floor over the curve lifts it" {
+  measured = [point(1, 100, 100)]
+  expect fit(measured, []).is_near(1, 400, 400.0, 0.01)
+  expect fit(measured, [point(1, 400, 1600)]).is_near(1, 400, 1600.0, 0.01)
+}
+
+test "a low floor doesn't hold down a curve that a high one lifts" {
+  curve = fit([point(1, 100, 100)], [point(1, 400, 1600), point(1, 800, 900)])
+  expect curve.at(Setup { machines: 1, size: 800 }) > 6000.0
+}
+
+test "any points give a positive, finite curve" (
+  first: Point,
+  more: List<Point>,
+  floors: List<Point>,
+  setup: Setup,
+) {
+  value = fit([first] + more, floors).at(setup)
+  expect value > 0.0 and value.is_finite()
+}
