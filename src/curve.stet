@@ -21,7 +21,7 @@ pub type Curve {
 }
 
 // How much two runs of one setup are assumed to differ, as a share of their value.
-pub const usual_noise = 0.05
+const usual_noise = 0.05
 
 const min_exponent = 1.0
 const max_exponent = 4.0
@@ -46,6 +46,17 @@ pub fn Curve.at(self, setup: Setup) -> F64 { max(dot(@terms(setup), @weights), 1
 
 pub fn Curve.clears(self, floors: [Point]) -> Bool {
   floors.all(floor => @at(floor.setup) >= F64(floor.value))
+}
+
+// The numbers that a fit chooses: the weights, and then the exponent.
+pub const parameters = unknowns + 1
+
+// Returns how fast the logarithm of `at(setup)` moves with each parameter.
+pub fn Curve.sensitivity(self, setup: Setup) -> [F64; parameters] {
+  (terms, value) = (@terms(setup), @at(setup))
+  growing = terms[0] * @weights[0] + terms[1] * @weights[1]
+  by_exponent = growing * (F64(setup.size) / @unit).ln()
+  arrays.map([terms[0], terms[1], terms[2], terms[3], by_exponent], slope => slope / value)
 }
 
 // Returns each term's value if its weight were 1.

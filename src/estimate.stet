@@ -1,0 +1,79 @@
+// A fitted curve, and how far it can be trusted at each setup.
+//
+// Each measurement narrows the covariance of the curve's parameters, as in a Kalman filter. The
+// same step says how much a trial would teach before it's run.
+import arrays
+import ./curve { Curve, parameters, Point }
+import ./trial { Setup }
+
+type Direction = [F64; parameters]
+
+pub type Estimate {
+  curve: Curve,
+  covariance: [Direction; parameters],
+  pub readonly scatter: F64,  // The measurements' typical miss, as a share of their values.
+}
+
+// Before any measurement, each weight is anywhere from 0 to 1, and the exponent is about as unsure.
+const first_variance = 0.25
+
+// Floors move the curve, but they aren't measurements, so they make it no surer.
+pub fn Estimate.new(measured: [Point], floors: [Point]) -> Estimate {
+  require not measured.is_empty()
+
+  fitted = curve.fit(measured, floors)
+  var squares = 0.0
+  for point in measured {
+    // A miss of half a unit is only rounding.
+    miss = max((fitted.at(point.setup) - F64(point.value)).abs() - 0.5, 0.0)
+    squares += (miss / F64(point.value)).powi(2)
+  }
+
+  var estimate = Estimate {
+    curve: fitted,
+    covariance: [[0.0; parameters]; parameters],
+    scatter: (squares / F64(measured.size)).sqrt(),
+  }
+
+  for i in 0..parameters { estimate.covariance[i][i] = first_variance }
+  for point in measured { estimate.narrow_by(point.setup) }
+  estimate
+}
+
+pub fn Estimate.at(self, setup: Setup) -> F64 { @curve.at(setup) }
+pub fn Estimate.exponent(self) -> F64 { @curve.exponent }
+
+// Returns the standard deviation of the logarithm of `at(setup)`, so 0.1 is about 10%.
+pub fn Estimate.doubt(self, setup: Setup) -> F64 {
+  direction = @curve.sensitivity(setup)
+
+  // Rounding can leave a variance just under 0.
+  max(dot(direction, @apply(direction)), 0.0).sqrt()
+}
+
+// Returns what `doubt(target)` would be once `trial` had been measured too.
+pub fn Estimate.doubt_after(self, trial: Setup, target: Setup) -> F64 {
+  var after = self
+  after.narrow_by(trial)
+  after.doubt(target)
+}
+
+fn Estimate.narrow_by(edit self, setup: Setup) {
+  direction = @curve.sensitivity(setup)
+  moved = @apply(direction)
+  noise = max(curve.noise_of(@at(setup)), @scatter)
+  variance = max(dot(direction, moved), 0.0) + noise * noise
+  for i in 0..parameters {
+    for j in 0..parameters { @covariance[i][j] -= moved[i] * moved[j] / variance }
+  }
+}
+
+fn Estimate.apply(self, direction: Direction) -> Direction {
+  arrays.map(@covariance, row => dot(row, direction))
+}
+
+fn dot(a: Direction, b: Direction) -> F64 {
+  var total = 0.0
+  for i in 0..parameters { total += a[i] * b[i] }
+  total
+}
