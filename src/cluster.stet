@@ -78,3 +78,10 @@ pub fn Cluster.queue_for(self, machines: Int, minutes: Int) -> Queue? {
 
   @queues.filter(queue => queue.accepts(machines, minutes)).min_by(queue => queue.max_minutes)
 }
+
+// The rule for every job that's proposed or recommended.
+pub fn Cluster.allows(self, queue_name: Str, machines: Machines, minutes: Int) -> Bool {
+  @machine_counts.has(machines) and @queues.any(queue => {
+    queue.name == queue_name and queue.min_machines <= machines <= queue.max_machines and minutes <= queue.max_minutes
+  })
+}

@@ -30,6 +30,10 @@ const max_exponent = 4.0
 // which nearly everything is shared.
 const penalties: Vector = [0.01, 1.0, 1.0, 1.0]
 
+// Falling short of a floor counts this many times as much as missing a measurement. Otherwise a few
+// small runs would outvote the larger one that failed.
+const floor_firmness = 4.0
+
 // Returns the curve that comes nearest to `measured`, without falling far short of `floors`.
 pub fn fit(measured: [Point], floors: [Point]) -> Curve {
   require not measured.is_empty()
@@ -112,21 +116,21 @@ fn with_exponent(measured: [Point], floors: [Point], exponent: F64) -> Curve {
 
   curve.ceilings = ceilings
 
-  var rows = measured.map(point => curve.row(point))
+  var rows = measured.map(point => curve.row(point, 1.0))
   for i, penalty in penalties {
     var factors = [0.0; unknowns]
     factors[i] = penalty
     rows.push(Row { factors, target: 0.0 })
   }
 
-  solution = least_squares.solve(rows, floors.map(point => curve.row(point)))
+  solution = least_squares.solve(rows, floors.map(point => curve.row(point, floor_firmness)))
   Curve { ..curve, weights: solution.weights, loss: solution.loss + (exponent - 1.0).powi(2) }
 }
 
 // Returns an equation whose miss is counted in multiples of the point's noise.
-fn Curve.row(self, point: Point) -> Row {
+fn Curve.row(self, point: Point, firmness: F64) -> Row {
   value = F64(point.value)
-  noise = noise_of(value) * value
+  noise = noise_of(value) * value / firmness
   Row { factors: arrays.map(@terms(point.setup), term => term / noise), target: value / noise }
 }
 

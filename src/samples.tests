@@ -1,5 +1,6 @@
 // Values that several modules' tests start from.
 import ./cluster { Cluster, Machines, Megabytes, Minutes, Queue }
+import ./problem { Problem }
 import ./trial { Outcome, ProblemSize, Proposal, RunTime, Setup, Stop, Trial, Usage }
 
 pub fn sample_cluster() -> Cluster {
@@ -13,6 +14,10 @@ pub fn sample_cluster() -> Cluster {
     ],
     trial_budget: 5000,
   }
+}
+
+pub fn sample_problem(size: ProblemSize) -> Problem {
+  Problem { size, smallest_size: 1, min_efficiency_percent: 70 }
 }
 
 pub fn ran(machines: Machines, size: ProblemSize, minutes: Minutes, outcome: Outcome) -> Trial {

@@ -62,6 +62,11 @@ pub fn finished_setups(trials: [Trial]) -> List<Setup> {
   trials.filter(trial => trial.is_finished()).map(trial => trial.setup())
 }
 
+// Returns 0 if no trial has finished.
+pub fn most_machines_finished(trials: [Trial]) -> Int {
+  finished_setups(trials).map(setup => setup.machines).max() else 0
+}
+
 // Returns whether a trial has shown that `setup` lacks memory.
 //
 // Fewer machines usually each hold more of the problem, so a failure rules them out too. But if

@@ -1,0 +1,80 @@
+import ./cluster { Queue }
+import ./samples { finished, out_of_memory, sample_cluster, sample_problem, timed_out }
+
+// Trials of a program that takes 100 seconds for each unit of size, 2% of it serial, and shares 20
+// MB for each. It's 77% efficient on 16 machines, and 62% on 32.
+fn runs_on(counts: [Machines]) -> List<Trial> {
+  var trials = List<Trial>()
+  for machines in counts {
+    for size in [16, 160, 800] {
+      seconds = 2 * size + 98 * size / machines
+      trials.push(finished(machines, size, seconds, 20 * size / machines))
+    }
+  }
+
+  trials
+}
+
+fn chosen(problem: Problem, trials: [Trial], cluster: Cluster = sample_cluster()) -> Request? {
+  choose(cluster, problem, trials, model.fit(cluster, trials) else panic("a trial has finished"))
+}
+
+test "it asks for the most machines that are used well, and hours to spare" {
+  request = chosen(sample_problem(2000), runs_on([1, 8, 64])) else panic("it fits")
+  expect request.machines == 16 and request.queue == "normal"
+  expect (request.efficiency_percent - 77).abs() <= 1
+  expect (request.forecast.seconds - 16_250).abs() < 300 and request.hours == 6
+}
+
+test "a researcher who accepts less efficiency gets more machines" {
+  problem = Problem { ..sample_problem(2000), min_efficiency_percent: 55 }
+  expect chosen(problem, runs_on([1, 8, 64]))?.machines == 32
+}
+
+test "it doesn't ask for machines that wouldn't save an hour" {
+  request = chosen(sample_problem(50), runs_on([1, 8, 64])) else panic("it fits")
+  expect request.machines == 2 and request.hours == 1
+}
+
+test "it stays near the numbers of machines that were tried" {
+  trials = runs_on([1, 2])
+  fitted = model.fit(sample_cluster(), trials) else panic("a trial has finished")
+  expect chosen(sample_problem(2000), trials)?.machines == 4
+  expect ideal_machines(sample_cluster(), sample_problem(2000), trials, fitted) is some(n) and n > 4
+}
+
+test "memory can force more machines than are used well" {
+  small = Cluster { ..sample_cluster(), memory_mb: 2000 }
+  expect chosen(sample_problem(2000), runs_on([8, 16, 64]), small)?.machines == 32
+}
+
+test "so can a queue's time limit" {
+  queues = [Queue { name: "short", max_machines: 256, max_minutes: 240 }]
+  short = Cluster { ..sample_cluster(), queues }
+  expect chosen(sample_problem(2000), runs_on([1, 8, 64]), short)?.machines == 32
+}
+
+test "it takes the queue's whole time if there's no more to spare" {
+  queues = [Queue { name: "short", max_machines: 16, max_minutes: 330 }]
+  short = Cluster { ..sample_cluster(), machine_counts: [1, 16], queues }
+  request = chosen(sample_problem(2000), runs_on([1, 16]), short) else panic("it fits")
+  expect request.machines == 16 and request.hours == 5 and not request.has_spare_time()
+}
+
+test "it never repeats a setup that ran out of memory, whatever the model expects" {
+  for size in [1000, 2000] {
+    trials = runs_on([1, 8, 64]) + [out_of_memory(16, size)]
+    expect chosen(sample_problem(2000), trials) is some(request) and request.machines > 16
+  }
+}
+
+test "it asks for more hours than a run that timed out" {
+  cluster = Cluster { ..sample_cluster(), machine_counts: [16] }
+  trials = runs_on([16]) + [timed_out(16, 2000, 1200)]
+  expect chosen(sample_problem(2000), trials, cluster) is some(request) and request.hours > 20
+}
+
+test "a problem that fits nowhere gets no request" {
+  expect chosen(sample_problem(1_000_000), runs_on([1, 8, 64])) is none
+  expect chosen(sample_problem(2000), runs_on([1, 8]) + [out_of_memory(256, 2000)]) is none
+}

@@ -1,0 +1,119 @@
+// What a study's trials say about the time and memory of any setup.
+import ./cluster { Cluster, Machines }
+import ./curve { Point }
+import ./estimate { Estimate }
+import ./trial { minutes_too_few, Setup, Trial }
+
+pub type Model {
+  pub readonly time: Estimate,          // in seconds
+  pub readonly memory: Estimate,        // in megabytes on each machine
+  pub readonly rests_on_timeout: Bool,  // A timeout lasted longer than the finished runs predict.
+}
+
+// What the trials have shown about one quantity: the values that were measured, and those that it's
+// only known to exceed.
+data Evidence { measured: List<Point> = [], floors: List<Point> = [] }
+
+// Returns none until a trial has finished.
+pub fn fit(cluster: Cluster, trials: [Trial]) -> Model? {
+  times = evidence_of_time(trials)
+  if times.measured.is_empty() { return none }
+
+  memories = evidence_of_memory(cluster, trials)
+  Model {
+    time: Estimate(times.measured, times.floors),
+    memory: Estimate(memories.measured, memories.floors),
+    rests_on_timeout: not curve.fit(times.measured, []).clears(times.floors),
+  }
+}
+
+fn evidence_of_time(trials: [Trial]) -> Evidence {
+  // Only a run that finished is a measurement.
+  claim result.measured.size == trials.count(trial => trial.is_finished())
+  claim every point in result.measured {
+    any trial in trials {
+      trial.outcome is :finished(usage)
+        and point.setup == trial.setup()
+        and point.value == usage.seconds
+    }
+  }
+
+  var evidence = Evidence {}
+  for trial in trials {
+    setup = trial.setup()
+    match trial.outcome {
+      :finished(usage) => evidence.measured.push(Point { setup, value: usage.seconds })
+      :timed_out => evidence.floors.push(Point { setup, value: trial.proposal.minutes * 60 })
+      :out_of_memory(_) | :crashed(_) => {}
+    }
+  }
+
+  evidence
+}
+
+fn evidence_of_memory(cluster: Cluster, trials: [Trial]) -> Evidence {
+  var evidence = Evidence {}
+  for trial in trials {
+    setup = trial.setup()
+    match trial.outcome {
+      :finished(usage) => evidence.measured.push(Point { setup, value: usage.memory_mb })
+      :out_of_memory(_) => evidence.floors.push(Point { setup, value: cluster.memory_mb })
+      :timed_out | :crashed(_) => {}
+    }
+  }
+
+  evidence
+}
+
+// A run takes whole seconds and megabytes. The `safe` values leave room for the model's doubt.
+pub data Forecast { seconds: Int, safe_seconds: Int, memory_mb: Int, safe_memory_mb: Int }
+
+// Returns none if a value is so large that no cluster could run the setup.
+pub fn Model.forecast(self, trials: [Trial], setup: Setup) -> Forecast? {
+  claim if result is some(it) {
+    minutes_too_few(trials, setup) * 60 < it.seconds <= it.safe_seconds <= beyond_any_cluster
+  }
+
+  // The curve only weighs a floor against the measurements, so it can still be under one.
+  least_seconds = minutes_too_few(trials, setup) * 60 + 1
+  seconds = max(try whole(@time.at(setup)), least_seconds)
+  memory_mb = try whole(@memory.at(setup))
+  Forecast {
+    seconds,
+    safe_seconds: try with_margin(seconds, @time.doubt(setup), 1.15),
+    memory_mb,
+    safe_memory_mb: try with_margin(memory_mb, @memory.doubt(setup), 1.05),
+  }
+}
+
+pub const beyond_any_cluster = 1_000_000_000_000
+
+fn whole(amount: F64) -> Int? { amount.round().to_int(1, beyond_any_cluster) }
+
+// Allows for two standard deviations. The margin stops at double, since past that a warning serves
+// the researcher better than a request that's mostly waste.
+fn with_margin(amount: Int, doubt: F64, least_factor: F64) -> Int? {
+  factor = (2.0 * doubt).exp().clamp(least_factor, 2.0)
+  max(try whole(F64(amount) * factor), amount)
+}
+
+pub type Percent = Int where 0 <= it <= 100
+
+// Returns the machine time that the problem would take on `baseline` machines, as a share of what
+// it takes on `setup`'s, which needs `seconds`.
+pub fn Model.efficiency(
+  self,
+  trials: [Trial],
+  setup: Setup,
+  seconds: Int,
+  baseline: Machines,
+) -> Percent {
+  if setup.machines == baseline { return 100 }
+
+  base = Setup { ..setup, machines: baseline }
+  base_seconds = max(@time.at(base), F64(minutes_too_few(trials, base) * 60))
+  share = base_seconds * F64(baseline) / (F64(seconds) * F64(setup.machines))
+
+  // Rounding, or a timeout on the baseline, can put the share over 1.
+  (share * 100.0).round().to_int_clamped(0, 100)
+}

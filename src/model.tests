@@ -1,0 +1,70 @@
+import ./samples { finished, out_of_memory, ran, sample_cluster, timed_out }
+import ./trial { Stop }
+
+fn forecast(trials: [Trial], setup: Setup) -> Forecast {
+  model = fit(sample_cluster(), trials) else panic("a trial has finished")
+  model.forecast(trials, setup) else panic("the setup is small")
+}
+
+// A tenth of this program is serial, and its memory is all shared. A curve has five parameters, so
+// it takes more runs than that to pin one down.
+fn runs() -> List<Trial> {
+  [
+    finished(1, 10, 100, 200),
+    finished(16, 64, 100, 80),
+    finished(1, 100, 1000, 2000),
+    finished(1, 400, 4000, 8000),
+    finished(4, 400, 1300, 2000),
+    finished(16, 800, 1250, 1000),
+  ]
+}
+
+const target = Setup { machines: 8, size: 1600 }
+
+test "there's no model until a trial finishes" {
+  expect fit(sample_cluster(), []) is none
+  expect fit(sample_cluster(), [timed_out(1, 100, 10), out_of_memory(1, 100)]) is none
+}
+
+test "it forecasts time and memory, with room to spare" {
+  it = forecast(runs(), target)
+  expect (it.seconds - 3400).abs() < 100 and (it.memory_mb - 4000).abs() < 100
+  expect it.seconds * 11 / 10 < it.safe_seconds <= it.seconds * 2
+  expect it.memory_mb < it.safe_memory_mb <= it.memory_mb * 2
+}
+
+test "efficiency follows Amdahl's law" {
+  model = fit(sample_cluster(), runs()) else panic("a trial has finished")
+  expect (model.efficiency(runs(), target, 3400, baseline: 1) - 59).abs() <= 1
+  expect model.efficiency(runs(), target, 3400, baseline: 8) == 100
+}
+
+test "a timeout that was to be expected changes nothing" {
+  trials = runs() + [timed_out(8, 1600, 5)]
+  expect forecast(trials, target) == forecast(runs(), target)
+  expect fit(sample_cluster(), trials)?.rests_on_timeout == false
+}
+
+test "a timeout that wasn't expected raises the forecast past its limit, and those near it" {
+  trials = runs() + [timed_out(8, 1600, 120)]
+  near = Setup { machines: 4, size: 1600 }
+  expect forecast(trials, target).seconds > 120 * 60
+  expect forecast(trials, near).seconds > forecast(runs(), near).seconds * 5 / 4
+  expect fit(sample_cluster(), trials)?.rests_on_timeout == true
+}
+
+test "how long a failed run lasted isn't taken as the job's time" {
+  stop = Stop { seconds: 3 }
+  trials = runs() + [ran(8, 1600, 60, :crashed(stop)), ran(8, 1600, 60, :out_of_memory(stop))]
+  expect forecast(trials, target).seconds == forecast(runs(), target).seconds
+}
+
+test "running out of memory raises the forecast of memory" {
+  trials = runs() + [out_of_memory(1, 1600)]
+  expect forecast(trials, target).memory_mb > forecast(runs(), target).memory_mb * 5 / 4
+}
+
+test "a setup that would take ages has no forecast" {
+  model = fit(sample_cluster(), runs()) else panic("a trial has finished")
+  expect model.forecast(runs(), Setup { machines: 1, size: 1_000_000_000_000_000 }) is none
+}
