@@ -1,0 +1,123 @@
+// What a researcher should know before she relies on a request.
+import ./advice { Request }
+import ./cluster { Cluster }
+import ./model { Model }
+import ./problem { Problem }
+import ./trial { Setup, Trial }
+
+pub type Warning =
+  | larger_problem
+  | more_machines
+  | fewer_machines
+  | untried_baseline
+  | rests_on_timeout
+  | poor_fit
+  | uncertain_time
+  | low_efficiency
+  | tight_time
+  | tight_memory
+
+pub fn Warning.is_extrapolation(self) -> Bool {
+  self is :larger_problem | :more_machines | :fewer_machines | :untried_baseline
+}
+
+pub fn warnings(
+  cluster: Cluster,
+  problem: Problem,
+  trials: [Trial],
+  model: Model,
+  request: Request,
+) -> List<Warning> {
+  claim admits_extrapolation(result, trials, Setup {
+    machines: request.machines,
+    size: problem.size,
+  })
+
+  // It doesn't cry wolf about the problem's size.
+  claim if has_finished(trials, size: problem.size, fewest: 1, most: Int.max_value()) {
+    not result.has(:larger_problem)
+  }
+
+  setup = Setup { machines: request.machines, size: problem.size }
+  var found = extrapolations(trials, setup)
+  baseline = cluster.fewest_machines()
+  if setup.machines != baseline
+      and not has_finished(trials, size: 1, fewest: baseline, most: baseline) {
+    found.push(:untried_baseline)
+  }
+
+  if model.rests_on_timeout { found.push(:rests_on_timeout) }
+  if max(model.time.scatter, model.memory.scatter) > 0.15 { found.push(:poor_fit) }
+  if model.time.doubt(setup) > 0.35 { found.push(:uncertain_time) }
+  if request.efficiency_percent < problem.min_efficiency_percent { found.push(:low_efficiency) }
+  if not request.has_spare_time() { found.push(:tight_time) }
+  if not request.has_spare_memory(cluster) { found.push(:tight_memory) }
+  found
+}
+
+// If the full problem has been run, only those runs vouch for a number of machines.
+fn extrapolations(trials: [Trial], setup: Setup) -> List<Warning> {
+  var found = List<Warning>(), size = Int(setup.size)
+  if not has_finished(trials, size, fewest: 1, most: Int.max_value()) {
+    found.push(:larger_problem)
+    size = 1
+  }
+
+  if not has_finished(trials, size, fewest: setup.machines, most: Int.max_value()) {
+    found.push(:more_machines)
+  }
+
+  if not has_finished(trials, size, fewest: 1, most: setup.machines) { found.push(:fewer_machines) }
+  found
+}
+
+// Returns whether a trial of at least `size` has finished, on `fewest` to `most` machines.
+fn has_finished(trials: [Trial], size: Int, fewest: Int, most: Int) -> Bool {
+  trials.any(
+    trial => trial.is_finished()
+      and trial.setup().size >= size
+      and fewest <= trial.setup().machines <= most
+  )
+}
+
+// The spec's rule: each way in which `setup` goes beyond the finished trials has its warning.
+pub spec fn admits_extrapolation(given: [Warning], trials: [Trial], setup: Setup) -> Bool {
+  has_size = any trial in trials {
+    trial.outcome is :finished(_) and trial.proposal.setup.size >= setup.size
+  }
+
+  has_as_many = any trial in trials {
+    trial.outcome is :finished(_) and trial.proposal.setup.machines >= setup.machines
+  }
+
+  has_as_few = any trial in trials {
+    trial.outcome is :finished(_) and trial.proposal.setup.machines <= setup.machines
+  }
+
+  (has_size or given.has(:larger_problem))
+    and (has_as_many or given.has(:more_machines))
+    and (has_as_few or given.has(:fewer_machines))
+}
+
+pub fn Warning.message(self, problem: Problem, trials: [Trial]) -> Text {
+  match self {
+    :larger_problem => {
+      largest = trial.finished_setups(trials).map(setup => setup.size).max()
+        else panic("a request needs a finished trial")
+      times = (F64(problem.size) / F64(largest)).to_fixed(1)
+      "The full problem is {times} times the largest that finished in a trial, whose size was {largest}."
+    }
+    :more_machines => "No comparable trial finished on this many machines."
+    :fewer_machines => "No comparable trial finished on this few machines."
+    :untried_baseline =>
+      "Efficiency is relative to the cluster's smallest job, on which no trial finished."
+    :rests_on_timeout => "A trial timed out later than predicted. That's only a lower bound, so the job may take longer."
+    :poor_fit => "The scaling model misses the trials by over 15%."
+    :uncertain_time => "The trials leave the time uncertain by more than a factor of two."
+    :low_efficiency =>
+      "No setup that safely fits reaches {problem.min_efficiency_percent}% efficiency."
+    :tight_time =>
+      "The queue's time limit leaves less time to spare than the model's doubt calls for."
+    :tight_memory => "The machines have less memory to spare than the model's doubt calls for."
+  }
+}

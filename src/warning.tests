@@ -1,0 +1,61 @@
+import ./cluster { Machines }
+import ./model { Forecast }
+import ./samples { finished, sample_cluster, sample_problem, timed_out }
+import ./trial { ProblemSize }
+
+// Runs of a program that shares a second for each unit of size.
+fn runs() -> List<Trial> {
+  [
+    finished(1, 100, 100),
+    finished(1, 800, 800),
+    finished(4, 3200, 800),
+    finished(16, 3200, 200),
+    finished(16, 160, 10),
+  ]
+}
+
+fn roomy(machines: Machines) -> Request {
+  forecast = Forecast { seconds: 800, safe_seconds: 1000, memory_mb: 1000, safe_memory_mb: 1100 }
+  Request { machines, hours: 1, queue: "normal", forecast, efficiency_percent: 90 }
+}
+
+fn warned(trials: [Trial], size: ProblemSize, request: Request) -> List<Warning> {
+  fitted = model.fit(sample_cluster(), trials) else panic("a trial has finished")
+  warnings(sample_cluster(), sample_problem(size), trials, fitted, request)
+}
+
+test "a request between finished runs of the full problem has no warning" {
+  expect warned(runs(), 3200, roomy(each(4, 8, 16))) == []
+}
+
+test "each way of going beyond the finished runs has its own warning" {
+  expect warned(runs(), 3201, roomy(8)) == [:larger_problem]
+  expect warned(runs(), 3200, roomy(17)) == [:more_machines]
+  expect warned(runs(), 3200, roomy(2)) == [:fewer_machines]
+  expect warned(runs(), 3201, roomy(17)) == [:larger_problem, :more_machines]
+  expect warned(runs()[2..], 3200, roomy(8)) == [:untried_baseline]
+}
+
+test "a run that timed out doesn't vouch for its setup" {
+  trials = runs() + [timed_out(17, 3201, 1)]
+  expect warned(trials, 3201, roomy(17)) == [:larger_problem, :more_machines]
+}
+
+test "it says when the model is weak" {
+  expect warned(runs() + [timed_out(8, 3200, 8)], 3200, roomy(8)).has(:rests_on_timeout)
+  expect warned(runs() + [finished(1, 800, 3000)], 3200, roomy(8)).has(:poor_fit)
+  expect warned(runs()[..1], 3200, roomy(1)) == [:larger_problem, :uncertain_time]
+}
+
+test "it says when the request is inefficient or has little to spare" {
+  var request = roomy(8)
+  request.efficiency_percent = 69
+  request.forecast.safe_seconds = 3601
+  request.forecast.safe_memory_mb = 64_001
+  expect warned(runs(), 3200, request) == [:low_efficiency, :tight_time, :tight_memory]
+}
+
+test "the warning about size says how far it reaches" {
+  expect Warning.larger_problem.message(sample_problem(8000), runs())
+    == "The full problem is 2.5 times the largest that finished in a trial, whose size was 3200."
+}
