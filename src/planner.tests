@@ -1,0 +1,68 @@
+import ./cluster { Machines, Minutes, Queue }
+import ./samples { out_of_memory, ran, sample_cluster, sample_problem, timed_out }
+import ./trial { ProblemSize, Setup, Stop }
+
+// Returns the next trial's machines, size and minutes.
+fn next(trials: [Trial], cluster: Cluster = sample_cluster()) -> (Int, Int, Int)? {
+  :run(proposal) = next_step(cluster, problem(), trials) else return none
+  (proposal.setup.machines, proposal.setup.size, proposal.minutes)
+}
+
+fn problem() -> Problem { Problem { ..sample_problem(1_024_000), smallest_size: 100 } }
+
+fn with_budget(trial_budget: cluster.Budget) -> Cluster {
+  Cluster { ..sample_cluster(), trial_budget }
+}
+
+fn crashed(machines: Machines, size: ProblemSize) -> Trial {
+  ran(machines, size, 10, :crashed(Stop { seconds: 0 }))
+}
+
+test "the first trial is a small problem on the fewest machines" {
+  expect next_step(sample_cluster(), problem(), [])
+    == :run(Proposal { setup: Setup { machines: 1, size: 1000 }, minutes: 30, queue: "debug" })
+}
+
+test "a small budget shortens the first trial" {
+  expect next([], with_budget(200)) == (1, 1000, 10)
+  expect next([], with_budget(1)) == (1, 1000, 1)
+}
+
+test "after a timeout, it tries a smaller problem for longer" {
+  expect next([timed_out(1, 1000, 30)]) == (1, 125, 60)
+  expect next([timed_out(1, 1000, 30), timed_out(1, 125, 60)]) == (1, 100, 120)
+  expect next([timed_out(1, 100, 120)]) == (1, 100, 480)
+}
+
+test "once the queue has no more time, it adds machines" {
+  queues = [Queue { name: "short", max_machines: 256, max_minutes: 60 }]
+  expect next([timed_out(1, 100, 60)], Cluster { ..sample_cluster(), queues }) == (2, 100, 60)
+}
+
+test "after running out of memory, it tries a smaller problem, and then twice the machines" {
+  expect next([out_of_memory(1, 1000)]) == (1, 125, 30)
+
+  dense = Cluster { ..sample_cluster(), machine_counts: [7, 6, 5, 4, 3, 2, 1] }
+  expect next([out_of_memory(2, 100)], dense) == (4, 100, 30)
+  expect next([out_of_memory(4, 100)], dense) == (7, 100, 30)
+  expect next_step(dense, problem(), [out_of_memory(7, 100)]) == :end(:no_useful_trial)
+}
+
+test "a setup that crashes is tried once more, and four crashes in a row end the study" {
+  (one, two) = (crashed(1, 1000), crashed(2, 1000))
+  expect next([one]) == (1, 1000, 30)
+  expect next([one, one]) == (2, 1000, 30)
+  expect next_step(sample_cluster(), problem(), [one, one, two, two]) == :end(:keeps_crashing)
+}
+
+test "a trial may take the last machine minute, and no more" {
+  trials = [timed_out(1, 100, 10)]
+  expect next(trials, with_budget(30)) == (1, 100, 20)
+  expect next_step(with_budget(29), problem(), trials) == :end(:budget_spent)
+}
+
+test "there's a limit on the number of trials" {
+  trials = List.filled(max_trials, timed_out(1, 100, 1))
+  expect next(trials[1..]) is not none
+  expect next_step(sample_cluster(), problem(), trials) == :end(:trial_limit)
+}
