@@ -1,18 +1,28 @@
 // Which trials would be useful. The planner decides whether each is allowed.
-import ./cluster { Cluster }
+import ./advice
+import ./cluster { Cluster, Machines }
+import ./curve
+import ./model { Model }
 import ./problem { Problem }
 import ./trial { ProblemSize, Setup, Trial }
 
 // A trial isn't worth running with a limit under `least_minutes`.
 pub data Candidate { setup: Setup, least_minutes: Int, wanted_minutes: Int }
 
-pub fn best_first(cluster: Cluster, problem: Problem, trials: [Trial], _remaining: Int) -> List<Candidate> {
-  if trials.any(trial => trial.is_finished()) { return [] }
-  first_runs(cluster, problem, trials)
+pub fn best_first(
+  cluster: Cluster,
+  problem: Problem,
+  trials: [Trial],
+  remaining: Int,
+) -> List<Candidate> {
+  fitted = model.fit(cluster, trials) else return first_runs(cluster, problem, trials)
+  informative_runs(cluster, problem, trials, fitted, remaining)
 }
 
-// A failure divides the size by this.
+// A trial goes at most this many times past the largest size and the most machines that have
+// finished, so that the model can still guess its time.
 const size_step = 8
+const machine_step = 4
 
 // Until a trial finishes there's no model, so this looks for any run that works: a small problem on
 // few machines, then a smaller one, and then more time or more machines.
@@ -25,7 +35,9 @@ fn first_runs(cluster: Cluster, problem: Problem, trials: [Trial]) -> List<Candi
     if trial.outcome is :timed_out { used = max(used, trial.cost()) }
     if trial.setup().size > size { continue }
     if trial.outcome is :timed_out { used_on_size = max(used_on_size, trial.cost()) }
-    if trial.outcome is :out_of_memory(_) { too_few_machines = max(too_few_machines, trial.setup().machines) }
+    if trial.outcome is :out_of_memory(_) {
+      too_few_machines = max(too_few_machines, trial.setup().machines)
+    }
   }
 
   // Doubling the machines finds enough memory in a few trials. If that's too many, come down.
@@ -49,4 +61,99 @@ fn first_size(problem: Problem, trials: [Trial]) -> ProblemSize {
   // A crash says nothing about the size.
   if last.outcome is :crashed(_) { return last.setup().size }
   max(last.setup().size / size_step, problem.smallest_size)
+}
+
+// Ranks the untried setups by how much each would teach about the likely request, for its cost.
+fn informative_runs(
+  cluster: Cluster,
+  problem: Problem,
+  trials: [Trial],
+  model: Model,
+  remaining: Int,
+) -> List<Candidate> {
+  finished = trial.finished_setups(trials)
+  goal = goal_of(cluster, problem, trials, model)
+  longest = longest_trial_seconds(trials)
+  var scored = List<(F64, Candidate)>()
+  for setup in within_reach(cluster, problem, finished) {
+    if finished.has(setup) { continue }
+    forecast = model.forecast(trials, setup) else continue
+    if forecast.memory_mb > cluster.memory_mb or forecast.seconds > longest { continue }
+
+    // A trial isn't worth much of what the full job costs, however large the budget is.
+    cost = F64(setup.machines) * F64(forecast.seconds.ceil_div(60))
+    worth = goal.lesson(model, setup) - cost / goal.cost
+    if worth < least_worth { continue }
+
+    least_minutes = (forecast.safe_seconds * 5 / 4).ceil_div(60)
+    score = worth / (0.2 + cost / F64(remaining + 1))
+    scored.push((score, Candidate { setup, least_minutes, wanted_minutes: 3 * least_minutes }))
+  }
+
+  scored.sort_by(((score, _)) => -score)
+  scored.map(((_, candidate)) => candidate)
+}
+
+// A day on one machine is cheap, but it isn't a small trial. Two hours is, unless even the quickest
+// run was about that long.
+fn longest_trial_seconds(trials: [Trial]) -> Int {
+  times = trials.filter(trial => trial.is_finished()).filter_map(trial => trial.outcome.seconds())
+  max(7200, 2 * (times.min() else panic("a model needs a finished trial")))
+}
+
+// A trial has to remove about this share of the doubt.
+const least_worth = 0.1
+
+// Sizes are the full problem halved any number of times, and the smallest one.
+fn within_reach(cluster: Cluster, problem: Problem, finished: [Setup]) -> List<Setup> {
+  var sizes: List<ProblemSize> = [problem.smallest_size], halved = problem.size
+  while halved > problem.smallest_size {
+    sizes.push(halved)
+    halved = max(halved / 2, problem.smallest_size)
+  }
+
+  sizes.retain(size => finished.any(run => size <= size_step * run.size))
+
+  // The next count up is always in reach, however wide the gap is.
+  most = finished.map(run => run.machines).max() else panic("a model needs a finished trial")
+  next = cluster.machine_counts.filter(machines => machines > most).min()
+  counts =
+    cluster.machine_counts.filter(machines => machines <= machine_step * most or machines == next)
+
+  sizes.flat_map(size => counts.map(machines => Setup { machines, size }))
+}
+
+// What the trials are meant to find out.
+data Goal {
+  request: Setup,
+  baseline: Setup,  // Its time is the other half of the efficiency.
+  cost: F64,        // Of the request, in machine minutes.
+  most_tried: Int,
+}
+
+fn goal_of(cluster: Cluster, problem: Problem, trials: [Trial], model: Model) -> Goal {
+  // If nothing is expected to fit, the most machines have the best chance.
+  machines = advice.ideal_machines(cluster, problem, trials, model) else cluster.most_machines()
+  request = Setup { machines, size: problem.size }
+  Goal {
+    request,
+    baseline: Setup { ..request, machines: cluster.fewest_machines() },
+    cost: F64(machines) * max(model.time.at(request) / 60.0, 60.0),
+    most_tried: trial.most_machines_finished(trials),
+  }
+}
+
+// Returns roughly the share of the doubt that a trial would remove.
+fn Goal.lesson(self, model: Model, trial: Setup) -> F64 {
+  // A request is held back to the machines that trials have come near, so nearing it counts too.
+  needed = F64(@request.machines) / F64(advice.machine_reach)
+  doublings = max((min(F64(trial.machines), needed) / F64(@most_tried)).log2(), 0.0)
+
+  narrowing(model, trial, @request) + 0.5 * narrowing(model, trial, @baseline) + 0.2 * doublings
+}
+
+// Doubt that's under the noise of a single run hardly matters.
+fn narrowing(model: Model, trial: Setup, target: Setup) -> F64 {
+  before = model.time.doubt(target) + curve.usual_noise
+  (before / (model.time.doubt_after(trial, target) + curve.usual_noise)).ln()
 }

@@ -63,6 +63,10 @@ pub fn Cluster.fewest_machines(self) -> Machines {
   @machine_counts.min() else panic("a cluster has at least one machine count")
 }
 
+pub fn Cluster.most_machines(self) -> Machines {
+  @machine_counts.max() else panic("a cluster has at least one machine count")
+}
+
 // Returns the most minutes that any queue gives a job on this many machines.
 pub fn Cluster.longest_job(self, machines: Int) -> Minutes? {
   @queues
@@ -82,6 +86,8 @@ pub fn Cluster.queue_for(self, machines: Int, minutes: Int) -> Queue? {
 // The rule for every job that's proposed or recommended.
 pub fn Cluster.allows(self, queue_name: Str, machines: Machines, minutes: Int) -> Bool {
   @machine_counts.has(machines) and @queues.any(queue => {
-    queue.name == queue_name and queue.min_machines <= machines <= queue.max_machines and minutes <= queue.max_minutes
+    queue.name == queue_name
+      and queue.min_machines <= machines <= queue.max_machines
+      and minutes <= queue.max_minutes
   })
 }

@@ -21,7 +21,7 @@ pub type Curve {
 }
 
 // How much two runs of one setup are assumed to differ, as a share of their value.
-const usual_noise = 0.05
+pub const usual_noise = 0.05
 
 const min_exponent = 1.0
 const max_exponent = 4.0

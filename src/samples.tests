@@ -21,10 +21,18 @@ pub fn sample_problem(size: ProblemSize) -> Problem {
 }
 
 pub fn ran(machines: Machines, size: ProblemSize, minutes: Minutes, outcome: Outcome) -> Trial {
-  Trial { proposal: Proposal { setup: Setup { machines, size }, minutes, queue: "normal" }, outcome }
+  Trial {
+    proposal: Proposal { setup: Setup { machines, size }, minutes, queue: "normal" },
+    outcome,
+  }
 }
 
-pub fn finished(machines: Machines, size: ProblemSize, seconds: RunTime, memory_mb: Megabytes = 1000) -> Trial {
+pub fn finished(
+  machines: Machines,
+  size: ProblemSize,
+  seconds: RunTime,
+  memory_mb: Megabytes = 1000,
+) -> Trial {
   ran(machines, size, seconds.ceil_div(60), :finished(Usage { seconds, memory_mb }))
 }
 

@@ -1,0 +1,105 @@
+// Whole experiments on made-up programs, whose true times are known.
+import random
+import ./advice { Request }
+import ./planner { Ending }
+import ./programs { any_program, full_size, Program }
+import ./samples { sample_cluster, sample_problem }
+
+data Run { trials: List<Trial>, ending: Ending, request: Request? }
+
+fn experiment(
+  program: Program,
+  edit rng: random.Rng,
+  cluster: Cluster = sample_cluster(),
+  problem: Problem = sample_problem(full_size),
+) -> Run {
+  var trials = List<Trial>()
+  loop {
+    match planner.next_step(cluster, problem, trials) {
+      :run(proposal) =>
+        trials.push(Trial { proposal, outcome: program.run(cluster, proposal, edit rng) })
+      :end(ending) => {
+        fitted = model.fit(cluster, trials) else return Run { trials, ending, request: none }
+        return Run { trials, ending, request: advice.choose(cluster, problem, trials, fitted) }
+      }
+    }
+  }
+}
+
+fn Program.fits(self, cluster: Cluster, machines: Machines, minutes: Int) -> Bool {
+  @seconds(machines, full_size) <= F64(minutes * 60)
+    and @memory_mb(machines, full_size) <= F64(cluster.memory_mb)
+}
+
+test "a program that scales badly gets few machines, and one that scales well gets many" {
+  var rng = random.new(1)
+  poor = experiment(Program { work: 150_000.0, serial_share: 0.1 }, edit rng)
+  expect poor.request?.machines == 4
+
+  good = experiment(Program { work: 1_500_000.0, serial_share: 0.0005 }, edit rng)
+  expect good.request is some(request) and request.machines >= 128
+}
+
+test "a program that needs much memory gets the machines that hold it" {
+  var rng = random.new(1)
+  program = Program { work: 100_000.0, serial_share: 0.1, shared_mb: 1_500_000.0 }
+  expect experiment(program, edit rng).request?.machines == 32
+}
+
+test "a problem that can't be made smaller is tried on more machines" {
+  var rng = random.new(1)
+  whole = Problem { ..sample_problem(full_size), smallest_size: full_size }
+  program = Program { work: 20_000.0, serial_share: 0.02 }
+  run = experiment(program, edit rng, Cluster { ..sample_cluster(), trial_budget: 20_000 }, whole)
+  expect run.request is some(request) and request.machines == 8 and request.hours == 1
+}
+
+test "it crosses a wide gap between machine counts" {
+  var rng = random.new(1)
+  cluster = Cluster { ..sample_cluster(), machine_counts: [1, 64] }
+  run = experiment(Program { work: 150_000.0 }, edit rng, cluster)
+  expect run.request?.machines == 64
+}
+
+test "it stops when there's little left to learn, however large the budget is" {
+  var rng = random.new(1)
+  cluster = Cluster { ..sample_cluster(), trial_budget: 1_000_000_000 }
+  run = experiment(Program { work: 600_000.0, serial_share: 0.01 }, edit rng, cluster)
+  expect run.ending == :no_useful_trial and run.trials.size <= 12
+  expect run.trials.sum(trial => trial.cost()) < 5000  // Half of what the job takes.
+}
+
+test "over many programs, requests are enough, and not much more" {
+  (cluster, programs) = (sample_cluster(), 200)
+  var requests = 0, too_small = 0, too_long = 0, wasteful = 0, missed = 0
+  for seed in 0..programs {
+    var rng = random.new(u64(seed))
+    program = any_program(edit rng)
+    run = experiment(program, edit rng)
+    expect run.trials.size <= 15
+
+    possible = cluster.machine_counts.filter(machines => {
+      program.fits(cluster, machines, cluster.longest_job(machines) else panic("each has a queue"))
+    })
+
+    request = run.request else {
+      if not possible.is_empty() { missed += 1 }
+      continue
+    }
+
+    requests += 1
+    if not program.fits(cluster, request.machines, request.hours * 60) { too_small += 1 }
+    if F64(request.hours) > 2.0 * (program.seconds(request.machines, full_size) / 3600.0).ceil() {
+      too_long += 1
+    }
+
+    if program.efficiency(request.machines) < 0.5
+        and possible.any(machines => program.efficiency(machines) >= 0.7) {
+      wasteful += 1
+    }
+  }
+
+  expect requests >= programs * 8 / 10
+  expect too_small <= programs / 50 and wasteful <= programs / 50
+  expect too_long <= programs / 20 and missed <= programs / 20
+}

@@ -1,0 +1,61 @@
+// Made-up programs that answer trials. They have costs that the service's curve has no term for.
+import random
+import ./cluster { Cluster }
+import ./trial { Outcome, Proposal, Stop, Usage }
+
+pub const full_size = 1_000_000
+
+// Times are in seconds, and all amounts are for the full problem.
+pub data Program {
+  work: F64,
+  exponent: F64 = 1.0,
+  serial_share: F64 = 0.0,
+  halo_share: F64 = 0.0,  // Work at the edge of each machine's part of a 3D grid.
+  startup: F64 = 5.0,
+  per_machine: F64 = 0.0,  // As when one machine talks to each of the others in turn.
+  shared_mb: F64 = 20_000.0,
+  fixed_mb: F64 = 300.0,
+  noise: F64 = 0.0,  // A run's time is off by up to this share.
+}
+
+pub fn Program.seconds(self, machines: Int, size: Int) -> F64 {
+  (count, share) = (F64(machines), (F64(size) / F64(full_size)).pow(@exponent))
+  each = share / count
+  edge = if machines == 1 { 0.0 } else { @halo_share * each.pow(2.0 / 3.0) }
+  @work * (each + @serial_share * share + edge) + @startup + @per_machine * count
+}
+
+pub fn Program.memory_mb(self, machines: Int, size: Int) -> F64 {
+  @fixed_mb + @shared_mb * F64(size) / F64(full_size) / F64(machines)
+}
+
+pub fn Program.efficiency(self, machines: Int) -> F64 {
+  @seconds(1, full_size) / (F64(machines) * @seconds(machines, full_size))
+}
+
+pub fn Program.run(self, cluster: Cluster, proposal: Proposal, edit rng: random.Rng) -> Outcome {
+  (machines, size) = (proposal.setup.machines, proposal.setup.size)
+  memory_mb = @memory_mb(machines, size).ceil().to_int(1, cluster.memory_mb)
+    else return :out_of_memory(Stop { seconds: 20 })
+
+  took = @seconds(machines, size) * (1.0 + @noise * (2.0 * rng.float() - 1.0))
+  seconds = took.ceil().to_int(1, proposal.minutes * 60) else return :timed_out
+  :finished(Usage { seconds, memory_mb })
+}
+
+// Returns a program whose full problem takes 20 to 2,000 machine hours.
+pub fn any_program(edit rng: random.Rng) -> Program {
+  Program {
+    work: between(edit rng, 72_000.0, 7_200_000.0),
+    exponent: [1.0, 1.0, 1.1, 1.5, 2.0][rng.below(5)],
+    serial_share: between(edit rng, 0.0003, 0.03),
+    halo_share: between(edit rng, 0.001, 0.05),
+    startup: between(edit rng, 1.0, 100.0),
+    per_machine: between(edit rng, 0.01, 2.0),
+    shared_mb: between(edit rng, 5000.0, 1_000_000.0),
+    fixed_mb: between(edit rng, 100.0, 4000.0),
+    noise: 0.05,
+  }
+}
+
+fn between(edit rng: random.Rng, low: F64, high: F64) -> F64 { low * (high / low).pow(rng.float()) }
