@@ -1,0 +1,104 @@
+// One researcher's experiment on one problem, from its first trial to its recommendation.
+import server/store
+import ./advice { Request }
+import ./cluster { Cluster }
+import ./planner { Ending }
+import ./problem { Problem }
+import ./trial { Outcome, Proposal, Setup, Trial }
+import ./warning { Warning }
+import ./model
+
+pub data Recommendation { request: Request, warnings: List<Warning> }
+
+pub type Conclusion = recommended(Recommendation) | nothing_finished | nothing_fits
+pub type Stage = waiting(Proposal) | ended(ending: Ending, conclusion: Conclusion)
+
+pub type Study {
+  pub readonly cluster: Cluster,  // As it was when the study began.
+  pub readonly problem: Problem,
+  pub readonly trials: List<Trial>,
+  pub readonly stage: Stage,
+}
+  // The budget is never overspent.
+  claim @trials.sum(trial => trial.cost()) <= @cluster.trial_budget
+  claim if @stage is :waiting(proposal) { planner.is_sound(proposal, @cluster, @problem, @trials) }
+  claim if @stage is :ended(_, conclusion) { conclusion.is_sound(@cluster, @problem, @trials) }
+
+pub Study is store.Row
+
+spec fn Conclusion.is_sound(self, cluster: Cluster, problem: Problem, trials: [Trial]) -> Bool {
+  :recommended(it) = self else return true
+  setup = Setup { machines: it.request.machines, size: problem.size }
+  it.request.is_sound(cluster, problem, trials)
+    and warning.admits_extrapolation(it.warnings, trials, setup)
+}
+
+pub fn Study.new(take cluster: Cluster, problem: Problem) -> Study {
+  claim result.trials.is_empty() and result.cluster == cluster and result.problem == problem
+
+  stage = next_stage(cluster, problem, [])
+  Study { cluster, problem, trials: [], stage }
+}
+
+// In machine minutes.
+pub fn Study.spent(self) -> Int { @trials.sum(trial => trial.cost()) }
+
+pub type Refusal = no_such_trial | already_reported | over_time_limit | over_memory
+
+// Records the outcome of the trial with this number, counting from 1, and chooses what comes next.
+// The same report may be sent again, and then changes nothing.
+pub fn Study.report(edit self, number: Int, outcome: Outcome) {
+  claim @cluster == old @cluster and @problem == old @problem
+  claim if fails or number <= (old @trials).size { identical(self, old self) }
+  claim if succeeds {
+    1 <= number <= @trials.size and @trials[number - 1].outcome == outcome
+  }
+
+  claim if succeeds and number > (old @trials).size {
+    old @stage is :waiting(proposal) and @trials == old @trials + [Trial { proposal, outcome }]
+  }
+
+  if 1 <= number <= @trials.size {
+    if @trials[number - 1].outcome != outcome { fail Refusal.already_reported }
+    return
+  }
+
+  :waiting(proposal) = @stage else fail Refusal.no_such_trial
+  if number != @trials.size + 1 { fail Refusal.no_such_trial }
+  if not proposal.has_time_for(outcome) { fail Refusal.over_time_limit }
+  if outcome is :finished(usage) and usage.memory_mb > @cluster.memory_mb {
+    fail Refusal.over_memory
+  }
+
+  @trials.push(Trial { proposal, outcome })
+  @stage = next_stage(@cluster, @problem, @trials)
+}
+
+// Withdraws the trial that's waiting, if there is one, and concludes from the others.
+pub fn Study.finish(edit self) {
+  claim identical(self, Study { ..old self, stage: @stage })
+  claim @stage is :ended(_, _)
+
+  if @stage is :waiting(_) {
+    @stage = :ended(:stopped_early, conclude(@cluster, @problem, @trials))
+  }
+}
+
+fn next_stage(cluster: Cluster, problem: Problem, trials: [Trial]) -> Stage {
+  claim if result is :waiting(proposal) { planner.is_sound(proposal, cluster, problem, trials) }
+  claim if result is :ended(_, conclusion) { conclusion.is_sound(cluster, problem, trials) }
+
+  match planner.next_step(cluster, problem, trials) {
+    :run(proposal) => :waiting(proposal)
+    :end(ending) => :ended(ending, conclude(cluster, problem, trials))
+  }
+}
+
+fn conclude(cluster: Cluster, problem: Problem, trials: [Trial]) -> Conclusion {
+  claim result.is_sound(cluster, problem, trials)
+
+  fitted = model.fit(cluster, trials) else return :nothing_finished
+  request = advice.choose(cluster, problem, trials, fitted) else return :nothing_fits
+  warnings = warning.warnings(cluster, problem, trials, fitted, request)
+  :recommended(Recommendation { request, warnings })
+}
