@@ -8,14 +8,21 @@ import server/auth
 import server/config
 import server/http
 import server/members
+import server/private_rows
 import server/saved_state
+import ./access
 import ./accounts
 import ./cluster_routes
 import ./state { admin_role, database, staff_role }
+import ./study_routes
+
+// With the claims in access.stet, this says that a study can only be read for its owner.
+claim never uses private_rows.read_as except [access.viewer_for, access.writer_for]
 
 fn add_routes(edit router: http.Router<Text>) {
   accounts.add_routes(edit router)
   cluster_routes.add_routes(edit router)
+  study_routes.add_routes(edit router)
   router.health("/healthz", () => true)
 }
 
@@ -32,7 +39,8 @@ fn main() {
   http_config = http.Config {
     max_body: 65_536,
     staff_role,
-    logged_params: ["name"],  // The log shows these for each write, so they mustn't be secrets.
+    // The log shows these for each write, so they mustn't be secrets.
+    logged_params: ["id", "name"],
   }
 
   // Check the settings first, since opening the data may upgrade it, and that can't be undone.

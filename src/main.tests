@@ -2,7 +2,8 @@
 import json
 import server/access_test { Customer }
 import server/request_search
-import server/scenarios { TestClient, anonymous, as_user, day, kill, start, wait }
+import server/scenarios { Reply, TestClient, anonymous, as_user, day, kill, start, wait }
+import server/two_worlds
 import ./samples { sample_cluster }
 
 fn with_server(scenario: fn()) {
@@ -84,10 +85,72 @@ test "only an admin appoints and dismisses staff" with scenarios {
   })
 }
 
+fn add_cluster() {
+  expect log_in("admin").put("/clusters/aspen", json.encode(sample_cluster())).status() == 200
+}
+
+fn open_study(client: TestClient) -> Reply {
+  client.post("/studies", `{"title":"Ocean","cluster":"aspen","size":1000000}`)
+}
+
+test "a new study proposes its first trial, and is kept until it's deleted" with scenarios {
+  with_server(() => {
+    add_cluster()
+    ann = sign_up("ann")
+    opened = open_study(ann)
+    expect opened.status() == 201
+    expect opened.json_at("budget") == `{"total":5000,"spent":0,"remaining":5000}`
+    expect opened.json_at("next_trial")
+      == `{"number":1,"machines":1,"size":976,"minutes":30,"queue":"debug","max_cost":30}`
+
+    kill()
+    start([])
+    path = "/studies/{opened.text_at("id")}"
+    expect ann.get(path).body == opened.body
+    expect ann.get("/studies").text_at("studies.0.title") == "Ocean"
+    expect sign_up("bo").get(path).status() == 404 and log_in("admin").get(path).status() == 404
+
+    expect ann.delete(path).status() == 204
+    expect ann.get(path).status() == 404 and ann.get("/studies").int_at("studies.size") == 0
+  })
+}
+
+test "a study needs a cluster and a sensible problem" with scenarios {
+  with_server(() => {
+    ann = sign_up("ann")
+    expect open_study(ann).text_at("error") == "no_such_cluster"
+
+    add_cluster()
+    for (fields, bad) in [
+      (`"size":0`, "size"),
+      (`"size":5,"smallest_size":6`, "smallest_size"),
+      (`"size":5,"min_efficiency_percent":101`, "min_efficiency_percent"),
+    ] {
+      refused = ann.post("/studies", `{"title":"Ocean","cluster":"aspen",` + fields + "}")
+      expect refused.status() == 400 and refused.text_at("field") == bad
+    }
+  })
+}
+
+test "a study is opened once for each idempotency key" with scenarios {
+  with_server(() => {
+    add_cluster()
+    ann = sign_up("ann")
+    for _ in 0..2 {
+      expect open_study(ann.with_header("idempotency-key", "k")).status() == 201
+    }
+
+    expect ann.get("/studies").int_at("studies.size") == 1
+  })
+}
+
 // The tests that use this find each route by themselves.
 fn set_up_customer(name: Str) -> Customer {
   (owner, spare, admin) = (sign_up(name), log_in(name), log_in("admin"))
   expect admin.put("/clusters/aspen", json.encode(sample_cluster())).status() == 200
+  new = json.object().put("title", "{name}'s ocean").put("cluster", "aspen").put("size", 1000)
+  expect owner.post("/studies", new.finish()).status() == 201
+
   Customer {
     people: [owner],
     staff: [admin],
@@ -108,6 +171,14 @@ test "each route keeps researchers apart" with scenarios {
 // a panic or gets a 500.
 test "no sequence of requests breaks a rule" (seed: request_search.Seed) with scenarios {
   request_search.run(with_server, seed, set_up_customer)
+}
+
+// This runs in two worlds, and Ann opens her study in only one.
+test "nobody else can tell that Ann has a study" with scenarios {
+  two_worlds.run(with_server, worlds => {
+    (ann, bo) = (set_up_customer("ann").people[0], set_up_customer("bo").people[0])
+    _ = worlds.secretly(owner: ann, outsiders: [bo, anonymous()], () => open_study(ann))
+  })
 }
 
 test "an old session needs the password to delete the account" with scenarios {

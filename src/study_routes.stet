@@ -1,0 +1,75 @@
+// The routes by which a researcher runs her studies.
+import error
+import json { Json }
+import server/http { Created, Reply, Request, Response, SignedIn }
+import server/private_rows { Private }
+import server/verbs { Verbs }
+import ./access
+import ./cluster { Name }
+import ./paging { Paging }
+import ./problem { Problem, TargetEfficiency }
+import ./state { database, SavedStudy, Title }
+import ./study { Study }
+import ./study_view { StudyView, Summary }
+import ./trial { ProblemSize }
+
+pub fn add_routes(edit router: http.Router<Text>) {
+  router.read("GET /studies", list)
+  router.write("POST /studies", open)
+  router.read("GET /studies/:id", show)
+  router.write("DELETE /studies/:id", delete)
+}
+
+data StudyPage { studies: List<Summary>, next: Text? }
+StudyPage is Json { writes_null = true }
+
+fn list(caller: SignedIn<Text>, request: Request, paging: Paging) -> StudyPage {
+  database.read(request, state => {
+    viewer = access.viewer_for(caller)
+    rows = state.studies.all().under(viewer.id())
+    page = rows.page(paging.from, paging.limit, ((_, id), stored) => {
+      study_view.summary(id, try access.read_study(viewer, stored))
+    })
+
+    StudyPage { studies: page.items, next: page.next }
+  })
+}
+
+data NewStudy is Json {
+  title: Title,
+  cluster: Name,
+  size: ProblemSize,
+  smallest_size: ProblemSize = 1,
+  min_efficiency_percent: TargetEfficiency = 70,
+}
+
+fn open(caller: SignedIn<Text>, request: Request, new: NewStudy) -> Response {
+  NewStudy { size, smallest_size, min_efficiency_percent, .. } = new
+  if smallest_size > size {
+    fail error.with_field(error.bad_request("smallest_size can't be over size"), "smallest_size")
+  }
+
+  database.write(request, caller, (state, tx) => {
+    cluster = state.clusters.get(new.cluster)
+      else fail error.new(422, "there's no cluster of that name", code: "no_such_cluster")
+
+    study = Study(cluster, Problem { size, smallest_size, min_efficiency_percent })
+    saved = SavedStudy { title: new.title, cluster_name: new.cluster, opened_at: tx.now, study }
+    id = tx.new_id()
+    state.studies.insert(access.writer_for(tx).key(id), Private(tx.user_id, saved))
+    Created(study_view.of(id, saved)).respond()
+  })
+}
+
+fn show(caller: SignedIn<Text>, id: Str) -> StudyView {
+  study_view.of(id, access.study(database.state(), access.viewer_for(caller), id))
+}
+
+fn delete(caller: SignedIn<Text>, request: Request, id: Str) -> Response {
+  database.write(request, caller, (state, tx) => {
+    viewer = access.writer_for(tx)
+    _ = access.study(state, viewer, id)  // This fails unless she has such a study.
+    state.studies.remove(viewer.key(id))
+    http.empty(204)
+  })
+}
