@@ -1,5 +1,6 @@
 // These tests run the real server on a simulated network, disk and clock.
 import json
+import tasks
 import server/access_test { Customer }
 import server/request_search
 import server/scenarios { Reply, TestClient, anonymous, as_user, day, kill, start, wait }
@@ -144,12 +145,105 @@ test "a study is opened once for each idempotency key" with scenarios {
   })
 }
 
+fn report(client: TestClient, id: Str, number: Int, outcome: Str) -> Reply {
+  client.put("/studies/{id}/trials/{number}/result", outcome)
+}
+
+fn finished_in(seconds: Int) -> Text {
+  json.object().put("outcome", "finished").put("seconds", seconds).put("memory_mb", 500).finish()
+}
+
+test "a study goes from its first trial to a recommendation" with scenarios {
+  with_server(() => {
+    add_cluster()
+    ann = sign_up("ann")
+    var study = open_study(ann)
+    id = study.text_at("id")
+    while study.json_at("next_trial") != "null" {
+      expect study.json_at("recommendation") == "null"
+      expect study.int_at("next_trial.max_cost") <= study.int_at("budget.remaining")
+
+      // This program is 77% efficient on 16 machines, where it takes 6.8 hours, and 62% on 32.
+      work = study.int_at("next_trial.size") * 3 / 10
+      seconds = 5 + work / 50 + work * 49 / 50 / study.int_at("next_trial.machines")
+      study = report(ann, id, study.int_at("next_trial.number"), finished_in(seconds))
+      expect study.status() == 200
+    }
+
+    expect study.json_at("trials.0")
+      == `{"number":1,"machines":1,"size":976,"minutes":30,"queue":"debug","max_cost":30,`
+        + `"result":{"outcome":"finished","seconds":296,"memory_mb":500},"cost":5}`
+    expect study.int_at("recommendation.machines") == 16
+    expect 7 <= study.int_at("recommendation.hours") <= 10
+    expect (study.int_at("recommendation.expected_efficiency_percent") - 77).abs() <= 3
+    expect study.json_at("recommendation.is_extrapolated") == "true"
+    expect study.text_at("recommendation.warnings.0.code") == "larger_problem"
+
+    kill()
+    start([])
+    expect ann.get("/studies/{id}").body == study.body
+    expect ann.post("/studies/{id}/finish", "").body == study.body
+    expect ann.get("/studies").json_at("studies.0.has_ended") == "true"
+  })
+}
+
+test "a report that can't be right is refused, and costs nothing" with scenarios {
+  with_server(() => {
+    add_cluster()
+    ann = sign_up("ann")
+    opened = open_study(ann)
+    id = opened.text_at("id")
+    expect report(ann, id, 2, finished_in(5)).text_at("error") == "no_such_trial"
+    expect report(ann, id, 1, finished_in(1801)).text_at("error") == "over_time_limit"
+    expect report(ann, id, 1, finished_in(5).replace("500", "64001")).text_at("error")
+      == "over_memory"
+    expect report(ann, id, 1, finished_in(0)).status() == 400
+    expect report(ann, id, 1, `{"outcome":"timed_out","seconds":5}`).status() == 400
+    expect report(sign_up("bo"), id, 1, finished_in(5)).status() == 404
+    expect ann.get("/studies/{id}").body == opened.body
+  })
+}
+
+test "a researcher can end a study early" with scenarios {
+  with_server(() => {
+    add_cluster()
+    ann = sign_up("ann")
+    id = open_study(ann).text_at("id")
+    expect report(ann, id, 1, `{"outcome":"timed_out"}`).int_at("budget.remaining") == 4970
+
+    ended = ann.post("/studies/{id}/finish", "")
+    expect ended.json_at("next_trial") == "null" and ended.json_at("recommendation") == "null"
+    expect ended.text_at("ending.reason") == "stopped_early"
+    expect ended.text_at("ending.message").contains("No trial finished")
+    expect report(ann, id, 2, finished_in(5)).status() == 404
+  })
+}
+
+test "a study keeps the limits that it began with" with scenarios {
+  with_server(() => {
+    add_cluster()
+    (ann, admin) = (sign_up("ann"), log_in("admin"))
+    id = open_study(ann).text_at("id")
+    expect admin.put("/clusters/aspen", json.encode(sample_cluster()).replace("5000", "7")).status()
+      == 200
+    expect open_study(ann).int_at("budget.total") == 7
+
+    expect admin.delete("/clusters/aspen").status() == 204
+    expect report(ann, id, 1, finished_in(600)).int_at("budget.remaining") == 4990
+  })
+}
+
 // The tests that use this find each route by themselves.
 fn set_up_customer(name: Str) -> Customer {
   (owner, spare, admin) = (sign_up(name), log_in(name), log_in("admin"))
   expect admin.put("/clusters/aspen", json.encode(sample_cluster())).status() == 200
   new = json.object().put("title", "{name}'s ocean").put("cluster", "aspen").put("size", 1000)
-  expect owner.post("/studies", new.finish()).status() == 201
+  id = owner.post("/studies", new.finish()).text_at("id")
+  for at, failure in ["timed_out", "crashed", "out_of_memory"] {
+    expect report(owner, id, at + 1, json.object().put("outcome", failure).finish()).status() == 200
+  }
+
+  expect report(owner, id, 4, finished_in(30)).status() == 200
 
   Customer {
     people: [owner],

@@ -9,15 +9,19 @@ import ./cluster { Name }
 import ./paging { Paging }
 import ./problem { Problem, TargetEfficiency }
 import ./state { database, SavedStudy, Title }
-import ./study { Study }
+import ./study { Refusal, Study }
 import ./study_view { StudyView, Summary }
-import ./trial { ProblemSize }
+import ./trial { Outcome, ProblemSize }
 
 pub fn add_routes(edit router: http.Router<Text>) {
   router.read("GET /studies", list)
   router.write("POST /studies", open)
   router.read("GET /studies/:id", show)
   router.write("DELETE /studies/:id", delete)
+
+  // allow(mass-assignment): the researcher sets every field of an outcome
+  router.write("PUT /studies/:id/trials/:number/result", report)
+  router.write("POST /studies/:id/finish", finish)
 }
 
 data StudyPage { studies: List<Summary>, next: Text? }
@@ -71,5 +75,45 @@ fn delete(caller: SignedIn<Text>, request: Request, id: Str) -> Response {
     _ = access.study(state, viewer, id)  // This fails unless she has such a study.
     state.studies.remove(viewer.key(id))
     http.empty(204)
+  })
+}
+
+fn report(
+  caller: SignedIn<Text>,
+  request: Request,
+  id: Str,
+  number: Int,
+  outcome: Outcome,
+) -> Response {
+  database.write(request, caller, (state, tx) => {
+    viewer = access.writer_for(tx)
+    var saved = access.study(state, viewer, id)
+    saved.study.report(number, outcome) catch refusal { fail refusal_error(refusal) }
+    state.studies.put(viewer.key(id), Private(tx.user_id, saved))
+    http.json_of(200, study_view.of(id, saved))
+  })
+}
+
+fn refusal_error(refusal: Refusal) -> error.Error {
+  match refusal {
+    :no_such_trial => error.new(404, "that trial isn't waiting for a result", code: "no_such_trial")
+    :already_reported =>
+      error.conflict("that trial already has another result", code: "already_reported")
+    :over_time_limit => error.new(
+      422,
+      "seconds is over the trial's limit, so report it as timed_out",
+      code: "over_time_limit",
+    )
+    :over_memory => error.new(422, "memory_mb is more than one machine has", code: "over_memory")
+  }
+}
+
+fn finish(caller: SignedIn<Text>, request: Request, id: Str) -> Response {
+  database.write(request, caller, (state, tx) => {
+    viewer = access.writer_for(tx)
+    var saved = access.study(state, viewer, id)
+    saved.study.finish()
+    state.studies.put(viewer.key(id), Private(tx.user_id, saved))
+    http.json_of(200, study_view.of(id, saved))
   })
 }

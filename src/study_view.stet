@@ -1,7 +1,11 @@
 // A study as the API shows it.
+import format
 import json { Json }
+import ./planner { Ending }
 import ./state { SavedStudy }
-import ./trial { Proposal }
+import ./study { Conclusion, Recommendation, Study }
+import ./trial { Outcome, Proposal }
+import ./warning { Warning }
 
 pub data StudyView {
   id: Text,
@@ -12,7 +16,10 @@ pub data StudyView {
   smallest_size: Int,
   min_efficiency_percent: Int,
   budget: BudgetView,
+  trials: List<TrialView>,
   next_trial: ProposalView?,
+  ending: EndingView?,
+  recommendation: RecommendationView?,
 }
 
 pub StudyView is Json { writes_null = true }
@@ -29,12 +36,37 @@ pub data ProposalView {
   max_cost: Int,
 }
 
+pub data TrialView { proposal: format.Flat<ProposalView>, result: Outcome, cost: Int }
+pub data EndingView { reason: Ending, message: Text }
+
+pub data RecommendationView {
+  machines: Int,
+  hours: Int,
+  queue: Text,
+  expected_seconds: Int,
+  expected_memory_mb: Int,
+  expected_efficiency_percent: Int,
+  is_extrapolated: Bool,
+  warnings: List<WarningView>,
+}
+
+pub data WarningView { code: Warning, message: Text }
+
 pub fn of(id: Str, saved: SavedStudy) -> StudyView {
   // The budget's rule holds of the numbers that the researcher is sent.
   claim result.budget.remaining
     == saved.study.cluster.trial_budget - saved.study.trials.sum(trial => trial.cost())
   claim if result.next_trial is some(next) {
     next.max_cost == next.machines * next.minutes and next.max_cost <= result.budget.remaining
+  }
+
+  // So does the rule about memory.
+  claim if result.recommendation is some(it) {
+    every trial in saved.study.trials {
+      trial.outcome is not :out_of_memory(_)
+        or trial.proposal.setup.machines != it.machines
+        or trial.proposal.setup.size > result.size
+    }
   }
 
   study = saved.study
@@ -48,8 +80,26 @@ pub fn of(id: Str, saved: SavedStudy) -> StudyView {
     smallest_size: study.problem.smallest_size,
     min_efficiency_percent: study.problem.min_efficiency_percent,
     budget: BudgetView { total, spent, remaining: total - spent },
+    trials: List.filled_by(study.trials.size, at => {
+      trial = study.trials[at]
+      TrialView {
+        proposal: format.Flat(proposal_view(at + 1, trial.proposal)),
+        result: trial.outcome,
+        cost: trial.cost(),
+      }
+    }),
     next_trial: if study.stage is :waiting(proposal) {
       proposal_view(study.trials.size + 1, proposal)
+    } else {
+      none
+    },
+    ending: if study.stage is :ended(reason, conclusion) {
+      ending_view(reason, conclusion)
+    } else {
+      none
+    },
+    recommendation: if study.stage is :ended(_, :recommended(it)) {
+      recommendation_view(study, it)
     } else {
       none
     },
@@ -65,6 +115,43 @@ fn proposal_view(number: Int, proposal: Proposal) -> ProposalView {
     queue: proposal.queue,
     max_cost: proposal.max_cost(),
   }
+}
+
+fn recommendation_view(study: Study, recommendation: Recommendation) -> RecommendationView {
+  claim result.warnings.map(view => view.code) == recommendation.warnings
+
+  Recommendation { request, warnings } = recommendation
+  RecommendationView {
+    machines: request.machines,
+    hours: request.hours,
+    queue: request.queue,
+    expected_seconds: request.forecast.seconds,
+    expected_memory_mb: request.forecast.memory_mb,
+    expected_efficiency_percent: request.efficiency_percent,
+    is_extrapolated: warnings.any(code => code.is_extrapolation()),
+    warnings: warnings.map(code => WarningView {
+      code,
+      message: code.message(study.problem, study.trials),
+    }),
+  }
+}
+
+fn ending_view(reason: Ending, conclusion: Conclusion) -> EndingView {
+  EndingView { reason, message: "{why_it_ended(reason)} {what_it_found(conclusion)}" }
+}
+
+table why_it_ended(reason: Ending) -> Str {
+  :no_useful_trial => "No other trial that the cluster allows would teach enough."
+  :budget_spent    => "What's left of the budget can't pay for a useful trial."
+  :trial_limit     => "The study has reached its limit of trials."
+  :keeps_crashing  => "The program keeps crashing."
+  :stopped_early   => "You ended the study."
+}
+
+table what_it_found(conclusion: Conclusion) -> Str {
+  :recommended(_)   => "A request is recommended."
+  :nothing_finished => "No trial finished, so there's nothing to base a request on."
+  :nothing_fits     => "Extrapolating from the trials, the full problem needs more memory or time than any queue gives."
 }
 
 // A study's line in a list.
