@@ -16,8 +16,13 @@ import ./cluster_routes
 import ./state { admin_role, database, staff_role }
 import ./study_routes
 
-// With the claims in access.stet, this says that a study can only be read for its owner.
-claim never uses private_rows.read_as except [access.viewer_for, access.writer_for]
+// With the claims in access.stet, this says that a study can only be read for its owner, or by
+// the store's rules.
+claim never uses private_rows.read_as except [
+  access.viewer_for,
+  access.writer_for,
+  state.State.rules,
+]
 
 fn add_routes(edit router: http.Router<Text>) {
   accounts.add_routes(edit router)

@@ -233,6 +233,63 @@ test "a study keeps the limits that it began with" with scenarios {
   })
 }
 
+// With `only: []` there are no faults, and just the order of the server's tasks changes.
+test "of two results for one trial at once, one is kept and charged" with scenarios {
+  with_server(() => {
+    add_cluster()
+    ann = sign_up("ann")
+    id = open_study(ann).text_at("id")
+    statuses = simulate(only: [], () => {
+      tasks.map_index(2, i => report(ann, id, 1, finished_in(60 + 60 * i)).status())
+    })
+
+    study = ann.get("/studies/{id}")
+    expect statuses.has(200) and statuses.has(409) and study.int_at("trials.size") == 1
+    expect study.int_at("budget.spent") == if statuses[0] == 200 { 1 } else { 2 }
+  })
+}
+
+test "a result that races with the study's end is counted or refused" with scenarios {
+  with_server(() => {
+    add_cluster()
+    ann = sign_up("ann")
+    id = open_study(ann).text_at("id")
+    statuses = simulate(only: [], () => tasks.map_index(2, i => {
+      reply = if i == 0 {
+        report(ann, id, 1, finished_in(60))
+      } else {
+        ann.post("/studies/{id}/finish", "")
+      }
+
+      reply.status()
+    }))
+
+    study = ann.get("/studies/{id}")
+    expect statuses[1] == 200 and study.text_at("ending.reason") == "stopped_early"
+    expect statuses[0] == if study.int_at("trials.size") == 1 { 200 } else { 404 }
+    expect (study.json_at("recommendation") != "null") == (statuses[0] == 200)
+  })
+}
+
+// This runs many times, each with another fault: a crash, a power loss, a full disk or a failed
+// sync, at each write and sync in turn.
+test "whatever fails, an acknowledged result is kept and a retry isn't charged twice"
+    with scenarios {
+  with_server(() => {
+    add_cluster()
+    ann = sign_up("ann")
+    ids = List.filled_by(2, _ => open_study(ann).text_at("id"))
+    replies = simulate(() => tasks.map_index(2, i => report(ann, ids[i], 1, finished_in(600))))
+
+    for i, id in ids {
+      if replies[i].end is :status(200) { expect ann.get("/studies/{id}").body == replies[i].body }
+
+      retry = report(ann, id, 1, finished_in(600))
+      expect retry.int_at("trials.size") == 1 and retry.int_at("budget.spent") == 10
+    }
+  })
+}
+
 // The tests that use this find each route by themselves.
 fn set_up_customer(name: Str) -> Customer {
   (owner, spare, admin) = (sign_up(name), log_in(name), log_in("admin"))

@@ -46,6 +46,17 @@ pub State is saved_state.Stored {
     kept_only_own = tx.keeps_rule("a researcher can change only her own studies", only_own)
     proved require kept_only_own
 
+    // This would stop a route that saved a stale copy of a study over a newer one.
+    results_stay = studies.all_changes(before.studies, (_, old_row, new_row) => {
+      (some(was), some(now)) = (old_row, new_row) else return true
+      reader = private_rows.read_as(was.owner)
+      was.read(reader) is some(earlier)
+        and now.read(reader) is some(later)
+        and later.study.continues(earlier.study)
+    })
+
+    tx.guard_rule("a study keeps its limits, its problem and its results", results_stay)
+
     count = studies.count_under(tx.user_id)
     tx.guard_rule(
       "a researcher has at most 1,000 studies",

@@ -1,5 +1,6 @@
 // These tests break each rule in `State.rules` on purpose. The routes never do, so nothing else
 // would notice if a rule were weakened or removed.
+import ./trial { Outcome, Stop }
 import ./samples { sample_cluster, sample_problem }
 
 // Returns whether the rules let a member make this edit, starting from a State with one cluster
@@ -14,8 +15,15 @@ fn is_allowed(user_id: Str, role: Int, make_edit: fn(edit State)) -> Bool {
   tx.broken_rule is none
 }
 
-fn saved_study() -> SavedStudy {
-  study = Study(sample_cluster(), sample_problem(1000))
+fn saved_study(
+  outcomes: [Outcome] = [:timed_out],
+  cluster: Cluster = sample_cluster(),
+) -> SavedStudy {
+  var study = Study(cluster, sample_problem(1000))
+  for at, outcome in outcomes {
+    study.report(at + 1, outcome) catch _ { panic("the trial is waiting") }
+  }
+
   SavedStudy { title: "Ocean", cluster_name: "aspen", opened_at: Moment.epoch(), study }
 }
 
@@ -39,6 +47,20 @@ test "a researcher can change only her own studies" {
     0,
     state => state.studies.put(("bo", "1"), Private("ann", saved_study())),
   )
+}
+
+fn may_replace_study(saved: SavedStudy) -> Bool {
+  is_allowed("ann", 0, state => state.studies.put(("ann", "0"), Private("ann", saved)))
+}
+
+test "a study keeps its limits and its results" {
+  expect may_replace_study(saved_study([:timed_out, :timed_out]))
+  expect not may_replace_study(saved_study([]))
+  expect not may_replace_study(saved_study([:crashed(Stop { seconds: 0 })]))
+  expect not may_replace_study(saved_study(cluster: Cluster {
+    ..sample_cluster(),
+    trial_budget: 9000,
+  }))
 }
 
 test "a researcher has at most 1,000 studies" {

@@ -43,6 +43,13 @@ pub fn Study.new(take cluster: Cluster, problem: Problem) -> Study {
 // In machine minutes.
 pub fn Study.spent(self) -> Int { @trials.sum(trial => trial.cost()) }
 
+// Returns whether this is `earlier`, with nothing taken back.
+pub fn Study.continues(self, earlier: Study) -> Bool {
+  @cluster == earlier.cluster
+    and @problem == earlier.problem
+    and @trials.first_items(earlier.trials.size) == earlier.trials
+}
+
 pub type Refusal = no_such_trial | already_reported | over_time_limit | over_memory
 
 // Records the outcome of the trial with this number, counting from 1, and chooses what comes next.
