@@ -2,7 +2,7 @@
 import ./cluster { Cluster, Machines, Name }
 import ./model { Forecast, Model, Percent }
 import ./problem { Problem }
-import ./trial { lacks_memory, outlasts_timeouts, ran_out_of_memory, Setup, Trial }
+import ./trial { lacks_memory, outlasts_earlier_runs, ran_out_of_memory, Setup, Trial }
 
 pub type Hours = Int where 1 <= it <= 8760
 
@@ -26,7 +26,7 @@ pub spec fn Request.is_sound(self, cluster: Cluster, problem: Problem, trials: [
   setup = Setup { machines: @machines, size: problem.size }
   cluster.allows(@queue, @machines, @hours * 60)
     and not ran_out_of_memory(trials, setup)
-    and outlasts_timeouts(trials, setup, @hours * 60)
+    and outlasts_earlier_runs(trials, setup, @hours * 60)
     and @forecast.seconds <= @hours * 3600
     and @forecast.memory_mb <= cluster.memory_mb
 }

@@ -74,6 +74,12 @@ test "it asks for more hours than a run that timed out" {
   expect chosen(sample_problem(2000), trials, cluster) is some(request) and request.hours > 20
 }
 
+test "it asks for as long as a slow run took, even if the others outvote it" {
+  cluster = Cluster { ..sample_cluster(), machine_counts: [16] }
+  trials = runs_on([16]) + [finished(16, 1000, 20 * 3600)]
+  expect chosen(sample_problem(2000), trials, cluster) is some(request) and request.hours >= 20
+}
+
 test "a problem that fits nowhere gets no request" {
   expect chosen(sample_problem(1_000_000), runs_on([1, 8, 64])) is none
   expect chosen(sample_problem(2000), runs_on([1, 8]) + [out_of_memory(256, 2000)]) is none

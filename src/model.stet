@@ -74,7 +74,7 @@ pub fn Model.forecast(self, trials: [Trial], setup: Setup) -> Forecast? {
     minutes_too_few(trials, setup) * 60 < it.seconds <= it.safe_seconds <= beyond_any_cluster
   }
 
-  // The curve only weighs a floor against the measurements, so it can still be under one.
+  // The curve is a compromise between the runs, so it can be under what one of them has shown.
   least_seconds = minutes_too_few(trials, setup) * 60 + 1
   seconds = max(try whole(@time.at(setup)), least_seconds)
   memory_mb = try whole(@memory.at(setup))
@@ -114,6 +114,6 @@ pub fn Model.efficiency(
   base_seconds = max(@time.at(base), F64(minutes_too_few(trials, base) * 60))
   share = base_seconds * F64(baseline) / (F64(seconds) * F64(setup.machines))
 
-  // Rounding, or a timeout on the baseline, can put the share over 1.
+  // Rounding, or a slow run on the baseline, can put the share over 1.
   (share * 100.0).round().to_int_clamped(0, 100)
 }

@@ -4,7 +4,7 @@ import ./candidates { Candidate }
 import ./cluster { Cluster }
 import ./problem { Problem }
 import ./trial {
-  lacks_memory, minutes_too_few, outlasts_timeouts, Proposal, ran_out_of_memory, Trial,
+  lacks_memory, minutes_too_few, outlasts_earlier_runs, Proposal, ran_out_of_memory, Trial,
 }
 
 // Each trial takes a researcher's attention, however little it costs.
@@ -26,7 +26,7 @@ pub spec fn is_sound(
     and cluster.allows(proposal.queue, setup.machines, proposal.minutes)
     and problem.smallest_size <= setup.size <= problem.size
     and not ran_out_of_memory(trials, setup)
-    and outlasts_timeouts(trials, setup, proposal.minutes)
+    and outlasts_earlier_runs(trials, setup, proposal.minutes)
 }
 
 pub fn next_step(cluster: Cluster, problem: Problem, trials: [Trial]) -> Step {

@@ -102,33 +102,33 @@ pub fn ran_out_of_memory(trials: [Trial], setup: Setup) -> Bool {
   })
 }
 
-// Returns a number of minutes that `setup` is known to need more than, which is 0 unless as many
-// machines have timed out on this problem or a smaller one.
+// Returns a number of minutes that `setup` is known to need more than, from the runs of this
+// problem or a smaller one on as many machines. It's 0 if there are none.
 pub fn minutes_too_few(trials: [Trial], setup: Setup) -> Int {
   claim result >= 0
-  claim outlasts_timeouts(trials, setup, result + 1)
+  claim outlasts_earlier_runs(trials, setup, result + 1)
 
   var most = 0
   for trial in trials {
-    tried = trial.setup()
-    if trial.outcome is :timed_out
-        and tried.machines == setup.machines
-        and tried.size <= setup.size {
-      most = max(most, trial.proposal.minutes)
+    if trial.setup().machines != setup.machines or trial.setup().size > setup.size { continue }
+    match trial.outcome {
+      :timed_out => most = max(most, trial.proposal.minutes)
+      :finished(usage) => most = max(most, (usage.seconds - 1) / 60)
+      :out_of_memory(_) | :crashed(_) => {}
     }
   }
 
   most
 }
 
-// For claims: `minutes` is longer than every limit that was too short for `setup`.
-pub spec fn outlasts_timeouts(trials: [Trial], setup: Setup, minutes: Int) -> Bool {
+// For claims: `minutes` is over every limit that was too short for `setup`, and is enough for every
+// run that was no harder.
+pub spec fn outlasts_earlier_runs(trials: [Trial], setup: Setup, minutes: Int) -> Bool {
   every trial in trials {
     tried = trial.proposal
-    if trial.outcome is :timed_out
-        and tried.setup.machines == setup.machines
-        and tried.setup.size <= setup.size {
-      minutes > tried.minutes
+    if tried.setup.machines == setup.machines and tried.setup.size <= setup.size {
+      (trial.outcome is not :timed_out or minutes > tried.minutes)
+        and (trial.outcome is not :finished(usage) or minutes * 60 >= usage.seconds)
     }
   }
 }

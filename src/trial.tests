@@ -42,11 +42,18 @@ test "other failures say nothing about memory" {
 }
 
 test "a timeout is a lower bound for as many machines on as large a problem" {
-  trials = [timed_out(4, 100, 30), timed_out(4, 50, 10), finished(4, 10, 6000)]
+  trials = [timed_out(4, 100, 30), timed_out(4, 50, 10), finished(4, 10, 60)]
   expect minutes_too_few(trials, Setup { machines: 4, size: 200 }) == 30
   expect minutes_too_few(trials, Setup { machines: 4, size: 50 }) == 10
   expect minutes_too_few(trials, Setup { machines: 4, size: 49 }) == 0
   expect minutes_too_few(trials, Setup { machines: 8, size: 200 }) == 0
+}
+
+test "so is the time of a run that finished" {
+  setup = Setup { machines: 4, size: 100 }
+  expect minutes_too_few([finished(4, 100, 600)], setup) == 9
+  expect minutes_too_few([finished(4, 50, 601)], setup) == 10
+  expect minutes_too_few([finished(4, 101, 600), finished(2, 100, 600)], setup) == 0
 }
 
 test "an outcome is read from JSON" {
