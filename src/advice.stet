@@ -37,7 +37,7 @@ pub fn choose(cluster: Cluster, problem: Problem, trials: [Trial], model: Model)
 
   most_tried = trial.most_machines_finished(trials)
   requests(cluster, problem, trials, model)
-    .min_by(request => rank(cluster, problem, request, most_tried))
+    .min_by(request => rank(cluster, problem, trials, request, most_tried))
 }
 
 // Returns the number of machines that `choose` would give, if every number had been tried.
@@ -48,27 +48,39 @@ pub fn ideal_machines(
   model: Model,
 ) -> Machines? {
   all = requests(cluster, problem, trials, model)
-  all.min_by(request => rank(cluster, problem, request, most_tried: request.machines))?.machines
+  all.min_by(
+    request => rank(cluster, problem, trials, request, most_tried: request.machines)
+  )?.machines
 }
 
 // A request may have this many times the machines of any finished trial, before it's a last resort.
 pub const machine_reach = 2
 
-// The lowest rank is the best. A job that dies wastes all that it used, so room to spare comes
+// The lowest rank is the best. A job that dies wastes all that it used, so the risks of that come
 // first. Then more machines are only worth asking for if they're used well, a trial has come near
 // that many, and they save an hour.
 fn rank(
   cluster: Cluster,
   problem: Problem,
+  trials: [Trial],
   request: Request,
   most_tried: Int,
 ) -> (Int, Bool, Int, Int) {
-  risks =
-    [request.has_spare_time(), request.has_spare_memory(cluster)].count(has_room => not has_room)
+  risks = [
+    not request.has_spare_time(),
+    not request.has_spare_memory(cluster),
+    trial.keeps_crashing_on(trials, request.machines),
+  ]
+
   is_justified = request.efficiency_percent >= problem.min_efficiency_percent
     and request.machines <= machine_reach * most_tried
 
-  (risks, not is_justified, if is_justified { request.hours } else { 0 }, request.machines)
+  (
+    risks.count(applies => applies),
+    not is_justified,
+    if is_justified { request.hours } else { 0 },
+    request.machines,
+  )
 }
 
 fn requests(cluster: Cluster, problem: Problem, trials: [Trial], model: Model) -> List<Request> {

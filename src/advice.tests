@@ -1,5 +1,5 @@
 import ./cluster { Queue }
-import ./samples { finished, out_of_memory, sample_cluster, sample_problem, timed_out }
+import ./samples { crashed, finished, out_of_memory, sample_cluster, sample_problem, timed_out }
 
 // Trials of a program that takes 100 seconds for each unit of size, 2% of it serial, and shares 20
 // MB for each. It's 77% efficient on 16 machines, and 62% on 32.
@@ -78,6 +78,13 @@ test "it asks for as long as a slow run took, even if the others outvote it" {
   cluster = Cluster { ..sample_cluster(), machine_counts: [16] }
   trials = runs_on([16]) + [finished(16, 1000, 20 * 3600)]
   expect chosen(sample_problem(2000), trials, cluster) is some(request) and request.hours >= 20
+}
+
+test "it avoids a number of machines that has only crashed" {
+  (problem, crash) = (sample_problem(2000), crashed(16, 100))
+  expect chosen(problem, runs_on([1, 8, 64]) + [crash])?.machines == 16
+  expect chosen(problem, runs_on([1, 8, 64]) + [crash, crash])?.machines == 8
+  expect chosen(problem, runs_on([1, 16, 64]) + [crash, crash])?.machines == 16
 }
 
 test "a problem that fits nowhere gets no request" {

@@ -70,7 +70,8 @@ fn propose(
   if not cluster.machine_counts.has(setup.machines)
       or not (problem.smallest_size <= setup.size <= problem.size)
       or lacks_memory(trials, setup)
-      or crashes >= 2 {
+      or crashes >= 2
+      or trial.keeps_crashing_on(trials, setup.machines) {
     return :ruled_out
   }
 

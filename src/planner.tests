@@ -1,6 +1,6 @@
-import ./cluster { Machines, Minutes, Queue }
-import ./samples { out_of_memory, ran, sample_cluster, sample_problem, timed_out }
-import ./trial { ProblemSize, Setup, Stop }
+import ./cluster { Queue }
+import ./samples { crashed, out_of_memory, sample_cluster, sample_problem, timed_out }
+import ./trial { Setup }
 
 // Returns the next trial's machines, size and minutes.
 fn next(trials: [Trial], cluster: Cluster = sample_cluster()) -> (Int, Int, Int)? {
@@ -12,10 +12,6 @@ fn problem() -> Problem { Problem { ..sample_problem(1_024_000), smallest_size: 
 
 fn with_budget(trial_budget: cluster.Budget) -> Cluster {
   Cluster { ..sample_cluster(), trial_budget }
-}
-
-fn crashed(machines: Machines, size: ProblemSize) -> Trial {
-  ran(machines, size, 10, :crashed(Stop { seconds: 0 }))
 }
 
 test "the first trial is a small problem on the fewest machines" {
@@ -52,6 +48,7 @@ test "a setup that crashes is tried once more, and four crashes in a row end the
   (one, two) = (crashed(1, 1000), crashed(2, 1000))
   expect next([one]) == (1, 1000, 30)
   expect next([one, one]) == (2, 1000, 30)
+  expect next([crashed(1, 500), one]) == (2, 1000, 30)
   expect next_step(sample_cluster(), problem(), [one, one, two, two]) == :end(:keeps_crashing)
 }
 

@@ -40,6 +40,10 @@ pub fn timed_out(machines: Machines, size: ProblemSize, minutes: Minutes) -> Tri
   ran(machines, size, minutes, :timed_out)
 }
 
+pub fn crashed(machines: Machines, size: ProblemSize) -> Trial {
+  ran(machines, size, 10, :crashed(Stop { seconds: 0 }))
+}
+
 pub fn out_of_memory(machines: Machines, size: ProblemSize) -> Trial {
   ran(machines, size, 10, :out_of_memory(Stop { seconds: 5 }))
 }

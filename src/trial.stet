@@ -67,6 +67,13 @@ pub fn most_machines_finished(trials: [Trial]) -> Int {
   finished_setups(trials).map(setup => setup.machines).max() else 0
 }
 
+// One crash may be a bad machine. Two, with no run that finished, suggest that the program can't
+// use this number of machines.
+pub fn keeps_crashing_on(trials: [Trial], machines: Machines) -> Bool {
+  trials.count(trial => trial.setup().machines == machines and trial.outcome is :crashed(_)) >= 2
+    and not trials.any(trial => trial.setup().machines == machines and trial.is_finished())
+}
+
 // Returns whether a trial has shown that `setup` lacks memory.
 //
 // Fewer machines usually each hold more of the problem, so a failure rules them out too. But if

@@ -16,6 +16,7 @@ pub type Warning =
   | low_efficiency
   | tight_time
   | tight_memory
+  | crashed_in_trials
 
 pub fn Warning.is_extrapolation(self) -> Bool {
   self is :larger_problem | :more_machines | :fewer_machines | :untried_baseline
@@ -52,6 +53,7 @@ pub fn warnings(
   if request.efficiency_percent < problem.min_efficiency_percent { found.push(:low_efficiency) }
   if not request.has_spare_time() { found.push(:tight_time) }
   if not request.has_spare_memory(cluster) { found.push(:tight_memory) }
+  if trial.keeps_crashing_on(trials, setup.machines) { found.push(:crashed_in_trials) }
   found
 }
 
@@ -119,5 +121,6 @@ pub fn Warning.message(self, problem: Problem, trials: [Trial]) -> Text {
     :tight_time =>
       "The queue's time limit leaves less time to spare than the model's doubt calls for."
     :tight_memory => "The machines have less memory to spare than the model's doubt calls for."
+    :crashed_in_trials => "Trials on this number of machines crashed, and none finished."
   }
 }

@@ -1,6 +1,6 @@
 import ./cluster { Machines }
 import ./model { Forecast }
-import ./samples { finished, sample_cluster, sample_problem, timed_out }
+import ./samples { crashed, finished, sample_cluster, sample_problem, timed_out }
 import ./trial { ProblemSize }
 
 // Runs of a program that shares a second for each unit of size.
@@ -53,6 +53,10 @@ test "it says when the request is inefficient or has little to spare" {
   request.forecast.safe_seconds = 3601
   request.forecast.safe_memory_mb = 64_001
   expect warned(runs(), 3200, request) == [:low_efficiency, :tight_time, :tight_memory]
+}
+
+test "it says when trials on those machines have only crashed" {
+  expect warned(runs() + [crashed(8, 100), crashed(8, 100)], 3200, roomy(8)) == [:crashed_in_trials]
 }
 
 test "the warning about size says how far it reaches" {
