@@ -13,7 +13,7 @@ pub type Amount = Int where it >= 1
 pub data Point { setup: Setup, value: Amount }
 
 pub type Curve {
-  pub readonly exponent: F64,
+  exponent: F64,
   unit: F64,         // The largest size measured. Sizes are divided by it.
   ceilings: Vector,  // The most that each coefficient could be, if its term were the only one.
   weights: Vector,   // Each coefficient, as a share of its ceiling.

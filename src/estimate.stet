@@ -41,7 +41,6 @@ pub fn Estimate.new(measured: [Point], floors: [Point]) -> Estimate {
 }
 
 pub fn Estimate.at(self, setup: Setup) -> F64 { @curve.at(setup) }
-pub fn Estimate.exponent(self) -> F64 { @curve.exponent }
 
 // Returns the standard deviation of the logarithm of `at(setup)`, so 0.1 is about 10%.
 pub fn Estimate.doubt(self, setup: Setup) -> F64 {

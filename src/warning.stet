@@ -113,8 +113,8 @@ pub fn Warning.message(self, problem: Problem, trials: [Trial]) -> Text {
     :fewer_machines => "No comparable trial finished on this few machines."
     :untried_baseline =>
       "Efficiency is relative to the cluster's smallest job, on which no trial finished."
-    :rests_on_timeout => "A trial timed out later than predicted. That's only a lower bound, so the job may take longer."
-    :poor_fit => "The scaling model misses the trials by over 15%."
+    :rests_on_timeout => "A trial that timed out was slower than predicted, by an unknown amount."
+    :poor_fit => "The scaling model typically misses the trials by over 15%."
     :uncertain_time => "The trials leave the time uncertain by more than a factor of two."
     :low_efficiency =>
       "No setup that safely fits reaches {problem.min_efficiency_percent}% efficiency."
