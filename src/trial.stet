@@ -45,11 +45,13 @@ pub fn Trial.cost(self) -> Int {
   claim 0 <= result <= @proposal.max_cost()
 
   // Each machine pays for every minute that it began, and for no other.
-  claim if @outcome.seconds() is some(seconds) {
-    result == @proposal.setup.machines * ((seconds + 59) / 60)
-  } else {
-    result == @proposal.setup.machines * @proposal.minutes
-  }
+  claim result
+    == @proposal.setup.machines * match @outcome {
+      :finished(usage) => (usage.seconds + 59) / 60
+      :out_of_memory(Stop { seconds: some(lasted) }) | :crashed(Stop { seconds: some(lasted) }) =>
+        (lasted + 59) / 60
+      else => @proposal.minutes
+    }
 
   seconds = @outcome.seconds() else return @proposal.max_cost()
   @proposal.setup.machines * seconds.ceil_div(60)
