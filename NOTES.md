@@ -20,3 +20,30 @@
 5. Whatever I'm told to request, the queue allows.
 6. If my recommendation goes beyond the trials that finished, it says so.
 7. Only I can see or change my studies, and only support staff can change a cluster.
+
+## Other rules that a user would notice
+- A study keeps the cluster's limits and budget from when it was opened, even if staff change or
+  remove the cluster. Staff can't see studies.
+- A result is final. Another one for the same trial gets 409. One that's over the trial's time limit
+  or a machine's memory gets 422.
+- Ending a study early withdraws its waiting trial, which isn't charged and can't be reported.
+- A study ends after 20 trials, after 4 crashes in a row, or when no useful trial is allowed or can
+  be paid for. It needn't spend its budget.
+- Once a trial has finished, later ones are expected to take at most two hours, or twice the quickest
+  so far if that's more. A trial may be the full problem, if that's cheap enough.
+- Running out of memory also rules out fewer machines on that size or more. But if fewer machines
+  have finished as large a problem, it rules out more machines instead.
+- A setup that crashed twice isn't proposed again. Nor is a number of machines that crashed twice and
+  never finished, which is only recommended as a last resort.
+- Efficiency is relative to the cluster's smallest machine count, on the full problem.
+- A request is in whole hours, so a queue of under an hour is only used for trials. It has 15% to 100%
+  more time than expected, and 5% to 100% more memory, by the model's doubt. If no setup has that
+  much room, it's given with a warning.
+- Of the setups that reach the researcher's efficiency, and have at most twice the machines of a
+  finished trial, the request is the one with the fewest hours, and then the fewest machines. If there
+  are none, it's the fewest machines that fit.
+- A job goes to the queue with the shortest time limit that takes it.
+- A cluster's or a queue's name is 1 to 64 lower-case letters, digits, hyphens or underscores. Any
+  other name in a path gets 404.
+- A cluster has at most 200 machine counts and 50 queues, and a queue has to take each count. A member
+  has at most 1,000 studies. Anyone who can reach the service may sign up.
