@@ -4,7 +4,6 @@
 //       + serial * size^exponent           what they can't divide, or each have a copy of
 //       + fixed                            starting up
 //       + messages * log2(machines)        keeping the machines in step
-import arrays
 import ./least_squares { dot, Row, unknowns, Vector }
 import ./trial { Setup }
 
@@ -60,7 +59,7 @@ pub fn Curve.sensitivity(self, setup: Setup) -> [F64; parameters] {
   (terms, value) = (@terms(setup), @at(setup))
   growing = terms[0] * @weights[0] + terms[1] * @weights[1]
   by_exponent = growing * (F64(setup.size) / @unit).ln()
-  arrays.map([terms[0], terms[1], terms[2], terms[3], by_exponent], slope => slope / value)
+  [terms[0] / value, terms[1] / value, terms[2] / value, terms[3] / value, by_exponent / value]
 }
 
 // Returns each term's value if its weight were 1.
@@ -131,7 +130,9 @@ fn with_exponent(measured: [Point], floors: [Point], exponent: F64) -> Curve {
 fn Curve.row(self, point: Point, firmness: F64) -> Row {
   value = F64(point.value)
   noise = noise_of(value) * value / firmness
-  Row { factors: arrays.map(@terms(point.setup), term => term / noise), target: value / noise }
+  var factors = @terms(point.setup)
+  for edit factor in factors { factor /= noise }
+  Row { factors, target: value / noise }
 }
 
 // As a share of the value. It was rounded to a whole number, which matters for a small one.

@@ -2,7 +2,6 @@
 //
 // Each measurement narrows the covariance of the curve's parameters, as in a Kalman filter. The
 // same step says how much a trial would teach before it's run.
-import arrays
 import ./curve { Curve, parameters, Point }
 import ./trial { Setup }
 
@@ -68,7 +67,9 @@ fn Estimate.narrow_by(edit self, setup: Setup) {
 }
 
 fn Estimate.apply(self, direction: Direction) -> Direction {
-  arrays.map(@covariance, row => dot(row, direction))
+  var product = [0.0; parameters]
+  for i, row in @covariance { product[i] = dot(row, direction) }
+  product
 }
 
 fn dot(a: Direction, b: Direction) -> F64 {

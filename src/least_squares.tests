@@ -1,5 +1,3 @@
-import arrays
-
 // The row `weights[0] + weights[1] * x = y`.
 fn point(x: F64, y: F64) -> Row { Row { factors: [1.0, x, 0.0, 0.0], target: y } }
 
@@ -32,7 +30,9 @@ type Digit = Int where 0 <= it <= 9
 data Sample { factors: [Digit; unknowns], target: Digit, is_floor: Bool }
 
 fn Sample.row(self) -> Row {
-  Row { factors: arrays.map(@factors, digit => F64(digit)), target: F64(@target) }
+  var factors = [0.0; unknowns]
+  for i, digit in @factors { factors[i] = F64(digit) }
+  Row { factors, target: F64(@target) }
 }
 
 // The loss is convex, so weights are the best if its slope is 0 along each one that's positive, and
