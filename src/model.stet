@@ -86,13 +86,19 @@ pub fn Model.forecast(self, trials: [Trial], setup: Setup) -> Forecast? {
   }
 }
 
-pub const beyond_any_cluster = 1_000_000_000_000
+const beyond_any_cluster = 1_000_000_000_000
 
-fn whole(amount: F64) -> Int? { amount.round().to_int(1, beyond_any_cluster) }
+fn whole(amount: F64) -> Int? {
+  claim if result is some(number) { 1 <= number <= beyond_any_cluster }
+
+  amount.round().to_int(1, beyond_any_cluster)
+}
 
 // Allows for two standard deviations. The margin stops at double, since past that a warning serves
 // the researcher better than a request that's mostly waste.
 fn with_margin(amount: Int, doubt: F64, least_factor: F64) -> Int? {
+  claim if result is some(safe) { amount <= safe <= max(amount, beyond_any_cluster) }
+
   factor = (2.0 * doubt).exp().clamp(least_factor, 2.0)
   max(try whole(F64(amount) * factor), amount)
 }
