@@ -40,6 +40,11 @@ pub fn fit(measured: [Point], floors: [Point]) -> Curve {
   // Floors that the measurements already clear have no effect at all.
   claim if best_curve(measured, []).clears(floors) { identical(result, best_curve(measured, [])) }
 
+  // Otherwise they're all used, and still as floors.
+  claim if not best_curve(measured, []).clears(floors) {
+    identical(result, best_curve(measured, floors))
+  }
+
   plain = best_curve(measured, [])
   if plain.clears(floors) { plain } else { best_curve(measured, floors) }
 }
@@ -48,6 +53,8 @@ pub fn fit(measured: [Point], floors: [Point]) -> Curve {
 pub fn Curve.at(self, setup: Setup) -> F64 { max(dot(@terms(setup), @weights), 1.0) }
 
 pub fn Curve.clears(self, floors: [Point]) -> Bool {
+  claim result == every floor in floors { @at(floor.setup) >= F64(floor.value) }
+
   floors.all(floor => @at(floor.setup) >= F64(floor.value))
 }
 
@@ -76,6 +83,12 @@ fn Curve.terms(self, setup: Setup) -> Vector {
 
 // Searches for the exponent in even steps, and then closes in on the best of them.
 fn best_curve(measured: [Point], floors: [Point]) -> Curve {
+  // The solver always gets a bound for each floor, and equations only for the measurements and the
+  // penalties.
+  claim before least_squares.solve(equations, bounds) {
+    equations.size == measured.size + unknowns and bounds.size == floors.size
+  }
+
   var best = with_exponent(measured, floors, min_exponent), step = 0.25, next = min_exponent + 0.25
   while next <= max_exponent {
     tried = with_exponent(measured, floors, next)

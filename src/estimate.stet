@@ -19,8 +19,14 @@ const first_variance = 0.25
 // Floors move the curve, but they aren't measurements, so they make it no surer.
 pub fn Estimate.new(measured: [Point], floors: [Point]) -> Estimate {
   require not measured.is_empty()
+  claim identical(result, around(curve.fit(measured, floors), measured))
 
-  fitted = curve.fit(measured, floors)
+  around(curve.fit(measured, floors), measured)
+}
+
+fn around(fitted: Curve, measured: [Point]) -> Estimate {
+  claim identical(result.curve, fitted)
+
   var squares = 0.0
   for point in measured {
     // A miss of half a unit is only rounding.

@@ -16,6 +16,25 @@ data Evidence { measured: List<Point> = [], floors: List<Point> = [] }
 
 // Returns none until a trial has finished.
 pub fn fit(cluster: Cluster, trials: [Trial]) -> Model? {
+  claim (result is not none) == trials.any(trial => trial.is_finished())
+
+  // Each curve is given its own measurements as measurements, and its own floors as floors.
+  claim if result is some(model) {
+    time = evidence_of_time(trials)
+    identical(model.time, Estimate(time.measured, time.floors))
+      and model.rests_on_timeout == not curve.fit(time.measured, []).clears(time.floors)
+  }
+
+  // So unless a timeout outlasted the finished runs' curve, it's as if there had been none.
+  claim if result is some(model) and not model.rests_on_timeout {
+    identical(model.time, Estimate(evidence_of_time(trials).measured, []))
+  }
+
+  claim if result is some(model) {
+    memory = evidence_of_memory(cluster, trials)
+    identical(model.memory, Estimate(memory.measured, memory.floors))
+  }
+
   times = evidence_of_time(trials)
   if times.measured.is_empty() { return none }
 
@@ -38,6 +57,10 @@ fn evidence_of_time(trials: [Trial]) -> Evidence {
     }
   }
 
+  // Every run that finished is one, and every timeout is a floor at its own limit. Nothing else is.
+  claim result.measured == trials.filter_map(trial => measured_time(trial))
+  claim result.floors == trials.filter_map(trial => floor_of_time(trial))
+
   var evidence = Evidence {}
   for trial in trials {
     setup = trial.setup()
@@ -52,6 +75,11 @@ fn evidence_of_time(trials: [Trial]) -> Evidence {
 }
 
 fn evidence_of_memory(cluster: Cluster, trials: [Trial]) -> Evidence {
+  // Every run that finished is a measurement, and every one that ran out of memory is a floor at a
+  // whole machine's. Nothing else is.
+  claim result.measured == trials.filter_map(trial => measured_memory(trial))
+  claim result.floors == trials.filter_map(trial => floor_of_memory(cluster, trial))
+
   var evidence = Evidence {}
   for trial in trials {
     setup = trial.setup()
@@ -63,6 +91,26 @@ fn evidence_of_memory(cluster: Cluster, trials: [Trial]) -> Evidence {
   }
 
   evidence
+}
+
+spec fn measured_time(trial: Trial) -> Point? {
+  :finished(usage) = trial.outcome else return none
+  Point { setup: trial.proposal.setup, value: usage.seconds }
+}
+
+spec fn floor_of_time(trial: Trial) -> Point? {
+  if trial.outcome is not :timed_out { return none }
+  Point { setup: trial.proposal.setup, value: 60 * trial.proposal.minutes }
+}
+
+spec fn measured_memory(trial: Trial) -> Point? {
+  :finished(usage) = trial.outcome else return none
+  Point { setup: trial.proposal.setup, value: usage.memory_mb }
+}
+
+spec fn floor_of_memory(cluster: Cluster, trial: Trial) -> Point? {
+  if trial.outcome is not :out_of_memory(_) { return none }
+  Point { setup: trial.proposal.setup, value: cluster.memory_mb }
 }
 
 // A run takes whole seconds and megabytes. The `safe` values leave room for the model's doubt.

@@ -68,3 +68,18 @@ test "a setup that would take ages has no forecast" {
   model = fit(sample_cluster(), runs()) else panic("a trial has finished")
   expect model.forecast(runs(), Setup { machines: 1, size: 1_000_000_000_000_000 }) is none
 }
+
+test "a timeout says nothing about memory" {
+  trials = runs() + [timed_out(8, 1600, 120)]
+  expect forecast(trials, target).memory_mb == forecast(runs(), target).memory_mb
+}
+
+test "a longer timeout never lowers the forecast of its own setup" {
+  setup = Setup { machines: each(1, 8, 64), size: each(20, 400, 1600) }
+  var earlier = forecast(runs(), setup).seconds
+  for minutes in [1, 2, 10, 60, 300, 2880] {
+    seconds = forecast(runs() + [timed_out(setup.machines, setup.size, minutes)], setup).seconds
+    expect seconds >= earlier and seconds > minutes * 60
+    earlier = seconds
+  }
+}
