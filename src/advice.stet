@@ -2,7 +2,9 @@
 import ./cluster { Cluster, Machines, Name }
 import ./model { Forecast, Model, Percent }
 import ./problem { Problem }
-import ./trial { lacks_memory, outlasts_earlier_runs, ran_out_of_memory, Setup, Trial }
+import ./trial {
+  is_ruled_out_by_memory, lacks_memory, outlasts_earlier_runs, ran_out_of_memory, Setup, Trial,
+}
 
 pub type Hours = Int where 1 <= it <= 8760
 
@@ -34,6 +36,9 @@ pub spec fn Request.is_sound(self, cluster: Cluster, problem: Problem, trials: [
 // Returns none if the full problem isn't expected to fit on any number of machines.
 pub fn choose(cluster: Cluster, problem: Problem, trials: [Trial], model: Model) -> Request? {
   claim if result is some(request) { request.is_sound(cluster, problem, trials) }
+  claim if result is some(request) {
+    not is_ruled_out_by_memory(trials, Setup { machines: request.machines, size: problem.size })
+  }
 
   most_tried = trial.most_machines_finished(trials)
   requests(cluster, problem, trials, model)

@@ -68,6 +68,13 @@ test "it never repeats a setup that ran out of memory, whatever the model expect
   }
 }
 
+test "nor more machines, if it was adding them that took the memory" {
+  eager = Problem { ..sample_problem(2000), min_efficiency_percent: 40 }
+  trials = runs_on([1, 8, 64])
+  expect chosen(eager, trials) is some(request) and request.machines > 16
+  expect chosen(eager, trials + [out_of_memory(16, 16)])?.machines == 8
+}
+
 test "it asks for more hours than a run that timed out" {
   cluster = Cluster { ..sample_cluster(), machine_counts: [16] }
   trials = runs_on([16]) + [timed_out(16, 2000, 1200)]

@@ -4,7 +4,8 @@ import ./candidates { Candidate }
 import ./cluster { Cluster }
 import ./problem { Problem }
 import ./trial {
-  lacks_memory, minutes_too_few, outlasts_earlier_runs, Proposal, ran_out_of_memory, Trial,
+  is_ruled_out_by_memory, lacks_memory, minutes_too_few, outlasts_earlier_runs, Proposal,
+  ran_out_of_memory, Trial,
 }
 
 // Each trial takes a researcher's attention, however little it costs.
@@ -33,6 +34,8 @@ pub fn next_step(cluster: Cluster, problem: Problem, trials: [Trial]) -> Step {
   claim if result is :run(proposal) {
     is_sound(proposal, cluster, problem, trials) and trials.size < max_trials
   }
+
+  claim if result is :run(proposal) { not is_ruled_out_by_memory(trials, proposal.setup) }
 
   if trials.size >= max_trials { return :end(:trial_limit) }
   if trials.last_items(max_crashes_in_a_row).count(trial => trial.outcome is :crashed(_))

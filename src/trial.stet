@@ -83,6 +83,7 @@ pub fn keeps_crashing_on(trials: [Trial], machines: Machines) -> Bool {
 // as with a buffer for each peer, and the failure rules out more machines instead.
 pub fn lacks_memory(trials: [Trial], setup: Setup) -> Bool {
   claim if ran_out_of_memory(trials, setup) { result }
+  claim result == is_ruled_out_by_memory(trials, setup)
 
   trials.any(trial => {
     failed = trial.setup()
@@ -109,6 +110,25 @@ pub fn ran_out_of_memory(trials: [Trial], setup: Setup) -> Bool {
       and trial.proposal.setup.machines == setup.machines
       and trial.proposal.setup.size <= setup.size
   })
+}
+
+// The wider rule in NOTES.md, for claims. On its size or more, a run that lacked memory rules out
+// its own machines, and either fewer or more.
+pub spec fn is_ruled_out_by_memory(trials: [Trial], setup: Setup) -> Bool {
+  any trial in trials {
+    failed = trial.proposal.setup
+    trial.outcome is :out_of_memory(_)
+      and failed.size <= setup.size
+      and (setup.machines == failed.machines
+        or (setup.machines > failed.machines) == has_finished_on_fewer(trials, failed))
+  }
+}
+
+spec fn has_finished_on_fewer(trials: [Trial], setup: Setup) -> Bool {
+  any trial in trials {
+    tried = trial.proposal.setup
+    trial.outcome is :finished(_) and tried.machines < setup.machines and tried.size >= setup.size
+  }
 }
 
 // Returns a number of minutes that `setup` is known to need more than, from the runs of this
