@@ -60,6 +60,8 @@ pub fn Cluster.mistake(self) -> error.Sentence? {
 }
 
 pub fn Cluster.fewest_machines(self) -> Machines {
+  claim @machine_counts.has(result) and every machines in @machine_counts { result <= machines }
+
   @machine_counts.min() else panic("a cluster has at least one machine count")
 }
 

@@ -187,6 +187,19 @@ test "a study goes from its first trial to a recommendation" with scenarios {
   })
 }
 
+test "a request isn't called extrapolated once its own setup has finished" with scenarios {
+  with_server(() => {
+    add_cluster()
+    ann = sign_up("ann")
+    whole = `{"title":"Pond","cluster":"aspen","size":50,"smallest_size":50}`
+    id = ann.post("/studies", whole).text_at("id")
+    expect report(ann, id, 1, finished_in(600)).status() == 200
+    expect ann.post("/studies/{id}/finish", "").json_at("recommendation")
+      == `{"machines":1,"hours":1,"queue":"normal","expected_seconds":600,"expected_memory_mb":500,`
+        + `"expected_efficiency_percent":100,"is_extrapolated":false,"warnings":[]}`
+  })
+}
+
 test "a report that can't be right is refused, and costs nothing" with scenarios {
   with_server(() => {
     add_cluster()

@@ -72,8 +72,19 @@ pub fn most_machines_finished(trials: [Trial]) -> Int {
 // One crash may be a bad machine. Two, with no run that finished, suggest that the program can't
 // use this number of machines.
 pub fn keeps_crashing_on(trials: [Trial], machines: Machines) -> Bool {
+  claim result == has_only_crashed_on(trials, machines)
+
   trials.count(trial => trial.setup().machines == machines and trial.outcome is :crashed(_)) >= 2
     and not trials.any(trial => trial.setup().machines == machines and trial.is_finished())
+}
+
+// For claims: at least two runs on this many machines crashed, and none finished.
+pub spec fn has_only_crashed_on(trials: [Trial], machines: Int) -> Bool {
+  trials.count(trial => trial.proposal.setup.machines == machines and trial.outcome is :crashed(_))
+      > 1
+    and every trial in trials {
+      trial.proposal.setup.machines != machines or trial.outcome is not :finished(_)
+    }
 }
 
 // Returns whether a trial has shown that `setup` lacks memory.

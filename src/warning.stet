@@ -34,9 +34,13 @@ pub fn warnings(
     size: problem.size,
   })
 
-  // It doesn't cry wolf about the problem's size.
-  claim if has_finished(trials, size: problem.size, fewest: 1, most: Int.max_value()) {
-    not result.has(:larger_problem)
+  // A request is called extrapolated exactly when the finished trials don't cover it.
+  claim result.any(code => code.is_extrapolation())
+    == not is_covered(cluster, problem, trials, request.machines)
+
+  // Each warning is given when it applies, and only then.
+  claim every code: Warning {
+    result.has(code) == code.applies(cluster, problem, trials, model, request)
   }
 
   setup = Setup { machines: request.machines, size: problem.size }
@@ -99,6 +103,56 @@ pub spec fn admits_extrapolation(given: [Warning], trials: [Trial], setup: Setup
   (has_size or given.has(:larger_problem))
     and (has_as_many or given.has(:more_machines))
     and (has_as_few or given.has(:fewer_machines))
+}
+
+spec fn vouches_for(trial: Trial, size: Int) -> Bool {
+  trial.outcome is :finished(_) and trial.proposal.setup.size >= size
+}
+
+// The full problem has finished on these machines, or on both fewer and more. And unless they're
+// the cluster's smallest job, which efficiency is relative to, some trial has finished on that too.
+spec fn is_covered(cluster: Cluster, problem: Problem, trials: [Trial], machines: Int) -> Bool {
+  baseline = cluster.fewest_machines()
+  trials.any(
+    trial => vouches_for(trial, problem.size) and trial.proposal.setup.machines <= machines
+  )
+    and trials.any(
+      trial => vouches_for(trial, problem.size) and trial.proposal.setup.machines >= machines
+    )
+    and (machines == baseline
+      or trials.any(trial => vouches_for(trial, 1) and trial.proposal.setup.machines == baseline))
+}
+
+spec fn Warning.applies(
+  self,
+  cluster: Cluster,
+  problem: Problem,
+  trials: [Trial],
+  model: Model,
+  request: Request,
+) -> Bool {
+  (machines, baseline) = (request.machines, cluster.fewest_machines())
+  has_run_in_full = trials.any(trial => vouches_for(trial, problem.size))
+  comparable = if has_run_in_full { problem.size } else { 1 }
+  match self {
+    :larger_problem => not has_run_in_full
+    :more_machines => every trial in trials {
+      if vouches_for(trial, comparable) { trial.proposal.setup.machines < machines }
+    }
+    :fewer_machines => every trial in trials {
+      if vouches_for(trial, comparable) { trial.proposal.setup.machines > machines }
+    }
+    :untried_baseline => machines != baseline and every trial in trials {
+      if vouches_for(trial, 1) { trial.proposal.setup.machines != baseline }
+    }
+    :rests_on_timeout => model.rests_on_timeout
+    :poor_fit => max(model.time.scatter, model.memory.scatter) > 0.15
+    :uncertain_time => model.time.doubt(Setup { machines, size: problem.size }) > 0.35
+    :low_efficiency => request.efficiency_percent < problem.min_efficiency_percent
+    :tight_time => request.forecast.safe_seconds > request.hours * 3600
+    :tight_memory => request.forecast.safe_memory_mb > cluster.memory_mb
+    :crashed_in_trials => trial.has_only_crashed_on(trials, machines)
+  }
 }
 
 pub fn Warning.message(self, problem: Problem, trials: [Trial]) -> Text {

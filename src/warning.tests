@@ -36,6 +36,17 @@ test "each way of going beyond the finished runs has its own warning" {
   expect warned(runs()[2..], 3200, roomy(8)) == [:untried_baseline]
 }
 
+test "only going beyond the finished runs counts as extrapolation" {
+  expect Warning.all.filter(code => code.is_extrapolation())
+    == [:larger_problem, :more_machines, :fewer_machines, :untried_baseline]
+}
+
+test "once the full problem has finished, smaller runs don't vouch for other machines" {
+  trials = runs() + [finished(64, 3199, 50)]
+  expect warned(trials, 3200, roomy(64)) == [:more_machines]
+  expect warned(trials, 3200, roomy(1)) == [:fewer_machines]
+}
+
 test "a run that timed out doesn't vouch for its setup" {
   trials = runs() + [timed_out(17, 3201, 1)]
   expect warned(trials, 3201, roomy(17)) == [:larger_problem, :more_machines]
