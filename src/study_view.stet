@@ -69,6 +69,45 @@ pub fn of(id: Str, saved: SavedStudy) -> StudyView {
     }
   }
 
+  // She's sent the trial that's waiting and the request that was chosen, so Study's claims hold of
+  // them. Each is sent exactly when there is one.
+  claim match saved.study.stage {
+    :waiting(proposal) =>
+      result.next_trial is some(next) and next.shows(saved.study.trials.size + 1, proposal)
+    :ended(_, _) => result.next_trial is none
+  }
+
+  claim match saved.study.stage {
+    :ended(_, :recommended(chosen)) => result.recommendation is some(it) and it.shows(chosen)
+    else => result.recommendation is none
+  }
+
+  claim match saved.study.stage {
+    :waiting(_) => result.ending is none
+    :ended(reason, _) => result.ending is some(ending) and ending.reason == reason
+  }
+
+  // A queue takes whatever she's told to submit.
+  claim if result.next_trial is some(next) {
+    saved.study.cluster.allows(next.queue, next.machines, next.minutes)
+  }
+
+  claim if result.recommendation is some(it) {
+    saved.study.cluster.allows(it.queue, it.machines, it.hours * 60)
+  }
+
+  // Every result is shown as she reported it, with its charge.
+  claim result.trials.size == saved.study.trials.size
+  claim every at, trial in saved.study.trials {
+    shown = result.trials[at]
+    shown.proposal.value.shows(at + 1, trial.proposal)
+      and shown.result == trial.outcome
+      and shown.cost == trial.cost()
+  }
+
+  claim result.budget.total == saved.study.cluster.trial_budget
+    and result.budget.spent + result.budget.remaining == result.budget.total
+
   study = saved.study
   (total, spent) = (study.cluster.trial_budget, study.spent())
   StudyView {
@@ -106,6 +145,27 @@ pub fn of(id: Str, saved: SavedStudy) -> StudyView {
   }
 }
 
+spec fn ProposalView.shows(self, number: Int, proposal: Proposal) -> Bool {
+  @number == number
+    and @machines == proposal.setup.machines
+    and @size == proposal.setup.size
+    and @minutes == proposal.minutes
+    and @queue == proposal.queue
+    and @max_cost == @machines * @minutes
+}
+
+spec fn RecommendationView.shows(self, chosen: Recommendation) -> Bool {
+  request = chosen.request
+  @machines == request.machines
+    and @hours == request.hours
+    and @queue == request.queue
+    and @expected_seconds == request.forecast.seconds
+    and @expected_memory_mb == request.forecast.memory_mb
+    and @expected_efficiency_percent == request.efficiency_percent
+    and @warnings.map(view => view.code) == chosen.warnings
+    and @is_extrapolated == chosen.warnings.any(code => code.is_extrapolation())
+}
+
 fn proposal_view(number: Int, proposal: Proposal) -> ProposalView {
   ProposalView {
     number,
@@ -118,7 +178,7 @@ fn proposal_view(number: Int, proposal: Proposal) -> ProposalView {
 }
 
 fn recommendation_view(study: Study, recommendation: Recommendation) -> RecommendationView {
-  claim result.warnings.map(view => view.code) == recommendation.warnings
+  claim result.shows(recommendation)
 
   Recommendation { request, warnings } = recommendation
   RecommendationView {
