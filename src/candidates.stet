@@ -15,6 +15,17 @@ pub fn best_first(
   trials: [Trial],
   remaining: Int,
 ) -> List<Candidate> {
+  // At first, any number of machines will do, for as little as a minute.
+  claim if trials.is_empty() {
+    every machines in cluster.machine_counts {
+      any candidate in result {
+        candidate.setup.machines == machines
+          and problem.smallest_size <= candidate.setup.size <= problem.size
+          and candidate.least_minutes <= 1
+      }
+    }
+  }
+
   fitted = model.fit(cluster, trials) else return first_runs(cluster, problem, trials)
   informative_runs(cluster, problem, trials, fitted, remaining)
 }

@@ -42,6 +42,8 @@ pub Cluster is Json
 
 // Returns what staff have to correct before the cluster can be used.
 pub fn Cluster.mistake(self) -> error.Sentence? {
+  claim if result is none { @can_start_a_study() }
+
   for at, machines in @machine_counts {
     if @machine_counts[..at].has(machines) { return "{machines} is in machine_counts twice" }
     if @longest_job(machines) is none { return "no queue takes a job on {machines} machines" }
@@ -71,6 +73,11 @@ pub fn Cluster.most_machines(self) -> Machines {
 
 // Returns the most minutes that any queue gives a job on this many machines.
 pub fn Cluster.longest_job(self, machines: Int) -> Minutes? {
+  claim (result is not none) == @takes(machines, 1)
+  claim if result is some(longest) {
+    @takes(machines, longest) and not @takes(machines, longest + 1)
+  }
+
   @queues
     .filter(queue => queue.accepts(machines, 1))
     .max_by(queue => queue.max_minutes)?.max_minutes
@@ -81,8 +88,30 @@ pub fn Cluster.longest_job(self, machines: Int) -> Minutes? {
 pub fn Cluster.queue_for(self, machines: Int, minutes: Int) -> Queue? {
   claim (result is not none) == @queues.any(queue => queue.accepts(machines, minutes))
   claim if result is some(queue) { @queues.has(queue) and queue.accepts(machines, minutes) }
+  claim if result is some(queue) { @is_shortest_for(queue.name, machines, minutes) }
 
   @queues.filter(queue => queue.accepts(machines, minutes)).min_by(queue => queue.max_minutes)
+}
+
+// For claims: the budget and a queue allow a one-minute trial.
+pub spec fn Cluster.can_start_a_study(self) -> Bool {
+  any machines in @machine_counts { machines <= @trial_budget and @takes(machines, 1) }
+}
+
+// For claims: some queue takes this job.
+pub spec fn Cluster.takes(self, machines: Int, minutes: Int) -> Bool {
+  any queue in @queues {
+    queue.min_machines <= machines <= queue.max_machines and minutes <= queue.max_minutes
+  }
+}
+
+// For claims: a queue of this name takes the job, and none with a shorter time limit does.
+pub spec fn Cluster.is_shortest_for(self, queue_name: Str, machines: Int, minutes: Int) -> Bool {
+  any queue in @queues {
+    queue.name == queue_name and queue.accepts(machines, minutes) and every other in @queues {
+      if other.accepts(machines, minutes) { queue.max_minutes <= other.max_minutes }
+    }
+  }
 }
 
 // The rule for every job that's proposed or recommended.

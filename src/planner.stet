@@ -5,7 +5,7 @@ import ./cluster { Cluster }
 import ./problem { Problem }
 import ./trial {
   is_ruled_out_by_memory, lacks_memory, minutes_too_few, outlasts_earlier_runs, Proposal,
-  ran_out_of_memory, Trial,
+  ran_out_of_memory, Setup, Trial,
 }
 
 // Each trial takes a researcher's attention, however little it costs.
@@ -30,12 +30,78 @@ pub spec fn is_sound(
     and outlasts_earlier_runs(trials, setup, proposal.minutes)
 }
 
+// The rules in NOTES.md about which setups may be proposed.
+spec fn may_be_tried(cluster: Cluster, problem: Problem, trials: [Trial], setup: Setup) -> Bool {
+  cluster.machine_counts.has(setup.machines)
+    and problem.smallest_size <= setup.size <= problem.size
+    and not is_ruled_out_by_memory(trials, setup)
+    and trials.count(trial => trial.outcome is :crashed(_) and trial.proposal.setup == setup) < 2
+    and not trial.has_only_crashed_on(trials, setup.machines)
+}
+
+// The shortest limit that's worth giving a candidate.
+spec fn least_limit(trials: [Trial], candidate: Candidate) -> Int {
+  max(candidate.least_minutes, minutes_too_few(trials, candidate.setup) + 1)
+}
+
+spec fn is_allowed(
+  cluster: Cluster,
+  problem: Problem,
+  trials: [Trial],
+  candidate: Candidate,
+) -> Bool {
+  may_be_tried(cluster, problem, trials, candidate.setup)
+    and cluster.takes(candidate.setup.machines, least_limit(trials, candidate))
+}
+
+spec fn can_run(cluster: Cluster, problem: Problem, trials: [Trial], candidate: Candidate) -> Bool {
+  cost = candidate.setup.machines * least_limit(trials, candidate)
+  is_allowed(cluster, problem, trials, candidate)
+    and trials.sum(trial => trial.cost()) + cost <= cluster.trial_budget
+}
+
+spec fn ends_in_four_crashes(trials: [Trial]) -> Bool {
+  trials.size >= 4
+    and every at in trials.size - 4..trials.size { trials[at].outcome is :crashed(_) }
+}
+
 pub fn next_step(cluster: Cluster, problem: Problem, trials: [Trial]) -> Step {
   claim if result is :run(proposal) {
     is_sound(proposal, cluster, problem, trials) and trials.size < max_trials
   }
 
-  claim if result is :run(proposal) { not is_ruled_out_by_memory(trials, proposal.setup) }
+  claim if result is :run(proposal) {
+    may_be_tried(cluster, problem, trials, proposal.setup)
+      and cluster.is_shortest_for(proposal.queue, proposal.setup.machines, proposal.minutes)
+  }
+
+  // A study always gets a first trial, on any cluster that staff can enter.
+  claim if trials.is_empty() and cluster.can_start_a_study() { result is :run(_) }
+
+  // It goes on whenever it can, with the most useful trial that's allowed and can be paid for.
+  // Otherwise it gives the true reason.
+  claim (result is :end(:trial_limit)) == (trials.size >= 20)
+  claim (result is :end(:keeps_crashing)) == (trials.size < 20 and ends_in_four_crashes(trials))
+  claim result is not :end(:stopped_early)
+  claim if result is :run(proposal) {
+    useful = useful_trials(cluster, problem, trials)
+    any at, candidate in useful {
+      candidate.setup == proposal.setup
+        and proposal.minutes >= candidate.least_minutes
+        and not useful[..at].any(better => can_run(cluster, problem, trials, better))
+    }
+  }
+
+  claim if result is :end(:budget_spent) {
+    useful = useful_trials(cluster, problem, trials)
+    useful.any(candidate => is_allowed(cluster, problem, trials, candidate))
+      and not useful.any(candidate => can_run(cluster, problem, trials, candidate))
+  }
+
+  claim if result is :end(:no_useful_trial) {
+    useful = useful_trials(cluster, problem, trials)
+    not useful.any(candidate => is_allowed(cluster, problem, trials, candidate))
+  }
 
   if trials.size >= max_trials { return :end(:trial_limit) }
   if trials.last_items(max_crashes_in_a_row).count(trial => trial.outcome is :crashed(_))
@@ -45,7 +111,7 @@ pub fn next_step(cluster: Cluster, problem: Problem, trials: [Trial]) -> Step {
 
   remaining = cluster.trial_budget - trials.sum(trial => trial.cost())
   var ending = Ending.no_useful_trial
-  for candidate in candidates.best_first(cluster, problem, trials, remaining) {
+  for candidate in useful_trials(cluster, problem, trials) {
     match propose(cluster, problem, trials, remaining, candidate) {
       :accepted(proposal) => return :run(proposal)
       :too_costly => ending = :budget_spent
@@ -54,6 +120,11 @@ pub fn next_step(cluster: Cluster, problem: Problem, trials: [Trial]) -> Step {
   }
 
   :end(ending)
+}
+
+fn useful_trials(cluster: Cluster, problem: Problem, trials: [Trial]) -> List<Candidate> {
+  remaining = cluster.trial_budget - trials.sum(trial => trial.cost())
+  candidates.best_first(cluster, problem, trials, remaining)
 }
 
 type Verdict = accepted(Proposal) | too_costly | ruled_out
@@ -67,6 +138,13 @@ fn propose(
 ) -> Verdict {
   proved require remaining == cluster.trial_budget - trials.sum(trial => trial.cost())
   claim if result is :accepted(proposal) { is_sound(proposal, cluster, problem, trials) }
+  claim (result is :accepted(_)) == can_run(cluster, problem, trials, candidate)
+  claim (result is :ruled_out) == not is_allowed(cluster, problem, trials, candidate)
+  claim if result is :accepted(proposal) {
+    proposal.setup == candidate.setup
+      and proposal.minutes >= candidate.least_minutes
+      and cluster.is_shortest_for(proposal.queue, proposal.setup.machines, proposal.minutes)
+  }
 
   setup = candidate.setup
   crashes = trials.count(trial => trial.outcome is :crashed(_) and trial.setup() == setup)

@@ -1,6 +1,5 @@
 import ./cluster { Queue }
 import ./samples { crashed, out_of_memory, sample_cluster, sample_problem, timed_out }
-import ./trial { Setup }
 
 // Returns the next trial's machines, size and minutes.
 fn next(trials: [Trial], cluster: Cluster = sample_cluster()) -> (Int, Int, Int)? {

@@ -147,6 +147,7 @@ spec fn has_finished_on_fewer(trials: [Trial], setup: Setup) -> Bool {
 pub fn minutes_too_few(trials: [Trial], setup: Setup) -> Int {
   claim result >= 0
   claim outlasts_earlier_runs(trials, setup, result + 1)
+  claim result == 0 or not outlasts_earlier_runs(trials, setup, result)
 
   var most = 0
   for trial in trials {
