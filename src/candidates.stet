@@ -9,6 +9,19 @@ import ./trial { ProblemSize, Setup, Trial }
 // A trial isn't worth running with a limit under `least_minutes`.
 pub data Candidate { setup: Setup, least_minutes: Int, wanted_minutes: Int }
 
+// It's expected to fit in memory and in its limit, and to take at most two hours or twice the
+// quickest run. And it hasn't finished already.
+spec fn Candidate.is_small_and_new(self, cluster: Cluster, trials: [Trial], model: Model) -> Bool {
+  model.forecast(trials, @setup) is some(forecast)
+    and forecast.memory_mb <= cluster.memory_mb
+    and forecast.safe_seconds <= @least_minutes * 60
+    and every trial in trials {
+      if trial.outcome is :finished(usage) {
+        forecast.seconds <= max(2 * 3600, 2 * usage.seconds) and trial.proposal.setup != @setup
+      }
+    }
+}
+
 pub fn best_first(
   cluster: Cluster,
   problem: Problem,
@@ -24,6 +37,10 @@ pub fn best_first(
           and candidate.least_minutes <= 1
       }
     }
+  }
+
+  claim if model.fit(cluster, trials) is some(fitted) {
+    every candidate in result { candidate.is_small_and_new(cluster, trials, fitted) }
   }
 
   fitted = model.fit(cluster, trials) else return first_runs(cluster, problem, trials)
@@ -82,11 +99,15 @@ fn informative_runs(
   model: Model,
   remaining: Int,
 ) -> List<Candidate> {
+  claim every candidate in result { candidate.is_small_and_new(cluster, trials, model) }
+
   finished = trial.finished_setups(trials)
   goal = goal_of(cluster, problem, trials, model)
   longest = longest_trial_seconds(trials)
   var scored = List<(F64, Candidate)>()
   for setup in within_reach(cluster, problem, finished) {
+    invariant every entry in scored { entry.1.is_small_and_new(cluster, trials, model) }
+
     if finished.has(setup) { continue }
     forecast = model.forecast(trials, setup) else continue
     if forecast.memory_mb > cluster.memory_mb or forecast.seconds > longest { continue }
@@ -108,6 +129,10 @@ fn informative_runs(
 // A day on one machine is cheap, but it isn't a small trial. Two hours is, unless even the quickest
 // run was about that long.
 fn longest_trial_seconds(trials: [Trial]) -> Int {
+  claim every trial in trials {
+    if trial.outcome is :finished(usage) { result <= max(2 * 3600, 2 * usage.seconds) }
+  }
+
   times = trials.filter(trial => trial.is_finished()).filter_map(trial => trial.outcome.seconds())
   max(7200, 2 * (times.min() else panic("a model needs a finished trial")))
 }

@@ -61,11 +61,23 @@ pub fn Trial.setup(self) -> Setup { @proposal.setup }
 pub fn Trial.is_finished(self) -> Bool { @outcome is :finished(_) }
 
 pub fn finished_setups(trials: [Trial]) -> List<Setup> {
+  claim every trial in trials {
+    if trial.outcome is :finished(_) { result.has(trial.proposal.setup) }
+  }
+
   trials.filter(trial => trial.is_finished()).map(trial => trial.setup())
 }
 
 // Returns 0 if no trial has finished.
 pub fn most_machines_finished(trials: [Trial]) -> Int {
+  claim every trial in trials {
+    if trial.outcome is :finished(_) { trial.proposal.setup.machines <= result }
+  }
+
+  claim result == 0 or any trial in trials {
+    trial.outcome is :finished(_) and trial.proposal.setup.machines == result
+  }
+
   finished_setups(trials).map(setup => setup.machines).max() else 0
 }
 
