@@ -122,15 +122,28 @@ pub fn Model.forecast(self, trials: [Trial], setup: Setup) -> Forecast? {
     minutes_too_few(trials, setup) * 60 < it.seconds <= it.safe_seconds <= beyond_any_cluster
   }
 
+  // Each value is read off its own curve, unless a run has shown that the time is longer.
+  claim if result is some(it) {
+    whole(@time.at(setup)) is some(seconds)
+      and it.seconds == max(seconds, minutes_too_few(trials, setup) * 60 + 1)
+      and whole(@memory.at(setup)) == it.memory_mb
+  }
+
+  // The margins in NOTES.md.
+  claim if result is some(it) {
+    115 * it.seconds <= 100 * it.safe_seconds <= 200 * it.seconds
+      and 105 * it.memory_mb <= 100 * it.safe_memory_mb <= 200 * it.memory_mb
+  }
+
   // The curve is a compromise between the runs, so it can be under what one of them has shown.
   least_seconds = minutes_too_few(trials, setup) * 60 + 1
   seconds = max(try whole(@time.at(setup)), least_seconds)
   memory_mb = try whole(@memory.at(setup))
   Forecast {
     seconds,
-    safe_seconds: try with_margin(seconds, @time.doubt(setup), 1.15),
+    safe_seconds: try with_margin(seconds, @time.doubt(setup), 15),
     memory_mb,
-    safe_memory_mb: try with_margin(memory_mb, @memory.doubt(setup), 1.05),
+    safe_memory_mb: try with_margin(memory_mb, @memory.doubt(setup), 5),
   }
 }
 
@@ -144,11 +157,15 @@ fn whole(amount: F64) -> Int? {
 
 // Allows for two standard deviations. The margin stops at double, since past that a warning serves
 // the researcher better than a request that's mostly waste.
-fn with_margin(amount: Int, doubt: F64, least_factor: F64) -> Int? {
+fn with_margin(amount: Int, doubt: F64, least_percent: Percent) -> Int? {
+  require amount >= 1
   claim if result is some(safe) { amount <= safe <= max(amount, beyond_any_cluster) }
+  claim if result is some(safe) { (100 + least_percent) * amount <= 100 * safe <= 200 * amount }
 
-  factor = (2.0 * doubt).exp().clamp(least_factor, 2.0)
-  max(try whole(F64(amount) * factor), amount)
+  factor = (2.0 * doubt).exp().clamp(1.0, 2.0)
+  wanted = try whole(F64(amount) * factor)
+  safe = min(max(wanted, (amount * (100 + least_percent)).ceil_div(100)), 2 * amount)
+  if safe <= beyond_any_cluster { safe } else { none }
 }
 
 pub type Percent = Int where 0 <= it <= 100

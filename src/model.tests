@@ -83,3 +83,10 @@ test "a longer timeout never lowers the forecast of its own setup" {
     earlier = seconds
   }
 }
+
+test "the least margin is rounded up, and the most is double" {
+  expect with_margin(12_522, 0.0, 15) == 14_401  // Four hours would be just under 15% more.
+  expect with_margin(9, 0.0, 5) == 10
+  expect with_margin(1000, 0.1, 15) == 1221
+  expect with_margin(1000, 5.0, 15) == 2000
+}
