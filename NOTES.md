@@ -39,9 +39,10 @@
 - A request is in whole hours, so a queue of under an hour is only used for trials. It has 15% to 100%
   more time than expected, and 5% to 100% more memory, by the model's doubt. If no setup has that
   much room, it's given with a warning.
-- Of the setups that reach the researcher's efficiency, and have at most twice the machines of a
-  finished trial, the request is the one with the fewest hours, and then the fewest machines. If there
-  are none, it's the fewest machines that fit.
+- A request is chosen among the setups that fit with the fewest of three risks: too little spare time,
+  too little spare memory, and machines that have only crashed. Of those that reach the researcher's
+  efficiency, and have at most twice the machines of a finished trial, it's the one with the fewest
+  hours, and then the fewest machines. If there are none, it's the one with the fewest machines.
 - A job goes to the queue with the shortest time limit that takes it.
 - A cluster's or a queue's name is 1 to 64 lower-case letters, digits, hyphens or underscores. Any
   other name in a path gets 404.

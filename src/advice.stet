@@ -33,6 +33,70 @@ pub spec fn Request.is_sound(self, cluster: Cluster, problem: Problem, trials: [
     and @forecast.memory_mb <= cluster.memory_mb
 }
 
+// Memory hasn't ruled out these machines, and the full problem is expected to fit in theirs, and in
+// whole hours that a queue gives.
+spec fn fits(
+  cluster: Cluster,
+  problem: Problem,
+  trials: [Trial],
+  model: Model,
+  machines: Machines,
+) -> Bool {
+  setup = Setup { machines, size: problem.size }
+  not is_ruled_out_by_memory(trials, setup)
+    and model.forecast(trials, setup) is some(forecast)
+    and forecast.memory_mb <= cluster.memory_mb
+    and cluster.takes(machines, (forecast.seconds + 3599) / 3600 * 60)
+}
+
+// It has the forecast for its own machines, the fewest hours that leave the margin or else all that
+// a queue gives, and the shortest queue.
+spec fn Request.follows_forecast(
+  self,
+  cluster: Cluster,
+  problem: Problem,
+  trials: [Trial],
+  model: Model,
+) -> Bool {
+  model.forecast(trials, Setup { machines: @machines, size: problem.size }) == @forecast
+    and (@hours - 1) * 3600 < @forecast.safe_seconds
+    and (@forecast.safe_seconds <= @hours * 3600 or not cluster.takes(@machines, (@hours + 1) * 60))
+    and cluster.is_shortest_for(@queue, @machines, @hours * 60)
+}
+
+spec fn Request.risks(self, cluster: Cluster, trials: [Trial]) -> Int {
+  (if @forecast.safe_seconds > @hours * 3600 { 1 } else { 0 })
+    + (if @forecast.safe_memory_mb > cluster.memory_mb { 1 } else { 0 })
+    + (if trial.has_only_crashed_on(trials, @machines) { 1 } else { 0 })
+}
+
+// It reaches the researcher's efficiency, and has at most twice the machines of a finished trial.
+spec fn Request.is_justified(self, problem: Problem, trials: [Trial]) -> Bool {
+  @efficiency_percent >= problem.min_efficiency_percent and any trial in trials {
+    trial.outcome is :finished(_) and @machines <= 2 * trial.proposal.setup.machines
+  }
+}
+
+// The order in NOTES.md.
+spec fn Request.is_as_good_as(
+  self,
+  other: Request,
+  cluster: Cluster,
+  problem: Problem,
+  trials: [Trial],
+) -> Bool {
+  if @risks(cluster, trials) != other.risks(cluster, trials) {
+    return @risks(cluster, trials) < other.risks(cluster, trials)
+  }
+
+  match (@is_justified(problem, trials), other.is_justified(problem, trials)) {
+    (true, true) => @hours < other.hours or (@hours == other.hours and @machines <= other.machines)
+    (true, false) => true
+    (false, true) => false
+    (false, false) => @machines <= other.machines
+  }
+}
+
 // Returns none if the full problem isn't expected to fit on any number of machines.
 pub fn choose(cluster: Cluster, problem: Problem, trials: [Trial], model: Model) -> Request? {
   claim if result is some(request) { request.is_sound(cluster, problem, trials) }
@@ -40,9 +104,43 @@ pub fn choose(cluster: Cluster, problem: Problem, trials: [Trial], model: Model)
     not is_ruled_out_by_memory(trials, Setup { machines: request.machines, size: problem.size })
   }
 
+  // There's a request whenever the problem fits, and no other that fits is better.
+  claim (result is not none)
+    == cluster.machine_counts.any(machines => fits(cluster, problem, trials, model, machines))
+  claim if result is some(request) { request.follows_forecast(cluster, problem, trials, model) }
+  claim if result is some(request) {
+    setup = Setup { machines: request.machines, size: problem.size }
+    request.efficiency_percent
+      == model.efficiency(trials, setup, request.forecast.seconds, cluster.fewest_machines())
+  }
+
+  claim if result is some(request) {
+    every machines in cluster.machine_counts {
+      if request_on(cluster, problem, trials, model, machines) is some(other) {
+        request.is_as_good_as(other, cluster, problem, trials)
+      }
+    }
+  }
+
+  // A request only takes a risk of dying if every other takes one too.
+  claim if result is some(request) and request.risks(cluster, trials) > 0 {
+    every machines in cluster.machine_counts {
+      request_on(cluster, problem, trials, model, machines) is not some(other)
+        or other.risks(cluster, trials) > 0
+    }
+  }
+
   most_tried = trial.most_machines_finished(trials)
-  requests(cluster, problem, trials, model)
-    .min_by(request => rank(cluster, problem, trials, request, most_tried))
+  all = requests(cluster, problem, trials, model)
+  best = try all.min_by(request => rank(cluster, problem, trials, request, most_tried))
+  prove every request in all {
+    request.is_justified(problem, trials)
+      == (request.efficiency_percent >= problem.min_efficiency_percent
+        and request.machines <= 2 * most_tried)
+  }
+
+  prove every other in all { best.is_as_good_as(other, cluster, problem, trials) }
+  best
 }
 
 // Returns the number of machines that `choose` would give, if every number had been tried.
@@ -71,6 +169,8 @@ fn rank(
   request: Request,
   most_tried: Int,
 ) -> (Int, Bool, Int, Int) {
+  claim result.0 == request.risks(cluster, trials)
+
   risks = [
     not request.has_spare_time(),
     not request.has_spare_memory(cluster),
@@ -90,6 +190,11 @@ fn rank(
 
 fn requests(cluster: Cluster, problem: Problem, trials: [Trial], model: Model) -> List<Request> {
   claim every request in result { request.is_sound(cluster, problem, trials) }
+  claim every machines in cluster.machine_counts {
+    if request_on(cluster, problem, trials, model, machines) is some(request) {
+      result.has(request)
+    }
+  }
 
   cluster.machine_counts.filter_map(
     machines => request_on(cluster, problem, trials, model, machines)
@@ -107,6 +212,9 @@ fn request_on(
     request.machines == machines
       and (if cluster.machine_counts.has(machines) { request.is_sound(cluster, problem, trials) })
   }
+
+  claim (result is not none) == fits(cluster, problem, trials, model, machines)
+  claim if result is some(request) { request.follows_forecast(cluster, problem, trials, model) }
 
   setup = Setup { machines, size: problem.size }
   if lacks_memory(trials, setup) { return none }

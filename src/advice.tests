@@ -94,6 +94,17 @@ test "it avoids a number of machines that has only crashed" {
   expect chosen(problem, runs_on([1, 16, 64]) + [crash, crash])?.machines == 16
 }
 
+test "of requests with as many hours, it takes the fewest machines, in any order of the counts" {
+  cluster = Cluster { ..sample_cluster(), machine_counts: [8, 2, 16, 1, 4] }
+  expect chosen(sample_problem(50), runs_on([1, 8, 16]), cluster)?.machines == 2
+}
+
+test "a number of machines that has only crashed is still given if nothing else fits" {
+  cluster = Cluster { ..sample_cluster(), machine_counts: [1, 16] }
+  trials = runs_on([1]) + [crashed(16, 100), crashed(16, 100)]
+  expect chosen(sample_problem(2000), trials, cluster)?.machines == 16
+}
+
 test "a problem that fits nowhere gets no request" {
   expect chosen(sample_problem(1_000_000), runs_on([1, 8, 64])) is none
   expect chosen(sample_problem(2000), runs_on([1, 8]) + [out_of_memory(256, 2000)]) is none
