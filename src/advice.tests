@@ -105,6 +105,18 @@ test "a number of machines that has only crashed is still given if nothing else 
   expect chosen(sample_problem(2000), trials, cluster)?.machines == 16
 }
 
+test "a request can be inefficient when the efficient ones are far past the trials" {
+  queues = [Queue { name: "long", max_machines: 8, max_minutes: 6000 }]
+  cluster = Cluster { ..sample_cluster(), machine_counts: [1, 2, 8], queues }
+  trials = runs_on([1, 2]) + [finished(2, 160, 47 * 3600), out_of_memory(1, 2000)]
+  fitted = model.fit(cluster, trials) else panic("a trial has finished")
+  wide = request_on(cluster, sample_problem(2000), trials, fitted, 8) else panic("it fits")
+  expect wide.efficiency_percent >= 70 and wide.has_spare_time() and wide.has_spare_memory(cluster)
+
+  request = chosen(sample_problem(2000), trials, cluster) else panic("it fits")
+  expect request.machines == 2 and request.efficiency_percent < 70
+}
+
 test "a problem that fits nowhere gets no request" {
   expect chosen(sample_problem(1_000_000), runs_on([1, 8, 64])) is none
   expect chosen(sample_problem(2000), runs_on([1, 8]) + [out_of_memory(256, 2000)]) is none

@@ -170,8 +170,7 @@ pub fn Warning.message(self, problem: Problem, trials: [Trial]) -> Text {
     :rests_on_timeout => "A trial that timed out was slower than predicted, by an unknown amount."
     :poor_fit => "The scaling model typically misses the trials by over 15%."
     :uncertain_time => "The trials leave the time uncertain by more than a factor of two."
-    :low_efficiency =>
-      "No setup that safely fits reaches {problem.min_efficiency_percent}% efficiency."
+    :low_efficiency => "No setup that safely fits, and is near the machines that were tried, reaches {problem.min_efficiency_percent}% efficiency."
     :tight_time =>
       "The queue's time limit leaves less time to spare than the model's doubt calls for."
     :tight_memory => "The machines have less memory to spare than the model's doubt calls for."

@@ -74,3 +74,8 @@ test "the warning about size says how far it reaches" {
   expect Warning.larger_problem.message(sample_problem(8000), runs())
     == "The full problem is 2.5 times the largest that finished in a trial, whose size was 3200."
 }
+
+test "the warning about efficiency doesn't speak for machines far past the trials" {
+  expect Warning.low_efficiency.message(sample_problem(8000), runs())
+    == "No setup that safely fits, and is near the machines that were tried, reaches 70% efficiency."
+}
