@@ -232,6 +232,44 @@ test "a researcher can end a study early" with scenarios {
   })
 }
 
+test "each ending is explained in its own words" with scenarios {
+  with_server(() => {
+    (admin, ann) = (log_in("admin"), sign_up("ann"))
+    (budget, outcome, reason, message) = each(
+      (
+        1,
+        `{"outcome":"timed_out"}`,
+        "budget_spent",
+        "can't pay for a useful trial. No trial finished",
+      ),
+      (5000, `{"outcome":"crashed"}`, "keeps_crashing", "keeps crashing. No trial finished"),
+      (
+        5000,
+        `{"outcome":"out_of_memory","seconds":0}`,
+        "no_useful_trial",
+        "teach enough. No trial finished",
+      ),
+      (
+        1,
+        `{"outcome":"finished","seconds":9,"memory_mb":64000}`,
+        "budget_spent",
+        "more memory or time",
+      ),
+    )
+
+    cluster = json.encode(sample_cluster()).replace("5000", "{budget}")
+    expect admin.put("/clusters/aspen", cluster).status() == 200
+    var study = open_study(ann)
+    while study.json_at("next_trial") != "null" {
+      study = report(ann, study.text_at("id"), study.int_at("next_trial.number"), outcome)
+    }
+
+    expect study.text_at("ending.reason") == reason
+    expect study.text_at("ending.message").contains(message)
+    expect study.json_at("recommendation") == "null"
+  })
+}
+
 test "a study keeps the limits that it began with" with scenarios {
   with_server(() => {
     add_cluster()

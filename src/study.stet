@@ -35,6 +35,8 @@ spec fn Conclusion.is_sound(self, cluster: Cluster, problem: Problem, trials: [T
 
 pub fn Study.new(take cluster: Cluster, problem: Problem) -> Study {
   claim result.trials.is_empty() and result.cluster == cluster and result.problem == problem
+  claim result.stage == next_stage(cluster, problem, [])
+  claim if cluster.can_start_a_study() { result.stage is :waiting(_) }
 
   stage = next_stage(cluster, problem, [])
   Study { cluster, problem, trials: [], stage }
@@ -52,6 +54,18 @@ pub fn Study.continues(self, earlier: Study) -> Bool {
 
 pub type Refusal = no_such_trial | already_reported | over_time_limit | over_memory
 
+spec fn Study.accepts(self, number: Int, outcome: Outcome) -> Bool {
+  if 1 <= number <= @trials.size { return @trials[number - 1].outcome == outcome }
+
+  :waiting(proposal) = @stage else return false
+  number == @trials.size + 1 and match outcome {
+    :finished(usage) =>
+      usage.seconds <= proposal.minutes * 60 and usage.memory_mb <= @cluster.memory_mb
+    :out_of_memory(stop) | :crashed(stop) => (stop.seconds else 0) <= proposal.minutes * 60
+    :timed_out => true
+  }
+}
+
 // Records the outcome of the trial with this number, counting from 1, and chooses what comes next.
 // The same report may be sent again, and then changes nothing.
 pub fn Study.report(edit self, number: Int, outcome: Outcome) {
@@ -63,6 +77,12 @@ pub fn Study.report(edit self, number: Int, outcome: Outcome) {
 
   claim if succeeds and number > (old @trials).size {
     old @stage is :waiting(proposal) and @trials == old @trials + [Trial { proposal, outcome }]
+  }
+
+  // A repeat is accepted, and so is any result that the waiting trial could have had.
+  claim succeeds == (old self).accepts(number, outcome)
+  claim if succeeds and number > (old @trials).size {
+    @stage == next_stage(@cluster, @problem, @trials)
   }
 
   if 1 <= number <= @trials.size {
@@ -85,6 +105,11 @@ pub fn Study.report(edit self, number: Int, outcome: Outcome) {
 pub fn Study.finish(edit self) {
   claim identical(self, Study { ..old self, stage: @stage })
   claim @stage is :ended(_, _)
+  claim if old @stage is :waiting(_) {
+    @stage == :ended(:stopped_early, conclude(@cluster, @problem, @trials))
+  } else {
+    @stage == old @stage
+  }
 
   if @stage is :waiting(_) {
     @stage = :ended(:stopped_early, conclude(@cluster, @problem, @trials))
@@ -94,6 +119,10 @@ pub fn Study.finish(edit self) {
 fn next_stage(cluster: Cluster, problem: Problem, trials: [Trial]) -> Stage {
   claim if result is :waiting(proposal) { planner.is_sound(proposal, cluster, problem, trials) }
   claim if result is :ended(_, conclusion) { conclusion.is_sound(cluster, problem, trials) }
+  claim match planner.next_step(cluster, problem, trials) {
+    :run(proposal) => result == :waiting(proposal)
+    :end(ending) => result == :ended(ending, conclude(cluster, problem, trials))
+  }
 
   match planner.next_step(cluster, problem, trials) {
     :run(proposal) => :waiting(proposal)
@@ -103,6 +132,18 @@ fn next_stage(cluster: Cluster, problem: Problem, trials: [Trial]) -> Stage {
 
 fn conclude(cluster: Cluster, problem: Problem, trials: [Trial]) -> Conclusion {
   claim result.is_sound(cluster, problem, trials)
+
+  // It has the request that `advice` chose, with all of its warnings, or else the true reason why
+  // not.
+  claim (result is :nothing_finished) == every trial in trials { trial.outcome is not :finished(_) }
+  claim if model.fit(cluster, trials) is some(fitted) {
+    match advice.choose(cluster, problem, trials, fitted) {
+      some(request) => result is :recommended(it)
+        and it.request == request
+        and it.warnings == warning.warnings(cluster, problem, trials, fitted, request)
+      none => result is :nothing_fits
+    }
+  }
 
   fitted = model.fit(cluster, trials) else return :nothing_finished
   request = advice.choose(cluster, problem, trials, fitted) else return :nothing_fits
