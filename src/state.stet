@@ -39,7 +39,8 @@ pub State is saved_state.Stored {
     State { clusters, studies } = after  // A new table won't compile until it's listed here.
 
     only_staff = clusters.all_changes(before.clusters, (_, _, _) => tx.role >= staff_role)
-    tx.guard_rule("only staff can change a cluster", only_staff)
+    kept_only_staff = tx.keeps_rule("only staff can change a cluster", only_staff)
+    proved require kept_only_staff
 
     only_own = studies.all_changes(before.studies, ((owner, _), _, _) => owner == tx.user_id)
       and studies.all_new_values(before.studies, row => row.owner, owner => owner == tx.user_id)
@@ -55,7 +56,9 @@ pub State is saved_state.Stored {
         and later.study.continues(earlier.study)
     })
 
-    tx.guard_rule("a study keeps its limits, its problem and its results", results_stay)
+    kept_results =
+      tx.keeps_rule("a study keeps its limits, its problem and its results", results_stay)
+    proved require kept_results
 
     count = studies.count_under(tx.user_id)
     tx.guard_rule(

@@ -63,6 +63,15 @@ test "a study keeps its limits and its results" {
   }))
 }
 
+test "a study that has ended stays as it is" {
+  var ended = saved_study()
+  ended.study.finish()
+  expect may_replace_study(ended)
+  expect ended.study.continues(ended.study)
+  expect not saved_study().study.continues(ended.study)
+  expect not saved_study([:timed_out, :timed_out]).study.continues(ended.study)
+}
+
 test "a researcher has at most 1,000 studies" {
   expect is_allowed("ann", 0, state => for i in 1..1000 { add_study(edit state, "ann", i) })
   expect not is_allowed("ann", 0, state => for i in 1..1001 { add_study(edit state, "ann", i) })

@@ -45,11 +45,17 @@ pub fn Study.new(take cluster: Cluster, problem: Problem) -> Study {
 // In machine minutes.
 pub fn Study.spent(self) -> Int { @trials.sum(trial => trial.cost()) }
 
-// Returns whether this is `earlier`, with nothing taken back.
+// Returns whether this is `earlier`, with nothing taken back: not a result, not its ending, and not
+// a trial that may be running, unless the study has ended.
 pub fn Study.continues(self, earlier: Study) -> Bool {
   @cluster == earlier.cluster
     and @problem == earlier.problem
     and @trials.first_items(earlier.trials.size) == earlier.trials
+    and match (earlier.stage, @trials.get(earlier.trials.size)) {
+      (:waiting(proposal), some(next)) => next.proposal == proposal
+      (:waiting(_), none) => @stage == earlier.stage or @stage is :ended(_, _)
+      (:ended(_, _), next) => @stage == earlier.stage and next is none
+    }
 }
 
 pub type Refusal = no_such_trial | already_reported | over_time_limit | over_memory
@@ -70,6 +76,7 @@ spec fn Study.accepts(self, number: Int, outcome: Outcome) -> Bool {
 // The same report may be sent again, and then changes nothing.
 pub fn Study.report(edit self, number: Int, outcome: Outcome) {
   claim @cluster == old @cluster and @problem == old @problem
+  claim @continues(old self)
   claim if fails or number <= (old @trials).size { identical(self, old self) }
   claim if succeeds {
     1 <= number <= @trials.size and @trials[number - 1].outcome == outcome
@@ -105,6 +112,7 @@ pub fn Study.report(edit self, number: Int, outcome: Outcome) {
 pub fn Study.finish(edit self) {
   claim identical(self, Study { ..old self, stage: @stage })
   claim @stage is :ended(_, _)
+  claim @continues(old self)
   claim if old @stage is :waiting(_) {
     @stage == :ended(:stopped_early, conclude(@cluster, @problem, @trials))
   } else {
