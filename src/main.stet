@@ -13,6 +13,7 @@ import server/saved_state
 import ./access
 import ./accounts
 import ./cluster_routes
+import ./privacy
 import ./state { admin_role, database, staff_role }
 import ./study_routes
 

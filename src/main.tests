@@ -383,6 +383,19 @@ test "nobody else can tell that Ann has a study" with scenarios {
   })
 }
 
+test "nobody else can tell that Ann has reported a trial or ended her study" with scenarios {
+  set_time_limit(120s)
+  two_worlds.run(with_server, worlds => {
+    (ann, bo) = (set_up_customer("ann").people[0], set_up_customer("bo").people[0])
+    id = open_study(ann).text_at("id")
+    outsiders = [bo, log_in("admin"), anonymous()]
+    _ = worlds.secretly(owner: ann, outsiders, () => {
+      expect report(ann, id, 1, finished_in(60)).status() == 200
+      ann.post("/studies/{id}/finish", "")
+    })
+  })
+}
+
 test "an old session needs the password to delete the account" with scenarios {
   with_server(() => {
     ann = sign_up("ann")
