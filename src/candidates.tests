@@ -2,7 +2,7 @@
 import random
 import ./advice { Request }
 import ./planner { Ending }
-import ./programs { any_program, full_size, Program }
+import ./programs { any_program, any_program_with_buffers, full_size, Program }
 import ./samples { sample_cluster, sample_problem }
 
 data Run { trials: List<Trial>, ending: Ending, request: Request? }
@@ -102,4 +102,55 @@ test "over many programs, requests are enough, and not much more" {
   expect requests >= programs * 8 / 10
   expect too_small <= programs / 50 and wasteful <= programs / 50
   expect too_long <= programs / 20 and missed <= programs / 20
+}
+
+// How far a request's forecasts are from the truth: in points of efficiency, and as multiples of
+// the true time and memory.
+data Miss { efficiency: F64, time: F64, memory: F64, runs_out_of_memory: Bool }
+
+// Returns one for each of 200 programs that gets a request.
+fn misses(draw: fn(edit random.Rng) -> Program) -> List<Miss> {
+  var found = List<Miss>()
+  for seed in 0..200 {
+    var rng = random.new(u64(seed))
+    program = draw(edit rng)
+    request = experiment(program, edit rng).request else continue
+    memory_mb = program.memory_mb(request.machines, full_size)
+    found.push(Miss {
+      efficiency: F64(request.efficiency_percent) - 100.0 * program.efficiency(request.machines),
+      time: F64(request.forecast.seconds) / program.seconds(request.machines, full_size),
+      memory: F64(request.forecast.memory_mb) / memory_mb,
+      runs_out_of_memory: memory_mb > F64(sample_cluster().memory_mb),
+    })
+  }
+
+  found
+}
+
+// Returns the share of the requests that `applies` to, from 0 to 100.
+fn percent(all: [Miss], applies: fn(Miss) -> Bool) -> F64 {
+  100.0 * F64(all.count(applies)) / F64(all.size)
+}
+
+test "over many programs, the expected efficiency, time and memory are near the truth" {
+  all = misses((edit rng) => any_program(edit rng))
+  expect all.size >= 180
+  expect percent(all, miss => miss.efficiency.abs() <= 5.0) >= 50.0
+  expect percent(all, miss => miss.efficiency.abs() <= 10.0) >= 70.0
+  expect percent(all, miss => miss.efficiency.abs() <= 20.0) >= 95.0
+
+  // Promising too much is what wastes machines.
+  expect percent(all, miss => miss.efficiency > 10.0) <= 5.0
+  expect percent(all, miss => 0.9 <= miss.time <= 1.4) >= 90.0
+  expect all.all(miss => 0.98 <= miss.memory <= 1.05)
+}
+
+// Trials are chosen for what they teach about time, and often add machines and size together. So
+// the curve can take buffers for a part that grows with the size, and be far off.
+test "memory that the curve has no term for is forecast roughly, but a request still holds it" {
+  all = misses((edit rng) => any_program_with_buffers(edit rng))
+  expect all.size >= 170
+  expect percent(all, miss => 0.5 <= miss.memory <= 2.0) >= 80.0
+  expect percent(all, miss => miss.memory < 0.75) <= 5.0
+  expect not all.any(miss => miss.runs_out_of_memory)
 }

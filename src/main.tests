@@ -176,6 +176,10 @@ test "a study goes from its first trial to a recommendation" with scenarios {
     expect study.int_at("recommendation.machines") == 16
     expect 7 <= study.int_at("recommendation.hours") <= 10
     expect (study.int_at("recommendation.expected_efficiency_percent") - 77).abs() <= 3
+
+    // The fit prefers simple curves, within the 5% by which it assumes that runs differ.
+    expect (study.int_at("recommendation.expected_seconds") - 24_380).abs() <= 24_380 / 20
+    expect (study.int_at("recommendation.expected_memory_mb") - 500).abs() <= 25
     expect study.json_at("recommendation.is_extrapolated") == "true"
     expect study.text_at("recommendation.warnings.0.code") == "larger_problem"
 

@@ -15,7 +15,9 @@ pub data Program {
   per_machine: F64 = 0.0,  // As when one machine talks to each of the others in turn.
   shared_mb: F64 = 20_000.0,
   fixed_mb: F64 = 300.0,
-  noise: F64 = 0.0,  // A run's time is off by up to this share.
+  halo_mb: F64 = 0.0,  // For a copy of the edge of each machine's part.
+  peer_mb: F64 = 0.0,  // A buffer for each other machine.
+  noise: F64 = 0.0,    // A run's time is off by up to this share.
 }
 
 pub fn Program.seconds(self, machines: Int, size: Int) -> F64 {
@@ -26,7 +28,9 @@ pub fn Program.seconds(self, machines: Int, size: Int) -> F64 {
 }
 
 pub fn Program.memory_mb(self, machines: Int, size: Int) -> F64 {
-  @fixed_mb + @shared_mb * F64(size) / F64(full_size) / F64(machines)
+  each = F64(size) / F64(full_size) / F64(machines)
+  edge = if machines == 1 { 0.0 } else { @halo_mb * each.pow(2.0 / 3.0) }
+  @fixed_mb + @shared_mb * each + edge + @peer_mb * F64(machines - 1)
 }
 
 pub fn Program.efficiency(self, machines: Int) -> F64 {
@@ -55,6 +59,16 @@ pub fn any_program(edit rng: random.Rng) -> Program {
     shared_mb: between(edit rng, 5000.0, 1_000_000.0),
     fixed_mb: between(edit rng, 100.0, 4000.0),
     noise: 0.05,
+  }
+}
+
+// Returns such a program whose memory also has parts that the curve has no term for.
+pub fn any_program_with_buffers(edit rng: random.Rng) -> Program {
+  plain = any_program(edit rng)
+  Program {
+    ..plain,
+    halo_mb: plain.shared_mb * between(edit rng, 0.005, 0.2),
+    peer_mb: between(edit rng, 0.5, 30.0),
   }
 }
 
