@@ -133,6 +133,8 @@ pub fn choose(cluster: Cluster, problem: Problem, trials: [Trial], model: Model)
   most_tried = trial.most_machines_finished(trials)
   all = requests(cluster, problem, trials, model)
   best = try all.min_by(request => rank(cluster, problem, trials, request, most_tried))
+
+  // The spec asks for any finished trial with half the machines, and the code takes the widest.
   prove every request in all {
     request.is_justified(problem, trials)
       == (request.efficiency_percent >= problem.min_efficiency_percent

@@ -98,18 +98,21 @@ pub spec fn Cluster.can_start_a_study(self) -> Bool {
   any machines in @machine_counts { machines <= @trial_budget and @takes(machines, 1) }
 }
 
+// For claims, so that they don't share a slip with `accepts`.
+spec fn Queue.has_room_for(self, machines: Int, minutes: Int) -> Bool {
+  @min_machines <= machines <= @max_machines and minutes <= @max_minutes
+}
+
 // For claims: some queue takes this job.
 pub spec fn Cluster.takes(self, machines: Int, minutes: Int) -> Bool {
-  any queue in @queues {
-    queue.min_machines <= machines <= queue.max_machines and minutes <= queue.max_minutes
-  }
+  any queue in @queues { queue.has_room_for(machines, minutes) }
 }
 
 // For claims: a queue of this name takes the job, and none with a shorter time limit does.
 pub spec fn Cluster.is_shortest_for(self, queue_name: Str, machines: Int, minutes: Int) -> Bool {
   any queue in @queues {
-    queue.name == queue_name and queue.accepts(machines, minutes) and every other in @queues {
-      if other.accepts(machines, minutes) { queue.max_minutes <= other.max_minutes }
+    queue.name == queue_name and queue.has_room_for(machines, minutes) and every other in @queues {
+      if other.has_room_for(machines, minutes) { queue.max_minutes <= other.max_minutes }
     }
   }
 }
