@@ -50,7 +50,7 @@ spec fn fits(
 }
 
 // It has the forecast for its own machines, the fewest hours that leave the margin or else all that
-// a queue gives, and the shortest queue.
+// a queue gives, the shortest queue, and the model's efficiency.
 spec fn Request.follows_forecast(
   self,
   cluster: Cluster,
@@ -58,7 +58,10 @@ spec fn Request.follows_forecast(
   trials: [Trial],
   model: Model,
 ) -> Bool {
-  model.forecast(trials, Setup { machines: @machines, size: problem.size }) == @forecast
+  setup = Setup { machines: @machines, size: problem.size }
+  model.forecast(trials, setup) == @forecast
+    and model.efficiency(trials, setup, @forecast.seconds, cluster.fewest_machines())
+      == @efficiency_percent
     and (@hours - 1) * 3600 < @forecast.safe_seconds
     and (@forecast.safe_seconds <= @hours * 3600 or not cluster.takes(@machines, (@hours + 1) * 60))
     and cluster.is_shortest_for(@queue, @machines, @hours * 60)
@@ -109,12 +112,6 @@ pub fn choose(cluster: Cluster, problem: Problem, trials: [Trial], model: Model)
     == cluster.machine_counts.any(machines => fits(cluster, problem, trials, model, machines))
   claim if result is some(request) { request.follows_forecast(cluster, problem, trials, model) }
   claim if result is some(request) {
-    setup = Setup { machines: request.machines, size: problem.size }
-    request.efficiency_percent
-      == model.efficiency(trials, setup, request.forecast.seconds, cluster.fewest_machines())
-  }
-
-  claim if result is some(request) {
     every machines in cluster.machine_counts {
       if request_on(cluster, problem, trials, model, machines) is some(other) {
         request.is_as_good_as(other, cluster, problem, trials)
@@ -134,7 +131,7 @@ pub fn choose(cluster: Cluster, problem: Problem, trials: [Trial], model: Model)
   all = requests(cluster, problem, trials, model)
   best = try all.min_by(request => rank(cluster, problem, trials, request, most_tried))
 
-  // The spec asks for any finished trial with half the machines, and the code takes the widest.
+  // `is_justified` takes any finished trial with half the machines, and the code takes the widest.
   prove every request in all {
     request.is_justified(problem, trials)
       == (request.efficiency_percent >= problem.min_efficiency_percent
