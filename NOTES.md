@@ -10,6 +10,11 @@
   machines that a job may ask for. Machines of another kind are entered as another cluster.
 - **How far does "already ran out of memory" reach?** Over one study. The service can't tell that
   two studies are about the same program and input.
+- **Does a guessed efficiency count as extrapolation?** Efficiency needs the full problem's time on
+  the cluster's smallest machine count. A finished trial of any size there is taken as enough, so
+  `is_extrapolated` can be false though that time was scaled up from a small run.
+- **Which is the last resort: machines that have only crashed, or a setup with little to spare?** They
+  count alike, so the first can be recommended, with its warning, over the second.
 
 ## Rules that must always hold
 1. A trial that I'm asked to run can't cost more than I have left, even if it runs to its limit.

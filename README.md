@@ -80,24 +80,75 @@ chooses the request, and src/study.stet holds it all together.
 
 ## What's checked
 
-**Proved,** for every study:
+### Proved
+The budget and the results:
 - A proposed trial's machines times its minutes fit what's left of the budget, and the budget is never
   overspent. Each trial is charged as in the table above.
-- A report that's refused or repeated changes nothing, and a new one leaves earlier results alone.
-- Only runs that finished count as measured times, and a floor that a curve already clears leaves it
-  exactly as it was. That timeouts reach the curve as floors is only tested.
+- A report is accepted exactly when it repeats an earlier one, or is for the waiting trial and within
+  its time limit and a machine's memory. One that's refused or repeated changes nothing.
+- No route changes a stored study's limits, problem, results or ending, short of deleting the study.
+
+Timeouts and memory:
+- The runs that finished are the only measurements. Every timeout is a floor under the time at its own
+  limit, and every run that lacked memory is a floor under the memory at a whole machine's.
+- Each floor adds a bound to what the solver is given, and no equation. If the finished runs' curve
+  already clears every timeout, the model of time is exactly what it would be without them.
 - A proposal or a recommendation gives more time than any run that timed out on as many machines at
   that size or less, and at least the time of any such run that finished.
-- It never has the number of machines of a run that ran out of memory at that size or less.
-- It has one of the cluster's machine counts, and a queue that takes it.
-- A recommendation has a warning if its size or its machines are beyond every finished trial's.
-- A study can only be read or changed for the member who owns it. That trusts the library's sign-in.
+- It never has the number of machines of a run that ran out of memory at that size or less. Nor does
+  it have fewer, or if fewer have finished as large a problem, more.
 
-**Checked on every change:** only staff change a cluster, and a stored study keeps its limits and
-its results.
+The next trial:
+- A study gets a first trial on any cluster that passes the check for mistakes.
+- The trial is the first in the search's list of useful ones that's allowed and can be paid for. It
+  follows NOTES.md's rules about crashes. Once one has finished, the list has only new setups that are
+  expected to take at most two hours, or twice the quickest run.
+- A study ends by itself only after 20 trials, after 4 crashes in a row, or when nothing in that list
+  can be run, and `ending.reason` says truly which.
 
-**Only tested:** that a useful trial or a recommendation is found at all, the other warnings, the
-JSON that's sent, and that results survive races, crashes and disk faults. So is the model's accuracy,
-and only on 200 made-up programs: at most 2% may get too small a request, and at most 5% over twice
-the hours that they need. A real program that changes its behavior past the sizes that were tried,
-as when it falls out of cache, can fool it.
+The request:
+- There's one whenever a trial has finished and the model's forecast fits a setup that memory hasn't
+  ruled out. It's the best of those by the order in NOTES.md.
+- It has the fewest hours that leave its margin of 15% to 100%, or else all that a queue gives.
+- Like a trial, it has one of the cluster's machine counts, and the shortest queue that takes it.
+- `is_extrapolated` is false exactly when the full problem has finished on its machines, or on both
+  fewer and more, and some trial has finished on the cluster's smallest count. Each warning's code is
+  given exactly when its condition holds.
+
+What she's sent, and who else sees it:
+- The record that becomes a study's JSON has that trial or that request, and every result and charge,
+  field for field.
+- A study can only be read or changed for the member who owns it, and only staff can change a cluster.
+  Asking for a study by its id gets the same answer or refusal whatever studies others have.
+
+These proofs trust the library's sign-in and store, and say nothing of a call that panics. How a trial
+or a request is chosen is proved of opening, reporting and finishing, so a new way to change a study
+would need such claims of its own.
+
+### Checked as it runs
+A member has at most 1,000 studies. The store also checks the proved rules about changes at each one.
+
+### Only tested
+- **The arithmetic of the model:** that the solver finds the best curve, that a floor which it misses
+  lifts it, that a forecast exists, the doubt, and the efficiency. The proofs take those numbers as
+  they come.
+- **The search:** which trials are useful after the first, in what order, and how many spare minutes
+  each gets. A search that gave up after one trial would pass every proof.
+- **The routes:** that each passes its inputs on and sends the saved study, its status, the JSON's
+  spelling, some of the messages, and that the list of studies reveals nothing of anyone else's.
+- **That results survive** races, crashes and disk faults.
+- **Accuracy,** and only on made-up programs:
+
+| Over 200 programs | The tests require |
+|-|-|
+| A request that's too small | At most 2% |
+| Over twice the hours that are needed | At most 5% |
+| `expected_seconds` | 0.9 to 1.4 times the truth, for 90% of the requests |
+| `expected_efficiency_percent` | Within 10 points for 70%, within 20 for 95%, and over 10 too high for at most 5% |
+| `expected_memory_mb`, if memory is just a shared part and a fixed one | 0.98 to 1.05 times the truth, for all |
+| The same, with halos and a buffer for each peer | Half to twice the truth for 80%, and no request runs out of memory |
+
+So take the expected efficiency as a rough guide, and the expected memory too if the program has such
+buffers: the worst of those 200 was 24 times too high, and another got 36% of the truth. A real
+program that changes its behavior past the sizes that were tried, as when it falls out of cache, can
+also fool the model.
