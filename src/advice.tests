@@ -121,3 +121,20 @@ test "a problem that fits nowhere gets no request" {
   expect chosen(sample_problem(1_000_000), runs_on([1, 8, 64])) is none
   expect chosen(sample_problem(2000), runs_on([1, 8]) + [out_of_memory(256, 2000)]) is none
 }
+
+test "machines that finished the full problem are given, though fewer ran out of memory" {
+  trials = [
+    out_of_memory(1, 500),
+    finished(2, 500, 237, 37_486),
+    finished(8, 1000, 171, 18_893),
+    out_of_memory(4, 1000),
+    out_of_memory(4, 500),
+  ]
+
+  expect chosen(sample_problem(1000), trials)?.machines == 8
+}
+
+test "machines that finished the full problem are given, though the curve says they lack memory" {
+  trials = [finished(1, 1000, 1500, 63_990), out_of_memory(2, 1000)]
+  expect chosen(sample_problem(1000), trials)?.machines == 1
+}

@@ -274,6 +274,24 @@ test "each ending is explained in its own words" with scenarios {
   })
 }
 
+test "a job that only fits in part of a queue's last hour is told why it gets no request"
+    with scenarios {
+  with_server(() => {
+    cluster = `{"memory_mb":64000,"machine_counts":[1],"trial_budget":5000,`
+      + `"queues":[{"name":"short","max_machines":1,"max_minutes":90}]}`
+    expect log_in("admin").put("/clusters/aspen", cluster).status() == 200
+
+    ann = sign_up("ann")
+    whole = `{"title":"Pond","cluster":"aspen","size":50,"smallest_size":50}`
+    id = ann.post("/studies", whole).text_at("id")
+    expect report(ann, id, 1, `{"outcome":"timed_out"}`).int_at("next_trial.minutes") == 90
+
+    ended = report(ann, id, 2, finished_in(70 * 60))
+    expect ended.json_at("recommendation") == "null"
+    expect ended.text_at("ending.message").contains("in whole hours")
+  })
+}
+
 test "a study keeps the limits that it began with" with scenarios {
   with_server(() => {
     add_cluster()
