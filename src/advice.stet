@@ -49,6 +49,24 @@ spec fn fits(
     and cluster.takes(machines, (forecast.seconds + 3599) / 3600 * 60)
 }
 
+// Whatever a model says, the trials have shown that the full problem runs on these machines: it
+// finished there, they never lacked memory, and a queue gives the whole hours that their runs took.
+spec fn has_run_on(
+  cluster: Cluster,
+  problem: Problem,
+  trials: [Trial],
+  machines: Machines,
+) -> Bool {
+  setup = Setup { machines, size: problem.size }
+  trials.any(trial => trial.outcome is :finished(_) and trial.proposal.setup == setup)
+    and trials.all(trial => {
+      trial.outcome is not :finished(usage) or usage.memory_mb <= cluster.memory_mb
+    })
+    and not ran_out_of_memory(trials, setup)
+    and cluster.longest_job(machines) is some(longest)
+    and outlasts_earlier_runs(trials, setup, longest / 60 * 60)
+}
+
 // It has the forecast for its own machines, the fewest hours that leave the margin or else all that
 // a queue gives, the shortest queue, and the model's efficiency.
 spec fn Request.follows_forecast(
@@ -117,6 +135,11 @@ pub fn choose(cluster: Cluster, problem: Problem, trials: [Trial], model: Model)
         request.is_as_good_as(other, cluster, problem, trials)
       }
     }
+  }
+
+  // A researcher who has run her full problem is never told that it fits nowhere.
+  claim if cluster.machine_counts.any(machines => has_run_on(cluster, problem, trials, machines)) {
+    result is not none
   }
 
   // A request only takes a risk of dying if every other takes one too.
