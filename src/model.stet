@@ -2,7 +2,7 @@
 import ./cluster { Cluster, Machines }
 import ./curve { Point }
 import ./estimate { Estimate }
-import ./trial { minutes_too_few, Setup, Trial }
+import ./trial { enough_for, minutes_too_few, Setup, Trial }
 
 pub type Model {
   pub readonly time: Estimate,          // in seconds
@@ -122,11 +122,12 @@ pub fn Model.forecast(self, trials: [Trial], setup: Setup) -> Forecast? {
     minutes_too_few(trials, setup) * 60 < it.seconds <= it.safe_seconds <= beyond_any_cluster
   }
 
-  // Each value is read off its own curve, unless a run has shown that the time is longer.
+  // Each value is read off its own curve, unless the runs on as many machines show otherwise.
   claim if result is some(it) {
-    whole(@time.at(setup)) is some(seconds)
+    used = enough_for(trials, setup)
+    whole_up_to(@time.at(setup), used?.seconds) is some(seconds)
       and it.seconds == max(seconds, minutes_too_few(trials, setup) * 60 + 1)
-      and whole(@memory.at(setup)) == it.memory_mb
+      and whole_up_to(@memory.at(setup), used?.memory_mb) == it.memory_mb
   }
 
   // The margins in NOTES.md.
@@ -135,10 +136,11 @@ pub fn Model.forecast(self, trials: [Trial], setup: Setup) -> Forecast? {
       and 105 * it.memory_mb <= 100 * it.safe_memory_mb <= 200 * it.memory_mb
   }
 
-  // The curve is a compromise between the runs, so it can be under what one of them has shown.
+  // The curve is a compromise between the runs, so it can contradict what one of them has shown.
+  enough = enough_for(trials, setup)
   least_seconds = minutes_too_few(trials, setup) * 60 + 1
-  seconds = max(try whole(@time.at(setup)), least_seconds)
-  memory_mb = try whole(@memory.at(setup))
+  seconds = max(try whole_up_to(@time.at(setup), enough?.seconds), least_seconds)
+  memory_mb = try whole_up_to(@memory.at(setup), enough?.memory_mb)
   Forecast {
     seconds,
     safe_seconds: try with_margin(seconds, @time.doubt(setup), 15),
@@ -155,6 +157,11 @@ fn whole(amount: F64) -> Int? {
   amount.round().to_int(1, beyond_any_cluster)
 }
 
+fn whole_up_to(amount: F64, limit: Int?) -> Int? {
+  most = limit else return whole(amount)
+  min(whole(amount) else most, most)
+}
+
 // Allows for two standard deviations. The margin stops at double, since past that a warning serves
 // the researcher better than a request that's mostly waste.
 fn with_margin(amount: Int, doubt: F64, least_percent: Percent) -> Int? {
@@ -163,8 +170,8 @@ fn with_margin(amount: Int, doubt: F64, least_percent: Percent) -> Int? {
   claim if result is some(safe) { (100 + least_percent) * amount <= 100 * safe <= 200 * amount }
 
   factor = (2.0 * doubt).exp().clamp(1.0, 2.0)
-  wanted = try whole(F64(amount) * factor)
-  safe = min(max(wanted, (amount * (100 + least_percent)).ceil_div(100)), 2 * amount)
+  wanted = try whole_up_to(F64(amount) * factor, 2 * amount)
+  safe = max(wanted, (amount * (100 + least_percent)).ceil_div(100))
   if safe <= beyond_any_cluster { safe } else { none }
 }
 
@@ -182,7 +189,9 @@ pub fn Model.efficiency(
   if setup.machines == baseline { return 100 }
 
   base = Setup { ..setup, machines: baseline }
-  base_seconds = max(@time.at(base), F64(minutes_too_few(trials, base) * 60))
+  var base_seconds = @time.at(base)
+  if enough_for(trials, base) is some(used) { base_seconds = min(base_seconds, F64(used.seconds)) }
+  base_seconds = max(base_seconds, F64(minutes_too_few(trials, base) * 60))
   share = base_seconds * F64(baseline) / (F64(seconds) * F64(setup.machines))
 
   // Rounding, or a slow run on the baseline, can put the share over 1.

@@ -90,3 +90,13 @@ test "the least margin is rounded up, and the most is double" {
   expect with_margin(1000, 0.1, 15) == 1221
   expect with_margin(1000, 5.0, 15) == 2000
 }
+
+test "a setup isn't expected to need more than it took, nor is the baseline" {
+  // The timeout lifts the curve over both runs of the full problem.
+  trials = [finished(1, 100, 4000), finished(4, 100, 1250), timed_out(2, 100, 120)]
+  setup = Setup { machines: 4, size: 100 }
+  model = fit(sample_cluster(), trials) else panic("a trial has finished")
+  expect model.time.at(setup) > 1250.0 and model.time.at(Setup { ..setup, machines: 1 }) > 4000.0
+  expect forecast(trials, setup).seconds == 1250
+  expect model.efficiency(trials, setup, 1250, baseline: 1) == 80
+}

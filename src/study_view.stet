@@ -211,7 +211,7 @@ table why_it_ended(reason: Ending) -> Str {
 table what_it_found(conclusion: Conclusion) -> Str {
   :recommended(_)   => "A request is recommended."
   :nothing_finished => "No trial finished, so there's nothing to base a request on."
-  :nothing_fits     => "Extrapolating from the trials, the full problem needs more memory or time than any queue gives."
+  :nothing_fits     => "Extrapolating from the trials, the full problem needs more memory or time than any queue gives in whole hours."
 }
 
 // A study's line in a list.

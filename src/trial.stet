@@ -103,14 +103,17 @@ pub spec fn has_only_crashed_on(trials: [Trial], machines: Int) -> Bool {
 //
 // Fewer machines usually each hold more of the problem, so a failure rules them out too. But if
 // fewer machines have finished as large a problem, then it's adding machines that took the memory,
-// as with a buffer for each peer, and the failure rules out more machines instead.
+// as with a buffer for each peer, and the failure rules out more machines instead. Both are
+// guesses, so neither overrules a run that finished on those other machines.
 pub fn lacks_memory(trials: [Trial], setup: Setup) -> Bool {
   claim if ran_out_of_memory(trials, setup) { result }
   claim result == is_ruled_out_by_memory(trials, setup)
 
+  has_finished = enough_for(trials, setup) is not none
   trials.any(trial => {
     failed = trial.setup()
     if trial.outcome is not :out_of_memory(_) or setup.size < failed.size { return false }
+    if has_finished { return setup.machines == failed.machines }
 
     fewer_finished = trials.any(other => {
       other.is_finished()
@@ -136,14 +139,23 @@ pub fn ran_out_of_memory(trials: [Trial], setup: Setup) -> Bool {
 }
 
 // The wider rule in NOTES.md, for claims. On its size or more, a run that lacked memory rules out
-// its own machines, and either fewer or more.
+// its own machines, and either fewer or more, apart from those that have finished as large a
+// problem.
 pub spec fn is_ruled_out_by_memory(trials: [Trial], setup: Setup) -> Bool {
   any trial in trials {
     failed = trial.proposal.setup
     trial.outcome is :out_of_memory(_)
       and failed.size <= setup.size
       and (setup.machines == failed.machines
-        or (setup.machines > failed.machines) == has_finished_on_fewer(trials, failed))
+        or (not has_finished_as_large(trials, setup)
+          and (setup.machines > failed.machines) == has_finished_on_fewer(trials, failed)))
+  }
+}
+
+spec fn has_finished_as_large(trials: [Trial], setup: Setup) -> Bool {
+  any trial in trials {
+    tried = trial.proposal.setup
+    trial.outcome is :finished(_) and tried.machines == setup.machines and tried.size >= setup.size
   }
 }
 
@@ -152,6 +164,33 @@ spec fn has_finished_on_fewer(trials: [Trial], setup: Setup) -> Bool {
     tried = trial.proposal.setup
     trial.outcome is :finished(_) and tried.machines < setup.machines and tried.size >= setup.size
   }
+}
+
+// Returns a time and a memory that are known to be enough for `setup`: those of the nearest run of
+// this problem or a larger one that finished on as many machines.
+pub fn enough_for(trials: [Trial], setup: Setup) -> Usage? {
+  claim (result is not none) == has_finished_as_large(trials, setup)
+  claim if result is some(usage) {
+    any trial in trials {
+      tried = trial.proposal.setup
+      trial.outcome == :finished(usage)
+        and tried.machines == setup.machines
+        and tried.size >= setup.size
+        and every other in trials {
+          if other.outcome is :finished(_) and other.proposal.setup == setup { tried == setup }
+        }
+    }
+  }
+
+  runs = trials.filter(trial => {
+    trial.is_finished()
+      and trial.setup().machines == setup.machines
+      and trial.setup().size >= setup.size
+  })
+
+  nearest = try runs.min_by(trial => trial.setup().size)
+  :finished(usage) = nearest.outcome else panic("these runs all finished")
+  usage
 }
 
 // Returns a number of minutes that `setup` is known to need more than, from the runs of this

@@ -36,6 +36,13 @@ test "a setup that ran out of memory stays ruled out, even if it has also finish
   })
 }
 
+test "a failure on other machines doesn't rule out those that finished as large a problem" {
+  trials = [finished(1, 100, 60), out_of_memory(4, 100), finished(8, 500, 60)]
+  expect not lacks_memory(trials, Setup { machines: 8, size: 500 })
+  expect lacks_memory(trials, Setup { machines: 8, size: 501 })
+  expect lacks_memory(trials, Setup { machines: 16, size: 500 })
+}
+
 test "other failures say nothing about memory" {
   trials = [timed_out(4, 100, 10), ran(4, 100, 10, :crashed(Stop { seconds: 1 }))]
   expect not lacks_memory(trials, Setup { machines: 4, size: 100 })
