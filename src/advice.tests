@@ -138,3 +138,16 @@ test "machines that finished the full problem are given, though the curve says t
   trials = [finished(1, 1000, 1500, 63_990), out_of_memory(2, 1000)]
   expect chosen(sample_problem(1000), trials)?.machines == 1
 }
+
+test "it doesn't expect less memory than the same job has used" {
+  trials = [
+    finished(4, 1000, 123_192, 2331),
+    finished(16, 1000, 33_059, 1884),
+    finished(64, 1000, 9084, 4698),
+  ]
+
+  cluster = Cluster { ..sample_cluster(), machine_counts: [4, 16, 64] }
+  request = chosen(sample_problem(1000), trials, cluster) else panic("it fits")
+  expect request.machines == 64
+  expect request.forecast.memory_mb == 4698
+}
