@@ -130,6 +130,18 @@ pub fn Model.forecast(self, trials: [Trial], setup: Setup) -> Forecast? {
       and whole_up_to(@memory.at(setup), used?.memory_mb) == it.memory_mb
   }
 
+  // Nobody is told to expect less than the same machines have used on a problem no larger.
+  claim if result is some(it) {
+    every trial in trials {
+      tried = trial.proposal.setup
+      if trial.outcome is :finished(usage)
+          and tried.machines == setup.machines
+          and tried.size <= setup.size {
+        it.memory_mb >= usage.memory_mb and it.seconds >= usage.seconds
+      }
+    }
+  }
+
   // The margins in NOTES.md.
   claim if result is some(it) {
     115 * it.seconds <= 100 * it.safe_seconds <= 200 * it.seconds
