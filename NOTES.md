@@ -39,8 +39,8 @@
 - Running out of memory also rules out fewer machines on that size or more. But if fewer machines
   have finished as large a problem, it rules out more machines instead. Neither rules out other machines
   for a size that they have finished.
-- A job is never expected to need more time or memory than the nearest run at least as large that
-  finished on its machines, unless another run there took longer or timed out.
+- A job is expected to need at least the time and memory of each run on its machines that was no
+  larger. Apart from that, it needs no more than the nearest run at least as large that finished there.
 - A setup that crashed twice isn't proposed again. Nor is a number of machines that crashed twice and
   never finished, which is only recommended as a last resort.
 - Efficiency is relative to the cluster's smallest machine count, on the full problem.

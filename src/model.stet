@@ -2,7 +2,7 @@
 import ./cluster { Cluster, Machines }
 import ./curve { Point }
 import ./estimate { Estimate }
-import ./trial { enough_for, minutes_too_few, Setup, Trial }
+import ./trial { enough_for, minutes_too_few, most_used, Setup, Trial }
 
 pub type Model {
   pub readonly time: Estimate,          // in seconds
@@ -124,10 +124,11 @@ pub fn Model.forecast(self, trials: [Trial], setup: Setup) -> Forecast? {
 
   // Each value is read off its own curve, unless the runs on as many machines show otherwise.
   claim if result is some(it) {
-    used = enough_for(trials, setup)
-    whole_up_to(@time.at(setup), used?.seconds) is some(seconds)
-      and it.seconds == max(seconds, minutes_too_few(trials, setup) * 60 + 1)
-      and whole_up_to(@memory.at(setup), used?.memory_mb) == it.memory_mb
+    (least, most) = (most_used(trials, setup), enough_for(trials, setup))
+    whole_up_to(@time.at(setup), most?.seconds) is some(seconds)
+      and it.seconds == max(max(seconds, least.seconds), minutes_too_few(trials, setup) * 60 + 1)
+      and whole_up_to(@memory.at(setup), most?.memory_mb) is some(memory_mb)
+      and it.memory_mb == max(memory_mb, least.memory_mb)
   }
 
   // Nobody is told to expect less than the same machines have used on a problem no larger.
@@ -150,15 +151,19 @@ pub fn Model.forecast(self, trials: [Trial], setup: Setup) -> Forecast? {
 
   // The curve is a compromise between the runs, so it can contradict what one of them has shown.
   enough = enough_for(trials, setup)
-  least_seconds = minutes_too_few(trials, setup) * 60 + 1
-  seconds = max(try whole_up_to(@time.at(setup), enough?.seconds), least_seconds)
-  memory_mb = try whole_up_to(@memory.at(setup), enough?.memory_mb)
+  seconds = max(try whole_up_to(@time.at(setup), enough?.seconds), least_seconds(trials, setup))
+  memory_mb =
+    max(try whole_up_to(@memory.at(setup), enough?.memory_mb), most_used(trials, setup).memory_mb)
   Forecast {
     seconds,
     safe_seconds: try with_margin(seconds, @time.doubt(setup), 15),
     memory_mb,
     safe_memory_mb: try with_margin(memory_mb, @memory.doubt(setup), 5),
   }
+}
+
+fn least_seconds(trials: [Trial], setup: Setup) -> Int {
+  max(most_used(trials, setup).seconds, minutes_too_few(trials, setup) * 60 + 1)
 }
 
 const beyond_any_cluster = 1_000_000_000_000
@@ -203,7 +208,7 @@ pub fn Model.efficiency(
   base = Setup { ..setup, machines: baseline }
   var base_seconds = @time.at(base)
   if enough_for(trials, base) is some(used) { base_seconds = min(base_seconds, F64(used.seconds)) }
-  base_seconds = max(base_seconds, F64(minutes_too_few(trials, base) * 60))
+  base_seconds = max(base_seconds, F64(least_seconds(trials, base)))
   share = base_seconds * F64(baseline) / (F64(seconds) * F64(setup.machines))
 
   // Rounding, or a slow run on the baseline, can put the share over 1.

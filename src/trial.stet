@@ -193,6 +193,37 @@ pub fn enough_for(trials: [Trial], setup: Setup) -> Usage? {
   usage
 }
 
+// Returns the most time and memory that this problem or a smaller one has used, in the runs that
+// finished on as many machines. Each is 1 if there are none.
+pub fn most_used(trials: [Trial], setup: Setup) -> Usage {
+  claim every trial in trials {
+    if usage_within(trial, setup) is some(usage) {
+      usage.seconds <= result.seconds and usage.memory_mb <= result.memory_mb
+    }
+  }
+
+  claim result.seconds == 1
+    or any trial in trials { usage_within(trial, setup)?.seconds == result.seconds }
+  claim result.memory_mb == 1
+    or any trial in trials { usage_within(trial, setup)?.memory_mb == result.memory_mb }
+
+  var most = Usage { seconds: 1, memory_mb: 1 }
+  for trial in trials {
+    if trial.setup().machines != setup.machines or trial.setup().size > setup.size { continue }
+    :finished(usage) = trial.outcome else continue
+    most.seconds = max(most.seconds, usage.seconds)
+    most.memory_mb = max(most.memory_mb, usage.memory_mb)
+  }
+
+  most
+}
+
+spec fn usage_within(trial: Trial, setup: Setup) -> Usage? {
+  :finished(usage) = trial.outcome else return none
+  tried = trial.proposal.setup
+  if tried.machines == setup.machines and tried.size <= setup.size { usage } else { none }
+}
+
 // Returns a number of minutes that `setup` is known to need more than, from the runs of this
 // problem or a smaller one on as many machines. It's 0 if there are none.
 pub fn minutes_too_few(trials: [Trial], setup: Setup) -> Int {

@@ -70,3 +70,18 @@ test "an outcome is read from JSON" {
     == :finished(Usage { seconds: 9, memory_mb: 7 })
   expect json.try_decode<Outcome>(`{"outcome":"finished","seconds":9}`) is none
 }
+
+test "finished runs on as many machines bound what a setup uses, from both sides" {
+  trials = [
+    finished(4, 10, 70, 300),
+    finished(4, 50, 65, 400),
+    finished(4, 800, 900, 2000),
+    finished(4, 200, 250, 700),
+    finished(2, 100, 5000, 9000),
+  ]
+
+  setup = Setup { machines: 4, size: 100 }
+  expect most_used(trials, setup) == Usage { seconds: 70, memory_mb: 400 }
+  expect enough_for(trials, setup) == Usage { seconds: 250, memory_mb: 700 }
+  expect enough_for(trials, Setup { machines: 4, size: 801 }) is none
+}
