@@ -151,3 +151,8 @@ test "it doesn't expect less memory than the same job has used" {
   expect request.machines == 64
   expect request.forecast.memory_mb == 4698
 }
+
+test "it avoids a job that crashed twice, though a smaller one finished on those machines" {
+  trials = [finished(1, 500, 500), crashed(1, 1000), crashed(1, 1000)]
+  expect chosen(sample_problem(1000), trials)?.machines == 2
+}

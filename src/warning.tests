@@ -70,6 +70,11 @@ test "it says when trials on those machines have only crashed" {
   expect warned(runs() + [crashed(8, 100), crashed(8, 100)], 3200, roomy(8)) == [:crashed_in_trials]
 }
 
+test "it says when the job itself crashed twice, though a smaller one finished there" {
+  trials = runs() + [crashed(4, 6400), crashed(4, 6400)]
+  expect warned(trials, 6400, roomy(4)) == [:larger_problem, :crashed_in_trials]
+}
+
 test "the warning about size says how far it reaches" {
   expect Warning.larger_problem.message(sample_problem(8000), runs())
     == "The full problem is 2.5 times the largest that finished in a trial, whose size was 3200."
