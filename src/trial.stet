@@ -152,7 +152,7 @@ pub spec fn is_ruled_out_by_memory(trials: [Trial], setup: Setup) -> Bool {
   }
 }
 
-spec fn has_finished_as_large(trials: [Trial], setup: Setup) -> Bool {
+pub spec fn has_finished_as_large(trials: [Trial], setup: Setup) -> Bool {
   any trial in trials {
     tried = trial.proposal.setup
     trial.outcome is :finished(_) and tried.machines == setup.machines and tried.size >= setup.size

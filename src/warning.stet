@@ -38,6 +38,17 @@ pub fn warnings(
   claim result.any(code => code.is_extrapolation())
     == not is_covered(cluster, problem, trials, request.machines)
 
+  // She's warned if a job on these machines crashed twice, and nothing as large has finished there.
+  claim every run in trials {
+    tried = run.proposal.setup
+    if tried.machines == request.machines
+        and trials.count(other => other.outcome is :crashed(_) and other.proposal.setup == tried)
+          >= 2
+        and not trial.has_finished_as_large(trials, tried) {
+      result.has(:crashed_in_trials)
+    }
+  }
+
   // Each warning is given when it applies, and only then.
   claim every code: Warning {
     result.has(code) == code.applies(cluster, problem, trials, model, request)
