@@ -13,7 +13,7 @@
 - **Does a guessed efficiency count as extrapolation?** Efficiency needs the full problem's time on
   the cluster's smallest machine count. A finished trial of any size there is taken as enough, so
   `is_extrapolated` can be false though that time was scaled up from a small run.
-- **Which is the last resort: machines that have only crashed, or a setup with little to spare?** They
+- **Which is the last resort: machines that kept crashing, or a setup with little to spare?** They
   count alike, so the first can be recommended, with its warning, over the second.
 
 ## Rules that must always hold
@@ -42,13 +42,14 @@
 - A job is expected to need at least the time and memory of each run on its machines that was no
   larger. Apart from that, it needs no more than the nearest run at least as large that finished there.
 - A setup that crashed twice isn't proposed again. Nor is a number of machines that crashed twice and
-  never finished, which is only recommended as a last resort.
+  never finished. Machines with two crashes larger than any run that finished on them are only
+  recommended as a last resort, and with a warning.
 - Efficiency is relative to the cluster's smallest machine count, on the full problem.
 - A request is in whole hours, so a queue of under an hour is only used for trials. It has 15% to 100%
   more time than expected, and 5% to 100% more memory, by the model's doubt. If no setup has that
   much room, it's given with a warning.
 - A request is chosen among the setups that fit with the fewest of three risks: too little spare time,
-  too little spare memory, and machines that have only crashed. Of those that reach the researcher's
+  too little spare memory, and machines with such crashes. Of those that reach the researcher's
   efficiency, and have at most twice the machines of a finished trial, it's the one with the fewest
   hours, and then the fewest machines. If there are none, it's the one with the fewest machines.
 - A job goes to the queue with the shortest time limit that takes it.

@@ -88,7 +88,7 @@ spec fn Request.follows_forecast(
 spec fn Request.risks(self, cluster: Cluster, trials: [Trial]) -> Int {
   (if @forecast.safe_seconds > @hours * 3600 { 1 } else { 0 })
     + (if @forecast.safe_memory_mb > cluster.memory_mb { 1 } else { 0 })
-    + (if trial.has_only_crashed_on(trials, @machines) { 1 } else { 0 })
+    + (if trial.has_unanswered_crashes_on(trials, @machines) { 1 } else { 0 })
 }
 
 // It reaches the researcher's efficiency, and has at most twice the machines of a finished trial.
@@ -196,7 +196,7 @@ fn rank(
   risks = [
     not request.has_spare_time(),
     not request.has_spare_memory(cluster),
-    trial.keeps_crashing_on(trials, request.machines),
+    trial.may_crash_on(trials, request.machines),
   ]
 
   is_justified = request.efficiency_percent >= problem.min_efficiency_percent

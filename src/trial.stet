@@ -99,6 +99,30 @@ pub spec fn has_only_crashed_on(trials: [Trial], machines: Int) -> Bool {
     }
 }
 
+// A small run that finished doesn't answer for larger ones that crashed, so the full problem is at
+// risk on these machines after two crashes that nothing as large has got past.
+pub fn may_crash_on(trials: [Trial], machines: Machines) -> Bool {
+  claim result == has_unanswered_crashes_on(trials, machines)
+
+  crashes = trials.count(trial => {
+    trial.setup().machines == machines
+      and trial.outcome is :crashed(_)
+      and enough_for(trials, trial.setup()) is none
+  })
+
+  crashes >= 2
+}
+
+// For claims: at least two runs on this many machines crashed, and none as large finished there.
+pub spec fn has_unanswered_crashes_on(trials: [Trial], machines: Int) -> Bool {
+  1 < trials.count(trial => {
+    tried = trial.proposal.setup
+    tried.machines == machines
+      and trial.outcome is :crashed(_)
+      and not has_finished_as_large(trials, tried)
+  })
+}
+
 // Returns whether a trial has shown that `setup` lacks memory.
 //
 // Fewer machines usually each hold more of the problem, so a failure rules them out too. But if

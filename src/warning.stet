@@ -68,7 +68,7 @@ pub fn warnings(
   if request.efficiency_percent < problem.min_efficiency_percent { found.push(:low_efficiency) }
   if not request.has_spare_time() { found.push(:tight_time) }
   if not request.has_spare_memory(cluster) { found.push(:tight_memory) }
-  if trial.keeps_crashing_on(trials, setup.machines) { found.push(:crashed_in_trials) }
+  if trial.may_crash_on(trials, setup.machines) { found.push(:crashed_in_trials) }
   found
 }
 
@@ -162,7 +162,7 @@ spec fn Warning.applies(
     :low_efficiency => request.efficiency_percent < problem.min_efficiency_percent
     :tight_time => request.forecast.safe_seconds > request.hours * 3600
     :tight_memory => request.forecast.safe_memory_mb > cluster.memory_mb
-    :crashed_in_trials => trial.has_only_crashed_on(trials, machines)
+    :crashed_in_trials => trial.has_unanswered_crashes_on(trials, machines)
   }
 }
 
@@ -185,6 +185,6 @@ pub fn Warning.message(self, problem: Problem, trials: [Trial]) -> Text {
     :tight_time =>
       "The queue's time limit leaves less time to spare than the model's doubt calls for."
     :tight_memory => "The machines have less memory to spare than the model's doubt calls for."
-    :crashed_in_trials => "Trials on this number of machines crashed, and none finished."
+    :crashed_in_trials => "Trials on this number of machines crashed, and none as large finished."
   }
 }

@@ -75,6 +75,11 @@ test "it says when the job itself crashed twice, though a smaller one finished t
   expect warned(trials, 6400, roomy(4)) == [:larger_problem, :crashed_in_trials]
 }
 
+test "a crash doesn't count once as large a run has finished on those machines" {
+  trials = runs() + [crashed(4, 3200), crashed(4, 100), crashed(4, 6400)]
+  expect warned(trials, 6400, roomy(4)) == [:larger_problem]
+}
+
 test "the warning about size says how far it reaches" {
   expect Warning.larger_problem.message(sample_problem(8000), runs())
     == "The full problem is 2.5 times the largest that finished in a trial, whose size was 3200."
