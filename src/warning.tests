@@ -47,6 +47,12 @@ test "once the full problem has finished, smaller runs don't vouch for other mac
   expect warned(trials, 3200, roomy(1)) == [:fewer_machines]
 }
 
+// The work is cubic and well shared. The model blames the second machine, and expects 49% for 96%.
+test "an efficiency that's scaled up from a smaller run on the baseline is an extrapolation" {
+  trials = [finished(1, 500, 1348), finished(2, 1000, 5809)]
+  expect warned(trials, 1000, roomy(2)) == [:untried_baseline]
+}
+
 test "a run that timed out doesn't vouch for its setup" {
   trials = runs() + [timed_out(17, 3201, 1)]
   expect warned(trials, 3201, roomy(17)) == [:larger_problem, :more_machines]
