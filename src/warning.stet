@@ -121,7 +121,7 @@ spec fn vouches_for(trial: Trial, size: Int) -> Bool {
 }
 
 // The full problem has finished on these machines, or on both fewer and more. And unless they're
-// the cluster's smallest job, which efficiency is relative to, some trial has finished on that too.
+// the cluster's smallest job, which efficiency is relative to, it has finished on that too.
 spec fn is_covered(cluster: Cluster, problem: Problem, trials: [Trial], machines: Int) -> Bool {
   baseline = cluster.fewest_machines()
   trials.any(
@@ -131,7 +131,9 @@ spec fn is_covered(cluster: Cluster, problem: Problem, trials: [Trial], machines
       trial => vouches_for(trial, problem.size) and trial.proposal.setup.machines >= machines
     )
     and (machines == baseline
-      or trials.any(trial => vouches_for(trial, 1) and trial.proposal.setup.machines == baseline))
+      or trials.any(
+        trial => vouches_for(trial, problem.size) and trial.proposal.setup.machines == baseline
+      ))
 }
 
 spec fn Warning.applies(
