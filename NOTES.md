@@ -10,9 +10,6 @@
   machines that a job may ask for. Machines of another kind are entered as another cluster.
 - **How far does "already ran out of memory" reach?** Over one study. The service can't tell that
   two studies are about the same program and input.
-- **Does a guessed efficiency count as extrapolation?** Efficiency needs the full problem's time on
-  the cluster's smallest machine count. A finished trial of any size there is taken as enough, so
-  `is_extrapolated` can be false though that time was scaled up from a small run.
 - **Which is the last resort: machines that kept crashing, or a setup with little to spare?** They
   count alike, so the first can be recommended, with its warning, over the second.
 
@@ -44,7 +41,8 @@
 - A setup that crashed twice isn't proposed again. Nor is a number of machines that crashed twice and
   never finished. Machines with two crashes larger than any run that finished on them are only
   recommended as a last resort, and with a warning.
-- Efficiency is relative to the cluster's smallest machine count, on the full problem.
+- Efficiency is relative to the cluster's smallest machine count, on the full problem. So a request
+  for more machines is extrapolated until the full problem has finished on that count too.
 - A request is in whole hours, so a queue of under an hour is only used for trials. It has 15% to 100%
   more time than expected, and 5% to 100% more memory, by the model's doubt. If no setup has that
   much room, it's given with a warning.

@@ -55,13 +55,7 @@ pub fn warnings(
   }
 
   setup = Setup { machines: request.machines, size: problem.size }
-  var found = extrapolations(trials, setup)
-  baseline = cluster.fewest_machines()
-  if setup.machines != baseline
-      and not has_finished(trials, size: 1, fewest: baseline, most: baseline) {
-    found.push(:untried_baseline)
-  }
-
+  var found = extrapolations(trials, setup, baseline: cluster.fewest_machines())
   if model.rests_on_timeout { found.push(:rests_on_timeout) }
   if max(model.time.scatter, model.memory.scatter) > 0.15 { found.push(:poor_fit) }
   if model.time.doubt(setup) > 0.35 { found.push(:uncertain_time) }
@@ -73,7 +67,7 @@ pub fn warnings(
 }
 
 // If the full problem has been run, only those runs vouch for a number of machines.
-fn extrapolations(trials: [Trial], setup: Setup) -> List<Warning> {
+fn extrapolations(trials: [Trial], setup: Setup, baseline: Int) -> List<Warning> {
   var found = List<Warning>(), size = Int(setup.size)
   if not has_finished(trials, size, fewest: 1, most: Int.max_value()) {
     found.push(:larger_problem)
@@ -85,6 +79,11 @@ fn extrapolations(trials: [Trial], setup: Setup) -> List<Warning> {
   }
 
   if not has_finished(trials, size, fewest: 1, most: setup.machines) { found.push(:fewer_machines) }
+  if setup.machines != baseline
+      and not has_finished(trials, size, fewest: baseline, most: baseline) {
+    found.push(:untried_baseline)
+  }
+
   found
 }
 
@@ -156,7 +155,7 @@ spec fn Warning.applies(
       if vouches_for(trial, comparable) { trial.proposal.setup.machines > machines }
     }
     :untried_baseline => machines != baseline and every trial in trials {
-      if vouches_for(trial, 1) { trial.proposal.setup.machines != baseline }
+      if vouches_for(trial, comparable) { trial.proposal.setup.machines != baseline }
     }
     :rests_on_timeout => model.rests_on_timeout
     :poor_fit => max(model.time.scatter, model.memory.scatter) > 0.15
@@ -179,7 +178,7 @@ pub fn Warning.message(self, problem: Problem, trials: [Trial]) -> Text {
     :more_machines => "No comparable trial finished on this many machines."
     :fewer_machines => "No comparable trial finished on this few machines."
     :untried_baseline =>
-      "Efficiency is relative to the cluster's smallest job, on which no trial finished."
+      "Efficiency is relative to the cluster's smallest job, on which no comparable trial finished."
     :rests_on_timeout => "A trial that timed out was slower than predicted, by an unknown amount."
     :poor_fit => "The scaling model typically misses the trials by over 15%."
     :uncertain_time => "The trials leave the time uncertain by more than a factor of two."

@@ -14,6 +14,8 @@ fn runs() -> List<Trial> {
   ]
 }
 
+fn runs_with_baseline() -> List<Trial> { runs() + [finished(1, 3200, 3200)] }
+
 fn roomy(machines: Machines) -> Request {
   forecast = Forecast { seconds: 800, safe_seconds: 1000, memory_mb: 1000, safe_memory_mb: 1100 }
   Request { machines, hours: 1, queue: "normal", forecast, efficiency_percent: 90 }
@@ -25,13 +27,13 @@ fn warned(trials: [Trial], size: ProblemSize, request: Request) -> List<Warning>
 }
 
 test "a request between finished runs of the full problem has no warning" {
-  expect warned(runs(), 3200, roomy(each(4, 8, 16))) == []
+  expect warned(runs_with_baseline(), 3200, roomy(each(4, 8, 16))) == []
 }
 
 test "each way of going beyond the finished runs has its own warning" {
   expect warned(runs(), 3201, roomy(8)) == [:larger_problem]
-  expect warned(runs(), 3200, roomy(17)) == [:more_machines]
-  expect warned(runs(), 3200, roomy(2)) == [:fewer_machines]
+  expect warned(runs_with_baseline(), 3200, roomy(17)) == [:more_machines]
+  expect warned(runs(), 3200, roomy(2)) == [:fewer_machines, :untried_baseline]
   expect warned(runs(), 3201, roomy(17)) == [:larger_problem, :more_machines]
   expect warned(runs()[2..], 3200, roomy(8)) == [:untried_baseline]
 }
@@ -43,7 +45,7 @@ test "only going beyond the finished runs counts as extrapolation" {
 
 test "once the full problem has finished, smaller runs don't vouch for other machines" {
   trials = runs() + [finished(64, 3199, 50)]
-  expect warned(trials, 3200, roomy(64)) == [:more_machines]
+  expect warned(trials, 3200, roomy(64)) == [:more_machines, :untried_baseline]
   expect warned(trials, 3200, roomy(1)) == [:fewer_machines]
 }
 
@@ -69,11 +71,13 @@ test "it says when the request is inefficient or has little to spare" {
   request.efficiency_percent = 69
   request.forecast.safe_seconds = 3601
   request.forecast.safe_memory_mb = 64_001
-  expect warned(runs(), 3200, request) == [:low_efficiency, :tight_time, :tight_memory]
+  expect warned(runs_with_baseline(), 3200, request)
+    == [:low_efficiency, :tight_time, :tight_memory]
 }
 
 test "it says when trials on those machines have only crashed" {
-  expect warned(runs() + [crashed(8, 100), crashed(8, 100)], 3200, roomy(8)) == [:crashed_in_trials]
+  trials = runs_with_baseline() + [crashed(8, 100), crashed(8, 100)]
+  expect warned(trials, 3200, roomy(8)) == [:crashed_in_trials]
 }
 
 test "it says when the job itself crashed twice, though a smaller one finished there" {
