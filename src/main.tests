@@ -221,6 +221,18 @@ test "a report that can't be right is refused, and costs nothing" with scenarios
   })
 }
 
+// A scheduler's clock often runs a few seconds past a job's limit.
+test "a late run that lacked memory isn't to be reported as a timeout" with scenarios {
+  with_server(() => {
+    add_cluster()
+    ann = sign_up("ann")
+    id = open_study(ann).text_at("id")
+    refused = report(ann, id, 1, `{"outcome":"out_of_memory","seconds":1805}`)
+    expect refused.status() == 422 and refused.text_at("error") == "over_time_limit"
+    expect not refused.text_at("message").contains("timed_out")
+  })
+}
+
 test "a researcher can end a study early" with scenarios {
   with_server(() => {
     add_cluster()
