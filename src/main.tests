@@ -233,6 +233,31 @@ test "a late run that lacked memory isn't to be reported as a timeout" with scen
   })
 }
 
+test "doing what a late report's refusal says keeps any failure, and costs the whole limit"
+    with scenarios {
+  with_server(() => {
+    add_cluster()
+    ann = sign_up("ann")
+    id = open_study(ann).text_at("id")
+    (happened, seconds) = (each("finished", "out_of_memory", "crashed"), each(1801, 31_536_000))
+    late = if happened == "finished" {
+      finished_in(seconds)
+    } else {
+      json.object().put("outcome", happened).put("seconds", seconds).finish()
+    }
+
+    advice = report(ann, id, 1, late).text_at("message")
+    as_timeout = advice.ends_with("report it as timed_out")
+    expect as_timeout or advice.ends_with("report it without seconds")
+
+    again = json.object().put("outcome", if as_timeout { "timed_out" } else { happened }).finish()
+    study = report(ann, id, 1, again)
+    expect study.text_at("trials.0.result.outcome")
+      == if happened == "finished" { "timed_out" } else { happened }
+    expect study.int_at("budget.spent") == 30
+  })
+}
+
 test "a researcher can end a study early" with scenarios {
   with_server(() => {
     add_cluster()
