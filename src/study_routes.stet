@@ -88,20 +88,26 @@ fn report(
   database.write(request, caller, (state, tx) => {
     viewer = access.writer_for(tx)
     var saved = access.study(state, viewer, id)
-    saved.study.report(number, outcome) catch refusal { fail refusal_error(refusal) }
+    saved.study.report(number, outcome) catch refusal { fail refusal_error(refusal, outcome) }
     state.studies.put(viewer.key(id), Private(tx.user_id, saved))
     http.json_of(200, study_view.of(id, saved))
   })
 }
 
-fn refusal_error(refusal: Refusal) -> error.Error {
+fn refusal_error(refusal: Refusal, outcome: Outcome) -> error.Error {
   match refusal {
     :no_such_trial => error.new(404, "that trial isn't waiting for a result", code: "no_such_trial")
     :already_reported =>
       error.conflict("that trial already has another result", code: "already_reported")
-    :over_time_limit => error.new(
+    :over_time_limit if outcome is :finished(_) => error.new(
       422,
       "seconds is over the trial's limit, so report it as timed_out",
+      code: "over_time_limit",
+    )
+    // Calling this a timeout would lose the failure.
+    :over_time_limit => error.new(
+      422,
+      "seconds is over the trial's limit, so report it without seconds",
       code: "over_time_limit",
     )
     :over_memory => error.new(422, "memory_mb is more than one machine has", code: "over_memory")
