@@ -11,7 +11,19 @@
 - **How far does "already ran out of memory" reach?** Over one study. The service can't tell that
   two studies are about the same program and input.
 - **Which is the last resort: machines that kept crashing, or a setup with little to spare?** They
-  count alike, so the first can be recommended, with its warning, over the second.
+  count alike, so the first can be recommended, with its warning, over the second, even if the second
+  has finished the full problem.
+- **Should one odd memory failure be able to cost the whole request?** A bad machine, or a count that
+  the program splits badly, can rule out every wider job that hasn't finished in full. A failure rules
+  out its own machines even if they have. The alternative is to try such a setup again first.
+- **Should a trial be risked before saying that nothing fits?** One that's expected to lack memory is
+  never proposed. So on a cluster with one machine count, a program with a large fixed part can get no
+  request after one tiny trial, with nearly all of its budget left.
+- **What should be expected of a job that has only timed out?** `expected_seconds` can be just over
+  the limit that was too short, with the usual margin and the warning `rests_on_timeout`. The
+  alternative is to give no expected time, or a wider margin.
+- **May a request use part of an hour?** It's in whole hours, so a 70-minute job gets none if the
+  longest queue gives 90 minutes.
 
 ## Rules that must always hold
 1. A trial that I'm asked to run can't cost more than I have left, even if it runs to its limit.
@@ -27,17 +39,18 @@
 - A study keeps the cluster's limits and budget from when it was opened, even if staff change or
   remove the cluster. Staff can't see studies.
 - A result is final. Another one for the same trial gets 409. One that's over the trial's time limit
-  or a machine's memory gets 422.
+  or a machine's memory gets 422. Seconds and megabytes are whole numbers, and a finished run has at
+  least 1 of each.
 - Ending a study early withdraws its waiting trial, which isn't charged and can't be reported.
 - A study ends after 20 trials, after 4 crashes in a row, or when no useful trial is allowed or can
   be paid for. It needn't spend its budget.
 - Once a trial has finished, later ones are expected to take at most two hours, or twice the quickest
-  so far if that's more. A trial may be the full problem, if that's cheap enough.
+  so far if that's more, and to fit in memory. A trial may be the full problem, if that's cheap enough.
 - Running out of memory also rules out fewer machines on that size or more. But if fewer machines
-  have finished as large a problem, it rules out more machines instead. Neither rules out other machines
-  for a size that they have finished.
-- A job is expected to need at least the time and memory of each run on its machines that was no
-  larger. Apart from that, it needs no more than the nearest run at least as large that finished there.
+  have finished as large a problem, it rules out more machines instead. Neither rules out other
+  machines for a size that they have finished.
+- A job is expected to need at least what each run on its machines used, if that run was no larger.
+  Otherwise it needs no more than the nearest run at least as large that finished there.
 - A setup that crashed twice isn't proposed again. Nor is a number of machines that crashed twice and
   never finished. Machines with two crashes larger than any run that finished on them are only
   recommended as a last resort, and with a warning.
@@ -55,3 +68,4 @@
   other name in a path gets 404.
 - A cluster has at most 200 machine counts and 50 queues, and a queue has to take each count. A member
   has at most 1,000 studies. Anyone who can reach the service may sign up.
+- The last admin can delete their own account. Starting with a new `ADMIN_NAME` adds another.

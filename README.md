@@ -74,9 +74,10 @@ Lists take `?limit=` and `?from=`, which is the `next` of the page before.
 
 Time and memory are each fitted as work that's shared, work that isn't, a fixed part and a part that
 grows with the machines (src/curve.stet). A timeout, or running out of memory, is a floor under the
-curve. The next trial is the one that would remove the most doubt about the likely request for its
-cost (src/candidates.stet), among those that the rules allow (src/planner.stet). src/advice.stet
-chooses the request, and src/study.stet holds it all together.
+curve, and runs on the same machines overrule it (src/model.stet). The next trial is the one that
+would remove the most doubt about the likely request for its cost (src/candidates.stet), among those
+that the rules allow (src/planner.stet). src/advice.stet chooses the request, and src/study.stet holds
+it all together.
 
 ## What's checked
 
@@ -94,9 +95,11 @@ Timeouts and memory:
 - Each floor adds a bound to what the solver is given, and no equation. If the finished runs' curve
   already clears every timeout, the model of time is exactly what it would be without them.
 - A proposal or a recommendation gives more time than any run that timed out on as many machines at
-  that size or less, and at least the time of any such run that finished.
+  that size or less, and at least the time of any such run that finished. It's never expected to need
+  less time or memory than such a run used.
 - It never has the number of machines of a run that ran out of memory at that size or less. Nor does
-  it have fewer, or if fewer have finished as large a problem, more.
+  it have fewer, or if fewer have finished as large a problem, more, unless its own machines have
+  finished its size.
 
 The next trial:
 - A study gets a first trial on any cluster that passes the check for mistakes.
@@ -109,11 +112,14 @@ The next trial:
 The request:
 - There's one whenever a trial has finished and the model's forecast fits a setup that memory hasn't
   ruled out. It's the best of those by the order in NOTES.md.
+- Whatever the model says, there's one if the full problem has finished on machines that never ran out
+  of memory, and a queue gives whole hours that are enough for every run on them.
 - It has the fewest hours that leave its margin of 15% to 100%, or else all that a queue gives.
 - Like a trial, it has one of the cluster's machine counts, and the shortest queue that takes it.
 - `is_extrapolated` is false exactly when the full problem has finished on its machines, or on both
-  fewer and more, and some trial has finished on the cluster's smallest count. Each warning's code is
-  given exactly when its condition holds.
+  fewer and more, and also on the cluster's smallest count.
+- She's warned if a job on its machines crashed twice, and nothing as large has finished there. Each
+  warning's code is given exactly when its condition holds.
 
 What she's sent, and who else sees it:
 - The record that becomes a study's JSON has that trial or that request, and every result and charge,
@@ -130,8 +136,8 @@ A member has at most 1,000 studies. The store also checks the proved rules about
 
 ### Only tested
 - **The arithmetic of the model:** that the solver finds the best curve, that a floor which it misses
-  lifts it, that a forecast exists, the doubt, and the efficiency. The proofs take those numbers as
-  they come.
+  lifts it, that a setup which hasn't finished has a forecast, the doubt, and the efficiency. The
+  proofs take those numbers as they come.
 - **The search:** which trials are useful after the first, in what order, and how many spare minutes
   each gets. A search that gave up after one trial would pass every proof.
 - **The routes:** that each passes its inputs on and sends the saved study, its status, the JSON's
