@@ -1,15 +1,6 @@
 # Notes
 
 ## Open questions
-- **Whose is the trial budget?** Staff set one for a cluster, and each study (one researcher's
-  experiment on one problem) gets that much. So a researcher who opens a second study gets a second
-  budget. If it should be shared by all of her studies, that has to change.
-- **How is a part of a minute counted?** Each machine is charged for each minute that it began, so
-  61 seconds on 4 machines cost 8 machine minutes, and not 5.
-- **What is a machine size?** Staff enter both readings: a machine's memory, and the numbers of
-  machines that a job may ask for. Machines of another kind are entered as another cluster.
-- **How far does "already ran out of memory" reach?** Over one study. The service can't tell that
-  two studies are about the same program and input.
 - **Which is the last resort: machines that kept crashing, or a setup with little to spare?** They
   count alike, so the first can be recommended, with its warning, over the second, even if the second
   has finished the full problem.
@@ -22,8 +13,6 @@
 - **What should be expected of a job that has only timed out?** `expected_seconds` can be just over
   the limit that was too short, with the usual margin and the warning `rests_on_timeout`. The
   alternative is to give no expected time, or a wider margin.
-- **May a request use part of an hour?** It's in whole hours, so a 70-minute job gets none if the
-  longest queue gives 90 minutes.
 
 ## Rules that must always hold
 1. A trial that I'm asked to run can't cost more than I have left, even if it runs to its limit.
@@ -36,6 +25,9 @@
 7. Only I can see or change my studies, and only support staff can change a cluster.
 
 ## Other rules that a user would notice
+- Each study gets the whole of its cluster's trial budget, however many others its researcher has.
+- Each machine pays for each minute that it began, so 61 seconds on 4 machines cost 8 machine minutes.
+- A cluster has one kind of machine. Machines of another kind are entered as another cluster.
 - A study keeps the cluster's limits and budget from when it was opened, even if staff change or
   remove the cluster. Staff can't see studies.
 - A result is final. Another one for the same trial gets 409. One that's over the trial's time limit
@@ -46,6 +38,8 @@
   be paid for. It needn't spend its budget.
 - Once a trial has finished, later ones are expected to take at most two hours, or twice the quickest
   so far if that's more, and to fit in memory. A trial may be the full problem, if that's cheap enough.
+- Running out of memory reaches over one study, since the service can't tell that two are about the
+  same program and input.
 - Running out of memory also rules out fewer machines on that size or more. But if fewer machines
   have finished as large a problem, it rules out more machines instead. Neither rules out other
   machines for a size that they have finished.
@@ -56,9 +50,10 @@
   recommended as a last resort, and with a warning.
 - Efficiency is relative to the cluster's smallest machine count, on the full problem. So a request
   for more machines is extrapolated until the full problem has finished on that count too.
-- A request is in whole hours, so a queue of under an hour is only used for trials. It has 15% to 100%
-  more time than expected, and 5% to 100% more memory, by the model's doubt. If no setup has that
-  much room, it's given with a warning.
+- A request is in whole hours. So a queue of under an hour is only used for trials, and a 70-minute
+  job gets no request if the longest queue gives 90 minutes.
+- A request has 15% to 100% more time than expected, and 5% to 100% more memory, by the model's doubt.
+  If it has less room than that, it's given with a warning.
 - A request is chosen among the setups that fit with the fewest of three risks: too little spare time,
   too little spare memory, and machines with such crashes. Of those that reach the researcher's
   efficiency, and have at most twice the machines of a finished trial, it's the one with the fewest
