@@ -1,0 +1,55 @@
+// Whole studies of made-up programs, and what the researcher is told when they end.
+import random
+import ./cluster { Cluster, Queue }
+import ./problem { Problem }
+import ./programs { full_size, Program }
+import ./trial { ProblemSize, Stop }
+
+// The cluster in README.md.
+fn aspen() -> Cluster {
+  Cluster {
+    memory_mb: 64_000,
+    machine_counts: [1, 2, 4, 8, 16, 32, 64],
+    queues: [
+      Queue { name: "debug", max_machines: 8, max_minutes: 30 },
+      Queue { name: "normal", max_machines: 64, max_minutes: 2880 },
+    ],
+    trial_budget: 5000,
+  }
+}
+
+// It takes 30 seconds and 500 MB, and its machines share the rest evenly.
+fn sharing(work: F64, shared_mb: F64) -> Program {
+  Program { work, shared_mb, startup: 30.0, fixed_mb: 500.0 }
+}
+
+fn Program.answer(self, proposal: Proposal) -> Outcome {
+  var rng = random.new(1)
+  @run(aspen(), proposal, edit rng)
+}
+
+// Runs a study until it ends by itself. `answer` is given each trial's number too.
+fn ended(
+  answer: fn(Int, Proposal) -> Outcome,
+  cluster: Cluster = aspen(),
+  smallest_size: ProblemSize = 500,
+) -> StudyView {
+  var study = Study(cluster, Problem { size: full_size, smallest_size, min_efficiency_percent: 70 })
+  while copy study.stage is :waiting(proposal) {
+    number = study.trials.size + 1
+    study.report(number, answer(number, proposal))
+  }
+
+  of("id", SavedStudy { title: "Ocean", cluster_name: "aspen", opened_at: Moment.epoch(), study })
+}
+
+fn StudyView.request(self) -> RecommendationView {
+  @recommendation else panic("the study should end with a request")
+}
+
+test "a program that never fails gets a request with no word of failures" {
+  view = ended((_, trial) => sharing(400_000.0, 200_000.0).answer(trial))
+  expect view.trials.size == 7 and view.budget.spent == 1048
+  expect view.request().machines == 64 and view.request().hours == 3
+  expect view.request().warnings.map(warning => warning.code) == [:larger_problem]
+}
