@@ -53,3 +53,29 @@ test "a program that never fails gets a request with no word of failures" {
   expect view.request().machines == 64 and view.request().hours == 3
   expect view.request().warnings.map(warning => warning.code) == [:larger_problem]
 }
+
+const crash = Outcome.crashed(Stop { seconds: 20 })
+
+fn StudyView.message_of(self, code: Warning) -> Text? {
+  @request().warnings.first_where(warning => warning.code == code)?.message
+}
+
+test "she isn't sent to the machines that crashed, if fewer fit" {
+  program = sharing(280_000.0, 240_000.0)
+  view = ended((_, trial) => if trial.setup.machines >= 32 { crash } else { program.answer(trial) })
+  expect view.request().machines <= 16
+}
+
+test "nor is she sent to more machines than those that crashed" {
+  program = sharing(70_000.0, 460_000.0)
+  view = ended((_, trial) => if trial.setup.machines >= 16 { crash } else { program.answer(trial) })
+  expect view.request().machines == 8 and view.request().hours >= 3
+}
+
+test "she's warned if the program crashed at every large size" {
+  program = sharing(400_000.0, 20_000.0)
+  view = ended((_, trial) => if trial.setup.size > 50_000 { crash } else { program.answer(trial) })
+  expect view.message_of(:larger_problem) is not none
+  expect view.message_of(:crashed_in_trials)
+    == "Trials crashed at sizes larger than any that finished, so the full size may crash on any machines."
+}
