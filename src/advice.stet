@@ -142,6 +142,13 @@ pub fn choose(cluster: Cluster, problem: Problem, trials: [Trial], model: Model)
     result is not none
   }
 
+  // She's never sent to suspect machines while others fit.
+  claim if result is some(request) and trial.is_suspect(trials, request.machines) {
+    every machines in cluster.machine_counts {
+      if fits(cluster, problem, trials, model, machines) { trial.is_suspect(trials, machines) }
+    }
+  }
+
   // A request only takes a risk of dying if every other takes one too.
   claim if result is some(request) and request.risks(cluster, trials) > 0 {
     every machines in cluster.machine_counts {

@@ -123,6 +123,30 @@ pub spec fn has_unanswered_crashes_on(trials: [Trial], machines: Int) -> Bool {
   })
 }
 
+// The rule in NOTES.md, for claims: this count has such crashes, or a lower one has and nothing has
+// finished on this many machines or more.
+pub spec fn is_suspect(trials: [Trial], machines: Int) -> Bool {
+  is_above_crashes = any trial in trials {
+    fewer = trial.proposal.setup.machines
+    fewer < machines and has_unanswered_crashes_on(trials, fewer)
+  }
+
+  is_vouched_for = any trial in trials {
+    trial.outcome is :finished(_) and trial.proposal.setup.machines >= machines
+  }
+
+  has_unanswered_crashes_on(trials, machines) or (is_above_crashes and not is_vouched_for)
+}
+
+// For claims: at least two runs, on any machines, crashed at sizes larger than any that finished.
+pub spec fn has_crashes_past_finished_sizes(trials: [Trial]) -> Bool {
+  1 < trials.count(trial => {
+    trial.outcome is :crashed(_) and every other in trials {
+      if other.outcome is :finished(_) { other.proposal.setup.size < trial.proposal.setup.size }
+    }
+  })
+}
+
 // Returns whether a trial has shown that `setup` lacks memory.
 //
 // Fewer machines usually each hold more of the problem, so a failure rules them out too. But if

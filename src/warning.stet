@@ -49,6 +49,10 @@ pub fn warnings(
     }
   }
 
+  // She hears of crashes exactly when they put her machines or her size in doubt.
+  claim result.has(:crashed_in_trials)
+    == (trial.is_suspect(trials, request.machines) or trial.has_crashes_past_finished_sizes(trials))
+
   // Each warning is given when it applies, and only then.
   claim every code: Warning {
     result.has(code) == code.applies(cluster, problem, trials, model, request)
