@@ -1,9 +1,6 @@
 # Notes
 
 ## Open questions
-- **Which is the last resort: machines that kept crashing, or a setup with little to spare?** They
-  count alike, so the first can be recommended, with its warning, over the second, even if the second
-  has finished the full problem.
 - **Should one odd memory failure be able to cost the whole request?** A bad machine, or a count that
   the program splits badly, can rule out every wider job that hasn't finished in full. A failure rules
   out its own machines even if they have. The alternative is to try such a setup again first.
@@ -23,6 +20,7 @@
 5. Whatever I'm told to request, the queue allows.
 6. If my recommendation goes beyond the trials that finished, it says so.
 7. Only I can see or change my studies, and only support staff can change a cluster.
+8. I'm never told to request suspect machines while others fit, and never without a warning.
 
 ## Other rules that a user would notice
 - Each study gets the whole of its cluster's trial budget, however many others its researcher has.
@@ -46,18 +44,23 @@
 - A job is expected to need at least what each run on its machines used, if that run was no larger.
   Otherwise it needs no more than the nearest run at least as large that finished there.
 - A setup that crashed twice isn't proposed again. Nor is a number of machines that crashed twice and
-  never finished. Machines with two crashes larger than any run that finished on them are only
-  recommended as a last resort, and with a warning.
+  never finished.
+- A machine count is suspect if it has two crashes larger than any run that finished on it. So is each
+  count above such a one, unless a trial has finished on at least as many machines as that higher count.
+- `crashed_in_trials` is given exactly when the request's count is suspect, or two trials on any
+  machines crashed at sizes larger than any that finished. Its message says which, or both.
 - Efficiency is relative to the cluster's smallest machine count, on the full problem. So a request
   for more machines is extrapolated until the full problem has finished on that count too.
 - A request is in whole hours. So a queue of under an hour is only used for trials, and a 70-minute
   job gets no request if the longest queue gives 90 minutes.
 - A request has 15% to 100% more time than expected, and 5% to 100% more memory, by the model's doubt.
   If it has less room than that, it's given with a warning.
-- A request is chosen among the setups that fit with the fewest of three risks: too little spare time,
-  too little spare memory, and machines with such crashes. Of those that reach the researcher's
-  efficiency, and have at most twice the machines of a finished trial, it's the one with the fewest
-  hours, and then the fewest machines. If there are none, it's the one with the fewest machines.
+- A suspect count is recommended only if no other fits, however tight or inefficient. Within each of
+  those two groups, a request is chosen among the setups with the fewest of three risks: too little
+  spare time, too little spare memory, and two such crashes of their own. Of those that reach the
+  researcher's efficiency, and have at most twice the machines of a finished trial, it's the one with
+  the fewest hours, and then the fewest machines. If there are none, it's the one with the fewest
+  machines.
 - A job goes to the queue with the shortest time limit that takes it.
 - A cluster's or a queue's name is 1 to 64 lower-case letters, digits, hyphens or underscores. Any
   other name in a path gets 404.

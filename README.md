@@ -118,7 +118,8 @@ The request:
 - Like a trial, it has one of the cluster's machine counts, and the shortest queue that takes it.
 - `is_extrapolated` is false exactly when the full problem has finished on its machines, or on both
   fewer and more, and also on the cluster's smallest count.
-- She's warned if a job on its machines crashed twice, and nothing as large has finished there. Each
+- Its machine count is suspect, by NOTES.md's rule about crashes, only if every count that fits is.
+- She's warned if it's suspect, or if two trials crashed at sizes larger than any that finished. Each
   warning's code is given exactly when its condition holds.
 
 What she's sent, and who else sees it:

@@ -106,6 +106,10 @@ spec fn Request.is_as_good_as(
   problem: Problem,
   trials: [Trial],
 ) -> Bool {
+  if trial.is_suspect(trials, @machines) != trial.is_suspect(trials, other.machines) {
+    return trial.is_suspect(trials, other.machines)
+  }
+
   if @risks(cluster, trials) != other.risks(cluster, trials) {
     return @risks(cluster, trials) < other.risks(cluster, trials)
   }
@@ -149,11 +153,12 @@ pub fn choose(cluster: Cluster, problem: Problem, trials: [Trial], model: Model)
     }
   }
 
-  // A request only takes a risk of dying if every other takes one too.
+  // A request only takes a risk of dying if every other takes one too, or is suspect.
   claim if result is some(request) and request.risks(cluster, trials) > 0 {
     every machines in cluster.machine_counts {
       request_on(cluster, problem, trials, model, machines) is not some(other)
         or other.risks(cluster, trials) > 0
+        or trial.is_suspect(trials, machines)
     }
   }
 
@@ -189,16 +194,17 @@ pub fn ideal_machines(
 pub const machine_reach = 2
 
 // The lowest rank is the best. A job that dies wastes all that it used, so the risks of that come
-// first. Then more machines are only worth asking for if they're used well, a trial has come near
-// that many, and they save an hour.
+// first, and suspect machines before all others. Then more machines are only worth asking for if
+// they're used well, a trial has come near that many, and they save an hour.
 fn rank(
   cluster: Cluster,
   problem: Problem,
   trials: [Trial],
   request: Request,
   most_tried: Int,
-) -> (Int, Bool, Int, Int) {
-  claim result.0 == request.risks(cluster, trials)
+) -> (Bool, Int, Bool, Int, Int) {
+  claim result.0 == trial.is_suspect(trials, request.machines)
+  claim result.1 == request.risks(cluster, trials)
 
   risks = [
     not request.has_spare_time(),
@@ -210,6 +216,7 @@ fn rank(
     and request.machines <= machine_reach * most_tried
 
   (
+    trial.suspects(trials, request.machines),
     risks.count(applies => applies),
     not is_justified,
     if is_justified { request.hours } else { 0 },

@@ -156,3 +156,18 @@ test "it avoids a job that crashed twice, though a smaller one finished on those
   trials = [finished(1, 500, 500), crashed(1, 1000), crashed(1, 1000)]
   expect chosen(sample_problem(1000), trials)?.machines == 2
 }
+
+test "machines with little time and memory to spare still come before suspect ones" {
+  queues = [Queue { name: "short", max_machines: 64, max_minutes: 300 }]
+  cluster = Cluster { ..sample_cluster(), memory_mb: 2600, machine_counts: [16, 32, 64], queues }
+  trials = runs_on([8, 16]) + [crashed(32, 100), crashed(32, 100)]
+  request = chosen(sample_problem(2000), trials, cluster) else panic("it fits")
+  expect request.machines == 16
+  expect not request.has_spare_time() and not request.has_spare_memory(cluster)
+}
+
+test "of suspect machines, those that haven't crashed themselves come first" {
+  cluster = Cluster { ..sample_cluster(), machine_counts: [1, 16, 32] }
+  trials = runs_on([1]) + [crashed(16, 100), crashed(16, 100)]
+  expect chosen(sample_problem(2000), trials, cluster)?.machines == 32
+}

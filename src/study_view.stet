@@ -191,7 +191,7 @@ fn recommendation_view(study: Study, recommendation: Recommendation) -> Recommen
     is_extrapolated: warnings.any(code => code.is_extrapolation()),
     warnings: warnings.map(code => WarningView {
       code,
-      message: code.message(study.problem, study.trials),
+      message: code.message(study.problem, study.trials, request),
     }),
   }
 }

@@ -77,5 +77,5 @@ test "she's warned if the program crashed at every large size" {
   view = ended((_, trial) => if trial.setup.size > 50_000 { crash } else { program.answer(trial) })
   expect view.message_of(:larger_problem) is not none
   expect view.message_of(:crashed_in_trials)
-    == "Trials crashed at sizes larger than any that finished, so the full size may crash on any machines."
+    == "Trials crashed at sizes larger than any that finished, so the full size may too."
 }

@@ -123,6 +123,17 @@ pub spec fn has_unanswered_crashes_on(trials: [Trial], machines: Int) -> Bool {
   })
 }
 
+// A program that crashes on some machines is likely to crash on more, until a trial shows
+// otherwise.
+pub fn suspects(trials: [Trial], machines: Machines) -> Bool {
+  claim result == is_suspect(trials, machines)
+
+  may_crash_on(trials, machines)
+    or (machines > most_machines_finished(trials) and trials.any(trial => {
+      trial.setup().machines < machines and may_crash_on(trials, trial.setup().machines)
+    }))
+}
+
 // The rule in NOTES.md, for claims: this count has such crashes, or a lower one has and nothing has
 // finished on this many machines or more.
 pub spec fn is_suspect(trials: [Trial], machines: Int) -> Bool {
@@ -136,6 +147,18 @@ pub spec fn is_suspect(trials: [Trial], machines: Int) -> Bool {
   }
 
   has_unanswered_crashes_on(trials, machines) or (is_above_crashes and not is_vouched_for)
+}
+
+// Returns whether it may be the size that makes the program crash, whatever the machines are.
+pub fn may_crash_when_large(trials: [Trial]) -> Bool {
+  claim result == has_crashes_past_finished_sizes(trials)
+
+  crashes = trials.count(trial => {
+    trial.outcome is :crashed(_)
+      and not trials.any(other => other.is_finished() and other.setup().size >= trial.setup().size)
+  })
+
+  crashes >= 2
 }
 
 // For claims: at least two runs, on any machines, crashed at sizes larger than any that finished.

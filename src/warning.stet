@@ -1,6 +1,6 @@
 // What a researcher should know before she relies on a request.
 import ./advice { Request }
-import ./cluster { Cluster }
+import ./cluster { Cluster, Machines }
 import ./model { Model }
 import ./problem { Problem }
 import ./trial { Setup, Trial }
@@ -49,10 +49,6 @@ pub fn warnings(
     }
   }
 
-  // She hears of crashes exactly when they put her machines or her size in doubt.
-  claim result.has(:crashed_in_trials)
-    == (trial.is_suspect(trials, request.machines) or trial.has_crashes_past_finished_sizes(trials))
-
   // Each warning is given when it applies, and only then.
   claim every code: Warning {
     result.has(code) == code.applies(cluster, problem, trials, model, request)
@@ -66,7 +62,10 @@ pub fn warnings(
   if request.efficiency_percent < problem.min_efficiency_percent { found.push(:low_efficiency) }
   if not request.has_spare_time() { found.push(:tight_time) }
   if not request.has_spare_memory(cluster) { found.push(:tight_memory) }
-  if trial.may_crash_on(trials, setup.machines) { found.push(:crashed_in_trials) }
+  if trial.suspects(trials, setup.machines) or trial.may_crash_when_large(trials) {
+    found.push(:crashed_in_trials)
+  }
+
   found
 }
 
@@ -167,11 +166,12 @@ spec fn Warning.applies(
     :low_efficiency => request.efficiency_percent < problem.min_efficiency_percent
     :tight_time => request.forecast.safe_seconds > request.hours * 3600
     :tight_memory => request.forecast.safe_memory_mb > cluster.memory_mb
-    :crashed_in_trials => trial.has_unanswered_crashes_on(trials, machines)
+    :crashed_in_trials =>
+      trial.is_suspect(trials, machines) or trial.has_crashes_past_finished_sizes(trials)
   }
 }
 
-pub fn Warning.message(self, problem: Problem, trials: [Trial]) -> Text {
+pub fn Warning.message(self, problem: Problem, trials: [Trial], request: Request) -> Text {
   match self {
     :larger_problem => {
       largest = trial.finished_setups(trials).map(setup => setup.size).max()
@@ -190,6 +190,21 @@ pub fn Warning.message(self, problem: Problem, trials: [Trial]) -> Text {
     :tight_time =>
       "The queue's time limit leaves less time to spare than the model's doubt calls for."
     :tight_memory => "The machines have less memory to spare than the model's doubt calls for."
-    :crashed_in_trials => "Trials on this number of machines crashed, and none as large finished."
+    :crashed_in_trials => crash_message(trials, request.machines)
   }
+}
+
+fn crash_message(trials: [Trial], machines: Machines) -> Text {
+  var reasons = List<Str>()
+  if trial.may_crash_on(trials, machines) {
+    reasons.push("Trials on this number of machines crashed, and none as large finished on them.")
+  } else if trial.suspects(trials, machines) {
+    reasons.push("Trials on fewer machines crashed, and none finished on this many or more.")
+  }
+
+  if trial.may_crash_when_large(trials) {
+    reasons.push("Trials crashed at sizes larger than any that finished, so the full size may too.")
+  }
+
+  reasons.join(" ")
 }

@@ -1,4 +1,3 @@
-import ./cluster { Machines }
 import ./model { Forecast }
 import ./samples { crashed, finished, sample_cluster, sample_problem, timed_out }
 import ./trial { ProblemSize }
@@ -90,12 +89,40 @@ test "a crash doesn't count once as large a run has finished on those machines" 
   expect warned(trials, 6400, roomy(4)) == [:larger_problem]
 }
 
+test "it says when fewer machines crashed, until a run has finished on as many or more" {
+  trials = runs() + [crashed(8, 100), crashed(8, 100)]
+  expect warned(trials, 6400, roomy(each(4, 9, 16))) == [:larger_problem]
+  expect warned(trials, 6400, roomy(17)) == [:larger_problem, :more_machines, :crashed_in_trials]
+}
+
+test "it says when two runs on any machines crashed at sizes past all that finished" {
+  trials = runs() + [crashed(16, 3201)]
+  expect warned(trials + [crashed(8, 3200)], 6400, roomy(4)) == [:larger_problem]
+  expect warned(trials + [crashed(8, 3201)], 6400, roomy(4))
+    == [:larger_problem, :crashed_in_trials]
+}
+
+fn about_crashes(crash: Trial, machines: Machines) -> Text {
+  Warning.crashed_in_trials.message(sample_problem(6400), runs() + [crash, crash], roomy(machines))
+}
+
+test "the warning about crashes gives each reason that holds, and no other" {
+  here = "Trials on this number of machines crashed, and none as large finished on them."
+  below = "Trials on fewer machines crashed, and none finished on this many or more."
+  size = "Trials crashed at sizes larger than any that finished, so the full size may too."
+  expect about_crashes(crashed(32, 100), 32) == here
+  expect about_crashes(crashed(32, 100), 64) == below
+  expect about_crashes(crashed(32, 6400), 16) == size
+  expect about_crashes(crashed(32, 6400), 32) == "{here} {size}"
+  expect about_crashes(crashed(32, 6400), 64) == "{below} {size}"
+}
+
 test "the warning about size says how far it reaches" {
-  expect Warning.larger_problem.message(sample_problem(8000), runs())
+  expect Warning.larger_problem.message(sample_problem(8000), runs(), roomy(8))
     == "The full problem is 2.5 times the largest that finished in a trial, whose size was 3200."
 }
 
 test "the warning about efficiency doesn't speak for machines far past the trials" {
-  expect Warning.low_efficiency.message(sample_problem(8000), runs())
+  expect Warning.low_efficiency.message(sample_problem(8000), runs(), roomy(8))
     == "No setup that safely fits, and is near the machines that were tried, reaches 70% efficiency."
 }
