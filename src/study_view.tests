@@ -79,3 +79,18 @@ test "she's warned if the program crashed at every large size" {
   expect view.message_of(:crashed_in_trials)
     == "Trials crashed at sizes larger than any that finished, so the full size may too."
 }
+
+test "after her full problem times out, she isn't told to request little more than that" {
+  view = ended((_, trial) => {
+    work = if trial.setup.size > 600_000 { 22_000.0 } else { 2200.0 }
+    Program { work, startup: 10.0, shared_mb: 30_000.0, fixed_mb: 100.0 }.answer(trial)
+  })
+
+  late = view.trials[4].proposal.value
+  expect view.trials[4].result == :timed_out
+  expect late.machines == 2 and late.size == full_size and late.minutes == 102
+  expect view.request().machines != 2 or view.request().hours >= 4
+  expect view.request().hours * 3600 >= 10 + 22_000 / view.request().machines
+  expect view.message_of(:rests_on_timeout) is some(message)
+    and message.contains("may take much longer than expected")
+}
