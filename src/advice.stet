@@ -146,6 +146,12 @@ pub fn choose(cluster: Cluster, problem: Problem, trials: [Trial], model: Model)
     result is not none
   }
 
+  // A timeout is never taken as nearly enough. She gets twice its limit, or all that a queue gives.
+  claim if result is some(request) {
+    trial.doubles_timeouts(trials, request.machines, request.hours * 60)
+      or not cluster.takes(request.machines, (request.hours + 1) * 60)
+  }
+
   // She's never sent to suspect machines while others fit.
   claim if result is some(request) and trial.is_suspect(trials, request.machines) {
     every machines in cluster.machine_counts {

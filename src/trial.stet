@@ -315,6 +315,17 @@ pub fn minutes_too_few(trials: [Trial], setup: Setup) -> Int {
   most
 }
 
+// For claims: `minutes` is at least twice the limit of each trial that timed out on these machines,
+// unless one at least as large has finished on them.
+pub spec fn doubles_timeouts(trials: [Trial], machines: Int, minutes: Int) -> Bool {
+  every trial in trials {
+    tried = trial.proposal
+    if trial.outcome is :timed_out and tried.setup.machines == machines {
+      minutes >= 2 * tried.minutes or has_finished_as_large(trials, tried.setup)
+    }
+  }
+}
+
 // For claims: `minutes` is over every limit that was too short for `setup`, and is enough for every
 // run that was no harder.
 pub spec fn outlasts_earlier_runs(trials: [Trial], setup: Setup, minutes: Int) -> Bool {

@@ -49,6 +49,10 @@ pub fn warnings(
     }
   }
 
+  // She's warned if she has under twice a limit that was too short.
+  claim trial.doubles_timeouts(trials, request.machines, request.hours * 60)
+    or result.has(:tight_time)
+
   // Each warning is given when it applies, and only then.
   claim every code: Warning {
     result.has(code) == code.applies(cluster, problem, trials, model, request)
