@@ -7,9 +7,6 @@
 - **Should a trial be risked before saying that nothing fits?** One that's expected to lack memory is
   never proposed. So on a cluster with one machine count, a program with a large fixed part can get no
   request after one tiny trial, with nearly all of its budget left.
-- **What should be expected of a job that has only timed out?** `expected_seconds` can be just over
-  the limit that was too short, with the usual margin and the warning `rests_on_timeout`. The
-  alternative is to give no expected time, or a wider margin.
 
 ## Rules that must always hold
 1. A trial that I'm asked to run can't cost more than I have left, even if it runs to its limit.
@@ -55,6 +52,9 @@
   job gets no request if the longest queue gives 90 minutes.
 - A request has 15% to 100% more time than expected, and 5% to 100% more memory, by the model's doubt.
   If it has less room than that, it's given with a warning.
+- A request gives at least twice the limit of each trial that timed out on its machines, unless a trial
+  at least as large has finished on them. If no queue gives that much in whole hours, it gets all that
+  a queue gives, counts as having too little spare time, and has `tight_time`.
 - A suspect count is recommended only if no other fits, however tight or inefficient. Within each of
   those two groups, a request is chosen among the setups with the fewest of three risks: too little
   spare time, too little spare memory, and two such crashes of their own. Of those that reach the

@@ -79,6 +79,10 @@ would remove the most doubt about the likely request for its cost (src/candidate
 that the rules allow (src/planner.stet). src/advice.stet chooses the request, and src/study.stet holds
 it all together.
 
+A timeout doesn't say how long the job needed. So a request gives twice the limit of a trial that timed
+out on its machines, until one as large has finished there. Twice is still a guess. `expected_seconds`
+can be just over the limit that was too short, and the job may take much longer.
+
 ## What's checked
 
 ### Proved
@@ -114,7 +118,9 @@ The request:
   ruled out. It's the best of those by the order in NOTES.md.
 - Whatever the model says, there's one if the full problem has finished on machines that never ran out
   of memory, and a queue gives whole hours that are enough for every run on them.
-- It has the fewest hours that leave its margin of 15% to 100%, or else all that a queue gives.
+- It has the fewest hours that leave its margin of 15% to 100%, and are twice the limit of each timeout
+  on its machines, unless as large a trial has finished there. Or else it has all that a queue gives,
+  and `tight_time`.
 - Like a trial, it has one of the cluster's machine counts, and the shortest queue that takes it.
 - `is_extrapolated` is false exactly when the full problem has finished on its machines, or on both
   fewer and more, and also on the cluster's smallest count.

@@ -17,7 +17,20 @@ pub data Request {
   efficiency_percent: Percent,
 }
 
-pub fn Request.has_spare_time(self) -> Bool { @forecast.safe_seconds <= @hours * 3600 }
+pub fn Request.has_spare_time(self, trials: [Trial]) -> Bool {
+  claim result == @leaves_margin_in(@hours, trials)
+
+  wanted_seconds(trials, @machines, @forecast) <= @hours * 3600
+}
+
+fn wanted_seconds(trials: [Trial], machines: Machines, forecast: Forecast) -> Int {
+  max(forecast.safe_seconds, trial.minutes_after_timeouts(trials, machines) * 60)
+}
+
+// For claims: `hours` allows for the model's doubt, and for the timeouts on these machines.
+pub spec fn Request.leaves_margin_in(self, hours: Int, trials: [Trial]) -> Bool {
+  @forecast.safe_seconds <= hours * 3600 and trial.doubles_timeouts(trials, @machines, hours * 60)
+}
 
 pub fn Request.has_spare_memory(self, cluster: Cluster) -> Bool {
   @forecast.safe_memory_mb <= cluster.memory_mb
@@ -80,13 +93,13 @@ spec fn Request.follows_forecast(
   model.forecast(trials, setup) == @forecast
     and model.efficiency(trials, setup, @forecast.seconds, cluster.fewest_machines())
       == @efficiency_percent
-    and (@hours - 1) * 3600 < @forecast.safe_seconds
-    and (@forecast.safe_seconds <= @hours * 3600 or not cluster.takes(@machines, (@hours + 1) * 60))
+    and not @leaves_margin_in(@hours - 1, trials)
+    and (@leaves_margin_in(@hours, trials) or not cluster.takes(@machines, (@hours + 1) * 60))
     and cluster.is_shortest_for(@queue, @machines, @hours * 60)
 }
 
 spec fn Request.risks(self, cluster: Cluster, trials: [Trial]) -> Int {
-  (if @forecast.safe_seconds > @hours * 3600 { 1 } else { 0 })
+  (if not @leaves_margin_in(@hours, trials) { 1 } else { 0 })
     + (if @forecast.safe_memory_mb > cluster.memory_mb { 1 } else { 0 })
     + (if trial.has_unanswered_crashes_on(trials, @machines) { 1 } else { 0 })
 }
@@ -213,7 +226,7 @@ fn rank(
   claim result.1 == request.risks(cluster, trials)
 
   risks = [
-    not request.has_spare_time(),
+    not request.has_spare_time(trials),
     not request.has_spare_memory(cluster),
     trial.may_crash_on(trials, request.machines),
   ]
@@ -265,7 +278,7 @@ fn request_on(
   most_hours = (try cluster.longest_job(machines)) / 60
   if forecast.memory_mb > cluster.memory_mb or forecast.seconds > most_hours * 3600 { return none }
 
-  hours = min(forecast.safe_seconds.ceil_div(3600), most_hours)
+  hours = min(wanted_seconds(trials, machines, forecast).ceil_div(3600), most_hours)
   Request {
     machines,
     hours,

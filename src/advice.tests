@@ -57,8 +57,9 @@ test "so can a queue's time limit" {
 test "it takes the queue's whole time if there's no more to spare" {
   queues = [Queue { name: "short", max_machines: 16, max_minutes: 330 }]
   short = Cluster { ..sample_cluster(), machine_counts: [1, 16], queues }
-  request = chosen(sample_problem(2000), runs_on([1, 16]), short) else panic("it fits")
-  expect request.machines == 16 and request.hours == 5 and not request.has_spare_time()
+  trials = runs_on([1, 16])
+  request = chosen(sample_problem(2000), trials, short) else panic("it fits")
+  expect request.machines == 16 and request.hours == 5 and not request.has_spare_time(trials)
 }
 
 test "it never repeats a setup that ran out of memory, whatever the model expects" {
@@ -111,7 +112,9 @@ test "a request can be inefficient when the efficient ones are far past the tria
   trials = runs_on([1, 2]) + [finished(2, 160, 47 * 3600), out_of_memory(1, 2000)]
   fitted = model.fit(cluster, trials) else panic("a trial has finished")
   wide = request_on(cluster, sample_problem(2000), trials, fitted, 8) else panic("it fits")
-  expect wide.efficiency_percent >= 70 and wide.has_spare_time() and wide.has_spare_memory(cluster)
+  expect wide.efficiency_percent >= 70
+    and wide.has_spare_time(trials)
+    and wide.has_spare_memory(cluster)
 
   request = chosen(sample_problem(2000), trials, cluster) else panic("it fits")
   expect request.machines == 2 and request.efficiency_percent < 70
@@ -163,11 +166,32 @@ test "machines with little time and memory to spare still come before suspect on
   trials = runs_on([8, 16]) + [crashed(32, 100), crashed(32, 100)]
   request = chosen(sample_problem(2000), trials, cluster) else panic("it fits")
   expect request.machines == 16
-  expect not request.has_spare_time() and not request.has_spare_memory(cluster)
+  expect not request.has_spare_time(trials) and not request.has_spare_memory(cluster)
 }
 
 test "of suspect machines, those that haven't crashed themselves come first" {
   cluster = Cluster { ..sample_cluster(), machine_counts: [1, 16, 32] }
   trials = runs_on([1]) + [crashed(16, 100), crashed(16, 100)]
   expect chosen(sample_problem(2000), trials, cluster)?.machines == 32
+}
+
+test "it gives twice a timeout's limit, until as large a trial has finished on those machines" {
+  cluster = Cluster { ..sample_cluster(), machine_counts: [2] }
+  trials = [finished(2, 900, 6600), timed_out(2, 990, 121)]
+  expect chosen(sample_problem(1000), trials, cluster)?.hours == 5
+  expect chosen(sample_problem(1000), trials + [finished(2, 989, 7250)], cluster)?.hours == 5
+  expect chosen(sample_problem(1000), trials + [finished(4, 990, 3650)], cluster)?.hours == 5
+  expect chosen(sample_problem(1000), trials + [finished(2, 990, 7300)], cluster)?.hours == 3
+}
+
+test "machines whose queue can't double a timeout get all its time, and come after the others" {
+  queues = [Queue { name: "short", max_machines: 4, max_minutes: 239 }]
+  cluster = Cluster { ..sample_cluster(), machine_counts: [2], queues }
+  trials = [finished(2, 900, 5500), finished(4, 900, 5400), timed_out(2, 1000, 100)]
+  request = chosen(sample_problem(1000), trials, cluster) else panic("it fits")
+  expect request.hours == 3 and request.forecast.safe_seconds < 3 * 3600
+  expect not request.has_spare_time(trials)
+
+  wider = Cluster { ..cluster, machine_counts: [2, 4] }
+  expect chosen(sample_problem(1000), trials, wider)?.machines == 4
 }

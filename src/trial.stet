@@ -315,6 +315,22 @@ pub fn minutes_too_few(trials: [Trial], setup: Setup) -> Int {
   most
 }
 
+// Returns the fewest minutes that a request should give after the timeouts on its machines, or 0.
+// A timeout doesn't say how much more time the job needed, so twice its limit is only a guess.
+pub fn minutes_after_timeouts(trials: [Trial], machines: Machines) -> Int {
+  claim result >= 0
+  claim doubles_timeouts(trials, machines, result)
+  claim result == 0 or not doubles_timeouts(trials, machines, result - 1)
+
+  var least = 0
+  for trial in trials {
+    if trial.outcome is not :timed_out or trial.setup().machines != machines { continue }
+    if enough_for(trials, trial.setup()) is none { least = max(least, 2 * trial.proposal.minutes) }
+  }
+
+  least
+}
+
 // For claims: `minutes` is at least twice the limit of each trial that timed out on these machines,
 // unless one at least as large has finished on them.
 pub spec fn doubles_timeouts(trials: [Trial], machines: Int, minutes: Int) -> Bool {

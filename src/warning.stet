@@ -64,7 +64,7 @@ pub fn warnings(
   if max(model.time.scatter, model.memory.scatter) > 0.15 { found.push(:poor_fit) }
   if model.time.doubt(setup) > 0.35 { found.push(:uncertain_time) }
   if request.efficiency_percent < problem.min_efficiency_percent { found.push(:low_efficiency) }
-  if not request.has_spare_time() { found.push(:tight_time) }
+  if not request.has_spare_time(trials) { found.push(:tight_time) }
   if not request.has_spare_memory(cluster) { found.push(:tight_memory) }
   if trial.suspects(trials, setup.machines) or trial.may_crash_when_large(trials) {
     found.push(:crashed_in_trials)
@@ -168,7 +168,7 @@ spec fn Warning.applies(
     :poor_fit => max(model.time.scatter, model.memory.scatter) > 0.15
     :uncertain_time => model.time.doubt(Setup { machines, size: problem.size }) > 0.35
     :low_efficiency => request.efficiency_percent < problem.min_efficiency_percent
-    :tight_time => request.forecast.safe_seconds > request.hours * 3600
+    :tight_time => not request.leaves_margin_in(request.hours, trials)
     :tight_memory => request.forecast.safe_memory_mb > cluster.memory_mb
     :crashed_in_trials =>
       trial.is_suspect(trials, machines) or trial.has_crashes_past_finished_sizes(trials)
@@ -187,10 +187,12 @@ pub fn Warning.message(self, problem: Problem, trials: [Trial], request: Request
     :fewer_machines => "No comparable trial finished on this few machines."
     :untried_baseline =>
       "Efficiency is relative to the cluster's smallest job, on which no comparable trial finished."
-    :rests_on_timeout => "A trial that timed out was slower than predicted, by an unknown amount."
+    :rests_on_timeout => "A trial that timed out was slower than predicted, by an unknown amount, so the job may take much longer than expected."
     :poor_fit => "The scaling model typically misses the trials by over 15%."
     :uncertain_time => "The trials leave the time uncertain by more than a factor of two."
     :low_efficiency => "No setup that safely fits, and is near the machines that were tried, reaches {problem.min_efficiency_percent}% efficiency."
+    :tight_time if request.hours * 60 < trial.minutes_after_timeouts(trials, request.machines) =>
+      "No queue gives, in whole hours, twice the limit of a trial that timed out on these machines."
     :tight_time =>
       "The queue's time limit leaves less time to spare than the model's doubt calls for."
     :tight_memory => "The machines have less memory to spare than the model's doubt calls for."

@@ -74,6 +74,16 @@ test "it says when the request is inefficient or has little to spare" {
     == [:low_efficiency, :tight_time, :tight_memory]
 }
 
+test "it says when the request has under twice the limit of a timeout on its machines" {
+  expect not warned(runs() + [timed_out(8, 3200, 30)], 3200, roomy(8)).has(:tight_time)
+
+  trials = runs() + [timed_out(8, 3200, 31)]
+  expect not warned(trials, 3200, roomy(4)).has(:tight_time)
+  expect warned(trials, 3200, roomy(8)).has(:tight_time)
+  expect Warning.tight_time.message(sample_problem(3200), trials, roomy(8)).contains("timed out")
+  expect Warning.tight_time.message(sample_problem(3200), runs(), roomy(8)).contains("doubt")
+}
+
 test "it says when trials on those machines have only crashed" {
   trials = runs_with_baseline() + [crashed(8, 100), crashed(8, 100)]
   expect warned(trials, 3200, roomy(8)) == [:crashed_in_trials]
