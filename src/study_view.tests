@@ -1,6 +1,6 @@
 // Whole studies of made-up programs, and what the researcher is told when they end.
 import random
-import ./cluster { Cluster, Queue }
+import ./cluster { Cluster, Machines, Queue }
 import ./problem { Problem }
 import ./programs { full_size, Program }
 import ./trial { ProblemSize, Stop }
@@ -93,4 +93,34 @@ test "after her full problem times out, she isn't told to request little more th
   expect view.request().hours * 3600 >= 10 + 22_000 / view.request().machines
   expect view.message_of(:rests_on_timeout) is some(message)
     and message.contains("may take much longer than expected")
+}
+
+const no_memory = Outcome.out_of_memory(Stop { seconds: 20 })
+
+fn with_only(machines: Machines) -> Cluster {
+  queues = [Queue { name: "normal", max_machines: machines, max_minutes: 2880 }]
+  Cluster { ..aspen(), machine_counts: [machines], queues }
+}
+
+fn mostly_fixed() -> Program {
+  Program { ..sharing(20_000.0, 10_000.0), fixed_mb: 40_000.0 }
+}
+
+test "a larger trial is risked before she's told that nothing fits" {
+  view = ended((_, trial) => mostly_fixed().answer(trial), with_only(1), smallest_size: 1000)
+  expect view.trials.size > 1 and 1000 < view.trials[1].proposal.value.size <= 2000
+  expect view.request().machines == 1 and view.request().hours >= 6
+}
+
+test "if the risked trial runs out of memory, none as large is tried again" {
+  view = ended(
+    (_, trial) => if trial.setup.size > 1000 { no_memory } else { mostly_fixed().answer(trial) },
+    with_only(1),
+    smallest_size: 1000,
+  )
+
+  sizes = view.trials.map(trial => trial.proposal.value.size)
+  expect sizes.size > 1 and 1000 < sizes[1] <= 2000
+  expect sizes[2..].all(size => size < sizes[1])
+  expect view.recommendation is none
 }
