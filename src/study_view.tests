@@ -124,3 +124,20 @@ test "if the risked trial runs out of memory, none as large is tried again" {
   expect sizes[2..].all(size => size < sizes[1])
   expect view.recommendation is none
 }
+
+type FewMachines = Int where 1 <= it <= 8
+type FixedMegabytes = Int where 1 <= it <= 63_000
+type SmallerSize = Int where 1 <= it < full_size
+
+// Each of these programs fits at its full size, and any trial of it is short and cheap.
+test "whatever memory is fixed, runs of one size never show that a problem fits nowhere" (
+  machines: FewMachines,
+  fixed_mb: FixedMegabytes,
+  smallest_size: SmallerSize,
+) {
+  program = Program { ..sharing(1500.0, 1000.0), fixed_mb: F64(fixed_mb) }
+  view = ended((_, trial) => program.answer(trial), with_only(machines), smallest_size)
+  runs = view.trials.filter(trial => trial.result is :finished(_))
+  sizes = Set.of(runs.map(trial => trial.proposal.value.size))
+  expect view.recommendation is not none or sizes.size > 1
+}
