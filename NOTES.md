@@ -4,9 +4,6 @@
 - **Should one odd memory failure be able to cost the whole request?** A bad machine, or a count that
   the program splits badly, can rule out every wider job that hasn't finished in full. A failure rules
   out its own machines even if they have. The alternative is to try such a setup again first.
-- **Should a trial be risked before saying that nothing fits?** One that's expected to lack memory is
-  never proposed. So on a cluster with one machine count, a program with a large fixed part can get no
-  request after one tiny trial, with nearly all of its budget left.
 
 ## Rules that must always hold
 1. A trial that I'm asked to run can't cost more than I have left, even if it runs to its limit.
@@ -33,6 +30,10 @@
   be paid for. It needn't spend its budget.
 - Once a trial has finished, later ones are expected to take at most two hours, or twice the quickest
   so far if that's more, and to fit in memory. A trial may be the full problem, if that's cheap enough.
+- But a trial is risked if a study would end by itself with nothing fitting, all its finished trials
+  have one size under the full size, and a larger trial or the full problem is expected to lack only
+  memory. It has twice that size, or less if the full size or another rule for trials calls for it, and
+  the fewest machines that are allowed. Every rule but the one on expected memory applies to it.
 - Running out of memory reaches over one study, since the service can't tell that two are about the
   same program and input.
 - Running out of memory also rules out fewer machines on that size or more. But if fewer machines

@@ -110,6 +110,9 @@ The next trial:
 - The trial is the first in the search's list of useful ones that's allowed and can be paid for. It
   follows NOTES.md's rules about crashes. Once one has finished, the list has only new setups that are
   expected to take at most two hours, or twice the quickest run.
+- They're expected to fit in memory too, unless there would be no request and all the finished trials
+  have one size. Then a larger one may be risked, of at most twice that size. The rules above about the
+  budget and about runs that lacked memory hold for it as well.
 - A study ends by itself only after 20 trials, after 4 crashes in a row, or when nothing in that list
   can be run, and `ending.reason` says truly which.
 
@@ -146,7 +149,8 @@ A member has at most 1,000 studies. The store also checks the proved rules about
   lifts it, that a setup which hasn't finished has a forecast, the doubt, and the efficiency. The
   proofs take those numbers as they come.
 - **The search:** which trials are useful after the first, in what order, and how many spare minutes
-  each gets. A search that gave up after one trial would pass every proof.
+  each gets, and that a larger trial is risked before runs of one size end a study with no request. A
+  search that gave up after one trial would pass every proof.
 - **The routes:** that each passes its inputs on and sends the saved study, its status, the JSON's
   spelling, some of the messages, and that the list of studies reveals nothing of anyone else's.
 - **That results survive** races, crashes and disk faults.

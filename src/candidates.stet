@@ -2,24 +2,44 @@
 import ./advice
 import ./cluster { Cluster, Machines }
 import ./curve
-import ./model { Model }
+import ./model { Forecast, Model }
 import ./problem { Problem }
 import ./trial { ProblemSize, Setup, Trial }
 
 // A trial isn't worth running with a limit under `least_minutes`.
 pub data Candidate { setup: Setup, least_minutes: Int, wanted_minutes: Int }
 
-// It's expected to fit in memory and in its limit, and to take at most two hours or twice the
-// quickest run. And it hasn't finished already.
-spec fn Candidate.is_small_and_new(self, cluster: Cluster, trials: [Trial], model: Model) -> Bool {
+fn Candidate.new(setup: Setup, forecast: Forecast) -> Candidate {
+  least_minutes = (forecast.safe_seconds * 5 / 4).ceil_div(60)
+  Candidate { setup, least_minutes, wanted_minutes: 3 * least_minutes }
+}
+
+// It's expected to fit in its limit, and to take at most two hours or twice the quickest run. And
+// it hasn't finished already.
+spec fn Candidate.is_short_and_new(self, trials: [Trial], model: Model) -> Bool {
   model.forecast(trials, @setup) is some(forecast)
-    and forecast.memory_mb <= cluster.memory_mb
     and forecast.safe_seconds <= @least_minutes * 60
     and every trial in trials {
       if trial.outcome is :finished(usage) {
         forecast.seconds <= max(2 * 3600, 2 * usage.seconds) and trial.proposal.setup != @setup
       }
     }
+}
+
+spec fn Candidate.fits_in_memory(self, cluster: Cluster, trials: [Trial], model: Model) -> Bool {
+  model.forecast(trials, @setup) is some(forecast) and forecast.memory_mb <= cluster.memory_mb
+}
+
+// The runs that finished all have one size, and this is larger, by at most as much again.
+spec fn Candidate.is_second_size(self, trials: [Trial]) -> Bool {
+  every trial in trials {
+    size = trial.proposal.setup.size
+    if trial.outcome is :finished(_) {
+      size < @setup.size <= 2 * size and every other in trials {
+        if other.outcome is :finished(_) { other.proposal.setup.size == size }
+      }
+    }
+  }
 }
 
 pub fn best_first(
@@ -40,11 +60,21 @@ pub fn best_first(
   }
 
   claim if model.fit(cluster, trials) is some(fitted) {
-    every candidate in result { candidate.is_small_and_new(cluster, trials, fitted) }
+    every candidate in result { candidate.is_short_and_new(trials, fitted) }
+  }
+
+  // Memory is only risked on a second size, and only when there would be no request.
+  claim if model.fit(cluster, trials) is some(fitted) {
+    every candidate in result {
+      candidate.fits_in_memory(cluster, trials, fitted)
+        or (candidate.is_second_size(trials)
+          and advice.choose(cluster, problem, trials, fitted) is none)
+    }
   }
 
   fitted = model.fit(cluster, trials) else return first_runs(cluster, problem, trials)
   informative_runs(cluster, problem, trials, fitted, remaining)
+    + risky_runs(cluster, problem, trials, fitted)
 }
 
 // A trial goes at most this many times past the largest size and the most machines that have
@@ -99,14 +129,18 @@ fn informative_runs(
   model: Model,
   remaining: Int,
 ) -> List<Candidate> {
-  claim every candidate in result { candidate.is_small_and_new(cluster, trials, model) }
+  claim every candidate in result {
+    candidate.is_short_and_new(trials, model) and candidate.fits_in_memory(cluster, trials, model)
+  }
 
   finished = trial.finished_setups(trials)
   goal = goal_of(cluster, problem, trials, model)
   longest = longest_trial_seconds(trials)
   var scored = List<(F64, Candidate)>()
   for setup in within_reach(cluster, problem, finished) {
-    invariant every entry in scored { entry.1.is_small_and_new(cluster, trials, model) }
+    invariant every entry in scored {
+      entry.1.is_short_and_new(trials, model) and entry.1.fits_in_memory(cluster, trials, model)
+    }
 
     if finished.has(setup) { continue }
     forecast = model.forecast(trials, setup) else continue
@@ -117,13 +151,71 @@ fn informative_runs(
     worth = goal.lesson(model, setup) - cost / goal.cost
     if worth < least_worth { continue }
 
-    least_minutes = (forecast.safe_seconds * 5 / 4).ceil_div(60)
     score = worth / (0.2 + cost / F64(remaining + 1))
-    scored.push((score, Candidate { setup, least_minutes, wanted_minutes: 3 * least_minutes }))
+    scored.push((score, Candidate(setup, forecast)))
   }
 
   scored.sort_by(((score, _)) => -score)
   scored.map(((_, candidate)) => candidate)
+}
+
+// Runs of one size can't tell fixed memory from memory that grows, and the curve takes it to grow.
+// So before that costs a researcher her request, a larger size is worth a try, even if it's
+// expected to lack memory or to teach little about time. The fewest machines come first, since
+// adding machines along with the size would hide the difference again.
+fn risky_runs(
+  cluster: Cluster,
+  problem: Problem,
+  trials: [Trial],
+  model: Model,
+) -> List<Candidate> {
+  claim every candidate in result {
+    candidate.is_short_and_new(trials, model) and candidate.is_second_size(trials)
+  }
+
+  claim result.is_empty() or advice.choose(cluster, problem, trials, model) is none
+
+  size = only_finished_size(trials) else return []
+  if size >= problem.size or advice.choose(cluster, problem, trials, model) is not none {
+    return []
+  }
+
+  // Twice the size shows the most. A usual size under that may be all that the rules allow.
+  doubled = min(2 * size, problem.size)
+  sizes = [doubled] + usual_sizes(problem).filter(usual => size < usual < doubled)
+  finished = trial.finished_setups(trials)
+  setups = setups_of(sizes, counts_in_reach(cluster, finished).sorted())
+
+  // If time rules out whatever memory does, there's nothing to gain.
+  larger = setups
+    + within_reach(cluster, problem, finished).filter(setup => setup.size > size)
+    + setups_of([problem.size], cluster.machine_counts)
+  if not larger.any(setup => lacks_only_memory(cluster, trials, model, setup)) { return [] }
+
+  longest = longest_trial_seconds(trials)
+  setups.filter_map(setup => {
+    forecast = try model.forecast(trials, setup)
+    if forecast.seconds <= longest { Candidate(setup, forecast) } else { none }
+  })
+}
+
+fn only_finished_size(trials: [Trial]) -> ProblemSize? {
+  claim if result is some(size) {
+    every trial in trials {
+      if trial.outcome is :finished(_) { trial.proposal.setup.size == size }
+    }
+  }
+
+  finished = trial.finished_setups(trials)
+  size = (try finished.first()).size
+  if finished.all(run => run.size == size) { size } else { none }
+}
+
+// Returns whether `setup` is expected to fit in a queue's time, but not in a machine's memory.
+fn lacks_only_memory(cluster: Cluster, trials: [Trial], model: Model, setup: Setup) -> Bool {
+  model.forecast(trials, setup) is some(forecast)
+    and forecast.memory_mb > cluster.memory_mb
+    and cluster.queues.any(queue => queue.accepts(setup.machines, forecast.seconds.ceil_div(60)))
 }
 
 // A day on one machine is cheap, but it isn't a small trial. Two hours is, unless even the quickest
@@ -140,21 +232,31 @@ fn longest_trial_seconds(trials: [Trial]) -> Int {
 // A trial has to remove about this share of the doubt.
 const least_worth = 0.1
 
-// Sizes are the full problem halved any number of times, and the smallest one.
 fn within_reach(cluster: Cluster, problem: Problem, finished: [Setup]) -> List<Setup> {
+  sizes = usual_sizes(problem).filter(size => finished.any(run => size <= size_step * run.size))
+  setups_of(sizes, counts_in_reach(cluster, finished))
+}
+
+// Sizes are the full problem halved any number of times, and the smallest one.
+fn usual_sizes(problem: Problem) -> List<ProblemSize> {
   var sizes: List<ProblemSize> = [problem.smallest_size], halved = problem.size
   while halved > problem.smallest_size {
     sizes.push(halved)
     halved = max(halved / 2, problem.smallest_size)
   }
 
-  sizes.retain(size => finished.any(run => size <= size_step * run.size))
+  sizes
+}
 
-  // The next count up is always in reach, however wide the gap is.
+// The next count up is always in reach, however wide the gap is.
+fn counts_in_reach(cluster: Cluster, finished: [Setup]) -> List<Machines> {
   most = finished.map(run => run.machines).max() else panic("a model needs a finished trial")
   next = cluster.machine_counts.filter(machines => machines > most).min()
-  counts =
-    cluster.machine_counts.filter(machines => machines <= machine_step * most or machines == next)
+  cluster.machine_counts.filter(machines => machines <= machine_step * most or machines == next)
+}
+
+fn setups_of(sizes: [ProblemSize], counts: [Machines]) -> List<Setup> {
+  claim every setup in result { sizes.has(setup.size) }
 
   sizes.flat_map(size => counts.map(machines => Setup { machines, size }))
 }

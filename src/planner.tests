@@ -1,5 +1,5 @@
 import ./cluster { Queue }
-import ./samples { crashed, out_of_memory, sample_cluster, sample_problem, timed_out }
+import ./samples { crashed, finished, out_of_memory, sample_cluster, sample_problem, timed_out }
 
 // Returns the next trial's machines, size and minutes.
 fn next(trials: [Trial], cluster: Cluster = sample_cluster()) -> (Int, Int, Int)? {
@@ -61,4 +61,38 @@ test "there's a limit on the number of trials" {
   trials = List.filled(max_trials, timed_out(1, 100, 1))
   expect next(trials[1..]) is not none
   expect next_step(sample_cluster(), problem(), trials) == :end(:trial_limit)
+}
+
+fn one_machine(trial_budget: cluster.Budget = 5000) -> Cluster {
+  Cluster { ..with_budget(trial_budget), machine_counts: [1] }
+}
+
+// Twice this size is expected to lack memory.
+fn heavy_run() -> Trial { finished(1, 100, 50, 60_000) }
+
+test "a trial that's risked has to fit the budget and a queue" {
+  expect next([heavy_run()], one_machine()) == (1, 200, 15)
+  expect next([heavy_run()], one_machine(6)) == (1, 200, 5)
+  expect next([heavy_run()], one_machine(5)) == (1, 125, 2)
+  expect next_step(one_machine(2), problem(), [heavy_run()]) == :end(:budget_spent)
+
+  queues = [Queue { name: "short", max_machines: 1, max_minutes: 60 }]
+  expect next([finished(1, 100, 2400, 60_000)], Cluster { ..one_machine(), queues }) is none
+}
+
+test "a trial that's risked doesn't repeat a lack of memory, two crashes or a timeout's limit" {
+  expect next([heavy_run(), out_of_memory(1, 200)], one_machine())?.1 == 125
+  expect next([heavy_run(), out_of_memory(1, 125)], one_machine()) is none
+  expect next([heavy_run(), crashed(1, 200)], one_machine())?.1 == 200
+  expect next([heavy_run(), crashed(1, 200), crashed(1, 200)], one_machine())?.1 == 125
+  expect next([heavy_run(), timed_out(1, 200, 15)], one_machine()) is some((1, 200, minutes))
+    and minutes > 15
+}
+
+// Of the usual sizes, 125 would teach too little, and 250 would take too long.
+test "no trial is risked for a problem that only time rules out" {
+  small = Problem { ..problem(), smallest_size: 124 }
+  expect next_step(one_machine(), small, [finished(1, 124, 5000, 500)]) == :end(:no_useful_trial)
+  expect next_step(one_machine(), small, [finished(1, 124, 5000, 40_000)]) is :run(proposal)
+    and proposal.setup.size == 248
 }
