@@ -141,3 +141,15 @@ test "whatever memory is fixed, runs of one size never show that a problem fits 
   sizes = Set.of(runs.map(trial => trial.proposal.value.size))
   expect view.recommendation is not none or sizes.size > 1
 }
+
+fn StudyView.last_words(self) -> Text { @ending?.message else panic("the study has ended") }
+
+test "she's told of the one memory failure that cost her the request" {
+  program = sharing(846_000.0, 1_391_000.0)
+  view = ended((number, trial) => if number == 7 { no_memory } else { program.answer(trial) })
+  expect view.recommendation is none
+  expect view.last_words().ends_with(
+    "Trial 7 (8 machines, size 62500) ran out of memory, and this result alone rules out a request. "
+      + "If it was a fluke, you can open a new study."
+  )
+}
