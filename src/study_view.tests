@@ -1,9 +1,12 @@
 // Whole studies of made-up programs, and what the researcher is told when they end.
 import random
+import ./advice
 import ./cluster { Cluster, Machines, Queue }
+import ./model
 import ./problem { Problem }
-import ./programs { full_size, Program }
-import ./trial { ProblemSize, Stop }
+import ./programs { any_program, full_size, Program }
+import ./samples { ran, sample_problem }
+import ./trial { ProblemSize, Stop, Trial }
 
 // The cluster in README.md.
 fn aspen() -> Cluster {
@@ -152,4 +155,47 @@ test "she's told of the one memory failure that cost her the request" {
     "Trial 7 (8 machines, size 62500) ran out of memory, and this result alone rules out a request. "
       + "If it was a fluke, you can open a new study."
   )
+}
+
+fn StudyView.has_request_without(self, number: Int) -> Bool {
+  var others = List<Trial>()
+  for shown in @trials {
+    it = shown.proposal.value
+    if it.number != number {
+      others.push(ran(it.machines, it.size, it.minutes, shown.result))
+    }
+  }
+
+  fitted = model.fit(aspen(), others) else return false
+  advice.choose(aspen(), sample_problem(full_size), others, fitted) is not none
+}
+
+test "whichever trials lack memory, the first that alone costs the request is named, and no other" {
+  var with_causes = Set<Int>()
+  for seed in 0..150 {
+    var rng = random.new(u64(seed))
+    program = any_program(edit rng)
+    flukes = List.filled_by(3, _ => 1 + rng.below(12))
+    view =
+      ended((number, trial) => if flukes.has(number) { no_memory } else { program.answer(trial) })
+    if view.recommendation is not none {
+      expect view.last_words().ends_with("A request is recommended.")
+      continue
+    }
+
+    failures = view.trials.filter(trial => trial.result is :out_of_memory(_))
+    causes =
+      failures.map(trial => trial.proposal.value).filter(it => view.has_request_without(it.number))
+    with_causes.add(causes.size)
+    if causes.first() is some(it) {
+      expect view.last_words().count("Trial ") == 1
+      expect view.last_words().contains("Trial {it.number} ({it.machines} machine")
+      expect view.last_words().contains("size {it.size})")
+    } else {
+      expect view.last_words().ends_with("than any queue gives in whole hours.")
+    }
+  }
+
+  // The studies that were drawn include each kind.
+  expect [0, 1, 2].all(count => with_causes.has(count))
 }
