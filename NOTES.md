@@ -1,9 +1,8 @@
 # Notes
 
 ## Open questions
-- **Should one odd memory failure be able to cost the whole request?** A bad machine, or a count that
-  the program splits badly, can rule out every wider job that hasn't finished in full. A failure rules
-  out its own machines even if they have. The alternative is to try such a setup again first.
+- **Should trials avoid suspect machines too?** "Never sent to suspect machines" is taken to be about
+  the request. A trial may still be proposed on them, since only one that finishes can clear them.
 
 ## Rules that must always hold
 1. A trial that I'm asked to run can't cost more than I have left, even if it runs to its limit.

@@ -83,6 +83,11 @@ A timeout doesn't say how long the job needed. So a request gives twice the limi
 out on its machines, until one as large has finished there. Twice is still a guess. `expected_seconds`
 can be just over the limit that was too short, and the job may take much longer.
 
+The service can't tell a bad machine from a real lack of memory, and never retries a setup that ran
+out. So one fluke can cost the whole request. If the other trials would give a request without a single
+`out_of_memory` result, `ending.message` names that trial, with its machines and size, or the first if
+several qualify. If it was a fluke, she can open a new study.
+
 ## What's checked
 
 ### Proved
@@ -153,6 +158,8 @@ A member has at most 1,000 studies. The store also checks the proved rules about
   search that gave up after one trial would pass every proof.
 - **The routes:** that each passes its inputs on and sends the saved study, its status, the JSON's
   spelling, some of the messages, and that the list of studies reveals nothing of anyone else's.
+- **The explanations:** which reasons the message of `crashed_in_trials` gives, and which memory failure
+  `ending.message` names.
 - **That results survive** races, crashes and disk faults.
 - **Accuracy,** and only on made-up programs:
 

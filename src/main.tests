@@ -329,6 +329,28 @@ test "a job that only fits in part of a queue's last hour is told why it gets no
   })
 }
 
+test "a study that's ended early names the memory failure that cost its request" with scenarios {
+  with_server(() => {
+    cluster = `{"memory_mb":64000,"machine_counts":[1],"trial_budget":5000,`
+      + `"queues":[{"name":"normal","max_machines":1,"max_minutes":2880}]}`
+    expect log_in("admin").put("/clusters/aspen", cluster).status() == 200
+
+    ann = sign_up("ann")
+    pond = `{"title":"Pond","cluster":"aspen","size":800,"smallest_size":50}`
+    id = ann.post("/studies", pond).text_at("id")
+    size = report(ann, id, 1, finished_in(60)).int_at("next_trial.size")
+    expect report(ann, id, 2, `{"outcome":"out_of_memory"}`).json_at("ending") == "null"
+
+    ended = ann.post("/studies/{id}/finish", "")
+    expect ended.json_at("recommendation") == "null"
+    expect ended.text_at("ending.message").contains("Trial 2 (1 machine, size {size})")
+
+    kill()
+    start([])
+    expect ann.get("/studies/{id}").body == ended.body
+  })
+}
+
 test "a study keeps the limits that it began with" with scenarios {
   with_server(() => {
     add_cluster()

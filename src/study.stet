@@ -124,6 +124,23 @@ pub fn Study.finish(edit self) {
   }
 }
 
+// Returns the position of the first trial that ran out of memory, and without which the others
+// would give a request. It's none unless the study has ended with nothing fitting.
+pub fn Study.find_deciding_memory_failure(self) -> Int? {
+  claim if result is some(at) {
+    0 <= at < @trials.size and @trials[at].outcome is :out_of_memory(_)
+  }
+
+  if @stage is not :ended(_, :nothing_fits) { return none }
+  for at, trial in @trials {
+    if trial.outcome is not :out_of_memory(_) { continue }
+    others = @trials[..at] + @trials[at + 1..]
+    if conclude(@cluster, @problem, others) is :recommended(_) { return at }
+  }
+
+  none
+}
+
 fn next_stage(cluster: Cluster, problem: Problem, trials: [Trial]) -> Stage {
   claim if result is :waiting(proposal) { planner.is_sound(proposal, cluster, problem, trials) }
   claim if result is :ended(_, conclusion) { conclusion.is_sound(cluster, problem, trials) }

@@ -4,7 +4,7 @@ import json { Json }
 import ./planner { Ending }
 import ./state { SavedStudy }
 import ./study { Conclusion, Recommendation, Study }
-import ./trial { Outcome, Proposal }
+import ./trial { Outcome, Proposal, Setup }
 import ./warning { Warning }
 
 pub data StudyView {
@@ -133,7 +133,7 @@ pub fn of(id: Str, saved: SavedStudy) -> StudyView {
       none
     },
     ending: if study.stage is :ended(reason, conclusion) {
-      ending_view(reason, conclusion)
+      ending_view(study, reason, conclusion)
     } else {
       none
     },
@@ -196,8 +196,17 @@ fn recommendation_view(study: Study, recommendation: Recommendation) -> Recommen
   }
 }
 
-fn ending_view(reason: Ending, conclusion: Conclusion) -> EndingView {
-  EndingView { reason, message: "{why_it_ended(reason)} {what_it_found(conclusion)}" }
+fn ending_view(study: Study, reason: Ending, conclusion: Conclusion) -> EndingView {
+  var message = "{why_it_ended(reason)} {what_it_found(conclusion)}"
+  if study.find_deciding_memory_failure() is some(at) {
+    Setup { machines, size } = study.trials[at].setup()
+    noun = if machines == 1 { "machine" } else { "machines" }
+    message.add(" Trial {at + 1} ({machines} {noun}, size {size}) ran out of memory,")
+    message.add(" and this result alone rules out a request.")
+    message.add(" If it was a fluke, you can open a new study.")
+  }
+
+  EndingView { reason, message }
 }
 
 table why_it_ended(reason: Ending) -> Str {
