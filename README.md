@@ -84,9 +84,9 @@ out on its machines, until one as large has finished there. Twice is still a gue
 can be just over the limit that was too short, and the job may take much longer.
 
 The service can't tell a bad machine from a real lack of memory, and never retries a setup that ran
-out. So one fluke can cost the whole request. If the other trials would give a request without a single
-`out_of_memory` result, `ending.message` names that trial, with its machines and size, or the first if
-several qualify. If it was a fluke, she can open a new study.
+out. So one fluke can cost the whole request. If the other trials would give a request once one
+`out_of_memory` result is left out, `ending.message` names that trial, with its machines and size, or
+the first if several qualify. If it was a fluke, she can open a new study.
 
 ## What's checked
 
