@@ -1,19 +1,23 @@
 # Notes
 
 ## Open questions
-- **Should trials avoid suspect machines too?** "Never sent to suspect machines" is taken to be about
-  the request. A trial may still be proposed on them, since only one that finishes can clear them.
+- **Are "the shortest jobs allowed" the quickest, or those with the fewest steps?** They're taken to be
+  the quickest. That's one unsplit job if a restart costs more than splitting saves, so allowing more
+  jobs never costs her a request.
+- **Should a job double the limit of a timeout that had more steps than the job?** It does, since
+  "every rule for a request applies to each job". That can ask for more hours than a short job needs.
 
 ## Rules that must always hold
 1. A trial that I'm asked to run can't cost more than I have left, even if it runs to its limit.
 2. I'm charged once for a trial, in whole machine minutes, and a result that I reported is never
    lost or changed.
 3. A run that timed out only says that the job needs longer. It's never taken as the job's time.
-4. I'm never told to use a setup that already ran out of memory.
-5. Whatever I'm told to request, the queue allows.
+4. I'm never told to try or to request a setup that already ran out of memory, whatever its steps.
+5. Whatever I'm told to request, the queue allows each job of it.
 6. If my recommendation goes beyond the trials that finished, it says so.
 7. Only I can see or change my studies, and only support staff can change a cluster.
 8. I'm never told to request suspect machines while others fit, and never without a warning.
+9. My jobs together run every step exactly once, and none is empty.
 
 ## Other rules that a user would notice
 - Each study gets the whole of its cluster's trial budget, however many others its researcher has.
@@ -21,33 +25,57 @@
 - A cluster has one kind of machine. Machines of another kind are entered as another cluster.
 - A study keeps the cluster's limits and budget from when it was opened, even if staff change or
   remove the cluster. Staff can't see studies.
+- A study may have `steps` (1 to 1,000,000,000), and only then `fewest_steps` (1 to `steps`), `max_jobs`
+  (1 to 100) and `restart_seconds` (0 to 86,400). Anything else gets 400, naming the field. A null is
+  the same as leaving the field out.
+- A setup is a number of machines and a size. A trial has from `fewest_steps` to all the steps, and has
+  the fewest until one has finished. A finished setup may be tried again with other steps.
+- A run's time is a start-up, which may grow with the size, plus the same time for each step. While all
+  finished trials have the same steps, none of their time counts as start-up.
+- In the rules about time and crashes, a run is as large as another only if it has at least its size
+  and at least its steps. Memory, and every rule about it, ignores steps.
 - A result is final. Another one for the same trial gets 409. One that's over the trial's time limit
   or a machine's memory gets 422. Seconds and megabytes are whole numbers, and a finished run has at
   least 1 of each.
 - Ending a study early withdraws its waiting trial, which isn't charged and can't be reported.
 - A study ends after 20 trials, after 4 crashes in a row, or when no useful trial is allowed or can
   be paid for. It needn't spend its budget.
+- A trial goes to suspect machines only if no useful trial on others is allowed and can be paid for.
 - Once a trial has finished, later ones are expected to take at most two hours, or twice the quickest
   so far if that's more, and to fit in memory. A trial may be the full problem, if that's cheap enough.
-- But a trial is risked if a study would end by itself with nothing fitting, all its finished trials
-  have one size under the full size, and a larger trial or the full problem is expected to lack only
-  memory. It has twice that size, or less if the full size or another rule for trials calls for it, and
-  the fewest machines that are allowed. Every rule but the one on expected memory applies to it.
+- But a trial is risked if nothing fits, the study would otherwise end by itself or go to suspect
+  machines, all its finished trials have one size under the full size, and a larger trial or the full
+  problem is expected to lack only memory. It has twice that size, or less if the full size or another
+  rule for trials calls for it, and the fewest machines and steps that are allowed. Every rule but the
+  one on expected memory applies to it.
 - Running out of memory reaches over one study, since the service can't tell that two are about the
   same program and input.
 - Running out of memory also rules out fewer machines on that size or more. But if fewer machines
   have finished as large a problem, it rules out more machines instead. Neither rules out other
   machines for a size that they have finished.
 - A job is expected to need at least what each run on its machines used, if that run was no larger.
-  Otherwise it needs no more than the nearest run at least as large that finished there.
-- A setup that crashed twice isn't proposed again. Nor is a number of machines that crashed twice and
-  never finished.
-- A machine count is suspect if it has two crashes larger than any run that finished on it. So is each
-  count above such a one, unless a trial has finished on at least as many machines as that higher count.
+  Otherwise it needs no more than the nearest run at least as large that finished there. For
+  time, that's the nearest in size, and then in steps.
+- A setup that crashed twice isn't proposed again with as many steps as either crash, or more. A number
+  of machines that crashed twice and never finished isn't proposed at all.
+- A machine count is suspect if it has two crashes, and no run as large as either finished on it. So is
+  each count above such a one, unless a trial has finished on at least as many machines as that higher
+  count.
 - `crashed_in_trials` is given exactly when the request's count is suspect, or two trials on any
-  machines crashed at sizes larger than any that finished. Its message says which, or both.
-- Efficiency is relative to the cluster's smallest machine count, on the full problem. So a request
-  for more machines is extrapolated until the full problem has finished on that count too.
+  machines crashed, and no run as large as either finished on any. Its message says which, or both.
+- `more_steps` is given exactly when no finished trial ran all the steps, however short the jobs are. If
+  any trial of the full size finished, only those count. Its message gives the most steps that such a
+  trial ran, and it makes the request extrapolated. The other four such warnings ignore steps.
+- Efficiency is relative to the cluster's smallest machine count, and compares unsplit runs of the full
+  problem. So a request for more machines is extrapolated until the full size has finished on that
+  count too.
+- A request has at most `max_jobs` jobs, which share its machines, hours and queue. Each has `steps` /
+  `jobs` steps, rounded up, and the last has the rest. `fewest_steps` doesn't limit a job.
+- Every rule for a request applies to each job. A job's expected time has the start-up, and
+  `restart_seconds` if there are several, and its spare time is a share of all that.
+- Each machine count gets the fewest jobs that leave the usual spare time. If no allowed split does, it
+  gets the jobs that are expected to be quickest, or of those the ones with the fewest steps, and
+  `tight_time`, provided that they're expected to fit.
 - A request is in whole hours. So a queue of under an hour is only used for trials, and a 70-minute
   job gets no request if the longest queue gives 90 minutes.
 - A request has 15% to 100% more time than expected, and 5% to 100% more memory, by the model's doubt.
@@ -59,8 +87,8 @@
   those two groups, a request is chosen among the setups with the fewest of three risks: too little
   spare time, too little spare memory, and two such crashes of their own. Of those that reach the
   researcher's efficiency, and have at most twice the machines of a finished trial, it's the one with
-  the fewest hours, and then the fewest machines. If there are none, it's the one with the fewest
-  machines.
+  the least jobs times hours, and then the fewest machines. If there are none, it's the one with the
+  fewest machines.
 - A job goes to the queue with the shortest time limit that takes it.
 - A cluster's or a queue's name is 1 to 64 lower-case letters, digits, hyphens or underscores. Any
   other name in a path gets 404.
