@@ -78,8 +78,8 @@ pub fn next_step(cluster: Cluster, problem: Problem, trials: [Trial]) -> Step {
   // A study always gets a first trial, on any cluster that staff can enter.
   claim if trials.is_empty() and cluster.can_start_a_study() { result is :run(_) }
 
-  // It goes on whenever it can, with the most useful trial that's allowed and can be paid for.
-  // Otherwise it gives the true reason.
+  // It goes on whenever it can, with the most useful trial that's allowed and can be paid for,
+  // passing over only those on suspect machines. Otherwise it gives the true reason.
   claim (result is :end(:trial_limit)) == (trials.size >= 20)
   claim (result is :end(:keeps_crashing)) == (trials.size < 20 and ends_in_four_crashes(trials))
   claim result is not :end(:stopped_early)
@@ -88,7 +88,21 @@ pub fn next_step(cluster: Cluster, problem: Problem, trials: [Trial]) -> Step {
     any at, candidate in useful {
       candidate.setup == proposal.setup
         and proposal.minutes >= candidate.least_minutes
-        and not useful[..at].any(better => can_run(cluster, problem, trials, better))
+        and every better in useful[..at] {
+          if can_run(cluster, problem, trials, better) {
+            trial.is_suspect(trials, better.setup.machines)
+              and not trial.is_suspect(trials, proposal.setup.machines)
+          }
+        }
+    }
+  }
+
+  // A trial goes to suspect machines only if no useful one can run on others.
+  claim if result is :run(proposal) and trial.is_suspect(trials, proposal.setup.machines) {
+    every candidate in useful_trials(cluster, problem, trials) {
+      if can_run(cluster, problem, trials, candidate) {
+        trial.is_suspect(trials, candidate.setup.machines)
+      }
     }
   }
 
@@ -111,15 +125,19 @@ pub fn next_step(cluster: Cluster, problem: Problem, trials: [Trial]) -> Step {
 
   remaining = cluster.trial_budget - trials.sum(trial => trial.cost())
   var ending = Ending.no_useful_trial
+  var last_resort: Proposal? = none
   for candidate in useful_trials(cluster, problem, trials) {
+    is_suspect = trial.suspects(trials, candidate.setup.machines)
+    if is_suspect and last_resort is not none { continue }
     match propose(cluster, problem, trials, remaining, candidate) {
+      :accepted(proposal) if is_suspect => last_resort = proposal
       :accepted(proposal) => return :run(proposal)
       :too_costly => ending = :budget_spent
       :ruled_out => {}
     }
   }
 
-  :end(ending)
+  if last_resort is some(proposal) { :run(proposal) } else { :end(ending) }
 }
 
 fn useful_trials(cluster: Cluster, problem: Problem, trials: [Trial]) -> List<Candidate> {

@@ -51,6 +51,12 @@ test "a setup that crashes is tried once more, and four crashes in a row end the
   expect next_step(sample_cluster(), problem(), [one, one, two, two]) == :end(:keeps_crashing)
 }
 
+test "a trial goes to suspect machines only if no others will do" {
+  trials = [out_of_memory(2, 100), crashed(4, 100), crashed(4, 100)]
+  expect next(trials, Cluster { ..sample_cluster(), machine_counts: [2, 3, 4, 8] })?.0 == 3
+  expect next(trials, Cluster { ..sample_cluster(), machine_counts: [2, 4, 8, 16] })?.0 == 8
+}
+
 test "a trial may take the last machine minute, and no more" {
   trials = [timed_out(1, 100, 10)]
   expect next(trials, with_budget(30)) == (1, 100, 20)

@@ -75,6 +75,12 @@ test "nor is she sent to more machines than those that crashed" {
   expect view.request().machines == 8 and view.request().hours >= 3
 }
 
+test "trials leave suspect machines, and find those that work" {
+  program = sharing(20_000.0, 20_000.0)
+  view = ended((_, trial) => if trial.setup.machines >= 8 { crash } else { program.answer(trial) })
+  expect view.trials[4].proposal.value.machines <= 4 and view.request().machines <= 4
+}
+
 test "she's warned if the program crashed at every large size" {
   program = sharing(400_000.0, 20_000.0)
   view = ended((_, trial) => if trial.setup.size > 50_000 { crash } else { program.answer(trial) })
