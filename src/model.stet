@@ -2,7 +2,7 @@
 import ./cluster { Cluster, Machines }
 import ./curve { Point }
 import ./estimate { Estimate }
-import ./trial { enough_for, minutes_too_few, most_used, Setup, Trial }
+import ./trial { enough_memory_for, enough_time_for, minutes_too_few, most_used, Setup, Trial }
 
 pub type Model {
   pub readonly time: Estimate,          // in seconds
@@ -124,10 +124,10 @@ pub fn Model.forecast(self, trials: [Trial], setup: Setup) -> Forecast? {
 
   // Each value is read off its own curve, unless the runs on as many machines show otherwise.
   claim if result is some(it) {
-    (least, most) = (most_used(trials, setup), enough_for(trials, setup))
-    whole_up_to(@time.at(setup), most?.seconds) is some(seconds)
+    least = most_used(trials, setup)
+    whole_up_to(@time.at(setup), enough_time_for(trials, setup)) is some(seconds)
       and it.seconds == max(max(seconds, least.seconds), minutes_too_few(trials, setup) * 60 + 1)
-      and whole_up_to(@memory.at(setup), most?.memory_mb) is some(memory_mb)
+      and whole_up_to(@memory.at(setup), enough_memory_for(trials, setup)) is some(memory_mb)
       and it.memory_mb == max(memory_mb, least.memory_mb)
   }
 
@@ -138,7 +138,8 @@ pub fn Model.forecast(self, trials: [Trial], setup: Setup) -> Forecast? {
       if trial.outcome is :finished(usage)
           and tried.machines == setup.machines
           and tried.size <= setup.size {
-        it.memory_mb >= usage.memory_mb and it.seconds >= usage.seconds
+        it.memory_mb >= usage.memory_mb
+          and (it.seconds >= usage.seconds or tried.steps > setup.steps)
       }
     }
   }
@@ -150,10 +151,14 @@ pub fn Model.forecast(self, trials: [Trial], setup: Setup) -> Forecast? {
   }
 
   // The curve is a compromise between the runs, so it can contradict what one of them has shown.
-  enough = enough_for(trials, setup)
-  seconds = max(try whole_up_to(@time.at(setup), enough?.seconds), least_seconds(trials, setup))
-  memory_mb =
-    max(try whole_up_to(@memory.at(setup), enough?.memory_mb), most_used(trials, setup).memory_mb)
+  seconds = max(
+    try whole_up_to(@time.at(setup), enough_time_for(trials, setup)),
+    least_seconds(trials, setup),
+  )
+  memory_mb = max(
+    try whole_up_to(@memory.at(setup), enough_memory_for(trials, setup)),
+    most_used(trials, setup).memory_mb,
+  )
   Forecast {
     seconds,
     safe_seconds: try with_margin(seconds, @time.doubt(setup), 15),
@@ -207,7 +212,7 @@ pub fn Model.efficiency(
 
   base = Setup { ..setup, machines: baseline }
   var base_seconds = @time.at(base)
-  if enough_for(trials, base) is some(used) { base_seconds = min(base_seconds, F64(used.seconds)) }
+  if enough_time_for(trials, base) is some(used) { base_seconds = min(base_seconds, F64(used)) }
   base_seconds = max(base_seconds, F64(least_seconds(trials, base)))
   share = base_seconds * F64(baseline) / (F64(seconds) * F64(setup.machines))
 

@@ -35,7 +35,7 @@ spec fn may_be_tried(cluster: Cluster, problem: Problem, trials: [Trial], setup:
   cluster.machine_counts.has(setup.machines)
     and problem.smallest_size <= setup.size <= problem.size
     and not is_ruled_out_by_memory(trials, setup)
-    and trials.count(trial => trial.outcome is :crashed(_) and trial.proposal.setup == setup) < 2
+    and not trial.repeats_crashes(trials, setup)
     and not trial.has_only_crashed_on(trials, setup.machines)
 }
 
@@ -165,11 +165,10 @@ fn propose(
   }
 
   setup = candidate.setup
-  crashes = trials.count(trial => trial.outcome is :crashed(_) and trial.setup() == setup)
   if not cluster.machine_counts.has(setup.machines)
       or not (problem.smallest_size <= setup.size <= problem.size)
       or lacks_memory(trials, setup)
-      or crashes >= 2
+      or trial.keeps_crashing_at(trials, setup)
       or trial.keeps_crashing_on(trials, setup.machines) {
     return :ruled_out
   }

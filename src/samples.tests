@@ -47,3 +47,7 @@ pub fn crashed(machines: Machines, size: ProblemSize) -> Trial {
 pub fn out_of_memory(machines: Machines, size: ProblemSize) -> Trial {
   ran(machines, size, 10, :out_of_memory(Stop { seconds: 5 }))
 }
+
+pub fn with_steps(steps: trial.Steps, take run: Trial) -> Trial {
+  Trial { ..run, proposal: Proposal { ..run.proposal, setup: Setup { ..run.setup(), steps } } }
+}

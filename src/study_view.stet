@@ -199,7 +199,7 @@ fn recommendation_view(study: Study, recommendation: Recommendation) -> Recommen
 fn ending_view(study: Study, reason: Ending, conclusion: Conclusion) -> EndingView {
   var message = "{why_it_ended(reason)} {what_it_found(conclusion)}"
   if study.find_deciding_memory_failure() is some(at) {
-    Setup { machines, size } = study.trials[at].setup()
+    Setup { machines, size, steps: _ } = study.trials[at].setup()
     noun = if machines == 1 { "machine" } else { "machines" }
     message.add(" Trial {at + 1} ({machines} {noun}, size {size}) ran out of memory,")
     message.add(" and this result alone rules out a request.")

@@ -8,7 +8,20 @@ pub type ProblemSize = Int where 1 <= it <= 1_000_000_000_000_000
 pub type Seconds = Int where 0 <= it <= 31_536_000
 pub type RunTime = Int where 1 <= it <= 31_536_000
 
-pub data Setup { machines: Machines, size: ProblemSize }
+pub type Steps = Int where 1 <= it <= 1_000_000_000
+
+// In a study without steps, every run counts as one step.
+pub data Setup { machines: Machines, size: ProblemSize, steps: Steps = 1 }
+
+// This is how the rules about time and crashes compare runs. Those about memory ignore steps.
+fn Setup.is_as_large_as(self, other: Setup) -> Bool {
+  @size >= other.size and @steps >= other.steps
+}
+
+// For claims: it has the same machines as `other`, and at least its size and its steps.
+pub spec fn Setup.covers(self, other: Setup) -> Bool {
+  @machines == other.machines and @size >= other.size and @steps >= other.steps
+}
 
 // A trial that the researcher is asked to run, with a time limit of `minutes`.
 pub data Proposal { setup: Setup, minutes: Minutes, queue: Name }
@@ -99,6 +112,32 @@ pub spec fn has_only_crashed_on(trials: [Trial], machines: Int) -> Bool {
     }
 }
 
+// Returns whether these machines crashed twice on this size, at least once with no more steps.
+pub fn keeps_crashing_at(trials: [Trial], setup: Setup) -> Bool {
+  claim result == repeats_crashes(trials, setup)
+
+  crashes = trials.filter(trial => {
+    trial.outcome is :crashed(_)
+      and trial.setup().machines == setup.machines
+      and trial.setup().size == setup.size
+  })
+
+  crashes.size >= 2 and crashes.any(crash => crash.setup().steps <= setup.steps)
+}
+
+// For claims: `setup` has as many steps as one of two or more crashes of its machines and size.
+pub spec fn repeats_crashes(trials: [Trial], setup: Setup) -> Bool {
+  trials.count(trial => trial.is_crash_of(setup)) > 1 and any trial in trials {
+    trial.is_crash_of(setup) and trial.proposal.setup.steps <= setup.steps
+  }
+}
+
+spec fn Trial.is_crash_of(self, setup: Setup) -> Bool {
+  @outcome is :crashed(_)
+    and @proposal.setup.machines == setup.machines
+    and @proposal.setup.size == setup.size
+}
+
 // A small run that finished doesn't answer for larger ones that crashed, so the full problem is at
 // risk on these machines after two crashes that nothing as large has got past.
 pub fn may_crash_on(trials: [Trial], machines: Machines) -> Bool {
@@ -107,7 +146,7 @@ pub fn may_crash_on(trials: [Trial], machines: Machines) -> Bool {
   crashes = trials.count(trial => {
     trial.setup().machines == machines
       and trial.outcome is :crashed(_)
-      and enough_for(trials, trial.setup()) is none
+      and enough_time_for(trials, trial.setup()) is none
   })
 
   crashes >= 2
@@ -149,23 +188,28 @@ pub spec fn is_suspect(trials: [Trial], machines: Int) -> Bool {
   has_unanswered_crashes_on(trials, machines) or (is_above_crashes and not is_vouched_for)
 }
 
-// Returns whether it may be the size that makes the program crash, whatever the machines are.
+// Returns whether it may be the size or the steps that make the program crash, on any machines.
 pub fn may_crash_when_large(trials: [Trial]) -> Bool {
-  claim result == has_crashes_past_finished_sizes(trials)
+  claim result == has_crashes_past_finished_runs(trials)
 
   crashes = trials.count(trial => {
     trial.outcome is :crashed(_)
-      and not trials.any(other => other.is_finished() and other.setup().size >= trial.setup().size)
+      and not trials.any(
+        other => other.is_finished() and other.setup().is_as_large_as(trial.setup())
+      )
   })
 
   crashes >= 2
 }
 
-// For claims: at least two runs, on any machines, crashed at sizes larger than any that finished.
-pub spec fn has_crashes_past_finished_sizes(trials: [Trial]) -> Bool {
+// For claims: at least two runs, on any machines, crashed, and none as large finished on any.
+pub spec fn has_crashes_past_finished_runs(trials: [Trial]) -> Bool {
   1 < trials.count(trial => {
     trial.outcome is :crashed(_) and every other in trials {
-      if other.outcome is :finished(_) { other.proposal.setup.size < trial.proposal.setup.size }
+      if other.outcome is :finished(_) {
+        other.proposal.setup.size < trial.proposal.setup.size
+          or other.proposal.setup.steps < trial.proposal.setup.steps
+      }
     }
   })
 }
@@ -180,7 +224,7 @@ pub fn lacks_memory(trials: [Trial], setup: Setup) -> Bool {
   claim if ran_out_of_memory(trials, setup) { result }
   claim result == is_ruled_out_by_memory(trials, setup)
 
-  has_finished = enough_for(trials, setup) is not none
+  has_finished = enough_memory_for(trials, setup) is not none
   trials.any(trial => {
     failed = trial.setup()
     if trial.outcome is not :out_of_memory(_) or setup.size < failed.size { return false }
@@ -218,12 +262,18 @@ pub spec fn is_ruled_out_by_memory(trials: [Trial], setup: Setup) -> Bool {
     trial.outcome is :out_of_memory(_)
       and failed.size <= setup.size
       and (setup.machines == failed.machines
-        or (not has_finished_as_large(trials, setup)
+        or (not has_finished_size(trials, setup)
           and (setup.machines > failed.machines) == has_finished_on_fewer(trials, failed)))
   }
 }
 
 pub spec fn has_finished_as_large(trials: [Trial], setup: Setup) -> Bool {
+  any trial in trials {
+    trial.outcome is :finished(_) and trial.proposal.setup.covers(setup)
+  }
+}
+
+spec fn has_finished_size(trials: [Trial], setup: Setup) -> Bool {
   any trial in trials {
     tried = trial.proposal.setup
     trial.outcome is :finished(_) and tried.machines == setup.machines and tried.size >= setup.size
@@ -237,18 +287,50 @@ spec fn has_finished_on_fewer(trials: [Trial], setup: Setup) -> Bool {
   }
 }
 
-// Returns a time and a memory that are known to be enough for `setup`: those of the nearest run of
-// this problem or a larger one that finished on as many machines.
-pub fn enough_for(trials: [Trial], setup: Setup) -> Usage? {
+// Returns a time that's known to be enough for `setup`: that of the nearest run at least as large
+// that finished on as many machines.
+pub fn enough_time_for(trials: [Trial], setup: Setup) -> RunTime? {
   claim (result is not none) == has_finished_as_large(trials, setup)
-  claim if result is some(usage) {
+  claim if result is some(seconds) {
     any trial in trials {
       tried = trial.proposal.setup
-      trial.outcome == :finished(usage)
+      trial.outcome is :finished(usage)
+        and usage.seconds == seconds
+        and tried.covers(setup)
+        and every other in trials {
+          if other.outcome is :finished(_) and other.proposal.setup == setup { tried == setup }
+        }
+    }
+  }
+
+  runs = trials.filter(trial => {
+    trial.is_finished()
+      and trial.setup().machines == setup.machines
+      and trial.setup().is_as_large_as(setup)
+  })
+
+  nearest = try runs.min_by(trial => (trial.setup().size, trial.setup().steps))
+  :finished(usage) = nearest.outcome else panic("these runs all finished")
+  usage.seconds
+}
+
+// Returns a memory that's known to be enough for `setup`: that of the nearest run of its size or
+// more that finished on as many machines, with any steps.
+pub fn enough_memory_for(trials: [Trial], setup: Setup) -> Megabytes? {
+  claim (result is not none) == has_finished_size(trials, setup)
+  claim if result is some(memory_mb) {
+    any trial in trials {
+      tried = trial.proposal.setup
+      trial.outcome is :finished(usage)
+        and usage.memory_mb == memory_mb
         and tried.machines == setup.machines
         and tried.size >= setup.size
         and every other in trials {
-          if other.outcome is :finished(_) and other.proposal.setup == setup { tried == setup }
+          if other.outcome is :finished(_)
+              and other.proposal.setup.machines == setup.machines
+              and other.proposal.setup.size == setup.size {
+            tried.size == setup.size
+          }
         }
     }
   }
@@ -261,20 +343,24 @@ pub fn enough_for(trials: [Trial], setup: Setup) -> Usage? {
 
   nearest = try runs.min_by(trial => trial.setup().size)
   :finished(usage) = nearest.outcome else panic("these runs all finished")
-  usage
+  usage.memory_mb
 }
 
-// Returns the most time and memory that this problem or a smaller one has used, in the runs that
-// finished on as many machines. Each is 1 if there are none.
+// Returns the most time that a run no larger has used, and the most memory that one of no greater
+// size has, among those that finished on as many machines. Each is 1 if there are none.
 pub fn most_used(trials: [Trial], setup: Setup) -> Usage {
   claim every trial in trials {
     if usage_within(trial, setup) is some(usage) {
-      usage.seconds <= result.seconds and usage.memory_mb <= result.memory_mb
+      (usage.seconds <= result.seconds or trial.proposal.setup.steps > setup.steps)
+        and usage.memory_mb <= result.memory_mb
     }
   }
 
-  claim result.seconds == 1
-    or any trial in trials { usage_within(trial, setup)?.seconds == result.seconds }
+  claim result.seconds == 1 or any trial in trials {
+    usage_within(trial, setup)?.seconds == result.seconds
+      and trial.proposal.setup.steps <= setup.steps
+  }
+
   claim result.memory_mb == 1
     or any trial in trials { usage_within(trial, setup)?.memory_mb == result.memory_mb }
 
@@ -282,7 +368,7 @@ pub fn most_used(trials: [Trial], setup: Setup) -> Usage {
   for trial in trials {
     if trial.setup().machines != setup.machines or trial.setup().size > setup.size { continue }
     :finished(usage) = trial.outcome else continue
-    most.seconds = max(most.seconds, usage.seconds)
+    if trial.setup().steps <= setup.steps { most.seconds = max(most.seconds, usage.seconds) }
     most.memory_mb = max(most.memory_mb, usage.memory_mb)
   }
 
@@ -295,8 +381,8 @@ spec fn usage_within(trial: Trial, setup: Setup) -> Usage? {
   if tried.machines == setup.machines and tried.size <= setup.size { usage } else { none }
 }
 
-// Returns a number of minutes that `setup` is known to need more than, from the runs of this
-// problem or a smaller one on as many machines. It's 0 if there are none.
+// Returns a number of minutes that `setup` is known to need more than, from the runs no larger on
+// as many machines. It's 0 if there are none.
 pub fn minutes_too_few(trials: [Trial], setup: Setup) -> Int {
   claim result >= 0
   claim outlasts_earlier_runs(trials, setup, result + 1)
@@ -304,7 +390,10 @@ pub fn minutes_too_few(trials: [Trial], setup: Setup) -> Int {
 
   var most = 0
   for trial in trials {
-    if trial.setup().machines != setup.machines or trial.setup().size > setup.size { continue }
+    if trial.setup().machines != setup.machines or not setup.is_as_large_as(trial.setup()) {
+      continue
+    }
+
     match trial.outcome {
       :timed_out => most = max(most, trial.proposal.minutes)
       :finished(usage) => most = max(most, (usage.seconds - 1) / 60)
@@ -325,7 +414,9 @@ pub fn minutes_after_timeouts(trials: [Trial], machines: Machines) -> Int {
   var least = 0
   for trial in trials {
     if trial.outcome is not :timed_out or trial.setup().machines != machines { continue }
-    if enough_for(trials, trial.setup()) is none { least = max(least, 2 * trial.proposal.minutes) }
+    if enough_time_for(trials, trial.setup()) is none {
+      least = max(least, 2 * trial.proposal.minutes)
+    }
   }
 
   least
@@ -347,7 +438,7 @@ pub spec fn doubles_timeouts(trials: [Trial], machines: Int, minutes: Int) -> Bo
 pub spec fn outlasts_earlier_runs(trials: [Trial], setup: Setup, minutes: Int) -> Bool {
   every trial in trials {
     tried = trial.proposal
-    if tried.setup.machines == setup.machines and tried.setup.size <= setup.size {
+    if setup.covers(tried.setup) {
       (trial.outcome is not :timed_out or minutes > tried.minutes)
         and (trial.outcome is not :finished(usage) or minutes * 60 >= usage.seconds)
     }

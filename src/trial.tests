@@ -1,4 +1,4 @@
-import ./samples { finished, out_of_memory, ran, timed_out }
+import ./samples { crashed, finished, out_of_memory, ran, timed_out, with_steps }
 
 test "each machine pays for each minute that it began" {
   expect ran(4, 100, 10, :finished(Usage { seconds: 1, memory_mb: 1 })).cost() == 4
@@ -82,6 +82,54 @@ test "finished runs on as many machines bound what a setup uses, from both sides
 
   setup = Setup { machines: 4, size: 100 }
   expect most_used(trials, setup) == Usage { seconds: 70, memory_mb: 400 }
-  expect enough_for(trials, setup) == Usage { seconds: 250, memory_mb: 700 }
-  expect enough_for(trials, Setup { machines: 4, size: 801 }) is none
+  expect enough_time_for(trials, setup) == 250 and enough_memory_for(trials, setup) == 700
+  expect enough_time_for(trials, Setup { machines: 4, size: 801 }) is none
+  expect enough_memory_for(trials, Setup { machines: 4, size: 801 }) is none
+}
+
+fn on_four(size: ProblemSize, steps: Steps) -> Setup { Setup { machines: 4, size, steps } }
+
+test "a run bounds another's time only if both its size and its steps do" {
+  trials = [with_steps(50, finished(4, 100, 900)), with_steps(10, finished(4, 100, 200))]
+  expect enough_time_for(trials, on_four(100, 10)) == 200
+  expect enough_time_for(trials, on_four(1, 11)) == 900
+  expect enough_time_for(trials, on_four(1, 51)) is none
+  expect enough_time_for(trials, on_four(101, 1)) is none
+  expect most_used(trials, on_four(500, 9)).seconds == 1
+  expect most_used(trials, on_four(500, 49)).seconds == 200
+  expect most_used(trials, on_four(99, 50)).seconds == 1
+}
+
+test "a timeout says nothing of fewer steps, and only as many steps answer it" {
+  late = with_steps(10, timed_out(4, 100, 30))
+  expect minutes_too_few([late], on_four(100, 10)) == 30
+  expect minutes_too_few([late], on_four(500, 9)) == 0
+  expect minutes_after_timeouts([late, with_steps(9, finished(4, 500, 60))], 4) == 60
+  expect minutes_after_timeouts([late, with_steps(10, finished(4, 100, 2000))], 4) == 0
+}
+
+test "memory ignores steps" {
+  steps = each(1, 10, 100)
+  trials = [with_steps(10, finished(4, 100, 60, 700)), with_steps(10, out_of_memory(8, 100))]
+  expect enough_memory_for(trials, on_four(100, steps)) == 700
+  expect most_used(trials, on_four(100, steps)).memory_mb == 700
+  expect not lacks_memory(trials, on_four(100, steps))
+  expect lacks_memory(trials, Setup { machines: 8, size: 100, steps })
+}
+
+test "crashes are only answered by a run with as many steps" {
+  crashes = List.filled(2, with_steps(10, crashed(4, 100)))
+  short = crashes + [with_steps(9, finished(4, 500, 60))]
+  expect suspects(short, 4) and may_crash_when_large(short)
+
+  as_long = crashes + [with_steps(10, finished(4, 100, 60))]
+  expect not suspects(as_long, 4) and not may_crash_when_large(as_long)
+}
+
+test "a setup that crashed twice may only be tried with fewer steps" {
+  crashes = [with_steps(50, crashed(4, 100)), with_steps(10, crashed(4, 100))]
+  expect keeps_crashing_at(crashes, on_four(100, each(10, 50, 51)))
+  expect not keeps_crashing_at(crashes, on_four(100, 9))
+  expect not keeps_crashing_at(crashes, on_four(101, 50))
+  expect not keeps_crashing_at(crashes[1..], on_four(100, 50))
 }

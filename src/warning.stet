@@ -171,7 +171,7 @@ spec fn Warning.applies(
     :tight_time => not request.leaves_margin_in(request.hours, trials)
     :tight_memory => request.forecast.safe_memory_mb > cluster.memory_mb
     :crashed_in_trials =>
-      trial.is_suspect(trials, machines) or trial.has_crashes_past_finished_sizes(trials)
+      trial.is_suspect(trials, machines) or trial.has_crashes_past_finished_runs(trials)
   }
 }
 
