@@ -1,9 +1,12 @@
-// How a program's time, or its memory on each machine, depends on the setup:
+// How a program's time, or its memory on each machine, depends on the setup. One step takes
 //
 //     shared * size^exponent / machines    what the machines divide between them
 //       + serial * size^exponent           what they can't divide, or each have a copy of
-//       + fixed                            starting up
+//       + fixed                            what doesn't depend on either
 //       + messages * log2(machines)        keeping the machines in step
+//
+// and a run takes that for each step, after a start-up of `launch + loading * size`. Memory, and
+// the time of a study without steps, are one step with no start-up.
 import ./least_squares { dot, Row, unknowns, Vector }
 import ./trial { Setup }
 
@@ -14,6 +17,7 @@ pub data Point { setup: Setup, value: Amount }
 pub type Curve {
   exponent: F64,
   unit: F64,         // The largest size measured. Sizes are divided by it.
+  only_steps: F64?,  // The steps of every measurement, if they all have the same.
   ceilings: Vector,  // The most that each coefficient could be, if its term were the only one.
   weights: Vector,   // Each coefficient, as a share of its ceiling.
   loss: F64,
@@ -27,7 +31,9 @@ const max_exponent = 4.0
 
 // Trials often leave several curves that fit alike. These small penalties choose the simplest, in
 // which nearly everything is shared.
-const penalties: Vector = [0.01, 1.0, 1.0, 1.0]
+const penalties: Vector = [0.01, 1.0, 1.0, 1.0, 1.0, 1.0]
+
+const startup_terms = [4, 5]
 
 // Falling short of a floor counts this many times as much as missing a measurement. Otherwise a few
 // small runs would outvote the larger one that failed.
@@ -66,18 +72,33 @@ pub fn Curve.sensitivity(self, setup: Setup) -> [F64; parameters] {
   (terms, value) = (@terms(setup), @at(setup))
   growing = terms[0] * @weights[0] + terms[1] * @weights[1]
   by_exponent = growing * (F64(setup.size) / @unit).ln()
-  [terms[0] / value, terms[1] / value, terms[2] / value, terms[3] / value, by_exponent / value]
+
+  // If the measurements all have the same steps, a start-up would come out of the time of those
+  // steps. So it only puts other numbers of steps in doubt.
+  shift = if @only_steps is some(steps) { 1.0 - F64(setup.steps) / steps } else { 1.0 }
+  [
+    terms[0] / value,
+    terms[1] / value,
+    terms[2] / value,
+    terms[3] / value,
+    shift * terms[4] / value,
+    shift * terms[5] / value,
+    by_exponent / value,
+  ]
 }
 
 // Returns each term's value if its weight were 1.
 fn Curve.terms(self, setup: Setup) -> Vector {
-  work = (F64(setup.size) / @unit).pow(@exponent)
-  machines = F64(setup.machines)
+  size = F64(setup.size) / @unit
+  work = size.pow(@exponent)
+  (machines, steps) = (F64(setup.machines), F64(setup.steps))
   [
-    @ceilings[0] * work / machines,
-    @ceilings[1] * work,
-    @ceilings[2],
-    @ceilings[3] * machines.log2(),
+    steps * @ceilings[0] * work / machines,
+    steps * @ceilings[1] * work,
+    steps * @ceilings[2],
+    steps * @ceilings[3] * machines.log2(),
+    @ceilings[4],
+    @ceilings[5] * size,
   ]
 }
 
@@ -110,9 +131,11 @@ fn best_curve(measured: [Point], floors: [Point]) -> Curve {
 
 fn with_exponent(measured: [Point], floors: [Point], exponent: F64) -> Curve {
   largest = measured.max_by(point => point.setup.size) else panic("a curve needs a measurement")
+  steps = largest.setup.steps
   var curve = Curve {
     exponent,
     unit: F64(largest.setup.size),
+    only_steps: if measured.all(point => point.setup.steps == steps) { F64(steps) } else { none },
     ceilings: [1.0; unknowns],
     weights: [0.0; unknowns],
     loss: 0.0,
@@ -132,7 +155,7 @@ fn with_exponent(measured: [Point], floors: [Point], exponent: F64) -> Curve {
   for i, penalty in penalties {
     var factors = [0.0; unknowns]
     factors[i] = penalty
-    rows.push(Row { factors, target: 0.0 })
+    rows.push(Row { factors: curve.fitted_part(factors), target: 0.0 })
   }
 
   solution = least_squares.solve(rows, floors.map(point => curve.row(point, floor_firmness)))
@@ -145,7 +168,18 @@ fn Curve.row(self, point: Point, firmness: F64) -> Row {
   noise = noise_of(value) * value / firmness
   var factors = @terms(point.setup)
   for edit factor in factors { factor /= noise }
-  Row { factors, target: value / noise }
+  Row { factors: @fitted_part(factors), target: value / noise }
+}
+
+// Only measurements with different steps can show a start-up. Until then it's left at 0, whatever
+// the floors suggest.
+fn Curve.fitted_part(self, factors: Vector) -> Vector {
+  var kept = factors
+  if @only_steps is not none {
+    for i in startup_terms { kept[i] = 0.0 }
+  }
+
+  kept
 }
 
 // As a share of the value. It was rounded to a whole number, which matters for a small one.

@@ -64,6 +64,28 @@ test "a low floor doesn't hold down a curve that a high one lifts" {
   expect curve.at(Setup { machines: 1, size: 800 }) > 6000.0
 }
 
+fn after(steps: trial.Steps, size: ProblemSize, value: Amount) -> Point {
+  Point { setup: Setup { machines: 1, size, steps }, value }
+}
+
+test "runs with different steps tell a start-up that grows with the size from the steps" {
+  // It starts in 20 seconds, and 6 for each unit of size. A step takes a tenth for each unit.
+  curve =
+    fit([after(1, 10, 81), after(1, 100, 630), after(500, 10, 580), after(200, 100, 2620)], [])
+  expect (curve.at(Setup { machines: 1, size: 200, steps: 50_000 }) / 1_001_220.0 - 1.0).abs()
+    < 0.03
+  expect curve.is_near(1, 200, 1240.0, 0.03)
+}
+
+test "runs with the same steps have no start-up, even if a floor suggests one" {
+  measured = [after(10, 10, 90), after(10, 100, 720)]
+  curve = fit(measured, [after(1, 100, each(1, 600))])
+  expect curve.weights[4] == 0.0 and curve.weights[5] == 0.0
+
+  short = measured[1].setup
+  expect (curve.at(Setup { ..short, steps: 1000 }) / curve.at(short) - 100.0).abs() < 1e-9
+}
+
 test "any points give a positive, finite curve" (
   first: Point,
   more: List<Point>,

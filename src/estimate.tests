@@ -45,3 +45,11 @@ test "measurements that disagree leave scatter and doubt" {
   expect steady.scatter < 0.01 and erratic.scatter > 0.2
   expect erratic.doubt(setup(1, 400)) > 2.0 * steady.doubt(setup(1, 400))
 }
+
+test "runs with the same steps leave other steps in doubt, until one of those is tried" {
+  (estimate, run) = (Estimate(small_runs(), []), setup(4, 400))
+  target = Setup { ..run, steps: 1000 }
+  expect estimate.doubt(run) < 0.06 and estimate.doubt(target) > 0.35
+  expect estimate.doubt_after(setup(8, 400), target) > 0.35
+  expect estimate.doubt_after(Setup { ..run, steps: 10 }, target) < 0.06
+}

@@ -1,7 +1,7 @@
-// Least squares in four unknowns, none of which may be negative, where some rows are only lower
+// Least squares in six unknowns, none of which may be negative, where some rows are only lower
 // bounds.
 
-pub const unknowns = 4
+pub const unknowns = 6
 
 pub type Vector = [F64; unknowns]
 
@@ -44,7 +44,9 @@ fn step_toward(rows: [Row], floors: [Row], from: Solution, goal: Vector) -> Solu
 
 fn Row.miss(self, weights: Vector) -> F64 { dot(@factors, weights) - @target }
 
-pub fn dot(a: Vector, b: Vector) -> F64 { a[0] * b[0] + a[1] * b[1] + a[2] * b[2] + a[3] * b[3] }
+pub fn dot(a: Vector, b: Vector) -> F64 {
+  a[0] * b[0] + a[1] * b[1] + a[2] * b[2] + a[3] * b[3] + a[4] * b[4] + a[5] * b[5]
+}
 
 fn loss(rows: [Row], floors: [Row], weights: Vector) -> F64 {
   var total = 0.0
@@ -67,8 +69,15 @@ fn solve_equations(rows: [Row]) -> Vector {
     }
   }
 
+  // An unknown that's in no row has no single solution, so there's no need to try it.
+  var absent = 0
+  for i in 0..unknowns {
+    if normal[i][i] == 0.0 { absent |= 1 << i }
+  }
+
   var best: Vector = [0.0; unknowns], least = loss(rows, [], best)
   for subset in 1..(1 << unknowns) {
+    if (subset & absent) != 0 { continue }
     weights = solve_subset(normal, subset) else continue
     missed = loss(rows, [], weights)
     if missed < least {

@@ -82,7 +82,7 @@ fn evidence_of_memory(cluster: Cluster, trials: [Trial]) -> Evidence {
 
   var evidence = Evidence {}
   for trial in trials {
-    setup = trial.setup()
+    setup = without_steps(trial.setup())
     match trial.outcome {
       :finished(usage) => evidence.measured.push(Point { setup, value: usage.memory_mb })
       :out_of_memory(_) => evidence.floors.push(Point { setup, value: cluster.memory_mb })
@@ -92,6 +92,9 @@ fn evidence_of_memory(cluster: Cluster, trials: [Trial]) -> Evidence {
 
   evidence
 }
+
+// Memory ignores steps, so its curve is only ever given one.
+fn without_steps(setup: Setup) -> Setup { Setup { ..setup, steps: 1 } }
 
 spec fn measured_time(trial: Trial) -> Point? {
   :finished(usage) = trial.outcome else return none
@@ -105,12 +108,12 @@ spec fn floor_of_time(trial: Trial) -> Point? {
 
 spec fn measured_memory(trial: Trial) -> Point? {
   :finished(usage) = trial.outcome else return none
-  Point { setup: trial.proposal.setup, value: usage.memory_mb }
+  Point { setup: Setup { ..trial.proposal.setup, steps: 1 }, value: usage.memory_mb }
 }
 
 spec fn floor_of_memory(cluster: Cluster, trial: Trial) -> Point? {
   if trial.outcome is not :out_of_memory(_) { return none }
-  Point { setup: trial.proposal.setup, value: cluster.memory_mb }
+  Point { setup: Setup { ..trial.proposal.setup, steps: 1 }, value: cluster.memory_mb }
 }
 
 // A run takes whole seconds and megabytes. The `safe` values leave room for the model's doubt.
@@ -127,7 +130,8 @@ pub fn Model.forecast(self, trials: [Trial], setup: Setup) -> Forecast? {
     least = most_used(trials, setup)
     whole_up_to(@time.at(setup), enough_time_for(trials, setup)) is some(seconds)
       and it.seconds == max(max(seconds, least.seconds), minutes_too_few(trials, setup) * 60 + 1)
-      and whole_up_to(@memory.at(setup), enough_memory_for(trials, setup)) is some(memory_mb)
+      and whole_up_to(@memory.at(Setup { ..setup, steps: 1 }), enough_memory_for(trials, setup))
+        is some(memory_mb)
       and it.memory_mb == max(memory_mb, least.memory_mb)
   }
 
@@ -156,14 +160,14 @@ pub fn Model.forecast(self, trials: [Trial], setup: Setup) -> Forecast? {
     least_seconds(trials, setup),
   )
   memory_mb = max(
-    try whole_up_to(@memory.at(setup), enough_memory_for(trials, setup)),
+    try whole_up_to(@memory.at(without_steps(setup)), enough_memory_for(trials, setup)),
     most_used(trials, setup).memory_mb,
   )
   Forecast {
     seconds,
     safe_seconds: try with_margin(seconds, @time.doubt(setup), 15),
     memory_mb,
-    safe_memory_mb: try with_margin(memory_mb, @memory.doubt(setup), 5),
+    safe_memory_mb: try with_margin(memory_mb, @memory.doubt(without_steps(setup)), 5),
   }
 }
 

@@ -1,4 +1,4 @@
-import ./samples { finished, out_of_memory, ran, sample_cluster, timed_out }
+import ./samples { finished, out_of_memory, ran, sample_cluster, timed_out, with_steps }
 import ./trial { Stop }
 
 fn forecast(trials: [Trial], setup: Setup) -> Forecast {
@@ -99,4 +99,14 @@ test "a setup isn't expected to need more than it took, nor is the baseline" {
   expect model.time.at(setup) > 1250.0 and model.time.at(Setup { ..setup, machines: 1 }) > 4000.0
   expect forecast(trials, setup).seconds == 1250
   expect model.efficiency(trials, setup, 1250, baseline: 1) == 80
+}
+
+test "the forecast of memory ignores everyone's steps" (steps: [trial.Steps; 8]) {
+  plain = runs() + [out_of_memory(1, 1600)]
+  stepped = List.filled_by(plain.size, at => with_steps(steps[at], plain[at]))
+
+  // With more steps than the runs had, the time could be too long for any forecast.
+  it = forecast(stepped, Setup { ..target, steps: steps.min() else panic("there are eight") })
+  expect it.memory_mb == forecast(plain, target).memory_mb
+  expect it.safe_memory_mb == forecast(plain, target).safe_memory_mb
 }
