@@ -38,7 +38,7 @@ pub fn Request.has_spare_memory(self, cluster: Cluster) -> Bool {
 
 // The rules that every request has to follow.
 pub spec fn Request.is_sound(self, cluster: Cluster, problem: Problem, trials: [Trial]) -> Bool {
-  setup = Setup { machines: @machines, size: problem.size }
+  setup = problem.full_run(@machines)
   cluster.allows(@queue, @machines, @hours * 60)
     and not ran_out_of_memory(trials, setup)
     and outlasts_earlier_runs(trials, setup, @hours * 60)
@@ -55,7 +55,7 @@ spec fn fits(
   model: Model,
   machines: Machines,
 ) -> Bool {
-  setup = Setup { machines, size: problem.size }
+  setup = problem.full_run(machines)
   not is_ruled_out_by_memory(trials, setup)
     and model.forecast(trials, setup) is some(forecast)
     and forecast.memory_mb <= cluster.memory_mb
@@ -70,7 +70,7 @@ spec fn has_run_on(
   trials: [Trial],
   machines: Machines,
 ) -> Bool {
-  setup = Setup { machines, size: problem.size }
+  setup = problem.full_run(machines)
   trials.any(trial => trial.outcome is :finished(_) and trial.proposal.setup == setup)
     and trials.all(trial => {
       trial.outcome is not :finished(usage) or usage.memory_mb <= cluster.memory_mb
@@ -89,7 +89,7 @@ spec fn Request.follows_forecast(
   trials: [Trial],
   model: Model,
 ) -> Bool {
-  setup = Setup { machines: @machines, size: problem.size }
+  setup = problem.full_run(@machines)
   model.forecast(trials, setup) == @forecast
     and model.efficiency(trials, setup, @forecast.seconds, cluster.fewest_machines())
       == @efficiency_percent
@@ -139,7 +139,7 @@ spec fn Request.is_as_good_as(
 pub fn choose(cluster: Cluster, problem: Problem, trials: [Trial], model: Model) -> Request? {
   claim if result is some(request) { request.is_sound(cluster, problem, trials) }
   claim if result is some(request) {
-    not is_ruled_out_by_memory(trials, Setup { machines: request.machines, size: problem.size })
+    not is_ruled_out_by_memory(trials, problem.full_run(request.machines))
   }
 
   // There's a request whenever the problem fits, and no other that fits is better.
@@ -271,7 +271,7 @@ fn request_on(
   claim (result is not none) == fits(cluster, problem, trials, model, machines)
   claim if result is some(request) { request.follows_forecast(cluster, problem, trials, model) }
 
-  setup = Setup { machines, size: problem.size }
+  setup = problem.full_run(machines)
   if lacks_memory(trials, setup) { return none }
 
   forecast = try model.forecast(trials, setup)

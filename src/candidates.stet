@@ -4,7 +4,7 @@ import ./cluster { Cluster, Machines }
 import ./curve
 import ./model { Forecast, Model }
 import ./problem { Problem }
-import ./trial { ProblemSize, Setup, Trial }
+import ./trial { ProblemSize, Setup, Steps, Trial }
 
 // A trial isn't worth running with a limit under `least_minutes`.
 pub data Candidate { setup: Setup, least_minutes: Int, wanted_minutes: Int }
@@ -54,6 +54,7 @@ pub fn best_first(
       any candidate in result {
         candidate.setup.machines == machines
           and problem.smallest_size <= candidate.setup.size <= problem.size
+          and candidate.setup.steps == problem.fewest_steps()
           and candidate.least_minutes <= 1
       }
     }
@@ -106,7 +107,7 @@ fn first_runs(cluster: Cluster, problem: Problem, trials: [Trial]) -> List<Candi
   counts.map(machines => {
     opening = min(cluster.trial_budget / 20 / machines, 30)
     Candidate {
-      setup: Setup { machines, size },
+      setup: Setup { machines, size, steps: problem.fewest_steps() },
       least_minutes: (2 * used_on_size).ceil_div(machines),
       wanted_minutes: max(opening, max(2 * used, 4 * used_on_size).ceil_div(machines)),
     }
@@ -184,12 +185,12 @@ fn risky_runs(
   doubled = min(2 * size, problem.size)
   sizes = [doubled] + usual_sizes(problem).filter(usual => size < usual < doubled)
   finished = trial.finished_setups(trials)
-  setups = setups_of(sizes, counts_in_reach(cluster, finished).sorted())
+  setups = setups_of(sizes, counts_in_reach(cluster, finished).sorted(), problem.fewest_steps())
 
   // If time rules out whatever memory does, there's nothing to gain.
   larger = setups
     + within_reach(cluster, problem, finished).filter(setup => setup.size > size)
-    + setups_of([problem.size], cluster.machine_counts)
+    + setups_of([problem.size], cluster.machine_counts, problem.steps())
   if not larger.any(setup => lacks_only_memory(cluster, trials, model, setup)) { return [] }
 
   longest = longest_trial_seconds(trials)
@@ -234,7 +235,7 @@ const least_worth = 0.1
 
 fn within_reach(cluster: Cluster, problem: Problem, finished: [Setup]) -> List<Setup> {
   sizes = usual_sizes(problem).filter(size => finished.any(run => size <= size_step * run.size))
-  setups_of(sizes, counts_in_reach(cluster, finished))
+  setups_of(sizes, counts_in_reach(cluster, finished), problem.fewest_steps())
 }
 
 // Sizes are the full problem halved any number of times, and the smallest one.
@@ -255,10 +256,10 @@ fn counts_in_reach(cluster: Cluster, finished: [Setup]) -> List<Machines> {
   cluster.machine_counts.filter(machines => machines <= machine_step * most or machines == next)
 }
 
-fn setups_of(sizes: [ProblemSize], counts: [Machines]) -> List<Setup> {
+fn setups_of(sizes: [ProblemSize], counts: [Machines], steps: Steps) -> List<Setup> {
   claim every setup in result { sizes.has(setup.size) }
 
-  sizes.flat_map(size => counts.map(machines => Setup { machines, size }))
+  sizes.flat_map(size => counts.map(machines => Setup { machines, size, steps }))
 }
 
 // What the trials are meant to find out.
@@ -272,7 +273,7 @@ data Goal {
 fn goal_of(cluster: Cluster, problem: Problem, trials: [Trial], model: Model) -> Goal {
   // If nothing is expected to fit, the most machines have the best chance.
   machines = advice.ideal_machines(cluster, problem, trials, model) else cluster.most_machines()
-  request = Setup { machines, size: problem.size }
+  request = problem.full_run(machines)
   Goal {
     request,
     baseline: Setup { ..request, machines: cluster.fewest_machines() },

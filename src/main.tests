@@ -102,7 +102,7 @@ test "a new study proposes its first trial, and is kept until it's deleted" with
     expect opened.status() == 201
     expect opened.json_at("budget") == `{"total":5000,"spent":0,"remaining":5000}`
     expect opened.json_at("next_trial")
-      == `{"number":1,"machines":1,"size":976,"minutes":30,"queue":"debug","max_cost":30}`
+      == `{"number":1,"machines":1,"size":976,"steps":null,"minutes":30,"queue":"debug","max_cost":30}`
 
     kill()
     start([])
@@ -126,10 +126,42 @@ test "a study needs a cluster and a sensible problem" with scenarios {
       (`"size":0`, "size"),
       (`"size":5,"smallest_size":6`, "smallest_size"),
       (`"size":5,"min_efficiency_percent":101`, "min_efficiency_percent"),
+      (`"size":5,"steps":0`, "steps"),
+      (`"size":5,"steps":1000000001`, "steps"),
+      (`"size":5,"steps":2.5`, "steps"),
+      (`"size":5,"steps":10,"fewest_steps":0`, "fewest_steps"),
+      (`"size":5,"steps":10,"fewest_steps":11`, "fewest_steps"),
+      (`"size":5,"fewest_steps":1`, "fewest_steps"),
     ] {
       refused = ann.post("/studies", `{"title":"Ocean","cluster":"aspen",` + fields + "}")
       expect refused.status() == 400 and refused.text_at("field") == bad
     }
+
+    expect ann.get("/studies").int_at("studies.size") == 0
+  })
+}
+
+test "a study with steps shows them, and scales a short trial up to all of them" with scenarios {
+  with_server(() => {
+    add_cluster()
+    ann = sign_up("ann")
+    mesh =
+      `{"title":"Mesh","cluster":"aspen","size":50,"smallest_size":50,"steps":40,"fewest_steps":4}`
+    opened = ann.post("/studies", mesh)
+    expect opened.int_at("steps") == 40 and opened.int_at("fewest_steps") == 4
+    expect opened.int_at("next_trial.steps") == 4
+
+    id = opened.text_at("id")
+    expect report(ann, id, 1, finished_in(100)).int_at("trials.0.steps") == 4
+
+    ended = ann.post("/studies/{id}/finish", "")
+    expect ended.int_at("recommendation.expected_seconds") == 1000
+    expect ended.text_at("recommendation.warnings.0.code") == "more_steps"
+    expect ended.json_at("recommendation.is_extrapolated") == "true"
+
+    kill()
+    start([])
+    expect ann.get("/studies/{id}").body == ended.body
   })
 }
 
@@ -171,7 +203,7 @@ test "a study goes from its first trial to a recommendation" with scenarios {
     }
 
     expect study.json_at("trials.0")
-      == `{"number":1,"machines":1,"size":976,"minutes":30,"queue":"debug","max_cost":30,`
+      == `{"number":1,"machines":1,"size":976,"steps":null,"minutes":30,"queue":"debug","max_cost":30,`
         + `"result":{"outcome":"finished","seconds":296,"memory_mb":500},"cost":5}`
     expect study.int_at("recommendation.machines") == 16
     expect 7 <= study.int_at("recommendation.hours") <= 10
@@ -433,6 +465,10 @@ fn set_up_customer(name: Str) -> Customer {
   }
 
   expect report(owner, id, 4, finished_in(30)).status() == 200
+
+  mesh = json.object().put("title", "{name}'s mesh").put("cluster", "aspen").put("size", 1000)
+  stepped = mesh.put("steps", 500).put("fewest_steps", 2)
+  expect owner.post("/studies", stepped.finish()).status() == 201
 
   Customer {
     people: [owner],

@@ -34,6 +34,7 @@ pub spec fn is_sound(
 spec fn may_be_tried(cluster: Cluster, problem: Problem, trials: [Trial], setup: Setup) -> Bool {
   cluster.machine_counts.has(setup.machines)
     and problem.smallest_size <= setup.size <= problem.size
+    and problem.fewest_steps() <= setup.steps <= problem.steps()
     and not is_ruled_out_by_memory(trials, setup)
     and not trial.repeats_crashes(trials, setup)
     and not trial.has_only_crashed_on(trials, setup.machines)
@@ -167,6 +168,7 @@ fn propose(
   setup = candidate.setup
   if not cluster.machine_counts.has(setup.machines)
       or not (problem.smallest_size <= setup.size <= problem.size)
+      or not (problem.fewest_steps() <= setup.steps <= problem.steps())
       or lacks_memory(trials, setup)
       or trial.keeps_crashing_at(trials, setup)
       or trial.keeps_crashing_on(trials, setup.machines) {

@@ -1,7 +1,7 @@
 // Values that several modules' tests start from.
 import ./cluster { Cluster, Machines, Megabytes, Minutes, Queue }
-import ./problem { Problem }
-import ./trial { Outcome, ProblemSize, Proposal, RunTime, Setup, Stop, Trial, Usage }
+import ./problem { Problem, Stepping }
+import ./trial { Outcome, ProblemSize, Proposal, RunTime, Setup, Steps, Stop, Trial, Usage }
 
 pub fn sample_cluster() -> Cluster {
   Cluster {
@@ -18,6 +18,10 @@ pub fn sample_cluster() -> Cluster {
 
 pub fn sample_problem(size: ProblemSize) -> Problem {
   Problem { size, smallest_size: 1, min_efficiency_percent: 70 }
+}
+
+pub fn stepped_problem(size: ProblemSize, steps: Steps, fewest_steps: Steps = 1) -> Problem {
+  Problem { ..sample_problem(size), stepping: Stepping { steps, fewest_steps } }
 }
 
 pub fn ran(machines: Machines, size: ProblemSize, minutes: Minutes, outcome: Outcome) -> Trial {
@@ -48,6 +52,6 @@ pub fn out_of_memory(machines: Machines, size: ProblemSize) -> Trial {
   ran(machines, size, 10, :out_of_memory(Stop { seconds: 5 }))
 }
 
-pub fn with_steps(steps: trial.Steps, take run: Trial) -> Trial {
+pub fn with_steps(steps: Steps, take run: Trial) -> Trial {
   Trial { ..run, proposal: Proposal { ..run.proposal, setup: Setup { ..run.setup(), steps } } }
 }

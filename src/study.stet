@@ -28,7 +28,7 @@ pub Study is store.Row
 
 spec fn Conclusion.is_sound(self, cluster: Cluster, problem: Problem, trials: [Trial]) -> Bool {
   :recommended(it) = self else return true
-  setup = Setup { machines: it.request.machines, size: problem.size }
+  setup = problem.full_run(it.request.machines)
   it.request.is_sound(cluster, problem, trials)
     and warning.admits_extrapolation(it.warnings, trials, setup)
 }

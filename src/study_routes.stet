@@ -7,11 +7,11 @@ import server/verbs { Verbs }
 import ./access
 import ./cluster { Name }
 import ./paging { Paging }
-import ./problem { Problem, TargetEfficiency }
+import ./problem { Problem, Stepping, TargetEfficiency }
 import ./state { database, SavedStudy, Title }
 import ./study { Refusal, Study }
 import ./study_view { StudyView, Summary }
-import ./trial { Outcome, ProblemSize }
+import ./trial { Outcome, ProblemSize, Steps }
 
 pub fn add_routes(edit router: http.Router<Text>) {
   router.read("GET /studies", list)
@@ -45,19 +45,44 @@ data NewStudy is Json {
   size: ProblemSize,
   smallest_size: ProblemSize = 1,
   min_efficiency_percent: TargetEfficiency = 70,
+  steps: Steps?,
+  fewest_steps: Steps?,
 }
 
-fn open(caller: SignedIn<Text>, request: Request, new: NewStudy) -> Response {
-  NewStudy { size, smallest_size, min_efficiency_percent, .. } = new
+fn NewStudy.problem(self) -> Problem {
+  NewStudy { size, smallest_size, min_efficiency_percent, .. } = self
   if smallest_size > size {
     fail error.with_field(error.bad_request("smallest_size can't be over size"), "smallest_size")
   }
 
+  Problem { size, smallest_size, min_efficiency_percent, stepping: @stepping() }
+}
+
+fn NewStudy.stepping(self) -> Stepping? {
+  steps = @steps else {
+    if @fewest_steps is not none { fail needs_steps("fewest_steps") }
+    return none
+  }
+
+  fewest_steps = @fewest_steps else 1
+  if fewest_steps > steps {
+    fail error.with_field(error.bad_request("fewest_steps can't be over steps"), "fewest_steps")
+  }
+
+  Stepping { steps, fewest_steps }
+}
+
+fn needs_steps(field: Literal) -> error.Error {
+  error.with_field(error.bad_request("{field} can't be given without steps"), field)
+}
+
+fn open(caller: SignedIn<Text>, request: Request, new: NewStudy) -> Response {
+  problem = new.problem()
   database.write(request, caller, (state, tx) => {
     cluster = state.clusters.get(new.cluster)
       else fail error.new(422, "there's no cluster of that name", code: "no_such_cluster")
 
-    study = Study(cluster, Problem { size, smallest_size, min_efficiency_percent })
+    study = Study(cluster, problem)
     saved = SavedStudy { title: new.title, cluster_name: new.cluster, opened_at: tx.now, study }
     id = tx.new_id()
     state.studies.insert(access.writer_for(tx).key(id), Private(tx.user_id, saved))

@@ -2,6 +2,7 @@
 import format
 import json { Json }
 import ./planner { Ending }
+import ./problem { Problem }
 import ./state { SavedStudy }
 import ./study { Conclusion, Recommendation, Study }
 import ./trial { Outcome, Proposal, Setup }
@@ -15,6 +16,8 @@ pub data StudyView {
   size: Int,
   smallest_size: Int,
   min_efficiency_percent: Int,
+  steps: Int?,
+  fewest_steps: Int?,
   budget: BudgetView,
   trials: List<TrialView>,
   next_trial: ProposalView?,
@@ -31,10 +34,13 @@ pub data ProposalView {
   number: Int,
   machines: Int,
   size: Int,
+  steps: Int?,
   minutes: Int,
   queue: Text,
   max_cost: Int,
 }
+
+pub ProposalView is Json { writes_null = true }
 
 pub data TrialView { proposal: format.Flat<ProposalView>, result: Outcome, cost: Int }
 pub data EndingView { reason: Ending, message: Text }
@@ -72,8 +78,8 @@ pub fn of(id: Str, saved: SavedStudy) -> StudyView {
   // She's sent the trial that's waiting and the request that was chosen, so Study's claims hold of
   // them. Each is sent exactly when there is one.
   claim match saved.study.stage {
-    :waiting(proposal) =>
-      result.next_trial is some(next) and next.shows(saved.study.trials.size + 1, proposal)
+    :waiting(proposal) => result.next_trial is some(next)
+      and next.shows(saved.study.problem, saved.study.trials.size + 1, proposal)
     :ended(_, _) => result.next_trial is none
   }
 
@@ -100,7 +106,7 @@ pub fn of(id: Str, saved: SavedStudy) -> StudyView {
   claim result.trials.size == saved.study.trials.size
   claim every at, trial in saved.study.trials {
     shown = result.trials[at]
-    shown.proposal.value.shows(at + 1, trial.proposal)
+    shown.proposal.value.shows(saved.study.problem, at + 1, trial.proposal)
       and shown.result == trial.outcome
       and shown.cost == trial.cost()
   }
@@ -118,17 +124,19 @@ pub fn of(id: Str, saved: SavedStudy) -> StudyView {
     size: study.problem.size,
     smallest_size: study.problem.smallest_size,
     min_efficiency_percent: study.problem.min_efficiency_percent,
+    steps: study.problem.stepping?.steps,
+    fewest_steps: study.problem.stepping?.fewest_steps,
     budget: BudgetView { total, spent, remaining: total - spent },
     trials: List.filled_by(study.trials.size, at => {
       trial = study.trials[at]
       TrialView {
-        proposal: format.Flat(proposal_view(at + 1, trial.proposal)),
+        proposal: format.Flat(proposal_view(study.problem, at + 1, trial.proposal)),
         result: trial.outcome,
         cost: trial.cost(),
       }
     }),
     next_trial: if study.stage is :waiting(proposal) {
-      proposal_view(study.trials.size + 1, proposal)
+      proposal_view(study.problem, study.trials.size + 1, proposal)
     } else {
       none
     },
@@ -145,10 +153,11 @@ pub fn of(id: Str, saved: SavedStudy) -> StudyView {
   }
 }
 
-spec fn ProposalView.shows(self, number: Int, proposal: Proposal) -> Bool {
+spec fn ProposalView.shows(self, problem: Problem, number: Int, proposal: Proposal) -> Bool {
   @number == number
     and @machines == proposal.setup.machines
     and @size == proposal.setup.size
+    and (if problem.stepping is none { @steps is none } else { @steps == proposal.setup.steps })
     and @minutes == proposal.minutes
     and @queue == proposal.queue
     and @max_cost == @machines * @minutes
@@ -166,11 +175,12 @@ spec fn RecommendationView.shows(self, chosen: Recommendation) -> Bool {
     and @is_extrapolated == chosen.warnings.any(code => code.is_extrapolation())
 }
 
-fn proposal_view(number: Int, proposal: Proposal) -> ProposalView {
+fn proposal_view(problem: Problem, number: Int, proposal: Proposal) -> ProposalView {
   ProposalView {
     number,
     machines: proposal.setup.machines,
     size: proposal.setup.size,
+    steps: problem.stepping.map(_ => proposal.setup.steps),
     minutes: proposal.minutes,
     queue: proposal.queue,
     max_cost: proposal.max_cost(),

@@ -17,9 +17,10 @@ pub type Warning =
   | tight_time
   | tight_memory
   | crashed_in_trials
+  | more_steps
 
 pub fn Warning.is_extrapolation(self) -> Bool {
-  self is :larger_problem | :more_machines | :fewer_machines | :untried_baseline
+  self is :larger_problem | :more_machines | :fewer_machines | :untried_baseline | :more_steps
 }
 
 pub fn warnings(
@@ -29,10 +30,7 @@ pub fn warnings(
   model: Model,
   request: Request,
 ) -> List<Warning> {
-  claim admits_extrapolation(result, trials, Setup {
-    machines: request.machines,
-    size: problem.size,
-  })
+  claim admits_extrapolation(result, trials, problem.full_run(request.machines))
 
   // A request is called extrapolated exactly when the finished trials don't cover it.
   claim result.any(code => code.is_extrapolation())
@@ -58,7 +56,7 @@ pub fn warnings(
     result.has(code) == code.applies(cluster, problem, trials, model, request)
   }
 
-  setup = Setup { machines: request.machines, size: problem.size }
+  setup = problem.full_run(request.machines)
   var found = extrapolations(trials, setup, baseline: cluster.fewest_machines())
   if model.rests_on_timeout { found.push(:rests_on_timeout) }
   if max(model.time.scatter, model.memory.scatter) > 0.15 { found.push(:poor_fit) }
@@ -91,7 +89,29 @@ fn extrapolations(trials: [Trial], setup: Setup, baseline: Int) -> List<Warning>
     found.push(:untried_baseline)
   }
 
+  if most_steps_finished(trials, setup.size) < setup.steps { found.push(:more_steps) }
   found
+}
+
+// If a trial of the full size has finished, only those count. Returns 0 if no trial has finished.
+fn most_steps_finished(trials: [Trial], full_size: Int) -> Int {
+  spec comparable = if trials.any(trial => vouches_for(trial, full_size)) { full_size } else { 1 }
+  claim every trial in trials {
+    if vouches_for(trial, comparable) { trial.proposal.setup.steps <= result }
+  }
+
+  claim result == 0 or any trial in trials {
+    vouches_for(trial, comparable) and trial.proposal.setup.steps == result
+  }
+
+  size = if has_finished(trials, full_size, fewest: 1, most: Int.max_value()) {
+    full_size
+  } else {
+    1
+  }
+
+  runs = trials.filter(trial => trial.is_finished() and trial.setup().size >= size)
+  runs.map(trial => trial.setup().steps).max() else 0
 }
 
 // Returns whether a trial of at least `size` has finished, on `fewest` to `most` machines.
@@ -126,8 +146,9 @@ spec fn vouches_for(trial: Trial, size: Int) -> Bool {
   trial.outcome is :finished(_) and trial.proposal.setup.size >= size
 }
 
-// The full problem has finished on these machines, or on both fewer and more. And unless they're
-// the cluster's smallest job, which efficiency is relative to, it has finished on that too.
+// The full size has finished on these machines, or on both fewer and more. Unless they're the
+// cluster's smallest job, which efficiency is relative to, it has finished on that too. And it has
+// finished all its steps, on any machines.
 spec fn is_covered(cluster: Cluster, problem: Problem, trials: [Trial], machines: Int) -> Bool {
   baseline = cluster.fewest_machines()
   trials.any(
@@ -140,6 +161,9 @@ spec fn is_covered(cluster: Cluster, problem: Problem, trials: [Trial], machines
       or trials.any(
         trial => vouches_for(trial, problem.size) and trial.proposal.setup.machines == baseline
       ))
+    and trials.any(
+      trial => vouches_for(trial, problem.size) and trial.proposal.setup.steps >= problem.steps()
+    )
 }
 
 spec fn Warning.applies(
@@ -164,9 +188,12 @@ spec fn Warning.applies(
     :untried_baseline => machines != baseline and every trial in trials {
       if vouches_for(trial, comparable) { trial.proposal.setup.machines != baseline }
     }
+    :more_steps => every trial in trials {
+      if vouches_for(trial, comparable) { trial.proposal.setup.steps < problem.steps() }
+    }
     :rests_on_timeout => model.rests_on_timeout
     :poor_fit => max(model.time.scatter, model.memory.scatter) > 0.15
-    :uncertain_time => model.time.doubt(Setup { machines, size: problem.size }) > 0.35
+    :uncertain_time => model.time.doubt(problem.full_run(machines)) > 0.35
     :low_efficiency => request.efficiency_percent < problem.min_efficiency_percent
     :tight_time => not request.leaves_margin_in(request.hours, trials)
     :tight_memory => request.forecast.safe_memory_mb > cluster.memory_mb
@@ -187,6 +214,10 @@ pub fn Warning.message(self, problem: Problem, trials: [Trial], request: Request
     :fewer_machines => "No comparable trial finished on this few machines."
     :untried_baseline =>
       "Efficiency is relative to the cluster's smallest job, on which no comparable trial finished."
+    :more_steps => {
+      most = most_steps_finished(trials, problem.size)
+      "The full run has {problem.steps()} steps, and the most that a comparable trial finished is {most}."
+    }
     :rests_on_timeout => "A trial that timed out was slower than predicted, by an unknown amount, so the job may take much longer than expected."
     :poor_fit => "The scaling model typically misses the trials by over 15%."
     :uncertain_time => "The trials leave the time uncertain by more than a factor of two."
@@ -196,11 +227,11 @@ pub fn Warning.message(self, problem: Problem, trials: [Trial], request: Request
     :tight_time =>
       "The queue's time limit leaves less time to spare than the model's doubt calls for."
     :tight_memory => "The machines have less memory to spare than the model's doubt calls for."
-    :crashed_in_trials => crash_message(trials, request.machines)
+    :crashed_in_trials => crash_message(problem, trials, request.machines)
   }
 }
 
-fn crash_message(trials: [Trial], machines: Machines) -> Text {
+fn crash_message(problem: Problem, trials: [Trial], machines: Machines) -> Text {
   var reasons = List<Str>()
   if trial.may_crash_on(trials, machines) {
     reasons.push("Trials on this number of machines crashed, and none as large finished on them.")
@@ -209,7 +240,13 @@ fn crash_message(trials: [Trial], machines: Machines) -> Text {
   }
 
   if trial.may_crash_when_large(trials) {
-    reasons.push("Trials crashed at sizes larger than any that finished, so the full size may too.")
+    reasons.push(
+      if problem.stepping is none {
+        "Trials crashed at sizes larger than any that finished, so the full size may too."
+      } else {
+        "Trials crashed with a larger size or more steps than each that finished, so the full run may too."
+      }
+    )
   }
 
   reasons.join(" ")

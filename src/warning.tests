@@ -1,5 +1,7 @@
 import ./model { Forecast }
-import ./samples { crashed, finished, sample_cluster, sample_problem, timed_out }
+import ./samples {
+  crashed, finished, sample_cluster, sample_problem, stepped_problem, timed_out, with_steps,
+}
 import ./trial { ProblemSize }
 
 // Runs of a program that shares a second for each unit of size.
@@ -39,7 +41,7 @@ test "each way of going beyond the finished runs has its own warning" {
 
 test "only going beyond the finished runs counts as extrapolation" {
   expect Warning.all.filter(code => code.is_extrapolation())
-    == [:larger_problem, :more_machines, :fewer_machines, :untried_baseline]
+    == [:larger_problem, :more_machines, :fewer_machines, :untried_baseline, :more_steps]
 }
 
 test "once the full problem has finished, smaller runs don't vouch for other machines" {
@@ -135,4 +137,35 @@ test "the warning about size says how far it reaches" {
 test "the warning about efficiency doesn't speak for machines far past the trials" {
   expect Warning.low_efficiency.message(sample_problem(8000), runs(), roomy(8))
     == "No setup that safely fits, and is near the machines that were tried, reaches 70% efficiency."
+}
+
+fn warned_of_50_steps(trials: [Trial], size: ProblemSize) -> List<Warning> {
+  fitted = model.fit(sample_cluster(), trials) else panic("a trial has finished")
+  found = warnings(sample_cluster(), stepped_problem(size, 50), trials, fitted, roomy(8))
+  found.filter(code => code.is_extrapolation())
+}
+
+test "it says when no run finished all the steps, and the other warnings ignore steps" {
+  trials = runs_with_baseline()
+  expect warned_of_50_steps(trials + [with_steps(49, finished(64, 3200, 2450))], 3200)
+    == [:more_steps]
+  expect warned_of_50_steps(trials + [with_steps(50, timed_out(64, 3200, 5))], 3200)
+    == [:more_steps]
+  expect warned_of_50_steps(trials + [with_steps(50, finished(64, 3200, 2500))], 3200) == []
+}
+
+test "a smaller run's steps only count until the full size has finished" {
+  trials = runs_with_baseline()
+    + [with_steps(50, finished(1, 10, 500)), with_steps(7, finished(16, 3200, 1400))]
+  expect warned_of_50_steps(trials, 3201) == [:larger_problem]
+  expect warned_of_50_steps(trials, 3200) == [:more_steps]
+  expect Warning.more_steps.message(stepped_problem(3200, 50), trials, roomy(8))
+    == "The full run has 50 steps, and the most that a comparable trial finished is 7."
+  expect Warning.more_steps.message(stepped_problem(3201, 60), trials, roomy(8)).ends_with("is 50.")
+}
+
+test "in a study with steps, the warning about crashes doesn't blame the size alone" {
+  trials = runs() + List.filled(2, with_steps(9, crashed(32, 100)))
+  expect Warning.crashed_in_trials.message(stepped_problem(3200, 50), trials, roomy(8))
+    .contains("or more steps")
 }
