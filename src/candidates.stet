@@ -78,10 +78,11 @@ pub fn best_first(
     + risky_runs(cluster, problem, trials, fitted)
 }
 
-// A trial goes at most this many times past the largest size and the most machines that have
-// finished, so that the model can still guess its time.
+// A trial goes at most this many times past the largest size, the most machines and the most steps
+// that have finished, so that the model can still guess its time.
 const size_step = 8
 const machine_step = 4
+const steps_reach = 32
 
 // Until a trial finishes there's no model, so this looks for any run that works: a small problem on
 // few machines, then a smaller one, and then more time or more machines.
@@ -235,10 +236,32 @@ const least_worth = 0.1
 
 fn within_reach(cluster: Cluster, problem: Problem, finished: [Setup]) -> List<Setup> {
   sizes = usual_sizes(problem).filter(size => finished.any(run => size <= size_step * run.size))
-  setups_of(sizes, counts_in_reach(cluster, finished), problem.fewest_steps())
+  counts = counts_in_reach(cluster, finished)
+  var setups = setups_of(sizes, counts, problem.fewest_steps())
+  for steps in longer_runs(problem) {
+    if finished.any(run => steps <= steps_reach * run.steps) {
+      setups += setups_of(sizes.first_items(sizes_for_longer_runs), counts, steps)
+    }
+  }
+
+  setups
 }
 
-// Sizes are the full problem halved any number of times, and the smallest one.
+// Only the smallest size and the largest few are tried with more steps, to keep the search quick.
+const sizes_for_longer_runs = 6
+
+// Returns twice the fewest steps, four times that again and again, and then all of them.
+fn longer_runs(problem: Problem) -> List<Steps> {
+  var runs = List<Steps>(), steps = problem.fewest_steps()
+  while steps < problem.steps() {
+    steps = min(steps * if runs.is_empty() { 2 } else { 4 }, problem.steps())
+    runs.push(steps)
+  }
+
+  runs
+}
+
+// Sizes are the smallest one, and then the full problem halved any number of times.
 fn usual_sizes(problem: Problem) -> List<ProblemSize> {
   var sizes: List<ProblemSize> = [problem.smallest_size], halved = problem.size
   while halved > problem.smallest_size {

@@ -2,8 +2,10 @@
 import random
 import ./advice { Request }
 import ./planner { Ending }
-import ./programs { any_program, any_program_with_buffers, full_size, Program }
-import ./samples { sample_cluster, sample_problem }
+import ./programs {
+  any_program, any_program_with_buffers, any_program_with_steps, full_size, Program,
+}
+import ./samples { sample_cluster, sample_problem, stepped_problem }
 
 data Run { trials: List<Trial>, ending: Ending, request: Request? }
 
@@ -105,22 +107,31 @@ test "over many programs, requests are enough, and not much more" {
 }
 
 // How far a request's forecasts are from the truth: in points of efficiency, and as multiples of
-// the true time and memory.
-data Miss { efficiency: F64, time: F64, memory: F64, runs_out_of_memory: Bool }
+// the true time, the true memory and the whole hours that are needed.
+data Miss { efficiency: F64, time: F64, memory: F64, runs_out_of_memory: Bool, hours: F64 }
 
 // Returns one for each of 200 programs that gets a request.
-fn misses(draw: fn(edit random.Rng) -> Program) -> List<Miss> {
+fn misses(draw: fn(edit random.Rng) -> Program, smallest_size: ProblemSize = 1) -> List<Miss> {
   var found = List<Miss>()
   for seed in 0..200 {
     var rng = random.new(u64(seed))
     program = draw(edit rng)
-    request = experiment(program, edit rng).request else continue
+    problem = if program.steps == 1 {
+      sample_problem(full_size)
+    } else {
+      stepped_problem(full_size, program.steps)
+    }
+
+    run = experiment(program, edit rng, sample_cluster(), Problem { ..problem, smallest_size })
+    request = run.request else continue
+    seconds = program.seconds(request.machines, full_size, program.steps)
     memory_mb = program.memory_mb(request.machines, full_size)
     found.push(Miss {
       efficiency: F64(request.efficiency_percent) - 100.0 * program.efficiency(request.machines),
-      time: F64(request.forecast.seconds) / program.seconds(request.machines, full_size),
+      time: F64(request.forecast.seconds) / seconds,
       memory: F64(request.forecast.memory_mb) / memory_mb,
       runs_out_of_memory: memory_mb > F64(sample_cluster().memory_mb),
+      hours: F64(request.hours) / (seconds / 3600.0).ceil(),
     })
   }
 
@@ -153,4 +164,14 @@ test "memory that the curve has no term for is forecast roughly, but a request s
   expect percent(all, miss => 0.5 <= miss.memory <= 2.0) >= 80.0
   expect percent(all, miss => miss.memory < 0.75) <= 5.0
   expect not all.any(miss => miss.runs_out_of_memory)
+}
+
+test "over many programs with steps, requests are enough, whether or not the size can be cut" {
+  all = misses((edit rng) => any_program_with_steps(edit rng), smallest_size: each(1, full_size))
+  expect all.size >= 180
+  expect percent(all, miss => miss.hours < 1.0 or miss.runs_out_of_memory) <= 2.0
+  expect percent(all, miss => miss.hours > 2.0) <= 5.0
+  expect percent(all, miss => 0.9 <= miss.time <= 1.4) >= 90.0
+  expect percent(all, miss => miss.efficiency.abs() <= 10.0) >= 70.0
+  expect percent(all, miss => miss.efficiency.abs() <= 20.0) >= 90.0
 }

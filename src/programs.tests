@@ -1,17 +1,19 @@
 // Made-up programs that answer trials. They have costs that the service's curve has no term for.
 import random
 import ./cluster { Cluster }
-import ./trial { Outcome, Proposal, Stop, Usage }
+import ./trial { Outcome, Proposal, Steps, Stop, Usage }
 
 pub const full_size = 1_000_000
 
 // Times are in seconds, and all amounts are for the full problem.
 pub data Program {
   work: F64,
+  steps: Steps = 1,  // They divide the work evenly.
   exponent: F64 = 1.0,
   serial_share: F64 = 0.0,
   halo_share: F64 = 0.0,  // Work at the edge of each machine's part of a 3D grid.
   startup: F64 = 5.0,
+  loading: F64 = 0.0,      // More start-up, which grows with the size.
   per_machine: F64 = 0.0,  // As when one machine talks to each of the others in turn.
   shared_mb: F64 = 20_000.0,
   fixed_mb: F64 = 300.0,
@@ -20,11 +22,14 @@ pub data Program {
   noise: F64 = 0.0,    // A run's time is off by up to this share.
 }
 
-pub fn Program.seconds(self, machines: Int, size: Int) -> F64 {
+pub fn Program.seconds(self, machines: Int, size: Int, steps: Int = 1) -> F64 {
   (count, share) = (F64(machines), (F64(size) / F64(full_size)).pow(@exponent))
   each = share / count
   edge = if machines == 1 { 0.0 } else { @halo_share * each.pow(2.0 / 3.0) }
-  @work * (each + @serial_share * share + edge) + @startup + @per_machine * count
+  @work * (each + @serial_share * share + edge) * (F64(steps) / F64(@steps))
+    + @startup
+    + @per_machine * count
+    + @loading * F64(size) / F64(full_size)
 }
 
 pub fn Program.memory_mb(self, machines: Int, size: Int) -> F64 {
@@ -34,7 +39,7 @@ pub fn Program.memory_mb(self, machines: Int, size: Int) -> F64 {
 }
 
 pub fn Program.efficiency(self, machines: Int) -> F64 {
-  @seconds(1, full_size) / (F64(machines) * @seconds(machines, full_size))
+  @seconds(1, full_size, @steps) / (F64(machines) * @seconds(machines, full_size, @steps))
 }
 
 pub fn Program.run(self, cluster: Cluster, proposal: Proposal, edit rng: random.Rng) -> Outcome {
@@ -42,7 +47,7 @@ pub fn Program.run(self, cluster: Cluster, proposal: Proposal, edit rng: random.
   memory_mb = @memory_mb(machines, size).ceil().to_int(1, cluster.memory_mb)
     else return :out_of_memory(Stop { seconds: 20 })
 
-  took = @seconds(machines, size) * (1.0 + @noise * (2.0 * rng.float() - 1.0))
+  took = @seconds(machines, size, proposal.setup.steps) * (1.0 + @noise * (2.0 * rng.float() - 1.0))
   seconds = took.ceil().to_int(1, proposal.minutes * 60) else return :timed_out
   :finished(Usage { seconds, memory_mb })
 }
@@ -70,6 +75,13 @@ pub fn any_program_with_buffers(edit rng: random.Rng) -> Program {
     halo_mb: plain.shared_mb * between(edit rng, 0.005, 0.2),
     peer_mb: between(edit rng, 0.5, 30.0),
   }
+}
+
+// Returns such a program with 100 to 10,000,000 steps, and up to 20 minutes of loading.
+pub fn any_program_with_steps(edit rng: random.Rng) -> Program {
+  plain = any_program(edit rng)
+  steps = between(edit rng, 100.0, 1e7).round().to_int(1, 10_000_000) else panic("it's in range")
+  Program { ..plain, steps, loading: between(edit rng, 1.0, 1200.0) }
 }
 
 fn between(edit rng: random.Rng, low: F64, high: F64) -> F64 { low * (high / low).pow(rng.float()) }

@@ -3,7 +3,7 @@ import random
 import ./advice
 import ./cluster { Cluster, Machines, Queue }
 import ./model
-import ./problem { Problem }
+import ./problem { Problem, Stepping }
 import ./programs { any_program, full_size, Program }
 import ./samples { ran, sample_problem }
 import ./trial { ProblemSize, Stop, Trial }
@@ -36,8 +36,10 @@ fn ended(
   answer: fn(Int, Proposal) -> Outcome,
   cluster: Cluster = aspen(),
   smallest_size: ProblemSize = 500,
+  stepping: Stepping? = none,
 ) -> StudyView {
-  var study = Study(cluster, Problem { size: full_size, smallest_size, min_efficiency_percent: 70 })
+  var study =
+    Study(cluster, Problem { size: full_size, smallest_size, min_efficiency_percent: 70, stepping })
   while copy study.stage is :waiting(proposal) {
     number = study.trials.size + 1
     study.report(number, answer(number, proposal))
@@ -55,6 +57,8 @@ test "a program that never fails gets a request with no word of failures" {
   expect view.trials.size == 7 and view.budget.spent == 1048
   expect view.request().machines == 64 and view.request().hours == 3
   expect view.request().warnings.map(warning => warning.code) == [:larger_problem]
+  expect view.steps is none and view.fewest_steps is none
+  expect view.trials.all(trial => trial.proposal.value.steps is none)
 }
 
 const crash = Outcome.crashed(Stop { seconds: 20 })
@@ -204,4 +208,57 @@ test "whichever trials lack memory, the first that alone costs the request is na
 
   // The studies that were drawn include each kind.
   expect [0, 1, 2].all(count => with_causes.has(count))
+}
+
+// It takes 60 seconds to start, and 0.1 + 40 / machines for each step.
+fn mesh(steps: trial.Steps) -> Program {
+  Program { ..sharing(40.0 * F64(steps), 30_000.0), steps, serial_share: 0.0025, startup: 60.0 }
+}
+
+fn Program.studied(
+  self,
+  fewest_steps: trial.Steps = 1,
+  smallest_size: ProblemSize = full_size,
+) -> StudyView {
+  stepping = Stepping { steps: @steps, fewest_steps }
+  ended((_, trial) => @answer(trial), aspen(), smallest_size, stepping)
+}
+
+fn RecommendationView.is_near(self, seconds: F64, share: F64) -> Bool {
+  (F64(@expected_seconds) / seconds - 1.0).abs() <= share and F64(@hours * 3600) >= seconds
+}
+
+test "a few steps of a mesh that can't be made smaller are scaled up to all of them" {
+  view = mesh(100_000).studied()
+  expect view.request().machines == 64 and view.request().is_near(72_560.0, 0.1)
+  expect view.message_of(:more_steps) is not none and view.message_of(:larger_problem) is none
+}
+
+test "a start-up that's most of a short trial isn't scaled up with the steps" {
+  program = Program { ..sharing(400_000.0, 30_000.0), steps: 50_000, startup: 20.0, loading: 600.0 }
+  expect program.seconds(64, full_size, 50_000) == 6870.0
+
+  request = program.studied(smallest_size: 10_000).request()
+  expect request.is_near(program.seconds(request.machines, full_size, 50_000), 0.25)
+}
+
+test "machines that ran out of memory aren't tried again with other steps" {
+  program = Program { ..mesh(100_000), shared_mb: 600_000.0 }
+  view = program.studied()
+  counts = view.trials.map(trial => trial.proposal.value.machines)
+  expect counts.filter(machines => machines < 16) == [1, 2, 4, 8]
+  expect view.request().machines >= 32
+  expect view.request().is_near(program.seconds(view.request().machines, full_size, 100_000), 0.1)
+}
+
+test "if every trial has to run all the steps, none are scaled up" {
+  view = mesh(50).studied(fewest_steps: 50)
+  expect view.trials.all(trial => trial.proposal.value.steps == 50)
+  expect view.message_of(:more_steps) is none
+}
+
+test "trials grow until steps that are lost in the start-up can be measured" {
+  program = Program { ..sharing(400_000.0, 30_000.0), steps: 1_000_000_000, startup: 60.0 }
+  request = program.studied().request()
+  expect request.machines == 64 and request.is_near(6310.0, 0.1)
 }

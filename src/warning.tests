@@ -169,3 +169,10 @@ test "in a study with steps, the warning about crashes doesn't blame the size al
   expect Warning.crashed_in_trials.message(stepped_problem(3200, 50), trials, roomy(8))
     .contains("or more steps")
 }
+
+test "it says that the time is uncertain while the steps are lost in the start-up" {
+  trials = [finished(1, 100, 61), with_steps(8, finished(1, 100, each(50, 61)))]
+  fitted = model.fit(sample_cluster(), trials) else panic("a trial has finished")
+  found = warnings(sample_cluster(), stepped_problem(100, 1_000_000), trials, fitted, roomy(1))
+  expect found.has(:uncertain_time)
+}
