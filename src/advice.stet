@@ -1,16 +1,17 @@
 // Choosing what to request for the full problem.
 import ./cluster { Cluster, Machines, Name }
 import ./model { Forecast, Model, Percent }
-import ./problem { Problem }
+import ./problem { Jobs, Problem }
 import ./trial {
   is_ruled_out_by_memory, lacks_memory, outlasts_earlier_runs, ran_out_of_memory, Setup, Trial,
 }
 
 pub type Hours = Int where 1 <= it <= 8760
 
-// One way to run the full problem.
+// One way to run the full problem. The hours and the forecast are for each of its jobs.
 pub data Request {
   machines: Machines,
+  jobs: Jobs = 1,
   hours: Hours,
   queue: Name,
   forecast: Forecast,
@@ -38,16 +39,17 @@ pub fn Request.has_spare_memory(self, cluster: Cluster) -> Bool {
 
 // The rules that every request has to follow.
 pub spec fn Request.is_sound(self, cluster: Cluster, problem: Problem, trials: [Trial]) -> Bool {
-  setup = problem.full_run(@machines)
+  setup = problem.job(@machines, @jobs)
   cluster.allows(@queue, @machines, @hours * 60)
+    and problem.splits_into(@jobs)
     and not ran_out_of_memory(trials, setup)
     and outlasts_earlier_runs(trials, setup, @hours * 60)
     and @forecast.seconds <= @hours * 3600
     and @forecast.memory_mb <= cluster.memory_mb
 }
 
-// Memory hasn't ruled out these machines, and the full problem is expected to fit in theirs, and in
-// whole hours that a queue gives.
+// Memory hasn't ruled out these machines, and the full problem is expected to fit in theirs, and
+// some split of it in whole hours that a queue gives.
 spec fn fits(
   cluster: Cluster,
   problem: Problem,
@@ -55,11 +57,12 @@ spec fn fits(
   model: Model,
   machines: Machines,
 ) -> Bool {
-  setup = problem.full_run(machines)
-  not is_ruled_out_by_memory(trials, setup)
-    and model.forecast(trials, setup) is some(forecast)
-    and forecast.memory_mb <= cluster.memory_mb
-    and cluster.takes(machines, (forecast.seconds + 3599) / 3600 * 60)
+  not is_ruled_out_by_memory(trials, problem.full_run(machines))
+    and any jobs in 1..problem.max_jobs() + 1 {
+      job_forecast(problem, trials, model, machines, jobs) is some(forecast)
+        and forecast.memory_mb <= cluster.memory_mb
+        and cluster.takes(machines, (forecast.seconds + 3599) / 3600 * 60)
+    }
 }
 
 // Whatever a model says, the trials have shown that the full problem runs on these machines: it
@@ -80,8 +83,8 @@ spec fn has_run_on(
     and outlasts_earlier_runs(trials, setup, longest / 60 * 60)
 }
 
-// It has the forecast for its own machines, the fewest hours that leave the margin or else all that
-// a queue gives, the shortest queue, and the model's efficiency.
+// It has the forecast for one of its jobs, the fewest hours that leave the margin or else all that
+// a queue gives, the shortest queue, and the model's efficiency for the unsplit run.
 spec fn Request.follows_forecast(
   self,
   cluster: Cluster,
@@ -89,9 +92,9 @@ spec fn Request.follows_forecast(
   trials: [Trial],
   model: Model,
 ) -> Bool {
-  setup = problem.full_run(@machines)
-  model.forecast(trials, setup) == @forecast
-    and model.efficiency(trials, setup, @forecast.seconds, cluster.fewest_machines())
+  restart_seconds = if @jobs == 1 { 0 } else { problem.stepping?.restart_seconds else 0 }
+  model.forecast(trials, problem.job(@machines, @jobs), restart_seconds) == @forecast
+    and model.efficiency(trials, problem.full_run(@machines), cluster.fewest_machines())
       == @efficiency_percent
     and not @leaves_margin_in(@hours - 1, trials)
     and (@leaves_margin_in(@hours, trials) or not cluster.takes(@machines, (@hours + 1) * 60))
@@ -128,7 +131,8 @@ spec fn Request.is_as_good_as(
   }
 
   match (@is_justified(problem, trials), other.is_justified(problem, trials)) {
-    (true, true) => @hours < other.hours or (@hours == other.hours and @machines <= other.machines)
+    (true, true) => @jobs * @hours < other.jobs * other.hours
+      or (@jobs * @hours == other.jobs * other.hours and @machines <= other.machines)
     (true, false) => true
     (false, true) => false
     (false, false) => @machines <= other.machines
@@ -238,7 +242,7 @@ fn rank(
     trial.suspects(trials, request.machines),
     risks.count(applies => applies),
     not is_justified,
-    if is_justified { request.hours } else { 0 },
+    if is_justified { request.jobs * request.hours } else { 0 },
     request.machines,
   )
 }
@@ -274,21 +278,51 @@ fn request_on(
   setup = problem.full_run(machines)
   if lacks_memory(trials, setup) { return none }
 
-  forecast = try model.forecast(trials, setup)
   most_hours = (try cluster.longest_job(machines)) / 60
+  Split { jobs, forecast } = try best_split(problem, trials, model, machines, most_hours)
   if forecast.memory_mb > cluster.memory_mb or forecast.seconds > most_hours * 3600 { return none }
 
   hours = min(wanted_seconds(trials, machines, forecast).ceil_div(3600), most_hours)
   Request {
     machines,
+    jobs,
     hours,
     queue: (try cluster.queue_for(machines, hours * 60)).name,
     forecast,
-    efficiency_percent: model.efficiency(
-      trials,
-      setup,
-      forecast.seconds,
-      cluster.fewest_machines(),
-    ),
+    efficiency_percent: model.efficiency(trials, setup, cluster.fewest_machines()),
   }
+}
+
+data Split { jobs: Jobs, forecast: Forecast }
+
+// Returns the fewest jobs that leave time to spare in `most_hours`, or else the shortest. Those
+// needn't be the most jobs, since a restart may cost more than splitting saves.
+fn best_split(
+  problem: Problem,
+  trials: [Trial],
+  model: Model,
+  machines: Machines,
+  most_hours: Int,
+) -> Split? {
+  var shortest: Split? = none
+  for jobs in 1..problem.max_jobs() + 1 {
+    forecast = job_forecast(problem, trials, model, machines, jobs) else continue
+    split = Split { jobs, forecast }
+    if wanted_seconds(trials, machines, forecast) <= most_hours * 3600 { return split }
+    if shortest is not some(best) or forecast.seconds <= best.forecast.seconds { shortest = split }
+  }
+
+  shortest
+}
+
+// Returns the forecast for each of this many jobs, or none if the run can't be split that way.
+fn job_forecast(
+  problem: Problem,
+  trials: [Trial],
+  model: Model,
+  machines: Machines,
+  jobs: Jobs,
+) -> Forecast? {
+  if not problem.splits_into(jobs) { return none }
+  model.forecast(trials, problem.job(machines, jobs), problem.restart_seconds(jobs))
 }

@@ -1,5 +1,8 @@
 import ./cluster { Queue }
-import ./samples { crashed, finished, out_of_memory, sample_cluster, sample_problem, timed_out }
+import ./problem { RestartSeconds, Stepping }
+import ./samples {
+  crashed, finished, out_of_memory, sample_cluster, sample_problem, timed_out, with_steps,
+}
 
 // Trials of a program that takes 100 seconds for each unit of size, 2% of it serial, and shares 20
 // MB for each. It's 77% efficient on 16 machines, and 62% on 32.
@@ -194,4 +197,65 @@ test "machines whose queue can't double a timeout get all its time, and come aft
 
   wider = Cluster { ..cluster, machine_counts: [2, 4] }
   expect chosen(sample_problem(1000), trials, wider)?.machines == 4
+}
+
+// Runs of a program that starts in 600 seconds, and shares 100 for each step.
+fn stepped_runs(counts: [Machines] = [1]) -> List<Trial> {
+  counts.flat_map(machines => [4, 40, 400].map(steps => {
+    with_steps(steps, finished(machines, 1, 600 + 100 * steps / machines))
+  }))
+}
+
+fn long_run(steps: trial.Steps, max_jobs: Jobs, restart_seconds: RestartSeconds = 0) -> Problem {
+  stepping = Stepping { steps, fewest_steps: 1, max_jobs, restart_seconds }
+  Problem { ..sample_problem(1), stepping }
+}
+
+fn with_hours(hours: Hours, machine_counts: cluster.MachineCounts = [1]) -> Cluster {
+  queues = [Queue { name: "short", max_machines: 4, max_minutes: hours * 60 }]
+  Cluster { ..sample_cluster(), machine_counts, queues }
+}
+
+test "a run gets the fewest jobs that leave time to spare, and each pays to start and restart" {
+  // Three jobs would fit in the ten hours, but only just.
+  request = chosen(long_run(1000, 100, 900), stepped_runs(), with_hours(10)) else panic("it fits")
+  expect request.jobs == 4 and request.hours == 9 and request.has_spare_time(stepped_runs())
+  expect (request.forecast.seconds - 26_500).abs() < 100
+}
+
+test "if no split leaves time to spare, a run gets the shortest jobs, provided that they fit" {
+  request = chosen(long_run(1000, 3), stepped_runs(), with_hours(10)) else panic("it fits")
+  expect request.jobs == 3 and request.hours == 10 and not request.has_spare_time(stepped_runs())
+  expect chosen(long_run(10_000, 31), stepped_runs(), with_hours(10))?.jobs == 31
+  expect chosen(long_run(1000, 2), stepped_runs(), with_hours(10)) is none
+}
+
+test "one job is the shortest if a restart costs more than splitting saves" {
+  problem = long_run(330, 2, restart_seconds: each(17_000, 86_400))
+  expect chosen(problem, stepped_runs(), with_hours(10))?.jobs == 1
+}
+
+test "a split that would leave the last job empty isn't allowed" {
+  // Only two steps fit in the hour, and five such jobs run all nine.
+  trials = [with_steps(2, finished(1, 1, 3500))]
+  expect chosen(long_run(9, each(5, 6, 8)), trials, with_hours(1))?.jobs == 5
+  expect chosen(long_run(9, each(9, 100)), trials, with_hours(1))?.jobs == 9
+}
+
+test "requests are ordered by the hours of all their jobs, and efficiency ignores the split" {
+  // One machine takes two jobs of 7 hours, and two machines take one job of as many.
+  (trials, cluster) = (stepped_runs([1, 2]), with_hours(10, [1, 2]))
+  expect chosen(long_run(400, 10), trials, with_hours(10))
+    is some(Request { jobs: 2, hours: 7, .. })
+  expect chosen(long_run(400, 10), trials, cluster)
+    is some(Request { machines: 2, jobs: 1, hours: 7, .. })
+
+  request = chosen(long_run(1000, 10, 20_000), trials, cluster) else panic("it fits")
+  expect request.machines == 2 and request.jobs > 1 and request.efficiency_percent == 99
+}
+
+test "each job doubles the limit of a timeout on its machines" {
+  trials = stepped_runs() + [with_steps(500, timed_out(1, 1, 300))]
+  expect chosen(long_run(1000, 100), trials, with_hours(10))
+    is some(Request { jobs: 4, hours: 10, .. })
 }

@@ -191,7 +191,7 @@ fn risky_runs(
   // If time rules out whatever memory does, there's nothing to gain.
   larger = setups
     + within_reach(cluster, problem, finished).filter(setup => setup.size > size)
-    + setups_of([problem.size], cluster.machine_counts, problem.steps())
+    + setups_of([problem.size], cluster.machine_counts, problem.steps_per_job(problem.max_jobs()))
   if not larger.any(setup => lacks_only_memory(cluster, trials, model, setup)) { return [] }
 
   longest = longest_trial_seconds(trials)

@@ -101,6 +101,9 @@ test "a new study proposes its first trial, and is kept until it's deleted" with
     opened = open_study(ann)
     expect opened.status() == 201
     expect opened.json_at("budget") == `{"total":5000,"spent":0,"remaining":5000}`
+    expect opened.contains(
+      `"steps":null,"fewest_steps":null,"max_jobs":null,"restart_seconds":null`
+    )
     expect opened.json_at("next_trial")
       == `{"number":1,"machines":1,"size":976,"steps":null,"minutes":30,"queue":"debug","max_cost":30}`
 
@@ -131,7 +134,13 @@ test "a study needs a cluster and a sensible problem" with scenarios {
       (`"size":5,"steps":2.5`, "steps"),
       (`"size":5,"steps":10,"fewest_steps":0`, "fewest_steps"),
       (`"size":5,"steps":10,"fewest_steps":11`, "fewest_steps"),
+      (`"size":5,"steps":10,"max_jobs":0`, "max_jobs"),
+      (`"size":5,"steps":10,"max_jobs":101`, "max_jobs"),
+      (`"size":5,"steps":10,"restart_seconds":-1`, "restart_seconds"),
+      (`"size":5,"steps":10,"restart_seconds":86401`, "restart_seconds"),
       (`"size":5,"fewest_steps":1`, "fewest_steps"),
+      (`"size":5,"max_jobs":2`, "max_jobs"),
+      (`"size":5,"restart_seconds":0`, "restart_seconds"),
     ] {
       refused = ann.post("/studies", `{"title":"Ocean","cluster":"aspen",` + fields + "}")
       expect refused.status() == 400 and refused.text_at("field") == bad
@@ -149,6 +158,7 @@ test "a study with steps shows them, and scales a short trial up to all of them"
       `{"title":"Mesh","cluster":"aspen","size":50,"smallest_size":50,"steps":40,"fewest_steps":4}`
     opened = ann.post("/studies", mesh)
     expect opened.int_at("steps") == 40 and opened.int_at("fewest_steps") == 4
+    expect opened.int_at("max_jobs") == 1 and opened.int_at("restart_seconds") == 0
     expect opened.int_at("next_trial.steps") == 4
 
     id = opened.text_at("id")
@@ -223,6 +233,33 @@ test "a study goes from its first trial to a recommendation" with scenarios {
   })
 }
 
+test "a run that outlasts every queue is split into jobs, which are kept" with scenarios {
+  with_server(() => {
+    cluster = `{"memory_mb":64000,"machine_counts":[1],"trial_budget":5000,`
+      + `"queues":[{"name":"short","max_machines":1,"max_minutes":60}]}`
+    expect log_in("admin").put("/clusters/aspen", cluster).status() == 200
+
+    ann = sign_up("ann")
+    mesh =
+      `{"title":"Mesh","cluster":"aspen","size":1,"steps":1001,"max_jobs":10,"restart_seconds":100}`
+    var study = ann.post("/studies", mesh)
+    expect study.contains(`"steps":1001,"fewest_steps":1,"max_jobs":10,"restart_seconds":100`)
+
+    id = study.text_at("id")
+    while study.json_at("next_trial") != "null" {
+      seconds = 20 + 10 * study.int_at("next_trial.steps")
+      study = report(ann, id, study.int_at("next_trial.number"), finished_in(seconds))
+    }
+
+    expect study.contains(`"jobs":4,"steps_per_job":251,"hours":1,"queue":"short"`)
+    expect (study.int_at("recommendation.expected_seconds") - 2630).abs() <= 26
+
+    kill()
+    start([])
+    expect ann.get("/studies/{id}").body == study.body
+  })
+}
+
 test "a request isn't called extrapolated once its own setup has finished" with scenarios {
   with_server(() => {
     add_cluster()
@@ -231,7 +268,8 @@ test "a request isn't called extrapolated once its own setup has finished" with 
     id = ann.post("/studies", whole).text_at("id")
     expect report(ann, id, 1, finished_in(600)).status() == 200
     expect ann.post("/studies/{id}/finish", "").json_at("recommendation")
-      == `{"machines":1,"hours":1,"queue":"normal","expected_seconds":600,"expected_memory_mb":500,`
+      == `{"machines":1,"jobs":1,"steps_per_job":null,"hours":1,"queue":"normal",`
+        + `"expected_seconds":600,"expected_memory_mb":500,`
         + `"expected_efficiency_percent":100,"is_extrapolated":false,"warnings":[]}`
   })
 }
@@ -467,7 +505,8 @@ fn set_up_customer(name: Str) -> Customer {
   expect report(owner, id, 4, finished_in(30)).status() == 200
 
   mesh = json.object().put("title", "{name}'s mesh").put("cluster", "aspen").put("size", 1000)
-  stepped = mesh.put("steps", 500).put("fewest_steps", 2)
+  stepped =
+    mesh.put("steps", 500).put("fewest_steps", 2).put("max_jobs", 9).put("restart_seconds", 60)
   expect owner.post("/studies", stepped.finish()).status() == 201
 
   Customer {

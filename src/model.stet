@@ -2,6 +2,7 @@
 import ./cluster { Cluster, Machines }
 import ./curve { Point }
 import ./estimate { Estimate }
+import ./problem { RestartSeconds }
 import ./trial { enough_memory_for, enough_time_for, minutes_too_few, most_used, Setup, Trial }
 
 pub type Model {
@@ -120,7 +121,12 @@ spec fn floor_of_memory(cluster: Cluster, trial: Trial) -> Point? {
 pub data Forecast { seconds: Int, safe_seconds: Int, memory_mb: Int, safe_memory_mb: Int }
 
 // Returns none if a value is so large that no cluster could run the setup.
-pub fn Model.forecast(self, trials: [Trial], setup: Setup) -> Forecast? {
+pub fn Model.forecast(
+  self,
+  trials: [Trial],
+  setup: Setup,
+  restart_seconds: RestartSeconds = 0,
+) -> Forecast? {
   claim if result is some(it) {
     minutes_too_few(trials, setup) * 60 < it.seconds <= it.safe_seconds <= beyond_any_cluster
   }
@@ -129,7 +135,8 @@ pub fn Model.forecast(self, trials: [Trial], setup: Setup) -> Forecast? {
   claim if result is some(it) {
     least = most_used(trials, setup)
     whole_up_to(@time.at(setup), enough_time_for(trials, setup)) is some(seconds)
-      and it.seconds == max(max(seconds, least.seconds), minutes_too_few(trials, setup) * 60 + 1)
+      and it.seconds - restart_seconds
+        == max(max(seconds, least.seconds), minutes_too_few(trials, setup) * 60 + 1)
       and whole_up_to(@memory.at(Setup { ..setup, steps: 1 }), enough_memory_for(trials, setup))
         is some(memory_mb)
       and it.memory_mb == max(memory_mb, least.memory_mb)
@@ -158,7 +165,7 @@ pub fn Model.forecast(self, trials: [Trial], setup: Setup) -> Forecast? {
   seconds = max(
     try whole_up_to(@time.at(setup), enough_time_for(trials, setup)),
     least_seconds(trials, setup),
-  )
+  ) + restart_seconds
   memory_mb = max(
     try whole_up_to(@memory.at(without_steps(setup)), enough_memory_for(trials, setup)),
     most_used(trials, setup).memory_mb,
@@ -204,22 +211,21 @@ fn with_margin(amount: Int, doubt: F64, least_percent: Percent) -> Int? {
 pub type Percent = Int where 0 <= it <= 100
 
 // Returns the machine time that the problem would take on `baseline` machines, as a share of what
-// it takes on `setup`'s, which needs `seconds`.
-pub fn Model.efficiency(
-  self,
-  trials: [Trial],
-  setup: Setup,
-  seconds: Int,
-  baseline: Machines,
-) -> Percent {
+// it takes on `setup`'s.
+pub fn Model.efficiency(self, trials: [Trial], setup: Setup, baseline: Machines) -> Percent {
   if setup.machines == baseline { return 100 }
 
-  base = Setup { ..setup, machines: baseline }
-  var base_seconds = @time.at(base)
-  if enough_time_for(trials, base) is some(used) { base_seconds = min(base_seconds, F64(used)) }
-  base_seconds = max(base_seconds, F64(least_seconds(trials, base)))
-  share = base_seconds * F64(baseline) / (F64(seconds) * F64(setup.machines))
+  base_seconds = @bounded_seconds(trials, Setup { ..setup, machines: baseline })
+  seconds = @bounded_seconds(trials, setup).round()
+  share = base_seconds * F64(baseline) / (seconds * F64(setup.machines))
 
   // Rounding, or a slow run on the baseline, can put the share over 1.
   (share * 100.0).round().to_int_clamped(0, 100)
+}
+
+// Like a forecast's seconds, but for a run of any length.
+fn Model.bounded_seconds(self, trials: [Trial], setup: Setup) -> F64 {
+  var seconds = @time.at(setup)
+  if enough_time_for(trials, setup) is some(enough) { seconds = min(seconds, F64(enough)) }
+  max(seconds, F64(least_seconds(trials, setup)))
 }

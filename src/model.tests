@@ -35,8 +35,8 @@ test "it forecasts time and memory, with room to spare" {
 
 test "efficiency follows Amdahl's law" {
   model = fit(sample_cluster(), runs()) else panic("a trial has finished")
-  expect (model.efficiency(runs(), target, 3400, baseline: 1) - 59).abs() <= 1
-  expect model.efficiency(runs(), target, 3400, baseline: 8) == 100
+  expect (model.efficiency(runs(), target, baseline: 1) - 59).abs() <= 1
+  expect model.efficiency(runs(), target, baseline: 8) == 100
 }
 
 test "a timeout that was to be expected changes nothing" {
@@ -98,7 +98,7 @@ test "a setup isn't expected to need more than it took, nor is the baseline" {
   model = fit(sample_cluster(), trials) else panic("a trial has finished")
   expect model.time.at(setup) > 1250.0 and model.time.at(Setup { ..setup, machines: 1 }) > 4000.0
   expect forecast(trials, setup).seconds == 1250
-  expect model.efficiency(trials, setup, 1250, baseline: 1) == 80
+  expect model.efficiency(trials, setup, baseline: 1) == 80
 }
 
 test "the forecast of memory ignores everyone's steps" (steps: [trial.Steps; 8]) {

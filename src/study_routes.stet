@@ -7,7 +7,7 @@ import server/verbs { Verbs }
 import ./access
 import ./cluster { Name }
 import ./paging { Paging }
-import ./problem { Problem, Stepping, TargetEfficiency }
+import ./problem { Jobs, Problem, RestartSeconds, Stepping, TargetEfficiency }
 import ./state { database, SavedStudy, Title }
 import ./study { Refusal, Study }
 import ./study_view { StudyView, Summary }
@@ -47,6 +47,8 @@ data NewStudy is Json {
   min_efficiency_percent: TargetEfficiency = 70,
   steps: Steps?,
   fewest_steps: Steps?,
+  max_jobs: Jobs?,
+  restart_seconds: RestartSeconds?,
 }
 
 fn NewStudy.problem(self) -> Problem {
@@ -61,6 +63,8 @@ fn NewStudy.problem(self) -> Problem {
 fn NewStudy.stepping(self) -> Stepping? {
   steps = @steps else {
     if @fewest_steps is not none { fail needs_steps("fewest_steps") }
+    if @max_jobs is not none { fail needs_steps("max_jobs") }
+    if @restart_seconds is not none { fail needs_steps("restart_seconds") }
     return none
   }
 
@@ -69,7 +73,12 @@ fn NewStudy.stepping(self) -> Stepping? {
     fail error.with_field(error.bad_request("fewest_steps can't be over steps"), "fewest_steps")
   }
 
-  Stepping { steps, fewest_steps }
+  Stepping {
+    steps,
+    fewest_steps,
+    max_jobs: @max_jobs else 1,
+    restart_seconds: @restart_seconds else 0,
+  }
 }
 
 fn needs_steps(field: Literal) -> error.Error {

@@ -18,6 +18,8 @@ pub data StudyView {
   min_efficiency_percent: Int,
   steps: Int?,
   fewest_steps: Int?,
+  max_jobs: Int?,
+  restart_seconds: Int?,
   budget: BudgetView,
   trials: List<TrialView>,
   next_trial: ProposalView?,
@@ -47,6 +49,8 @@ pub data EndingView { reason: Ending, message: Text }
 
 pub data RecommendationView {
   machines: Int,
+  jobs: Int,
+  steps_per_job: Int?,
   hours: Int,
   queue: Text,
   expected_seconds: Int,
@@ -55,6 +59,8 @@ pub data RecommendationView {
   is_extrapolated: Bool,
   warnings: List<WarningView>,
 }
+
+pub RecommendationView is Json { writes_null = true }
 
 pub data WarningView { code: Warning, message: Text }
 
@@ -84,7 +90,8 @@ pub fn of(id: Str, saved: SavedStudy) -> StudyView {
   }
 
   claim match saved.study.stage {
-    :ended(_, :recommended(chosen)) => result.recommendation is some(it) and it.shows(chosen)
+    :ended(_, :recommended(chosen)) =>
+      result.recommendation is some(it) and it.shows(saved.study.problem, chosen)
     else => result.recommendation is none
   }
 
@@ -126,6 +133,8 @@ pub fn of(id: Str, saved: SavedStudy) -> StudyView {
     min_efficiency_percent: study.problem.min_efficiency_percent,
     steps: study.problem.stepping?.steps,
     fewest_steps: study.problem.stepping?.fewest_steps,
+    max_jobs: study.problem.stepping?.max_jobs,
+    restart_seconds: study.problem.stepping?.restart_seconds,
     budget: BudgetView { total, spent, remaining: total - spent },
     trials: List.filled_by(study.trials.size, at => {
       trial = study.trials[at]
@@ -163,9 +172,15 @@ spec fn ProposalView.shows(self, problem: Problem, number: Int, proposal: Propos
     and @max_cost == @machines * @minutes
 }
 
-spec fn RecommendationView.shows(self, chosen: Recommendation) -> Bool {
+spec fn RecommendationView.shows(self, problem: Problem, chosen: Recommendation) -> Bool {
   request = chosen.request
   @machines == request.machines
+    and @jobs == request.jobs
+    and (if problem.stepping is none {
+      @steps_per_job is none
+    } else {
+      @steps_per_job == problem.steps_per_job(request.jobs)
+    })
     and @hours == request.hours
     and @queue == request.queue
     and @expected_seconds == request.forecast.seconds
@@ -188,11 +203,13 @@ fn proposal_view(problem: Problem, number: Int, proposal: Proposal) -> ProposalV
 }
 
 fn recommendation_view(study: Study, recommendation: Recommendation) -> RecommendationView {
-  claim result.shows(recommendation)
+  claim result.shows(study.problem, recommendation)
 
   Recommendation { request, warnings } = recommendation
   RecommendationView {
     machines: request.machines,
+    jobs: request.jobs,
+    steps_per_job: study.problem.stepping.map(_ => study.problem.steps_per_job(request.jobs)),
     hours: request.hours,
     queue: request.queue,
     expected_seconds: request.forecast.seconds,

@@ -57,6 +57,8 @@ test "a program that never fails gets a request with no word of failures" {
   expect view.trials.size == 7 and view.budget.spent == 1048
   expect view.request().machines == 64 and view.request().hours == 3
   expect view.request().warnings.map(warning => warning.code) == [:larger_problem]
+  expect view.request().jobs == 1 and view.request().steps_per_job is none
+  expect view.max_jobs is none and view.restart_seconds is none
   expect view.steps is none and view.fewest_steps is none
   expect view.trials.all(trial => trial.proposal.value.steps is none)
 }
@@ -224,6 +226,10 @@ fn Program.studied(
   ended((_, trial) => @answer(trial), aspen(), smallest_size, stepping)
 }
 
+fn mesh_study(stepping: Stepping) -> StudyView {
+  ended((_, trial) => mesh(stepping.steps).answer(trial), aspen(), full_size, stepping)
+}
+
 fn RecommendationView.is_near(self, seconds: F64, share: F64) -> Bool {
   (F64(@expected_seconds) / seconds - 1.0).abs() <= share and F64(@hours * 3600) >= seconds
 }
@@ -231,6 +237,7 @@ fn RecommendationView.is_near(self, seconds: F64, share: F64) -> Bool {
 test "a few steps of a mesh that can't be made smaller are scaled up to all of them" {
   view = mesh(100_000).studied()
   expect view.request().machines == 64 and view.request().is_near(72_560.0, 0.1)
+  expect view.request().jobs == 1 and view.request().steps_per_job == 100_000
   expect view.message_of(:more_steps) is not none and view.message_of(:larger_problem) is none
 }
 
@@ -254,11 +261,22 @@ test "machines that ran out of memory aren't tried again with other steps" {
 test "if every trial has to run all the steps, none are scaled up" {
   view = mesh(50).studied(fewest_steps: 50)
   expect view.trials.all(trial => trial.proposal.value.steps == 50)
-  expect view.message_of(:more_steps) is none
+  expect view.message_of(:more_steps) is none and view.request().jobs == 1
+
+  stepping = Stepping { steps: 50, fewest_steps: 50, max_jobs: 10, restart_seconds: 86_400 }
+  expect mesh_study(stepping).request() == view.request()
 }
 
 test "trials grow until steps that are lost in the start-up can be measured" {
   program = Program { ..sharing(400_000.0, 30_000.0), steps: 1_000_000_000, startup: 60.0 }
   request = program.studied().request()
   expect request.machines == 64 and request.is_near(6310.0, 0.1)
+}
+
+test "a run that outlasts every queue is split, if she allows enough jobs" {
+  stepping = Stepping { steps: 1_000_000, fewest_steps: 1, max_jobs: 10, restart_seconds: 300 }
+  request = mesh_study(stepping).request()
+  expect request.machines == 64 and request.jobs == 5 and request.steps_per_job == 200_000
+  expect request.is_near(145_360.0, 0.1)
+  expect mesh_study(Stepping { ..stepping, max_jobs: each(1, 3) }).recommendation is none
 }

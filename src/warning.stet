@@ -60,7 +60,10 @@ pub fn warnings(
   var found = extrapolations(trials, setup, baseline: cluster.fewest_machines())
   if model.rests_on_timeout { found.push(:rests_on_timeout) }
   if max(model.time.scatter, model.memory.scatter) > 0.15 { found.push(:poor_fit) }
-  if model.time.doubt(setup) > 0.35 { found.push(:uncertain_time) }
+  if model.time.doubt(problem.job(request.machines, request.jobs)) > 0.35 {
+    found.push(:uncertain_time)
+  }
+
   if request.efficiency_percent < problem.min_efficiency_percent { found.push(:low_efficiency) }
   if not request.has_spare_time(trials) { found.push(:tight_time) }
   if not request.has_spare_memory(cluster) { found.push(:tight_memory) }
@@ -193,7 +196,7 @@ spec fn Warning.applies(
     }
     :rests_on_timeout => model.rests_on_timeout
     :poor_fit => max(model.time.scatter, model.memory.scatter) > 0.15
-    :uncertain_time => model.time.doubt(problem.full_run(machines)) > 0.35
+    :uncertain_time => model.time.doubt(problem.job(machines, request.jobs)) > 0.35
     :low_efficiency => request.efficiency_percent < problem.min_efficiency_percent
     :tight_time => not request.leaves_margin_in(request.hours, trials)
     :tight_memory => request.forecast.safe_memory_mb > cluster.memory_mb
