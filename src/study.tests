@@ -1,4 +1,5 @@
 import ./cluster { Budget, Machines, Megabytes, Minutes, Queue }
+import ./problem { Stepping }
 import ./samples { sample_cluster, sample_problem }
 import ./trial { ProblemSize, RunTime, Stop, Usage }
 
@@ -75,18 +76,22 @@ test "whatever is reported, the spec's rules hold" (
   memory_mb: Megabytes,
   trial_budget: Budget,
   sizes: (ProblemSize, ProblemSize),
+  stepping: Stepping?,
   answers: [Answer; planner.max_trials],
 ) {
   queues = [Queue { name: "only", max_machines: 1_000_000, max_minutes }]
   cluster = Cluster { memory_mb, machine_counts: Set.of(counts).keys(), queues, trial_budget }
   (smallest_size, size) = (min(sizes.0, sizes.1), max(sizes.0, sizes.1))
-  var study = Study(cluster, Problem { size, smallest_size, min_efficiency_percent: 70 })
-  var left = Int(trial_budget), lacked_memory = Set<Int>(), timeouts = List<Proposal>()
+  steps = stepping?.steps else 1
+  var study = Study(cluster, Problem { size, smallest_size, min_efficiency_percent: 70, stepping })
+  var left = Int(trial_budget), lacked_memory = List<trial.Setup>(), timeouts = List<Proposal>()
 
   for at, answer in answers {
     :waiting(proposal) = copy study.stage else break
     machines = proposal.setup.machines
     expect machines * proposal.minutes <= left and proposal.minutes <= max_minutes
+    expect (stepping?.fewest_steps else 1) <= proposal.setup.steps <= steps
+    expect not lacked_memory.any(it => it.machines == machines and it.size <= proposal.setup.size)
 
     outcome = answer.outcome(proposal.minutes, memory_mb)
     study.report(at + 1, outcome)
@@ -97,15 +102,19 @@ test "whatever is reported, the spec's rules hold" (
     }
 
     expect study.spent() == trial_budget - left
-    if answer is :no_memory(_) { lacked_memory.add(machines) }
+    if answer is :no_memory(_) { lacked_memory.push(proposal.setup) }
     if answer is :late { timeouts.push(proposal) }
   }
 
   :ended(_, conclusion) = study.stage else panic("a study has to end")
   :recommended(Recommendation { request, .. }) = conclusion else return
-  expect not lacked_memory.has(request.machines) and request.hours * 60 <= max_minutes
+  expect not lacked_memory.any(it => it.machines == request.machines)
+  expect request.hours * 60 <= max_minutes and request.jobs <= (stepping?.max_jobs else 1)
+
+  per_job = (steps + request.jobs - 1) / request.jobs
+  expect 1 <= steps - (request.jobs - 1) * per_job <= per_job
   for late in timeouts {
-    if late.setup.machines == request.machines {
+    if late.setup.machines == request.machines and late.setup.steps <= per_job {
       expect request.forecast.seconds > late.minutes * 60
     }
   }

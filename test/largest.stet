@@ -1,5 +1,5 @@
 // Runs the built server on the largest cluster and problem that it accepts: several whole studies
-// at once, and then a kill and a restart.
+// at once, with and without steps, and then a kill and a restart.
 import exec
 import json { Json }
 import settings
@@ -18,11 +18,11 @@ data Cluster is Json {
   trial_budget: Int,
 }
 
-data NewStudy is Json { title: Text, cluster: Text, size: Int }
+data NewStudy is Json { title: Text, cluster: Text, size: Int, steps: Int?, max_jobs: Int? }
 data Finished is Json { outcome: Text, seconds: Int, memory_mb: Int }
-data Proposal is Json { number: Int, machines: Int, size: Int, minutes: Int }
+data Proposal is Json { number: Int, machines: Int, size: Int, steps: Int?, minutes: Int }
 data Budget is Json { remaining: Int }
-data Recommendation is Json { machines: Int, hours: Int }
+data Recommendation is Json { machines: Int, steps_per_job: Int?, hours: Int }
 
 data Study is Json {
   id: Text,
@@ -32,6 +32,7 @@ data Study is Json {
 }
 
 const full_size = 1_000_000_000_000_000
+const all_steps = 1_000_000_000
 const password = "a long password"
 
 fn start() -> exec.Child {
@@ -75,18 +76,26 @@ fn largest_cluster() -> Cluster {
   }
 }
 
-// The program takes `work` machine seconds at its full size.
-fn seconds_of(work: Int, machines: Int, size: Int) -> Int {
-  30 + (work.mul_div(size / machines, full_size, :half_even) else panic("it's at most work"))
+// The program takes `work` machine seconds at its full size, with all its steps.
+fn seconds_of(work: Int, machines: Int, size: Int, steps: Int?) -> Int {
+  whole = work.mul_div(size / machines, full_size, :half_even) else panic("it's at most work")
+  30 + (whole.mul_div(steps else all_steps, all_steps, :half_even) else panic("it's at most work"))
 }
 
-fn run_study(api: web.Client, work: Int) -> Study {
-  new = NewStudy { title: "é".repeat(200), cluster: "largest", size: full_size }
+fn run_study(api: web.Client, work: Int, steps: Int?) -> Study {
+  new = NewStudy {
+    title: "é".repeat(200),
+    cluster: "largest",
+    size: full_size,
+    steps,
+    max_jobs: steps.map(_ => 100),
+  }
+
   var study = api.post_json<Study>("/studies", json.encode(new))
   while study.next_trial is some(next) {
     if next.machines * next.minutes > study.budget.remaining { panic("a trial is over the budget") }
 
-    seconds = seconds_of(work, next.machines, next.size)
+    seconds = seconds_of(work, next.machines, next.size, next.steps)
     outcome = if seconds > next.minutes * 60 {
       `{"outcome":"timed_out"}`
     } else {
@@ -102,7 +111,7 @@ fn run_study(api: web.Client, work: Int) -> Study {
   }
 
   request = study.recommendation else panic("there's no recommendation")
-  if seconds_of(work, request.machines, full_size) > request.hours * 3600 {
+  if seconds_of(work, request.machines, full_size, request.steps_per_job) > request.hours * 3600 {
     panic("the request is too short")
   }
 
@@ -115,7 +124,9 @@ fn main() {
   _ = put(signed_in(url, "/login", "admin"), "/clusters/largest", json.encode(largest_cluster()))
 
   ann = signed_in(url, "/join", "ann")
-  studies = tasks.map_index(8, i => run_study(ann, work: 10.pow(i + 4)))
+  studies = tasks.map_index(16, i => {
+    run_study(ann, work: 10.pow(i / 2 + 4), steps: if i % 2 == 0 { none } else { all_steps })
+  })
 
   _ = exec.stop(server, :kill, 0s)
   server = start()
