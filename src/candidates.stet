@@ -287,10 +287,17 @@ fn setups_of(sizes: [ProblemSize], counts: [Machines], steps: Steps) -> List<Set
 
 // What the trials are meant to find out.
 data Goal {
-  request: Setup,
-  baseline: Setup,  // Its time is the other half of the efficiency.
-  cost: F64,        // Of the request, in machine minutes.
+  request: Target,
+  baseline: Target,  // Its time is the other half of the efficiency.
+  cost: F64,         // Of the request, in machine minutes.
   most_tried: Int,
+}
+
+// A run whose time is wanted, and the doubt about it so far.
+data Target { setup: Setup, doubt: F64 }
+
+fn Target.new(model: Model, setup: Setup) -> Target {
+  Target { setup, doubt: model.time.doubt(setup) }
 }
 
 fn goal_of(cluster: Cluster, problem: Problem, trials: [Trial], model: Model) -> Goal {
@@ -298,8 +305,8 @@ fn goal_of(cluster: Cluster, problem: Problem, trials: [Trial], model: Model) ->
   machines = advice.ideal_machines(cluster, problem, trials, model) else cluster.most_machines()
   request = problem.full_run(machines)
   Goal {
-    request,
-    baseline: Setup { ..request, machines: cluster.fewest_machines() },
+    request: Target(model, request),
+    baseline: Target(model, problem.full_run(cluster.fewest_machines())),
     cost: F64(machines) * max(model.time.at(request) / 60.0, 60.0),
     most_tried: trial.most_machines_finished(trials),
   }
@@ -308,14 +315,14 @@ fn goal_of(cluster: Cluster, problem: Problem, trials: [Trial], model: Model) ->
 // Returns roughly the share of the doubt that a trial would remove.
 fn Goal.lesson(self, model: Model, trial: Setup) -> F64 {
   // A request is held back to the machines that trials have come near, so nearing it counts too.
-  needed = F64(@request.machines) / F64(advice.machine_reach)
+  needed = F64(@request.setup.machines) / F64(advice.machine_reach)
   doublings = max((min(F64(trial.machines), needed) / F64(@most_tried)).log2(), 0.0)
 
   narrowing(model, trial, @request) + 0.5 * narrowing(model, trial, @baseline) + 0.2 * doublings
 }
 
 // Doubt that's under the noise of a single run hardly matters.
-fn narrowing(model: Model, trial: Setup, target: Setup) -> F64 {
-  before = model.time.doubt(target) + curve.usual_noise
-  (before / (model.time.doubt_after(trial, target) + curve.usual_noise)).ln()
+fn narrowing(model: Model, trial: Setup, target: Target) -> F64 {
+  before = target.doubt + curve.usual_noise
+  (before / (model.time.doubt_after(trial, target.setup) + curve.usual_noise)).ln()
 }

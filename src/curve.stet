@@ -55,8 +55,10 @@ pub fn fit(measured: [Point], floors: [Point]) -> Curve {
   if plain.clears(floors) { plain } else { best_curve(measured, floors) }
 }
 
+pub fn Curve.at(self, setup: Setup) -> F64 { @total(@terms(setup)) }
+
 // No Amount is under 1, though the terms can be: a curve that's all messages is 0 on one machine.
-pub fn Curve.at(self, setup: Setup) -> F64 { max(dot(@terms(setup), @weights), 1.0) }
+fn Curve.total(self, terms: Vector) -> F64 { max(dot(terms, @weights), 1.0) }
 
 pub fn Curve.clears(self, floors: [Point]) -> Bool {
   claim result == every floor in floors { @at(floor.setup) >= F64(floor.value) }
@@ -69,7 +71,8 @@ pub const parameters = unknowns + 1
 
 // Returns how fast the logarithm of `at(setup)` moves with each parameter.
 pub fn Curve.sensitivity(self, setup: Setup) -> [F64; parameters] {
-  (terms, value) = (@terms(setup), @at(setup))
+  terms = @terms(setup)
+  value = @total(terms)
   growing = terms[0] * @weights[0] + terms[1] * @weights[1]
   by_exponent = growing * (F64(setup.size) / @unit).ln()
 

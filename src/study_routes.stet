@@ -99,8 +99,12 @@ fn open(caller: SignedIn<Text>, request: Request, new: NewStudy) -> Response {
   })
 }
 
-fn show(caller: SignedIn<Text>, id: Str) -> StudyView {
-  study_view.of(id, access.study(database.state(), access.viewer_for(caller), id))
+fn show(caller: SignedIn<Text>, request: Request, id: Str) -> StudyView {
+  saved = access.study(database.state(), access.viewer_for(caller), id)
+  if saved.study.problem.max_jobs() == 1 { return study_view.of(id, saved) }
+
+  // If nothing fits, this tries every split on every count again, for each memory failure.
+  request.compute(() => study_view.of(id, saved))
 }
 
 fn delete(caller: SignedIn<Text>, request: Request, id: Str) -> Response {
