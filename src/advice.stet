@@ -92,13 +92,44 @@ spec fn Request.follows_forecast(
   trials: [Trial],
   model: Model,
 ) -> Bool {
-  restart_seconds = if @jobs == 1 { 0 } else { problem.stepping?.restart_seconds else 0 }
-  model.forecast(trials, problem.job(@machines, @jobs), restart_seconds) == @forecast
+  job_forecast(problem, trials, model, @machines, @jobs) == @forecast
     and model.efficiency(trials, problem.full_run(@machines), cluster.fewest_machines())
       == @efficiency_percent
     and not @leaves_margin_in(@hours - 1, trials)
     and (@leaves_margin_in(@hours, trials) or not cluster.takes(@machines, (@hours + 1) * 60))
     and cluster.is_shortest_for(@queue, @machines, @hours * 60)
+}
+
+// A queue gives whole hours that allow for the model's doubt, and for the timeouts on `machines`.
+spec fn can_leave_margin(
+  cluster: Cluster,
+  trials: [Trial],
+  machines: Machines,
+  forecast: Forecast,
+) -> Bool {
+  cluster.longest_job(machines) is some(longest)
+    and forecast.safe_seconds <= longest / 60 * 3600
+    and trial.doubles_timeouts(trials, machines, longest / 60 * 60)
+}
+
+// No fewer jobs could leave the margin. If these don't, then no split could, and none is shorter.
+spec fn Request.has_best_split(
+  self,
+  cluster: Cluster,
+  problem: Problem,
+  trials: [Trial],
+  model: Model,
+) -> Bool {
+  every jobs in 1..problem.max_jobs() + 1 {
+    if job_forecast(problem, trials, model, @machines, jobs) is some(other) {
+      if @leaves_margin_in(@hours, trials) {
+        jobs >= @jobs or not can_leave_margin(cluster, trials, @machines, other)
+      } else {
+        @forecast.seconds <= other.seconds
+          and not can_leave_margin(cluster, trials, @machines, other)
+      }
+    }
+  }
 }
 
 spec fn Request.risks(self, cluster: Cluster, trials: [Trial]) -> Int {
@@ -150,6 +181,7 @@ pub fn choose(cluster: Cluster, problem: Problem, trials: [Trial], model: Model)
   claim (result is not none)
     == cluster.machine_counts.any(machines => fits(cluster, problem, trials, model, machines))
   claim if result is some(request) { request.follows_forecast(cluster, problem, trials, model) }
+  claim if result is some(request) { request.has_best_split(cluster, problem, trials, model) }
   claim if result is some(request) {
     every machines in cluster.machine_counts {
       if request_on(cluster, problem, trials, model, machines) is some(other) {
@@ -249,6 +281,7 @@ fn rank(
 
 fn requests(cluster: Cluster, problem: Problem, trials: [Trial], model: Model) -> List<Request> {
   claim every request in result { request.is_sound(cluster, problem, trials) }
+  claim every request in result { request.has_best_split(cluster, problem, trials, model) }
   claim every machines in cluster.machine_counts {
     if request_on(cluster, problem, trials, model, machines) is some(request) {
       result.has(request)
@@ -274,9 +307,18 @@ fn request_on(
 
   claim (result is not none) == fits(cluster, problem, trials, model, machines)
   claim if result is some(request) { request.follows_forecast(cluster, problem, trials, model) }
+  claim if result is some(request) { request.has_best_split(cluster, problem, trials, model) }
+  claim if has_run_on(cluster, problem, trials, machines) { result is not none }
 
   setup = problem.full_run(machines)
   if lacks_memory(trials, setup) { return none }
+
+  prove problem.job(machines, 1) == setup
+  prove if has_run_on(cluster, problem, trials, machines) {
+    job_forecast(problem, trials, model, machines, 1) is some(unsplit)
+      and unsplit.memory_mb <= cluster.memory_mb
+      and cluster.takes(machines, (unsplit.seconds + 59) / 60)
+  }
 
   most_hours = (try cluster.longest_job(machines)) / 60
   Split { jobs, forecast } = try best_split(problem, trials, model, machines, most_hours)
@@ -304,8 +346,37 @@ fn best_split(
   machines: Machines,
   most_hours: Int,
 ) -> Split? {
+  claim if result is some(it) {
+    job_forecast(problem, trials, model, machines, it.jobs) == it.forecast
+  }
+
+  claim every jobs in 1..problem.max_jobs() + 1 {
+    if job_forecast(problem, trials, model, machines, jobs) is some(other) {
+      is_tight = wanted_seconds(trials, machines, other) > most_hours * 3600
+      result is some(it)
+        and if wanted_seconds(trials, machines, it.forecast) <= most_hours * 3600 {
+          jobs >= it.jobs or is_tight
+        } else {
+          it.forecast.seconds <= other.seconds and is_tight
+        }
+    }
+  }
+
   var shortest: Split? = none
   for jobs in 1..problem.max_jobs() + 1 {
+    invariant if shortest is some(it) {
+      job_forecast(problem, trials, model, machines, it.jobs) == it.forecast
+        and wanted_seconds(trials, machines, it.forecast) > most_hours * 3600
+    }
+
+    invariant every fewer in 1..jobs {
+      if job_forecast(problem, trials, model, machines, fewer) is some(other) {
+        wanted_seconds(trials, machines, other) > most_hours * 3600
+          and shortest is some(it)
+          and it.forecast.seconds <= other.seconds
+      }
+    }
+
     forecast = job_forecast(problem, trials, model, machines, jobs) else continue
     split = Split { jobs, forecast }
     if wanted_seconds(trials, machines, forecast) <= most_hours * 3600 { return split }
@@ -323,6 +394,15 @@ fn job_forecast(
   machines: Machines,
   jobs: Jobs,
 ) -> Forecast? {
+  spec steps = problem.steps_per_job(jobs)
+  claim if jobs <= (problem.stepping?.max_jobs else 1)
+      and problem.steps() - (jobs - 1) * steps >= 1 {
+    restart_seconds = if jobs == 1 { 0 } else { problem.stepping?.restart_seconds else 0 }
+    result == model.forecast(trials, Setup { machines, size: problem.size, steps }, restart_seconds)
+  } else {
+    result is none
+  }
+
   if not problem.splits_into(jobs) { return none }
   model.forecast(trials, problem.job(machines, jobs), problem.restart_seconds(jobs))
 }

@@ -127,11 +127,33 @@ pub fn next_step(cluster: Cluster, problem: Problem, trials: [Trial]) -> Step {
   remaining = cluster.trial_budget - trials.sum(trial => trial.cost())
   var ending = Ending.no_useful_trial
   var last_resort: Proposal? = none
-  for candidate in useful_trials(cluster, problem, trials) {
+  spec var found_at = 0
+  ranked = useful_trials(cluster, problem, trials)
+  for at, candidate in ranked {
+    invariant every passed in ranked[..at] {
+      if can_run(cluster, problem, trials, passed) {
+        last_resort is not none and trial.is_suspect(trials, passed.setup.machines)
+      }
+    }
+
+    invariant if last_resort is none {
+      (ending is :budget_spent)
+        == ranked[..at].any(passed => is_allowed(cluster, problem, trials, passed))
+    }
+
+    invariant if last_resort is some(proposal) {
+      0 <= found_at < at
+        and propose(cluster, problem, trials, remaining, ranked[found_at]) == :accepted(proposal)
+        and every better in ranked[..found_at] { not can_run(cluster, problem, trials, better) }
+    }
+
     is_suspect = trial.suspects(trials, candidate.setup.machines)
     if is_suspect and last_resort is not none { continue }
     match propose(cluster, problem, trials, remaining, candidate) {
-      :accepted(proposal) if is_suspect => last_resort = proposal
+      :accepted(proposal) if is_suspect => {
+        last_resort = proposal
+        spec found_at = at
+      }
       :accepted(proposal) => return :run(proposal)
       :too_costly => ending = :budget_spent
       :ruled_out => {}

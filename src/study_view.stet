@@ -72,7 +72,15 @@ pub fn of(id: Str, saved: SavedStudy) -> StudyView {
     next.max_cost == next.machines * next.minutes and next.max_cost <= result.budget.remaining
   }
 
-  // So does the rule about memory.
+  // So does the rule about memory, whatever the steps are.
+  claim if result.next_trial is some(next) {
+    every trial in saved.study.trials {
+      trial.outcome is not :out_of_memory(_)
+        or trial.proposal.setup.machines != next.machines
+        or trial.proposal.setup.size > next.size
+    }
+  }
+
   claim if result.recommendation is some(it) {
     every trial in saved.study.trials {
       trial.outcome is not :out_of_memory(_)
@@ -107,6 +115,18 @@ pub fn of(id: Str, saved: SavedStudy) -> StudyView {
 
   claim if result.recommendation is some(it) {
     saved.study.cluster.allows(it.queue, it.machines, it.hours * 60)
+  }
+
+  // Her jobs together run every step exactly once. All but the last have `steps_per_job`, which
+  // leaves the last at least one step, and no more than the others.
+  claim if result.recommendation is some(it) {
+    match result.steps {
+      some(steps) => it.steps_per_job is some(per_job)
+        and 1 <= steps - (it.jobs - 1) * per_job <= per_job
+        and result.max_jobs is some(max_jobs)
+        and 1 <= it.jobs <= max_jobs
+      none => it.jobs == 1 and it.steps_per_job is none
+    }
   }
 
   // Every result is shown as she reported it, with its charge.
