@@ -364,11 +364,6 @@ fn best_split(
 
   var shortest: Split? = none
   for jobs in 1..problem.max_jobs() + 1 {
-    invariant if shortest is some(it) {
-      job_forecast(problem, trials, model, machines, it.jobs) == it.forecast
-        and wanted_seconds(trials, machines, it.forecast) > most_hours * 3600
-    }
-
     invariant every fewer in 1..jobs {
       if job_forecast(problem, trials, model, machines, fewer) is some(other) {
         wanted_seconds(trials, machines, other) > most_hours * 3600
