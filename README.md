@@ -35,8 +35,9 @@ trial, such as cells or particles. `smallest_size` (1) and `min_efficiency_perce
       --json '{"title": "Ocean", "cluster": "aspen", "size": 1000000, "smallest_size": 500}' | field id)
     curl $URL/studies/$ID --oauth2-bearer $ANN
 
-The study has `"next_trial": {"number": 1, "machines": 1, "size": 976, "minutes": 30, "queue":
-"debug", "max_cost": 30}`. She runs that, and reports it. The reply is the study, with its next trial.
+The study has `"next_trial": {"number": 1, "machines": 1, "size": 976, "steps": null, "minutes": 30,
+"queue": "debug", "max_cost": 30}`. She runs that, and reports it. The reply is the study, with its
+next trial.
 
     curl -X PUT $URL/studies/$ID/trials/1/result --oauth2-bearer $ANN \
       --json '{"outcome": "finished", "seconds": 95, "memory_mb": 120}'
@@ -70,6 +71,36 @@ She goes on until `next_trial` is null, which takes about ten trials, or ends th
 
 Lists take `?limit=` and `?from=`, which is the `next` of the page before.
 
+## A run of many steps
+
+If she has one mesh that can't be made smaller, she can give its `steps`, and trials run only a few.
+
+| Optional field | Range | Default | What it is |
+|-|-|-|-|
+| `steps` | 1 to 1,000,000,000 | None | The steps of the full run. The other three need it |
+| `fewest_steps` | 1 to `steps` | 1 | The least that a trial may have |
+| `max_jobs` | 1 to 100 | 1 | How many jobs she'd run, each restarting from a checkpoint |
+| `restart_seconds` | 0 to 86,400 | 0 | What checkpoints add to each job of a split run |
+
+    curl $URL/studies --oauth2-bearer $ANN --json '{
+      "title": "Mesh", "cluster": "aspen", "size": 1000000, "smallest_size": 1000000,
+      "steps": 1000000, "max_jobs": 10, "restart_seconds": 300}'
+
+Each trial now says how many `steps` to run, and she reports it as before. Say her program starts in 60
+seconds, and a step takes 0.1 + 40 / machines. The first trial is 1 step on 1 machine, and the seventh
+and last is 2,048 steps on 64. The whole run would take 201 hours there, and no queue gives over 48. So
+she gets:
+
+    "machines": 64, "jobs": 5, "steps_per_job": 200000, "hours": 47, "queue": "normal",
+    "expected_seconds": 145257
+
+`hours` and `expected_seconds` are for one job, which truly takes 145,360 seconds. The last job runs
+whatever steps are left. The warning `more_steps` says that no trial ran them all, and that the most
+was 2,048. In a study without `steps`, `jobs` is 1, and all the other fields about steps are null.
+
+**A program whose steps slow down, or use ever more memory, will fool the service.** It takes every
+step to be like the first few, and memory to be the same for any number of them.
+
 ## How it decides
 
 Time and memory are each fitted as work that's shared, work that isn't, a fixed part and a part that
@@ -78,6 +109,10 @@ curve, and runs on the same machines overrule it (src/model.stet). The next tria
 would remove the most doubt about the likely request for its cost (src/candidates.stet), among those
 that the rules allow (src/planner.stet). src/advice.stet chooses the request, and src/study.stet holds
 it all together.
+
+With steps, that curve is the time of one step, and a run also has a start-up, which may grow in
+proportion to the size. While all finished trials have the same steps, none of their time counts as
+start-up. Each machine count gets the fewest jobs that leave time to spare.
 
 A timeout doesn't say how long the job needed. So a request gives twice the limit of a trial that timed
 out on its machines, until one as large has finished there. Twice is still a guess. `expected_seconds`
@@ -104,17 +139,19 @@ Timeouts and memory:
 - Each floor adds a bound to what the solver is given, and no equation. If the finished runs' curve
   already clears every timeout, the model of time is exactly what it would be without them.
 - A proposal or a recommendation gives more time than any run that timed out on as many machines at
-  that size or less, and at least the time of any such run that finished. It's never expected to need
-  less time or memory than such a run used.
-- It never has the number of machines of a run that ran out of memory at that size or less. Nor does
-  it have fewer, or if fewer have finished as large a problem, more, unless its own machines have
-  finished its size.
+  that size or less and with no more steps, and at least the time of any such run that finished. It's
+  never expected to need less time than such a run used, nor less memory, whatever that run's steps.
+- Whatever its steps, it never has the number of machines of a run that ran out of memory at that size
+  or less. Nor does it have fewer, or if fewer have finished as large a size, more, unless its own
+  machines have finished its size.
 
 The next trial:
 - A study gets a first trial on any cluster that passes the check for mistakes.
-- The trial is the first in the search's list of useful ones that's allowed and can be paid for. It
-  follows NOTES.md's rules about crashes. Once one has finished, the list has only new setups that are
-  expected to take at most two hours, or twice the quickest run.
+- The trial is the first in the search's list of useful ones that's allowed and can be paid for, except
+  that it goes to suspect machines only if none in the list can run on others. It has from
+  `fewest_steps` to all the steps, and follows NOTES.md's rules about crashes. Once one has finished,
+  the list has only runs that haven't finished with those steps, and are expected to take at most two
+  hours, or twice the quickest run.
 - They're expected to fit in memory too, unless there would be no request and all the finished trials
   have one size. Then a larger one may be risked, of at most twice that size. The rules above about the
   budget and about runs that lacked memory hold for it as well.
@@ -123,17 +160,21 @@ The next trial:
 
 The request:
 - There's one whenever a trial has finished and the model's forecast fits a setup that memory hasn't
-  ruled out. It's the best of those by the order in NOTES.md.
-- Whatever the model says, there's one if the full problem has finished on machines that never ran out
-  of memory, and a queue gives whole hours that are enough for every run on them.
-- It has the fewest hours that leave its margin of 15% to 100%, and are twice the limit of each timeout
-  on its machines, unless as large a trial has finished there. Or else it has all that a queue gives,
-  and `tight_time`.
+  ruled out, in any allowed split. It's the best of those by the order in NOTES.md.
+- Whatever the model says, there's one if the full problem has finished all its steps on machines that
+  never ran out of memory, and a queue gives whole hours that are enough for every run on them.
+- Its jobs together run every step exactly once. There are at most `max_jobs`, and none is empty. The
+  forecast is for one job, with `restart_seconds` added exactly when there are several.
+- No fewer jobs on its machines would leave the margin. If it lacks the margin, then so does every
+  allowed split there, and none is expected to have quicker jobs.
+- A job has the fewest hours that leave its margin of 15% to 100%, and are twice the limit of each
+  timeout on its machines, unless as large a trial has finished there. Or else it has all that a queue
+  gives, and `tight_time`.
 - Like a trial, it has one of the cluster's machine counts, and the shortest queue that takes it.
-- `is_extrapolated` is false exactly when the full problem has finished on its machines, or on both
-  fewer and more, and also on the cluster's smallest count.
+- `is_extrapolated` is false exactly when the full size has finished on its machines, or on both fewer
+  and more, and also on the cluster's smallest count, and on some count with all its steps.
 - Its machine count is suspect, by NOTES.md's rule about crashes, only if every count that fits is.
-- She's warned if it's suspect, or if two trials crashed at sizes larger than any that finished. Each
+- She's warned if it's suspect, or if two trials crashed and nothing as large finished. Each
   warning's code is given exactly when its condition holds.
 
 What she's sent, and who else sees it:
@@ -151,12 +192,12 @@ A member has at most 1,000 studies. The store also checks the proved rules about
 
 ### Only tested
 - **The arithmetic of the model:** that the solver finds the best curve, that a floor which it misses
-  lifts it, that a setup which hasn't finished has a forecast, the doubt, and the efficiency. The
-  proofs take those numbers as they come.
-- **The search:** which trials are useful after the first, in what order, and how many spare minutes
-  each gets, and that a larger trial is risked before runs of one size end a study with no request. A
-  search that gave up after one trial would pass every proof.
-- **The routes:** that each passes its inputs on and sends the saved study, its status, the JSON's
+  lifts it, that a setup which hasn't finished has a forecast, the doubt, the efficiency, and how
+  the start-up is told from the steps. The proofs take those numbers as they come.
+- **The search:** which trials are useful after the first, with what steps, in what order, and how many
+  spare minutes each gets, and that a larger trial is risked before runs of one size end a study with
+  no request. A search that gave up after one trial would pass every proof.
+- **The routes:** that each checks and passes on its inputs and sends the saved study, its status, the JSON's
   spelling, some of the messages, and that the list of studies reveals nothing of anyone else's.
 - **The explanations:** which reasons the message of `crashed_in_trials` gives, and which memory failure
   `ending.message` names.
@@ -176,3 +217,17 @@ So take the expected efficiency as a rough guide, and the expected memory too if
 buffers: the worst of those 200 was 24 times too high, and another got 36% of the truth. A real
 program that changes its behavior past the sizes that were tried, as when it falls out of cache, can
 also fool the model.
+
+Studies with steps were measured on 200 more programs, with 100 to 10,000,000 steps, up to 20 minutes of
+loading at the start, times that vary by 5%, and a budget of 5,000 machine minutes:
+
+| | Trials may have any size | Only the full size | The tests require |
+|-|-|-|-|
+| Got a request, for one job | 193 | 192 | At least 180 |
+| Too small | 1 | 1 | At most 2% |
+| Over twice the hours that are needed | 1 | 1 | At most 5% |
+| `expected_seconds` 0.9 to 1.4 times the truth | 93% | 96% | 90% |
+| Efficiency within 10 points, and within 20 | 81%, 95% | 79%, 93% | 70%, 90% |
+
+Every trial pays for the start-up. If that's half an hour on many machines, the budget can run out
+before the steps have been measured, and the study then ends with a rough request or with none.
