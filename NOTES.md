@@ -1,11 +1,7 @@
 # Notes
 
 ## Open questions
-- **Are "the shortest jobs allowed" the quickest, or those with the fewest steps?** They're taken to be
-  the quickest. That's one unsplit job if a restart costs more than splitting saves, so allowing more
-  jobs never costs her a request.
-- **Should a job double the limit of a timeout that had more steps than the job?** It does, since
-  "every rule for a request applies to each job". That can ask for more hours than a short job needs.
+None.
 
 ## Rules that must always hold
 1. A trial that I'm asked to run can't cost more than I have left, even if it runs to its limit.
@@ -75,14 +71,16 @@
   `restart_seconds` if there are several, and its spare time is a share of all that.
 - Each machine count gets the fewest jobs that leave the usual spare time. If no allowed split does, it
   gets the jobs that are expected to be quickest, or of those the ones with the fewest steps, and
-  `tight_time`, provided that they're expected to fit.
+  `tight_time`, provided that they're expected to fit. So she gets one unsplit job if a restart costs
+  more than splitting saves, and allowing more jobs never costs her a request.
 - A request is in whole hours. So a queue of under an hour is only used for trials, and a 70-minute
   job gets no request if the longest queue gives 90 minutes.
 - A request has 15% to 100% more time than expected, and 5% to 100% more memory, by the model's doubt.
   If it has less room than that, it's given with a warning.
 - A request gives at least twice the limit of each trial that timed out on its machines, unless a trial
   at least as large has finished on them. If no queue gives that much in whole hours, it gets all that
-  a queue gives, counts as having too little spare time, and has `tight_time`.
+  a queue gives, counts as having too little spare time, and has `tight_time`. That goes for each job,
+  even if the trial had more steps than the job, so a short job may get more hours than it needs.
 - A suspect count is recommended only if no other fits, however tight or inefficient. Within each of
   those two groups, a request is chosen among the setups with the fewest of three risks: too little
   spare time, too little spare memory, and two such crashes of their own. Of those that reach the
