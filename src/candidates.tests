@@ -1,5 +1,7 @@
 // Whole experiments on made-up programs, whose true times are known.
+import codec
 import random
+import sha256
 import ./advice { Request }
 import ./planner { Ending }
 import ./programs {
@@ -104,6 +106,25 @@ test "over many programs, requests are enough, and not much more" {
   expect requests >= programs * 8 / 10
   expect too_small <= programs / 50 and wasteful <= programs / 50
   expect too_long <= programs / 20 and missed <= programs / 20
+}
+
+// The fit and the search also serve studies with steps, and work on those mustn't show here.
+test "studies without steps keep their trials and requests" {
+  var answers = ""
+  for seed in 0..200 {
+    var rng = random.new(u64(seed))
+    run = experiment(any_program_with_buffers(edit rng), edit rng)
+    for tried in run.trials {
+      answers.add("{tried.setup().machines} {tried.setup().size} {tried.proposal.minutes}, ")
+    }
+
+    if run.request is some(it) {
+      answers.add("{it.machines} {it.hours} {it.efficiency_percent} {it.forecast}\n")
+    }
+  }
+
+  expect codec.hex(sha256.sha256(answers))
+    == "4f9bf19fd2fd2cb87098eef6704abcc216106709df94c56f6ad1b5a7dbfae84e"
 }
 
 // How far a request's forecasts are from the truth: in points of efficiency, and as multiples of

@@ -56,6 +56,7 @@ test "a program that never fails gets a request with no word of failures" {
   view = ended((_, trial) => sharing(400_000.0, 200_000.0).answer(trial))
   expect view.trials.size == 7 and view.budget.spent == 1048
   expect view.request().machines == 64 and view.request().hours == 3
+  expect view.request().expected_seconds == 6321
   expect view.request().warnings.map(warning => warning.code) == [:larger_problem]
   expect view.request().jobs == 1 and view.request().steps_per_job is none
   expect view.max_jobs is none and view.restart_seconds is none
