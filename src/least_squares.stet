@@ -58,8 +58,11 @@ fn loss(rows: [Row], floors: [Row], weights: Vector) -> F64 {
 // The normal equations, each with its right-hand side last.
 type Matrix = [[F64; unknowns + 1]; unknowns]
 
+// Trying each subset is the surest way, but takes twice as long with every unknown past these.
+const few_unknowns = 4
+
 // The best weights are the plain least-squares solution for those of them that aren't 0, so this
-// tries each subset of the unknowns.
+// looks for that subset of the unknowns.
 fn solve_equations(rows: [Row]) -> Vector {
   var normal: Matrix = [[0.0; unknowns + 1]; unknowns]
   for row in rows {
@@ -75,10 +78,15 @@ fn solve_equations(rows: [Row]) -> Vector {
     if normal[i][i] == 0.0 { absent |= 1 << i }
   }
 
+  if unknowns - absent.count_ones() > few_unknowns and walk_subsets(normal) is some(weights) {
+    return weights
+  }
+
   var best: Vector = [0.0; unknowns], least = loss(rows, [], best)
   for subset in 1..(1 << unknowns) {
     if (subset & absent) != 0 { continue }
     weights = solve_subset(normal, subset) else continue
+    if not weights.all(weight => weight >= 0.0) { continue }
     missed = loss(rows, [], weights)
     if missed < least {
       best = weights
@@ -89,8 +97,39 @@ fn solve_equations(rows: [Row]) -> Vector {
   best
 }
 
+// This is Murty's method: move the first misplaced unknown into or out of the subset, until there's
+// none. Returns none if rounding keeps it from getting there.
+fn walk_subsets(normal: Matrix) -> Vector? {
+  var subset = 0
+  for _ in 0..(1 << unknowns) {
+    weights = try solve_subset(normal, subset)
+    misplaced = first_misplaced(normal, subset, weights) else return weights
+    subset ^= 1 << misplaced
+  }
+
+  none
+}
+
+// An unknown belongs in the subset only if it's not negative, and outside only if raising it from 0
+// would gain no more than a rounding error.
+fn first_misplaced(normal: Matrix, subset: Int, weights: Vector) -> Int? {
+  for i, equation in normal {
+    belongs = if (subset & (1 << i)) != 0 {
+      weights[i] >= 0.0
+    } else {
+      var left_side = 0.0
+      for j in 0..unknowns { left_side += equation[j] * weights[j] }
+      left_side >= equation[unknowns] * (1.0 - 1e-12)
+    }
+
+    if not belongs { return i }
+  }
+
+  none
+}
+
 // Solves for the unknowns whose bits are in `subset`, by Gauss-Jordan elimination. Returns none if
-// they have no single solution, or one of them is negative.
+// they have no single solution.
 fn solve_subset(normal: Matrix, subset: Int) -> Vector? {
   var matrix = normal
   for i in 0..unknowns {
@@ -108,7 +147,6 @@ fn solve_subset(normal: Matrix, subset: Int) -> Vector? {
   for i in 0..unknowns {
     if (subset & (1 << i)) == 0 { continue }
     weights[i] = matrix[i][unknowns] / matrix[i][i]
-    if not (weights[i] >= 0.0) { return none }
   }
 
   weights

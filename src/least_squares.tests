@@ -24,6 +24,18 @@ test "a floor lets go once another has lifted the line over it" {
   expect is_line(solve(rows, [point(3.0, 17.0), point(4.0, 5.0)]), 0.0, 4.0)
 }
 
+test "the walk drops an unknown once a later one has made it negative" {
+  // The line through (1, 1) and (2, 4) would start at -2.
+  var normal: Matrix = [[0.0; unknowns + 1]; unknowns]
+  for i, (intercept, slope, target) in [(2.0, 3.0, 5.0), (3.0, 5.0, 9.0)] {
+    normal[i][0] = intercept
+    normal[i][1] = slope
+    normal[i][unknowns] = target
+  }
+
+  expect walk_subsets(normal) is some(weights) and weights[0] == 0.0 and weights[1] == 1.8
+}
+
 expect solve([], []).loss == 0.0
 
 type Digit = Int where 0 <= it <= 9
