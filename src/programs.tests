@@ -13,7 +13,9 @@ pub data Program {
   serial_share: F64 = 0.0,
   halo_share: F64 = 0.0,  // Work at the edge of each machine's part of a 3D grid.
   startup: F64 = 5.0,
-  loading: F64 = 0.0,      // More start-up, which grows with the size.
+  loading: F64 = 0.0,         // More start-up, which grows with the size.
+  shared_startup: F64 = 0.0,  // More of each, which the machines divide between them.
+  shared_loading: F64 = 0.0,
   per_machine: F64 = 0.0,  // As when one machine talks to each of the others in turn.
   shared_mb: F64 = 20_000.0,
   fixed_mb: F64 = 300.0,
@@ -30,6 +32,7 @@ pub fn Program.seconds(self, machines: Int, size: Int, steps: Int = 1) -> F64 {
     + @startup
     + @per_machine * count
     + @loading * F64(size) / F64(full_size)
+    + (@shared_startup + @shared_loading * F64(size) / F64(full_size)) / count
 }
 
 pub fn Program.memory_mb(self, machines: Int, size: Int) -> F64 {

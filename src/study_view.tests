@@ -235,10 +235,22 @@ fn RecommendationView.is_near(self, seconds: F64, share: F64) -> Bool {
   (F64(@expected_seconds) / seconds - 1.0).abs() <= share and F64(@hours * 3600) >= seconds
 }
 
+// Its hours are enough for a job, and at most twice the whole hours that one needs. Its time is
+// within 25% of the truth, and its efficiency within 15 points.
+fn RecommendationView.suits(self, program: Program, restart_seconds: Int = 0) -> Bool {
+  steps = @steps_per_job else panic("the study has steps")
+  seconds = program.seconds(@machines, full_size, steps)
+    + if @jobs > 1 { F64(restart_seconds) } else { 0.0 }
+  @is_near(seconds, 0.25)
+    and F64(@hours) <= 2.0 * (seconds / 3600.0).ceil()
+    and (F64(@expected_efficiency_percent) - 100.0 * program.efficiency(@machines)).abs() <= 15.0
+}
+
 test "a few steps of a mesh that can't be made smaller are scaled up to all of them" {
   view = mesh(100_000).studied()
   expect view.request().machines == 64 and view.request().is_near(72_560.0, 0.1)
   expect view.request().jobs == 1 and view.request().steps_per_job == 100_000
+  expect view.request().suits(mesh(100_000))
   expect view.message_of(:more_steps) is not none and view.message_of(:larger_problem) is none
 }
 
@@ -247,7 +259,7 @@ test "a start-up that's most of a short trial isn't scaled up with the steps" {
   expect program.seconds(64, full_size, 50_000) == 6870.0
 
   request = program.studied(smallest_size: 10_000).request()
-  expect request.is_near(program.seconds(request.machines, full_size, 50_000), 0.25)
+  expect request.suits(program)
 }
 
 test "machines that ran out of memory aren't tried again with other steps" {
@@ -280,4 +292,45 @@ test "a run that outlasts every queue is split, if she allows enough jobs" {
   expect request.machines == 64 and request.jobs == 5 and request.steps_per_job == 200_000
   expect request.is_near(145_360.0, 0.1)
   expect mesh_study(Stepping { ..stepping, max_jobs: each(1, 3) }).recommendation is none
+}
+
+// It takes 10 + (startup + step * steps) / machines seconds.
+fn parallel_mesh(steps: trial.Steps, startup: F64, step: F64) -> Program {
+  Program { ..sharing(step * F64(steps), 30_000.0), steps, startup: 10.0, shared_startup: startup }
+}
+
+test "an hour of start-up that the machines share doesn't cost her the request" {
+  program = parallel_mesh(100_000, startup: 3600.0, step: 4.0)
+  expect program.seconds(64, full_size, 100_000).ceil() == 6317.0
+  expect program.studied().request().suits(program)
+}
+
+test "nor does it turn a run of 54 minutes into one of two days" {
+  program = parallel_mesh(10_000, startup: 3600.0, step: 20.0)
+  expect program.seconds(64, full_size, 10_000).ceil() == 3192.0
+  expect program.studied().request().suits(program)
+}
+
+test "a start-up that the machines share doesn't make her steps look efficient" {
+  program = Program { ..parallel_mesh(100_000, startup: 600.0, step: 4.0), serial_share: 0.025 }
+  expect program.seconds(16, full_size, 100_000).ceil() == 35_048.0
+
+  request = program.studied().request()
+  expect request.machines is 8 | 16 and request.suits(program)
+}
+
+test "a start-up that the machines share may grow with the size" {
+  program = Program { ..parallel_mesh(2000, startup: 0.0, step: 100.0), shared_loading: 2400.0 }
+  expect program.seconds(64, full_size, 2000).ceil() == 3173.0
+  expect program.studied(smallest_size: 10_000).request().suits(program)
+}
+
+test "a run whose machines share its start-up is split like any other" {
+  program = parallel_mesh(1_000_000, startup: 2400.0, step: 40.0)
+  expect program.seconds(64, full_size, 200_000).ceil() + 300.0 == 125_348.0
+
+  stepping = Stepping { steps: 1_000_000, fewest_steps: 1, max_jobs: 10, restart_seconds: 300 }
+  request = ended((_, trial) => program.answer(trial), aspen(), full_size, stepping).request()
+  expect request.machines == 64 and 5 <= request.jobs <= 8
+  expect request.suits(program, restart_seconds: 300)
 }
