@@ -5,7 +5,8 @@ import sha256
 import ./advice { Request }
 import ./planner { Ending }
 import ./programs {
-  any_program, any_program_with_buffers, any_program_with_steps, full_size, Program,
+  any_program, any_program_with_buffers, any_program_with_shared_startup, any_program_with_steps,
+  full_size, Program,
 }
 import ./samples { sample_cluster, sample_problem, stepped_problem }
 
@@ -188,7 +189,22 @@ test "memory that the curve has no term for is forecast roughly, but a request s
 }
 
 test "over many programs with steps, requests are enough, whether or not the size can be cut" {
-  all = misses((edit rng) => any_program_with_steps(edit rng), smallest_size: each(1, full_size))
+  expect_accuracy_with_steps((edit rng) => any_program_with_steps(edit rng))
+}
+
+test "they're as good if the machines share part of the start-up" {
+  expect_accuracy_with_steps((edit rng) => any_program_with_shared_startup(edit rng))
+}
+
+test "they're as good if the machines share all the loading" {
+  expect_accuracy_with_steps((edit rng) => Program {
+    ..any_program_with_shared_startup(edit rng),
+    loading: 0.0,
+  })
+}
+
+fn expect_accuracy_with_steps(draw: fn(edit random.Rng) -> Program) {
+  all = misses(draw, smallest_size: each(1, full_size))
   expect all.size >= 180
   expect percent(all, miss => miss.hours < 1.0 or miss.runs_out_of_memory) <= 2.0
   expect percent(all, miss => miss.hours > 2.0) <= 5.0

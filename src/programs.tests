@@ -87,4 +87,14 @@ pub fn any_program_with_steps(edit rng: random.Rng) -> Program {
   Program { ..plain, steps, loading: between(edit rng, 1.0, 1200.0) }
 }
 
-fn between(edit rng: random.Rng, low: F64, high: F64) -> F64 { low * (high / low).pow(rng.float()) }
+// Returns such a program whose machines also share up to an hour of start-up. None, half or all of
+// that grows with the size.
+pub fn any_program_with_shared_startup(edit rng: random.Rng) -> Program {
+  plain = any_program_with_steps(edit rng)
+  (seconds, growing) = (between(edit rng, 60.0, 3600.0), [0.0, 0.5, 1.0][rng.below(3)])
+  Program { ..plain, shared_startup: (1.0 - growing) * seconds, shared_loading: growing * seconds }
+}
+
+pub fn between(edit rng: random.Rng, low: F64, high: F64) -> F64 {
+  low * (high / low).pow(rng.float())
+}

@@ -4,7 +4,7 @@ import ./advice
 import ./cluster { Cluster, Machines, Queue }
 import ./model
 import ./problem { Problem, Stepping }
-import ./programs { any_program, full_size, Program }
+import ./programs { any_program, between, full_size, Program }
 import ./samples { ran, sample_problem }
 import ./trial { ProblemSize, Stop, Trial }
 
@@ -333,4 +333,36 @@ test "a run whose machines share its start-up is split like any other" {
   request = ended((_, trial) => program.answer(trial), aspen(), full_size, stepping).request()
   expect request.machines == 64 and 5 <= request.jobs <= 8
   expect request.suits(program, restart_seconds: 300)
+}
+
+// These runs have no noise, and their steps have no cost that the curve lacks. So the start-up is
+// all that could mislead it, and every one has to come out right.
+test "whatever a start-up is made of, each job pays for it once" {
+  (smallest_size, max_jobs) = (each(10_000, full_size), each(1, 10))
+  for seed in 0..128 {
+    var rng = random.new(u64(seed))
+    steps = between(edit rng, 1000.0, 1e6).round().to_int(1, 1_000_000) else panic("it's in range")
+    work = between(edit rng, 1e5, 2e6) * F64(max_jobs)
+
+    // The seed's low bits say which parts the start-up has, so every mixture is tried.
+    most_seconds = [600.0, 600.0, 3600.0, 3600.0, 5.0]
+    parts = List.filled_by(most_seconds.size, at => {
+      F64((seed >> at) & 1) * most_seconds[at] * between(edit rng, 0.1, 1.0)
+    })
+
+    program = Program {
+      ..sharing(work, 30_000.0),
+      steps,
+      serial_share: between(edit rng, 0.0003, 0.02),
+      startup: parts[0],
+      loading: parts[1],
+      shared_startup: parts[2],
+      shared_loading: parts[3],
+      per_machine: parts[4],
+    }
+
+    stepping = Stepping { steps, fewest_steps: 1, max_jobs, restart_seconds: 300 }
+    request = ended((_, trial) => program.answer(trial), aspen(), smallest_size, stepping).request()
+    expect request.suits(program, restart_seconds: 300)
+  }
 }
