@@ -14,6 +14,9 @@ None.
 7. Only I can see or change my studies, and only support staff can change a cluster.
 8. I'm never told to request suspect machines while others fit, and never without a warning.
 9. My jobs together run every step exactly once, and none is empty.
+10. My start-up is paid once for each job, and isn't scaled up with my steps, whether or not the
+    machines share it.
+11. If my study has no `steps`, nothing about steps or start-ups changes my trials or my request.
 
 ## Other rules that a user would notice
 - Each study gets the whole of its cluster's trial budget, however many others its researcher has.
@@ -26,8 +29,9 @@ None.
   the same as leaving the field out.
 - A setup is a number of machines and a size. A trial has from `fewest_steps` to all the steps, and has
   the fewest until one has finished. A finished setup may be tried again with other steps.
-- A run's time is a start-up, which may grow with the size, plus the same time for each step. While all
-  finished trials have the same steps, none of their time counts as start-up.
+- A run's time is a start-up plus the same time for each step. The machines may share any part of the
+  start-up, and it may grow with the size or with the machines. While all finished trials have the
+  same steps, none of their time counts as start-up.
 - In the rules about time and crashes, a run is as large as another only if it has at least its size
   and at least its steps. Memory, and every rule about it, ignores steps.
 - A result is final. Another one for the same trial gets 409. One that's over the trial's time limit

@@ -5,8 +5,14 @@
 //       + fixed                            what doesn't depend on either
 //       + messages * log2(machines)        keeping the machines in step
 //
-// and a run takes that for each step, after a start-up of `launch + loading * size`. Memory, and
-// the time of a study without steps, are one step with no start-up.
+// and a run takes that for each step, after a start-up of
+//
+//     launch + loading * size                                 what the machines can't divide
+//       + (shared_launch + shared_loading * size) / machines  what they do divide
+//       + joining * machines                                  starting each of them in turn
+//
+// Any part of a start-up that has no term here can be taken for the steps', and scaled up with
+// them. Memory, and the time of a study without steps, are one step with no start-up.
 import ./least_squares { dot, Row, unknowns, Vector }
 import ./trial { Setup }
 
@@ -31,9 +37,9 @@ const max_exponent = 4.0
 
 // Trials often leave several curves that fit alike. These small penalties choose the simplest, in
 // which nearly everything is shared.
-const penalties: Vector = [0.01, 1.0, 1.0, 1.0, 1.0, 1.0]
+const penalties: Vector = [0.01, 1.0, 1.0, 1.0, 1.0, 1.0, 1.0, 1.0, 1.0]
 
-const startup_terms = [4, 5]
+const startup_terms = [4, 5, 6, 7, 8]
 
 // Falling short of a floor counts this many times as much as missing a measurement. Otherwise a few
 // small runs would outvote the larger one that failed.
@@ -79,15 +85,11 @@ pub fn Curve.sensitivity(self, setup: Setup) -> [F64; parameters] {
   // If the measurements all have the same steps, a start-up would come out of the time of those
   // steps. So it only puts other numbers of steps in doubt.
   shift = if @only_steps is some(steps) { 1.0 - F64(setup.steps) / steps } else { 1.0 }
-  [
-    terms[0] / value,
-    terms[1] / value,
-    terms[2] / value,
-    terms[3] / value,
-    shift * terms[4] / value,
-    shift * terms[5] / value,
-    by_exponent / value,
-  ]
+  var slopes = [0.0; parameters]
+  for i, term in terms { slopes[i] = term / value }
+  for i in startup_terms { slopes[i] = shift * terms[i] / value }
+  slopes[unknowns] = by_exponent / value
+  slopes
 }
 
 // Returns each term's value if its weight were 1.
@@ -102,6 +104,9 @@ fn Curve.terms(self, setup: Setup) -> Vector {
     steps * @ceilings[3] * machines.log2(),
     @ceilings[4],
     @ceilings[5] * size,
+    @ceilings[6] / machines,
+    @ceilings[7] * size / machines,
+    @ceilings[8] * machines,
   ]
 }
 

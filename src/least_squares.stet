@@ -1,7 +1,7 @@
-// Least squares in six unknowns, none of which may be negative, where some rows are only lower
+// Least squares in nine unknowns, none of which may be negative, where some rows are only lower
 // bounds.
 
-pub const unknowns = 6
+pub const unknowns = 9
 
 pub type Vector = [F64; unknowns]
 
@@ -45,7 +45,9 @@ fn step_toward(rows: [Row], floors: [Row], from: Solution, goal: Vector) -> Solu
 fn Row.miss(self, weights: Vector) -> F64 { dot(@factors, weights) - @target }
 
 pub fn dot(a: Vector, b: Vector) -> F64 {
-  a[0] * b[0] + a[1] * b[1] + a[2] * b[2] + a[3] * b[3] + a[4] * b[4] + a[5] * b[5]
+  var total = 0.0
+  for i in 0..unknowns { total += a[i] * b[i] }
+  total
 }
 
 fn loss(rows: [Row], floors: [Row], weights: Vector) -> F64 {

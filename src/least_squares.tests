@@ -1,5 +1,7 @@
 // The row `weights[0] + weights[1] * x = y`.
-fn point(x: F64, y: F64) -> Row { Row { factors: [1.0, x, 0.0, 0.0, 0.0, 0.0], target: y } }
+fn point(x: F64, y: F64) -> Row {
+  Row { factors: [1.0, x, 0.0, 0.0, 0.0, 0.0, 0.0, 0.0, 0.0], target: y }
+}
 
 fn is_line(solution: Solution, intercept: F64, slope: F64) -> Bool {
   (solution.weights[0] - intercept).abs() < 1e-9 and (solution.weights[1] - slope).abs() < 1e-9
