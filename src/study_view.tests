@@ -366,3 +366,8 @@ test "whatever a start-up is made of, each job pays for it once" {
     expect request.suits(program, restart_seconds: 300)
   }
 }
+
+test "smaller and smaller trials that all wait on one start-up don't cost her the request" {
+  program = parallel_mesh(100_000, startup: 14_400.0, step: 4.0)
+  expect program.studied(smallest_size: 1).request().suits(program)
+}
