@@ -371,3 +371,24 @@ test "smaller and smaller trials that all wait on one start-up don't cost her th
   program = parallel_mesh(100_000, startup: 14_400.0, step: 4.0)
   expect program.studied(smallest_size: 1).request().suits(program)
 }
+
+// While they're all the same, the whole start-up is scaled up with them.
+test "however long the start-up is, trials vary the steps, and the request is enough" {
+  smallest_size = each(1, 10_000, full_size)
+  for seed in 0..100 {
+    var rng = random.new(u64(seed))
+    steps = between(edit rng, 1000.0, 1e7).round().to_int(1, 10_000_000) else panic("it's in range")
+    program = parallel_mesh(
+      steps,
+      startup: between(edit rng, 3600.0, 15_000.0),
+      step: between(edit rng, 5e4, 4e6) / F64(steps),
+    )
+
+    view = program.studied(smallest_size: smallest_size)
+    finished = view.trials.filter(trial => trial.result is :finished(_))
+    expect Set.of(finished.map(trial => trial.proposal.value.steps)).size > 1
+
+    request = view.request()
+    expect F64(request.hours * 3600) >= program.seconds(request.machines, full_size, steps)
+  }
+}
