@@ -1,7 +1,10 @@
 # Notes
 
 ## Open questions
-None.
+- **What if a study ends while all its finished trials have the same steps?** Rule 10 says that a
+  start-up isn't scaled up with the steps, but such trials can't show one. All their time is still
+  scaled up, with `more_steps`, since guessing a start-up could leave her job too little time. It
+  takes an early finish, or a budget or failures that leave no room for a trial with other steps.
 
 ## Rules that must always hold
 1. A trial that I'm asked to run can't cost more than I have left, even if it runs to its limit.
@@ -28,7 +31,8 @@ None.
   (1 to 100) and `restart_seconds` (0 to 86,400). Anything else gets 400, naming the field. A null is
   the same as leaving the field out.
 - A setup is a number of machines and a size. A trial has from `fewest_steps` to all the steps, and has
-  the fewest until one has finished. A finished setup may be tried again with other steps.
+  the fewest until one has finished. Then other steps are favored, until one of those has finished too.
+  A finished setup may be tried again with other steps.
 - A run's time is a start-up plus the same time for each step. The machines may share any part of the
   start-up, and it may grow with the size or with the machines. While all finished trials have the
   same steps, none of their time counts as start-up.

@@ -291,6 +291,7 @@ data Goal {
   baseline: Target,  // Its time is the other half of the efficiency.
   cost: F64,         // Of the request, in machine minutes.
   most_tried: Int,
+  steps_tried: Set<Steps>,
 }
 
 // A run whose time is wanted, and the doubt about it so far.
@@ -309,6 +310,7 @@ fn goal_of(cluster: Cluster, problem: Problem, trials: [Trial], model: Model) ->
     baseline: Target(model, problem.full_run(cluster.fewest_machines())),
     cost: F64(machines) * max(model.time.at(request) / 60.0, 60.0),
     most_tried: trial.most_machines_finished(trials),
+    steps_tried: Set.of(trial.finished_setups(trials).map(run => run.steps)),
   }
 }
 
@@ -318,7 +320,13 @@ fn Goal.lesson(self, model: Model, trial: Setup) -> F64 {
   needed = F64(@request.setup.machines) / F64(advice.machine_reach)
   doublings = max((min(F64(trial.machines), needed) / F64(@most_tried)).log2(), 0.0)
 
-  narrowing(model, trial, @request) + 0.5 * narrowing(model, trial, @baseline) + 0.2 * doublings
+  // Until the steps differ, the curve has no start-up, and may fit too badly to tell what it lacks.
+  shows_startup = @steps_tried.size == 1 and not @steps_tried.has(trial.steps)
+
+  narrowing(model, trial, @request)
+    + 0.5 * narrowing(model, trial, @baseline)
+    + 0.2 * doublings
+    + if shows_startup { 1.0 } else { 0.0 }
 }
 
 // Doubt that's under the noise of a single run hardly matters.
