@@ -88,11 +88,11 @@ If she has one mesh that can't be made smaller, she can give its `steps`, and tr
 
 Each trial now says how many `steps` to run, and she reports it as before. Say her program starts in 60
 seconds, and a step takes 0.1 + 40 / machines. The first trial is 1 step on 1 machine, and the seventh
-and last is 2,048 steps on 64. The whole run would take 201 hours there, and no queue gives over 48. So
+of eight is 2,048 steps on 64. The whole run would take 201 hours there, and no queue gives over 48. So
 she gets:
 
     "machines": 64, "jobs": 5, "steps_per_job": 200000, "hours": 47, "queue": "normal",
-    "expected_seconds": 145257
+    "expected_seconds": 145395
 
 `hours` and `expected_seconds` are for one job, which truly takes 145,360 seconds. The last job runs
 whatever steps are left. The warning `more_steps` says that no trial ran them all, and that the most
@@ -110,9 +110,11 @@ would remove the most doubt about the likely request for its cost (src/candidate
 that the rules allow (src/planner.stet). src/advice.stet chooses the request, and src/study.stet holds
 it all together.
 
-With steps, that curve is the time of one step, and a run also has a start-up, which may grow in
-proportion to the size. While all finished trials have the same steps, none of their time counts as
-start-up. Each machine count gets the fewest jobs that leave time to spare.
+With steps, that curve is the time of one step, and each job also has a start-up. That's fitted as a
+part that the machines share evenly and a part that they don't, each of which may grow in proportion to
+the size, and a part in proportion to the machines. While all finished trials have the same steps, none
+of their time counts as start-up, so the search favors a trial with other steps. Each machine count
+gets the fewest jobs that leave time to spare.
 
 A timeout doesn't say how long the job needed. So a request gives twice the limit of a trial that timed
 out on its machines, until one as large has finished there. Twice is still a guess. `expected_seconds`
@@ -201,6 +203,8 @@ A member has at most 1,000 studies. The store also checks the proved rules about
   spelling, some of the messages, and that the list of studies reveals nothing of anyone else's.
 - **The explanations:** which reasons the message of `crashed_in_trials` gives, and which memory failure
   `ending.message` names.
+- **That a study without `steps` keeps its answers,** on 200 made-up programs whose trials and requests
+  are recorded.
 - **That results survive** races, crashes and disk faults.
 - **Accuracy,** and only on made-up programs:
 
@@ -218,16 +222,31 @@ buffers: the worst of those 200 was 24 times too high, and another got 36% of th
 program that changes its behavior past the sizes that were tried, as when it falls out of cache, can
 also fool the model.
 
-Studies with steps were measured on 200 more programs, with 100 to 10,000,000 steps, up to 20 minutes of
-loading at the start, times that vary by 5%, and a budget of 5,000 machine minutes:
+Studies with steps were measured on three more sets of 200 programs, with 100 to 10,000,000 steps, times
+that vary by 5%, and a budget of 5,000 machine minutes. All take up to 100 seconds to launch, and up to 2
+more for each machine. The first set also has up to 20 minutes of loading that isn't shared, and the
+third has up to an hour of start-up that is, of which none, half or all grows with the size. The second
+has both. In each cell, trials may have any size / only the full size:
 
-| | Trials may have any size | Only the full size | The tests require |
-|-|-|-|-|
-| Got a request, for one job | 193 | 192 | At least 180 |
-| Too small | 1 | 1 | At most 2% |
-| Over twice the hours that are needed | 1 | 1 | At most 5% |
-| `expected_seconds` 0.9 to 1.4 times the truth | 93% | 96% | 90% |
-| Efficiency within 10 points, and within 20 | 81%, 95% | 79%, 93% | 70%, 90% |
+| | Not shared | Partly shared | Shared | The tests require |
+|-|-|-|-|-|
+| Got a request, for one job | 194 / 193 | 194 / 193 | 194 / 195 | At least 180 |
+| Too small | 2 / 1 | 1 / 0 | 1 / 1 | At most 2% |
+| Over twice the hours that are needed | 0 / 1 | 2 / 2 | 1 / 1 | At most 5% |
+| `expected_seconds` 0.9 to 1.4 times the truth | 98% / 99% | 99% / 98% | 98% / 99% | 90% |
+| Efficiency within 10 points | 93% / 94% | 92% / 90% | 94% / 96% | 70% |
+| Efficiency within 20 points | 99% / 98% | 99% / 97% | 99% / 99% | 90% |
 
-Every trial pays for the start-up. If that's half an hour on many machines, the budget can run out
-before the steps have been measured, and the study then ends with a rough request or with none.
+**Some start-ups will still fool the service,** which may scale part of them up with the steps:
+- One that grows faster than the size, as when each cell is compared with all the others.
+- One that's shared unevenly, as when four times the machines only halve it, or that stops getting
+  faster once the disks are saturated.
+- One that grows with the machines other than in proportion, as when the mesh is passed down a tree.
+- One that differs from run to run, as when only the first finds the file cache empty.
+- Any start-up, if the study ends while all its finished trials have the same steps.
+
+In one measurement of such programs, which isn't among the tests, the first three kinds left as few as
+83% of the times in that range, and 71% of the efficiencies within 10 points.
+
+Every trial pays for the start-up. If that's half an hour on many machines, or hours on one, the study
+can end before the steps have been measured, with a rough request or with none.
