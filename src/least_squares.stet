@@ -112,16 +112,18 @@ fn walk_subsets(normal: Matrix) -> Vector? {
   none
 }
 
-// An unknown belongs in the subset only if it's not negative, and outside only if raising it from 0
-// would gain no more than a rounding error.
+// An unknown belongs outside the subset if raising it from 0 would gain nothing. It belongs inside
+// if it isn't negative and meets its equation, which rounding can spoil if others can replace it.
 fn first_misplaced(normal: Matrix, subset: Int, weights: Vector) -> Int? {
   for i, equation in normal {
+    var slope = -equation[unknowns]
+    for j in 0..unknowns { slope += equation[j] * weights[j] }
+
+    rounding = 1e-9 * equation[unknowns].abs()
     belongs = if (subset & (1 << i)) != 0 {
-      weights[i] >= 0.0
+      weights[i] >= 0.0 and slope.abs() <= rounding
     } else {
-      var left_side = 0.0
-      for j in 0..unknowns { left_side += equation[j] * weights[j] }
-      left_side >= equation[unknowns] * (1.0 - 1e-12)
+      slope >= -rounding
     }
 
     if not belongs { return i }

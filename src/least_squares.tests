@@ -38,6 +38,16 @@ test "the walk drops an unknown once a later one has made it negative" {
   expect walk_subsets(normal) is some(weights) and weights[0] == 0.0 and weights[1] == 1.8
 }
 
+test "unknowns that can stand in for each other still get an exact fit" {
+  rows = [
+    Row { factors: [0.0, 1.0, 0.0, 8.0, 0.0, 2.0, 0.0, 0.0, 0.0], target: 1.0 },
+    Row { factors: [0.0, 0.0, 1.0, 1.0, 0.0, 0.0, 0.0, 0.0, 0.0], target: 0.0 },
+    Row { factors: [0.0, 9.0, 0.0, 9.0, 1.0, 2.0, 0.0, 0.0, 0.0], target: 2.0 },
+  ]
+
+  expect solve(rows, []).loss < 1e-12
+}
+
 expect solve([], []).loss == 0.0
 
 type Digit = Int where 0 <= it <= 9
