@@ -2,6 +2,7 @@
 import ./advice
 import ./cluster { Cluster, Machines }
 import ./curve
+import ./estimate { Estimate }
 import ./model { Forecast, Model }
 import ./problem { Problem }
 import ./trial { ProblemSize, Setup, Steps, Trial }
@@ -323,14 +324,15 @@ fn Goal.lesson(self, model: Model, trial: Setup) -> F64 {
   // Until the steps differ, the curve has no start-up, and may fit too badly to tell what it lacks.
   shows_startup = @steps_tried.size == 1 and not @steps_tried.has(trial.steps)
 
-  narrowing(model, trial, @request)
-    + 0.5 * narrowing(model, trial, @baseline)
+  after = model.time.after(trial)
+  narrowing(after, @request)
+    + 0.5 * narrowing(after, @baseline)
     + 0.2 * doublings
     + if shows_startup { 1.0 } else { 0.0 }
 }
 
 // Doubt that's under the noise of a single run hardly matters.
-fn narrowing(model: Model, trial: Setup, target: Target) -> F64 {
+fn narrowing(after: Estimate, target: Target) -> F64 {
   before = target.doubt + curve.usual_noise
-  (before / (model.time.doubt_after(trial, target.setup) + curve.usual_noise)).ln()
+  (before / (after.doubt(target.setup) + curve.usual_noise)).ln()
 }

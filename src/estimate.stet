@@ -55,11 +55,11 @@ pub fn Estimate.doubt(self, setup: Setup) -> F64 {
   max(dot(direction, @apply(direction)), 0.0).sqrt()
 }
 
-// Returns what `doubt(target)` would be once `trial` had been measured too.
-pub fn Estimate.doubt_after(self, trial: Setup, target: Setup) -> F64 {
-  var after = self
-  after.narrow_by(trial)
-  after.doubt(target)
+// Returns the same curve, with the doubt that would be left once `trial` had been measured too.
+pub fn Estimate.after(self, trial: Setup) -> Estimate {
+  var narrowed = self
+  narrowed.narrow_by(trial)
+  narrowed
 }
 
 fn Estimate.narrow_by(edit self, setup: Setup) {

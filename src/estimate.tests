@@ -19,19 +19,19 @@ test "doubt grows with the distance from the measurements" {
 
 test "a trial near the target teaches more than one that repeats a small run" {
   (estimate, target) = (Estimate(small_runs(), []), setup(16, 6400))
-  expect estimate.doubt_after(setup(16, 1600), target) < estimate.doubt_after(setup(1, 100), target)
-  expect estimate.doubt_after(setup(1, 100), target) <= estimate.doubt(target)
+  expect estimate.after(setup(16, 1600)).doubt(target) < estimate.after(setup(1, 100)).doubt(target)
+  expect estimate.after(setup(1, 100)).doubt(target) <= estimate.doubt(target)
 }
 
 test "a trial teaches what it was expected to" {
   (estimate, target) = (Estimate(small_runs(), []), setup(16, 6400))
   (repeat, larger) = (setup(4, 400), setup(16, 1600))
   after_repeat = Estimate(small_runs() + runs([repeat]), []).doubt(target)
-  expect (after_repeat - estimate.doubt_after(repeat, target)).abs() < 0.02
+  expect (after_repeat - estimate.after(repeat).doubt(target)).abs() < 0.02
 
   // A new setup can teach more than that, since it also lowers the terms' ceilings.
   after_larger = Estimate(small_runs() + runs([larger]), []).doubt(target)
-  expect after_larger <= estimate.doubt_after(larger, target)
+  expect after_larger <= estimate.after(larger).doubt(target)
 }
 
 test "a floor that's cleared doesn't make it surer" {
@@ -50,6 +50,6 @@ test "runs with the same steps leave other steps in doubt, until one of those is
   (estimate, run) = (Estimate(small_runs(), []), setup(4, 400))
   target = Setup { ..run, steps: 1000 }
   expect estimate.doubt(run) < 0.06 and estimate.doubt(target) > 0.35
-  expect estimate.doubt_after(setup(8, 400), target) > 0.35
-  expect estimate.doubt_after(Setup { ..run, steps: 10 }, target) < 0.06
+  expect estimate.after(setup(8, 400)).doubt(target) > 0.35
+  expect estimate.after(Setup { ..run, steps: 10 }).doubt(target) < 0.06
 }
