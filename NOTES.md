@@ -1,10 +1,10 @@
 # Notes
 
 ## Open questions
-- **What if a study ends while all its finished trials have the same steps?** Rule 10 says that a
-  start-up isn't scaled up with the steps, but such trials can't show one. All their time is still
-  scaled up, with `more_steps`, since guessing a start-up could leave her job too little time. It
-  takes an early finish, or a budget or failures that leave no room for a trial with other steps.
+- **Should the alternatives list suspect machines?** They were asked for on each other count that
+  fits, but rule 8 says that I'm never told to request suspect machines while others fit. Each
+  alternative is a request to submit as it stands, so rule 8 wins, and such counts are left out. To
+  list them with `crashed_in_trials` instead, rule 8 would have to cover only the recommendation.
 
 ## Rules that must always hold
 1. A trial that I'm asked to run can't cost more than I have left, even if it runs to its limit.
@@ -12,14 +12,16 @@
    lost or changed.
 3. A run that timed out only says that the job needs longer. It's never taken as the job's time.
 4. I'm never told to try or to request a setup that already ran out of memory, whatever its steps.
-5. Whatever I'm told to request, the queue allows each job of it.
-6. If my recommendation goes beyond the trials that finished, it says so.
+5. Whatever I'm told to request, and whichever alternative I pick, the queue allows each job of it.
+6. If my recommendation or an alternative goes beyond the trials that finished, it says so.
 7. Only I can see or change my studies, and only support staff can change a cluster.
 8. I'm never told to request suspect machines while others fit, and never without a warning.
-9. My jobs together run every step exactly once, and none is empty.
+9. My jobs together run every step exactly once, and none is empty, whichever alternative I pick.
 10. My start-up is paid once for each job, and isn't scaled up with my steps, whether or not the
-    machines share it.
+    machines share it. The limit is that if all my finished trials have the same steps, all their time
+    is scaled up.
 11. If my study has no `steps`, nothing about steps or start-ups changes my trials or my request.
+12. Looking at the alternatives changes nothing in my study, and costs none of my budget.
 
 ## Other rules that a user would notice
 - Each study gets the whole of its cluster's trial budget, however many others its researcher has.
@@ -95,6 +97,14 @@
   researcher's efficiency, and have at most twice the machines of a finished trial, it's the one with
   the least jobs times hours, and then the fewest machines. If there are none, it's the one with the
   fewest machines.
+- A study with a recommendation has an alternative on each of its other machine counts that has a
+  request to give, however tight or inefficient. Every rule for a request applies to it, so suspect
+  counts are listed only if the recommended count and all the others that fit are suspect too.
+- Alternatives are worked out when they're asked for, from the study's own cluster and trials. A saved
+  recommendation never changes, so one from an older model may not be in line with them. Its count
+  is still the one that's left out, and a study that ended with none has no alternatives.
+- An alternative's `low_efficiency` message is about its own count. A recommendation's says that no
+  safe setup near the trials reaches the efficiency.
 - A job goes to the queue with the shortest time limit that takes it.
 - A cluster's or a queue's name is 1 to 64 lower-case letters, digits, hyphens or underscores. Any
   other name in a path gets 404.
