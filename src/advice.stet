@@ -232,6 +232,27 @@ pub fn choose(cluster: Cluster, problem: Problem, trials: [Trial], model: Model)
   best
 }
 
+// Returns the requests on the counts other than `recommended`, with the fewest machines first.
+// Suspect counts are left out, unless she has no others to go to.
+pub fn alternatives(
+  cluster: Cluster,
+  problem: Problem,
+  trials: [Trial],
+  model: Model,
+  recommended: Machines,
+) -> List<Request> {
+  all = requests(cluster, problem, trials, model)
+  has_only_suspects = trial.suspects(trials, recommended)
+    and all.all(request => trial.suspects(trials, request.machines))
+
+  others = all.filter(request => {
+    request.machines != recommended
+      and (has_only_suspects or not trial.suspects(trials, request.machines))
+  })
+
+  others.sorted_by(request => request.machines)
+}
+
 // Returns the number of machines that `choose` would give, if every number had been tried.
 pub fn ideal_machines(
   cluster: Cluster,

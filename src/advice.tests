@@ -259,3 +259,42 @@ test "each job doubles the limit of a timeout on its machines" {
   expect chosen(long_run(1000, 100), trials, with_hours(10))
     is some(Request { jobs: 4, hours: 10, .. })
 }
+
+fn other_counts(
+  recommended: Machines,
+  trials: [Trial],
+  cluster: Cluster = sample_cluster(),
+) -> List<Machines> {
+  fitted = model.fit(cluster, trials) else panic("a trial has finished")
+  alternatives(cluster, sample_problem(2000), trials, fitted, recommended).map(it => it.machines)
+}
+
+test "the alternatives are the other counts that fit, fewest first, in any order of the counts" {
+  // One machine would take 56 hours.
+  cluster = Cluster { ..sample_cluster(), machine_counts: [64, 2, 16, 256, 1, 4] }
+  expect other_counts(16, runs_on([1, 8, 64]), cluster) == [2, 4, 64, 256]
+  expect other_counts(16, runs_on([1, 8, 64]), Cluster { ..cluster, machine_counts: [16] }) == []
+}
+
+test "no alternative is expected to lack memory, or is ruled out by a run that did" {
+  small = Cluster { ..sample_cluster(), memory_mb: 2000 }
+  expect other_counts(32, runs_on([8, 16, 64]), small) == [64, 128, 256]
+  expect other_counts(8, runs_on([1, 8, 64]) + [out_of_memory(16, 16)]) == [2, 4]
+}
+
+test "suspect machines aren't alternatives while others fit" {
+  crashes = [crashed(16, 100), crashed(16, 100)]
+  expect other_counts(8, runs_on([1, 8]) + crashes) == [2, 4]
+  expect other_counts(8, runs_on([1, 8, 64]) + crashes) == [2, 4, 32, 64]
+
+  // A saved recommendation counts as fitting, and an older one may itself be suspect.
+  expect other_counts(16, runs_on([1, 8]) + crashes) == [2, 4, 8]
+  cluster = Cluster { ..sample_cluster(), machine_counts: [1, 16, 32] }
+  expect other_counts(1, runs_on([1]) + crashes, cluster) == []
+}
+
+test "suspect machines are alternatives if only such machines fit" {
+  cluster = Cluster { ..sample_cluster(), machine_counts: [1, 16, 32, 64] }
+  trials = runs_on([1]) + [crashed(16, 100), crashed(16, 100)]
+  expect other_counts(32, trials, cluster) == [16, 64]
+}
