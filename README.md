@@ -67,6 +67,7 @@ She goes on until `next_trial` is null, which takes about ten trials, or ends th
 | `GET`, `DELETE /studies/:id` | Its owner | Show or delete it |
 | `PUT /studies/:id/trials/:number/result` | Its owner | Report a trial. Sending it again is safe |
 | `POST /studies/:id/finish` | Its owner | End it now |
+| `GET /studies/:id/alternatives` | Its owner | Once it has ended, list the requests on other machine counts |
 | `GET /healthz` | Anyone | See that the server is up |
 
 Lists take `?limit=` and `?from=`, which is the `next` of the page before.

@@ -435,6 +435,71 @@ test "a study keeps the limits that it began with" with scenarios {
   })
 }
 
+test "alternatives need a study of her own that has ended" with scenarios {
+  with_server(() => {
+    add_cluster()
+    ann = sign_up("ann")
+    opened = open_study(ann)
+    path = "/studies/{opened.text_at("id")}"
+    early = ann.get("{path}/alternatives")
+    expect early.status() == 409 and early.text_at("error") == "not_ended"
+    expect ann.get(path).body == opened.body
+
+    expect ann.get("/studies/unknown/alternatives").status() == 404
+    expect sign_up("bo").get("{path}/alternatives").status() == 404
+    expect anonymous().get("{path}/alternatives").status() == 401
+
+    expect ann.post("{path}/finish", "").status() == 200
+    ended = ann.get("{path}/alternatives")
+    expect ended.status() == 200 and ended.body == `{"alternatives":[]}`
+    expect log_in("admin").get("{path}/alternatives").status() == 404
+  })
+}
+
+test "alternatives are for the study's own cluster, and looking at them changes nothing"
+    with scenarios {
+  with_server(() => {
+    (admin, ann) = (log_in("admin"), sign_up("ann"))
+    cluster = `{"memory_mb":64000,"machine_counts":[1,2,4,8,16,32,64],"trial_budget":5000,`
+      + `"queues":[{"name":"debug","max_machines":8,"max_minutes":30},`
+      + `{"name":"normal","max_machines":64,"max_minutes":2880}]}`
+    expect admin.put("/clusters/aspen", cluster).status() == 200
+
+    ocean = `{"title":"Ocean","cluster":"aspen","size":1000000,"smallest_size":500}`
+    var study = ann.post("/studies", ocean)
+    id = study.text_at("id")
+    while study.json_at("next_trial") != "null" {
+      (size, machines) = (study.int_at("next_trial.size"), study.int_at("next_trial.machines"))
+      outcome = json.object()
+        .put("outcome", "finished")
+        .put("seconds", 30 + (2 * size).ceil_div(5 * machines))
+        .put("memory_mb", 500 + size.ceil_div(5 * machines))
+      study = report(ann, id, study.int_at("next_trial.number"), outcome.finish())
+    }
+
+    expect study.int_at("recommendation.machines") == 64
+    expect study.int_at("recommendation.hours") == 3
+
+    listed = ann.get("/studies/{id}/alternatives")
+    expect listed.status() == 200 and listed.int_at("alternatives.size") == 4
+    for at, (machines, seconds) in [(4, 100_030), (8, 50_030), (16, 25_030), (32, 12_530)] {
+      entry = "alternatives.{at}"
+      expect listed.int_at("{entry}.machines") == machines
+      expect listed.json_at(entry).contains(`"jobs":1,"steps_per_job":null`)
+      expect listed.text_at("{entry}.queue") == "normal"
+      expect listed.int_at("{entry}.hours") * 3600 >= seconds
+      expect (listed.int_at("{entry}.expected_seconds") - seconds).abs() <= seconds / 10
+      expect listed.text_at("{entry}.warnings.0.code") == "larger_problem"
+    }
+
+    expect admin.put("/clusters/aspen", cluster.replace("1,2,4,8,16,32,64", "1,2")).status() == 200
+    kill()
+    start([])
+    expect ann.get("/studies/{id}/alternatives").body == listed.body
+    expect ann.get("/studies/{id}").body == study.body
+  })
+}
+
 // With `only: []` there are no faults, and just the order of the server's tasks changes.
 test "of two results for one trial at once, one is kept and charged" with scenarios {
   with_server(() => {
@@ -470,6 +535,27 @@ test "a result that races with the study's end is counted or refused" with scena
     expect statuses[1] == 200 and study.text_at("ending.reason") == "stopped_early"
     expect statuses[0] == if study.int_at("trials.size") == 1 { 200 } else { 404 }
     expect (study.json_at("recommendation") != "null") == (statuses[0] == 200)
+  })
+}
+
+test "alternatives that race with the study's end are refused or whole" with scenarios {
+  with_server(() => {
+    add_cluster()
+    ann = sign_up("ann")
+    id = open_study(ann).text_at("id")
+    expect report(ann, id, 1, finished_in(10)).status() == 200
+    replies = simulate(only: [], () => tasks.map_index(3, i => {
+      if i == 0 {
+        ann.post("/studies/{id}/finish", "")
+      } else {
+        ann.get("/studies/{id}/alternatives")
+      }
+    }))
+
+    listed = ann.get("/studies/{id}/alternatives")
+    expect listed.int_at("alternatives.size") > 0
+    expect replies[1..].all(reply => reply.status() == 409 or reply.body == listed.body)
+    expect ann.get("/studies/{id}").body == replies[0].body
   })
 }
 

@@ -124,6 +124,19 @@ pub fn Study.finish(edit self) {
   }
 }
 
+// Returns what she could request on other machine counts, or none if the study hasn't ended.
+pub fn Study.alternatives(self) -> List<Recommendation>? {
+  :ended(_, conclusion) = @stage else return none
+  :recommended(chosen) = conclusion else return []
+
+  fitted = model.fit(@cluster, @trials) else panic("a recommendation needs a finished trial")
+  requests = advice.alternatives(@cluster, @problem, @trials, fitted, chosen.request.machines)
+  requests.map(request => Recommendation {
+    request,
+    warnings: warning.warnings(@cluster, @problem, @trials, fitted, request),
+  })
+}
+
 // Returns the position of the first trial that ran out of memory, and without which the others
 // would give a request. It's none unless the study has ended with nothing fitting.
 pub fn Study.find_deciding_memory_failure(self) -> Int? {

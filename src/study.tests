@@ -55,6 +55,20 @@ test "a study can end without a recommendation" {
   expect too_big.stage == :ended(:stopped_early, :nothing_fits)
 }
 
+// The model has changed since some studies ended, and may again.
+test "alternatives go by the conclusion that was saved, and not by what would be chosen today" {
+  var study = new_study()
+  study.report(1, took(10))
+  study.finish()
+  others = study.alternatives() else panic("it has ended")
+  expect others.map(it => it.request.machines) == [1, 4, 8, 16, 32, 64, 128, 256]
+
+  older = Study { ..study, stage: :ended(:stopped_early, :recommended(others[1])) }
+  expect older.alternatives().map(all => all.map(it => it.request.machines))
+    == [1, 2, 8, 16, 32, 64, 128, 256]
+  expect Study { ..study, stage: :ended(:stopped_early, :nothing_fits) }.alternatives() == []
+}
+
 // A report, with its amounts as thousandths of the limits, so that it suits any trial.
 type Share = Int where 0 <= it <= 1000
 type Answer = done(time: Share, memory: Share) | late | no_memory(Share) | crash

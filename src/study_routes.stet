@@ -10,13 +10,14 @@ import ./paging { Paging }
 import ./problem { Jobs, Problem, RestartSeconds, Stepping, TargetEfficiency }
 import ./state { database, SavedStudy, Title }
 import ./study { Refusal, Study }
-import ./study_view { StudyView, Summary }
+import ./study_view { AlternativesView, StudyView, Summary }
 import ./trial { Outcome, ProblemSize, Steps }
 
 pub fn add_routes(edit router: http.Router<Text>) {
   router.read("GET /studies", list)
   router.write("POST /studies", open)
   router.read("GET /studies/:id", show)
+  router.read("GET /studies/:id/alternatives", alternatives)
   router.write("DELETE /studies/:id", delete)
 
   // allow(mass-assignment): the researcher sets every field of an outcome
@@ -105,6 +106,14 @@ fn show(caller: SignedIn<Text>, request: Request, id: Str) -> StudyView {
 
   // If nothing fits, this tries every split on every count again, for each memory failure.
   request.compute(() => study_view.of(id, saved))
+}
+
+fn alternatives(caller: SignedIn<Text>, request: Request, id: Str) -> AlternativesView {
+  saved = access.study(database.state(), access.viewer_for(caller), id)
+
+  // This may try every split on every count.
+  request.compute(() => study_view.alternatives(saved.study))
+    else fail error.conflict("the study hasn't ended", code: "not_ended")
 }
 
 fn delete(caller: SignedIn<Text>, request: Request, id: Str) -> Response {

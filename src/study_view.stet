@@ -243,6 +243,15 @@ fn recommendation_view(study: Study, recommendation: Recommendation) -> Recommen
   }
 }
 
+pub data AlternativesView { alternatives: List<RecommendationView> }
+pub AlternativesView is Json
+
+// Returns none if the study hasn't ended.
+pub fn alternatives(study: Study) -> AlternativesView? {
+  others = try study.alternatives()
+  AlternativesView { alternatives: others.map(other => recommendation_view(study, other)) }
+}
+
 fn ending_view(study: Study, reason: Ending, conclusion: Conclusion) -> EndingView {
   var message = "{why_it_ended(reason)} {what_it_found(conclusion)}"
   if study.find_deciding_memory_failure() is some(at) {
