@@ -222,7 +222,11 @@ fn proposal_view(problem: Problem, number: Int, proposal: Proposal) -> ProposalV
   }
 }
 
-fn recommendation_view(study: Study, recommendation: Recommendation) -> RecommendationView {
+fn recommendation_view(
+  study: Study,
+  recommendation: Recommendation,
+  is_alternative: Bool = false,
+) -> RecommendationView {
   claim result.shows(study.problem, recommendation)
 
   Recommendation { request, warnings } = recommendation
@@ -238,7 +242,7 @@ fn recommendation_view(study: Study, recommendation: Recommendation) -> Recommen
     is_extrapolated: warnings.any(code => code.is_extrapolation()),
     warnings: warnings.map(code => WarningView {
       code,
-      message: code.message(study.problem, study.trials, request),
+      message: code.message(study.problem, study.trials, request, is_alternative),
     }),
   }
 }
@@ -249,7 +253,9 @@ pub AlternativesView is Json
 // Returns none if the study hasn't ended.
 pub fn alternatives(study: Study) -> AlternativesView? {
   others = try study.alternatives()
-  AlternativesView { alternatives: others.map(other => recommendation_view(study, other)) }
+  AlternativesView {
+    alternatives: others.map(other => recommendation_view(study, other, is_alternative: true)),
+  }
 }
 
 fn ending_view(study: Study, reason: Ending, conclusion: Conclusion) -> EndingView {

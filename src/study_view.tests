@@ -32,12 +32,12 @@ fn Program.answer(self, proposal: Proposal) -> Outcome {
 }
 
 // Runs a study until it ends by itself. `answer` is given each trial's number too.
-fn ended(
+fn run_to_end(
   answer: fn(Int, Proposal) -> Outcome,
-  cluster: Cluster = aspen(),
-  smallest_size: ProblemSize = 500,
-  stepping: Stepping? = none,
-) -> StudyView {
+  cluster: Cluster,
+  smallest_size: ProblemSize,
+  stepping: Stepping?,
+) -> Study {
   var study =
     Study(cluster, Problem { size: full_size, smallest_size, min_efficiency_percent: 70, stepping })
   while copy study.stage is :waiting(proposal) {
@@ -45,7 +45,20 @@ fn ended(
     study.report(number, answer(number, proposal))
   }
 
+  study
+}
+
+fn view_of(study: Study) -> StudyView {
   of("id", SavedStudy { title: "Ocean", cluster_name: "aspen", opened_at: Moment.epoch(), study })
+}
+
+fn ended(
+  answer: fn(Int, Proposal) -> Outcome,
+  cluster: Cluster = aspen(),
+  smallest_size: ProblemSize = 500,
+  stepping: Stepping? = none,
+) -> StudyView {
+  view_of(run_to_end(answer, cluster, smallest_size, stepping))
 }
 
 fn StudyView.request(self) -> RecommendationView {
@@ -391,4 +404,65 @@ test "however long the start-up is, trials vary the steps, and the request is en
     request = view.request()
     expect F64(request.hours * 3600) >= program.seconds(request.machines, full_size, steps)
   }
+}
+
+fn listed_for(study: Study) -> List<RecommendationView> {
+  alternatives(study)?.alternatives else panic("the study has ended")
+}
+
+fn RecommendationView.warns_of(self, code: Warning) -> Bool {
+  @warnings.any(warning => warning.code == code)
+}
+
+test "alternatives under her efficiency are listed, and each gives its own" {
+  program = Program { ..parallel_mesh(100_000, startup: 600.0, step: 4.0), serial_share: 0.025 }
+  stepping = Stepping { steps: 100_000, fewest_steps: 1 }
+  study = run_to_end((_, trial) => program.answer(trial), aspen(), full_size, stepping)
+  expect view_of(study).request().machines == 16
+
+  listed = listed_for(study)
+  expect listed.map(it => it.machines) == [4, 8, 32, 64]
+  for at, seconds in [110_160.0, 60_085.0, 22_529.0, 16_269.0] {
+    expect listed[at].is_near(seconds, 0.1)
+  }
+
+  expect listed.filter(it => it.warns_of(:low_efficiency)).map(it => it.machines) == [32, 64]
+  for it in listed[2..] {
+    own = "expected to reach {it.expected_efficiency_percent}% efficiency"
+    expect it.warnings.any(warning => warning.message.contains(own))
+  }
+}
+
+fn split_study(max_jobs: problem.Jobs) -> Study {
+  program = parallel_mesh(1_000_000, startup: 2400.0, step: 40.0)
+  stepping = Stepping { steps: 1_000_000, fewest_steps: 1, max_jobs, restart_seconds: 300 }
+  run_to_end((_, trial) => program.answer(trial), aspen(), full_size, stepping)
+}
+
+test "an alternative is split into the jobs that its own machines need" {
+  study = split_study(max_jobs: 10)
+  expect view_of(study).request().machines == 64 and view_of(study).request().jobs == 5
+
+  [only] = listed_for(study) else panic("there should be one alternative")
+  (steps, seconds) = if only.jobs == 9 { (111_112, 139_275.0) } else { (100_000, 125_385.0) }
+  expect only.machines == 32 and only.jobs is 9 | 10
+  expect only.steps_per_job == steps and only.is_near(seconds, 0.1)
+}
+
+test "a study with no recommendation has no alternatives" {
+  study = split_study(max_jobs: 3)
+  expect view_of(study).recommendation is none and listed_for(study) == []
+}
+
+test "she isn't offered the machines that crashed as an alternative, if fewer fit" {
+  program = sharing(280_000.0, 240_000.0)
+  study = run_to_end(
+    (_, trial) => if trial.setup.machines >= 32 { crash } else { program.answer(trial) },
+    aspen(),
+    500,
+    none,
+  )
+
+  expect view_of(study).request().machines == 16
+  expect listed_for(study).map(it => it.machines) == [4, 8]
 }

@@ -205,7 +205,13 @@ spec fn Warning.applies(
   }
 }
 
-pub fn Warning.message(self, problem: Problem, trials: [Trial], request: Request) -> Text {
+pub fn Warning.message(
+  self,
+  problem: Problem,
+  trials: [Trial],
+  request: Request,
+  is_alternative: Bool = false,
+) -> Text {
   match self {
     :larger_problem => {
       largest = trial.finished_setups(trials).map(setup => setup.size).max()
@@ -224,6 +230,7 @@ pub fn Warning.message(self, problem: Problem, trials: [Trial], request: Request
     :rests_on_timeout => "A trial that timed out was slower than predicted, by an unknown amount, so the job may take much longer than expected."
     :poor_fit => "The scaling model typically misses the trials by over 15%."
     :uncertain_time => "The trials leave the time uncertain by more than a factor of two."
+    :low_efficiency if is_alternative => "This many machines are expected to reach {request.efficiency_percent}% efficiency, which is under the {problem.min_efficiency_percent}% that you asked for."
     :low_efficiency => "No setup that safely fits, and is near the machines that were tried, reaches {problem.min_efficiency_percent}% efficiency."
     :tight_time if request.hours * 60 < trial.minutes_after_timeouts(trials, request.machines) =>
       "No queue gives, in whole hours, twice the limit of a trial that timed out on these machines."

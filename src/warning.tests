@@ -139,6 +139,12 @@ test "the warning about efficiency doesn't speak for machines far past the trial
     == "No setup that safely fits, and is near the machines that were tried, reaches 70% efficiency."
 }
 
+test "an alternative's warning about efficiency doesn't speak for other machines at all" {
+  request = Request { ..roomy(8), efficiency_percent: 62 }
+  expect Warning.low_efficiency.message(sample_problem(8000), runs(), request, is_alternative: true)
+    == "This many machines are expected to reach 62% efficiency, which is under the 70% that you asked for."
+}
+
 fn warned_of_50_steps(trials: [Trial], size: ProblemSize) -> List<Warning> {
   fitted = model.fit(sample_cluster(), trials) else panic("a trial has finished")
   found = warnings(sample_cluster(), stepped_problem(size, 50), trials, fitted, roomy(8))
