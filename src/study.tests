@@ -121,15 +121,26 @@ test "whatever is reported, the spec's rules hold" (
   }
 
   :ended(_, conclusion) = study.stage else panic("a study has to end")
-  :recommended(Recommendation { request, .. }) = conclusion else return
-  expect not lacked_memory.any(it => it.machines == request.machines)
-  expect request.hours * 60 <= max_minutes and request.jobs <= (stepping?.max_jobs else 1)
+  others = study.alternatives() else panic("the study has ended")
+  :recommended(chosen) = conclusion else {
+    expect others.is_empty()
+    return
+  }
 
-  per_job = (steps + request.jobs - 1) / request.jobs
-  expect 1 <= steps - (request.jobs - 1) * per_job <= per_job
-  for late in timeouts {
-    if late.setup.machines == request.machines and late.setup.steps <= per_job {
-      expect request.forecast.seconds > late.minutes * 60
+  listed = others.map(it => it.request.machines)
+  expect listed.is_sorted() and Set.of(listed).size == listed.size
+  expect not listed.has(chosen.request.machines)
+
+  for Recommendation { request, .. } in [chosen] + others {
+    expect not lacked_memory.any(it => it.machines == request.machines)
+    expect request.hours * 60 <= max_minutes and request.jobs <= (stepping?.max_jobs else 1)
+
+    per_job = (steps + request.jobs - 1) / request.jobs
+    expect 1 <= steps - (request.jobs - 1) * per_job <= per_job
+    for late in timeouts {
+      if late.setup.machines == request.machines and late.setup.steps <= per_job {
+        expect request.forecast.seconds > late.minutes * 60
+      }
     }
   }
 }

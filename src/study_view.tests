@@ -4,7 +4,10 @@ import ./advice
 import ./cluster { Cluster, Machines, Queue }
 import ./model
 import ./problem { Problem, Stepping }
-import ./programs { any_program, between, full_size, Program }
+import ./programs {
+  any_program, any_program_with_buffers, any_program_with_shared_startup, between, full_size,
+  Program,
+}
 import ./samples { ran, sample_problem }
 import ./trial { ProblemSize, Stop, Trial }
 
@@ -465,4 +468,37 @@ test "she isn't offered the machines that crashed as an alternative, if fewer fi
 
   expect view_of(study).request().machines == 16
   expect listed_for(study).map(it => it.machines) == [4, 8]
+}
+
+// Trials are chosen for what they teach about the likely recommendation, and not about these.
+test "over many programs, alternatives are enough, and their times are near the truth" {
+  expect_accurate_alternatives((edit rng) => any_program_with_buffers(edit rng))
+}
+
+test "so are those of programs with steps, which may be split" {
+  expect_accurate_alternatives((edit rng) => any_program_with_shared_startup(edit rng))
+}
+
+fn expect_accurate_alternatives(draw: fn(edit random.Rng) -> Program) {
+  var count = 0, too_small = 0, near = 0
+  for seed in 0..200 {
+    var rng = random.new(u64(seed))
+    program = draw(edit rng)
+    stepping = if program.steps == 1 {
+      none
+    } else {
+      Stepping { steps: program.steps, fewest_steps: 1, max_jobs: 10 }
+    }
+
+    study = run_to_end((_, trial) => program.run(aspen(), trial, edit rng), aspen(), 1, stepping)
+    for it in listed_for(study) {
+      seconds = program.seconds(it.machines, full_size, it.steps_per_job else 1)
+      lacks_memory = program.memory_mb(it.machines, full_size) > F64(aspen().memory_mb)
+      count += 1
+      if seconds > F64(it.hours * 3600) or lacks_memory { too_small += 1 }
+      if 0.9 <= F64(it.expected_seconds) / seconds <= 1.4 { near += 1 }
+    }
+  }
+
+  expect count >= 500 and too_small <= count / 50 and near >= count * 9 / 10
 }

@@ -1,5 +1,5 @@
 // Runs the built server on the largest cluster and problem that it accepts: several whole studies
-// at once, with and without steps, and then a kill and a restart.
+// at once, with and without steps, then their alternatives, and then a kill and a restart.
 import exec
 import json { Json }
 import settings
@@ -23,6 +23,8 @@ data Finished is Json { outcome: Text, seconds: Int, memory_mb: Int }
 data Proposal is Json { number: Int, machines: Int, size: Int, steps: Int?, minutes: Int }
 data Budget is Json { remaining: Int }
 data Recommendation is Json { machines: Int, steps_per_job: Int?, hours: Int }
+
+data Alternatives is Json { alternatives: List<Recommendation> }
 
 data Study is Json {
   id: Text,
@@ -118,6 +120,12 @@ fn run_study(api: web.Client, work: Int, steps: Int?) -> Study {
   study
 }
 
+fn alternatives_of(api: web.Client, study: Study) -> List<Recommendation> {
+  listed = api.get_json<Alternatives>("/studies/{study.id}/alternatives").alternatives
+  if listed.is_empty() { panic("there are no alternatives") }
+  listed
+}
+
 fn main() {
   url = settings.url("URL") else panic("URL isn't set")
   var server = start()
@@ -128,9 +136,12 @@ fn main() {
     run_study(ann, work: 10.pow(i / 2 + 4), steps: if i % 2 == 0 { none } else { all_steps })
   })
 
+  listed = tasks.map_index(studies.size, i => alternatives_of(ann, studies[i]))
+
   _ = exec.stop(server, :kill, 0s)
   server = start()
-  for study in studies {
+  for i, study in studies {
+    if alternatives_of(ann, study) != listed[i] { panic("a study's alternatives changed") }
     if ann.get_json<Study>("/studies/{study.id}") != study { panic("a study changed") }
   }
 
