@@ -241,9 +241,45 @@ pub fn alternatives(
   model: Model,
   recommended: Machines,
 ) -> List<Request> {
+  // Each is worked out as the request that `choose` gives is.
+  claim every request in result { request.is_sound(cluster, problem, trials) }
+  claim every request in result {
+    not is_ruled_out_by_memory(trials, problem.full_run(request.machines))
+  }
+
+  claim every request in result { request.follows_forecast(cluster, problem, trials, model) }
+  claim every request in result { request.has_best_split(cluster, problem, trials, model) }
+
+  // She's never offered suspect machines while others fit. Every other count that fits is there.
+  spec may_be_suspect =
+    trial.is_suspect(trials, recommended) and only_suspects_fit(cluster, problem, trials, model)
+  claim every request in result {
+    request.machines != recommended
+      and (may_be_suspect or not trial.is_suspect(trials, request.machines))
+  }
+
+  claim every machines in cluster.machine_counts {
+    if machines != recommended
+        and fits(cluster, problem, trials, model, machines)
+        and (may_be_suspect or not trial.is_suspect(trials, machines)) {
+      result.any(request => request.machines == machines)
+    }
+  }
+
+  claim every at in 1..result.size { result[at - 1].machines <= result[at].machines }
+
   all = requests(cluster, problem, trials, model)
   has_only_suspects = trial.suspects(trials, recommended)
     and all.all(request => trial.suspects(trials, request.machines))
+
+  prove every request in all { fits(cluster, problem, trials, model, request.machines) }
+  prove every machines in cluster.machine_counts {
+    if fits(cluster, problem, trials, model, machines) {
+      all.any(request => request.machines == machines)
+    }
+  }
+
+  prove has_only_suspects == may_be_suspect
 
   others = all.filter(request => {
     request.machines != recommended
@@ -251,6 +287,17 @@ pub fn alternatives(
   })
 
   others.sorted_by(request => request.machines)
+}
+
+spec fn only_suspects_fit(
+  cluster: Cluster,
+  problem: Problem,
+  trials: [Trial],
+  model: Model,
+) -> Bool {
+  every machines in cluster.machine_counts {
+    if fits(cluster, problem, trials, model, machines) { trial.is_suspect(trials, machines) }
+  }
 }
 
 // Returns the number of machines that `choose` would give, if every number had been tried.

@@ -126,6 +126,24 @@ pub fn Study.finish(edit self) {
 
 // Returns what she could request on other machine counts, or none if the study hasn't ended.
 pub fn Study.alternatives(self) -> List<Recommendation>? {
+  claim (result is none) == (@stage is :waiting(_))
+  claim if @stage is :ended(_, :nothing_finished | :nothing_fits) {
+    result is some(others) and others.is_empty()
+  }
+
+  claim if result is some(others) {
+    every other in others { other.request.is_sound(@cluster, @problem, @trials) }
+  }
+
+  // They're the requests that `advice` gives, each with all of its own warnings.
+  claim if @stage is :ended(_, :recommended(saved)) and model.fit(@cluster, @trials) is some(fit) {
+    given = advice.alternatives(@cluster, @problem, @trials, fit, saved.request.machines)
+    result is some(others) and others.size == given.size and every at, other in others {
+      other.request == given[at]
+        and other.warnings == warning.warnings(@cluster, @problem, @trials, fit, given[at])
+    }
+  }
+
   :ended(_, conclusion) = @stage else return none
   :recommended(chosen) = conclusion else return []
 

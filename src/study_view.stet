@@ -252,6 +252,41 @@ pub AlternativesView is Json
 
 // Returns none if the study hasn't ended.
 pub fn alternatives(study: Study) -> AlternativesView? {
+  // She's sent the study's alternatives, in their order and field for field.
+  claim match study.alternatives() {
+    some(all) => result is some(view)
+      and view.alternatives.size == all.size
+      and every at, other in all { view.alternatives[at].shows(study.problem, other) }
+    none => result is none
+  }
+
+  // Whichever she picks, its queue takes each job, and its machines never ran out of memory.
+  claim if result is some(view) {
+    every it in view.alternatives { study.cluster.allows(it.queue, it.machines, it.hours * 60) }
+  }
+
+  claim if result is some(view) {
+    every it in view.alternatives {
+      every trial in study.trials {
+        trial.outcome is not :out_of_memory(_)
+          or trial.proposal.setup.machines != it.machines
+          or trial.proposal.setup.size > study.problem.size
+      }
+    }
+  }
+
+  // Its jobs together run every step exactly once.
+  claim if result is some(view) {
+    every it in view.alternatives {
+      match study.problem.stepping {
+        some(run) => it.steps_per_job is some(per_job)
+          and 1 <= run.steps - (it.jobs - 1) * per_job <= per_job
+          and 1 <= it.jobs <= run.max_jobs
+        none => it.jobs == 1 and it.steps_per_job is none
+      }
+    }
+  }
+
   others = try study.alternatives()
   AlternativesView {
     alternatives: others.map(other => recommendation_view(study, other, is_alternative: true)),
