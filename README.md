@@ -56,6 +56,16 @@ She goes on until `next_trial` is null, which takes about ten trials, or ends th
 `expected_seconds`, `expected_memory_mb`, `expected_efficiency_percent`, `is_extrapolated`, and
 `warnings`, each with a `code` and a `message`. It's null if no trial finished or nothing would fit.
 
+If that many machines would be slow to come free, she can ask what to request on the other counts:
+
+    curl $URL/studies/$ID/alternatives --oauth2-bearer $ANN
+
+The reply is `{"alternatives": [...]}`, with the fewest machines first. Each entry has the fields of
+`recommendation`, worked out for its own count, and one that's under her efficiency has `low_efficiency`.
+A count is left out if the full problem isn't expected to fit on it, or if crashes have made it suspect
+and other counts fit. The list is empty if there's no recommendation, and a study that hasn't ended gets
+409, with the code `not_ended`. Asking changes nothing, and costs none of her budget.
+
 | Route | Who | What |
 |-|-|-|
 | `POST /join`, `POST /login` | Anyone | Get a token |
@@ -180,9 +190,17 @@ The request:
 - She's warned if it's suspect, or if two trials crashed and nothing as large finished. Each
   warning's code is given exactly when its condition holds.
 
+The alternatives:
+- There's a list exactly when the study has ended, and it's empty if there's no recommendation.
+- Otherwise it has each other count that fits by the model's forecast and that memory hasn't ruled out,
+  fewest machines first. But it has suspect counts only if the recommended one and all that fit are.
+- Whichever she picks, its queue allows each job, and the jobs together run every step exactly once.
+  What's said above of a request's memory, forecast, split, hours, queue and warnings holds for it too.
+- Looking at them saves nothing, which the compiler checks of the route.
+
 What she's sent, and who else sees it:
 - The record that becomes a study's JSON has that trial or that request, and every result and charge,
-  field for field.
+  field for field. So does the one for its alternatives.
 - A study can only be read or changed for the member who owns it, and only staff can change a cluster.
   Asking for a study by its id gets the same answer or refusal whatever studies others have.
 
@@ -204,6 +222,7 @@ A member has at most 1,000 studies. The store also checks the proved rules about
   spelling, some of the messages, and that the list of studies reveals nothing of anyone else's.
 - **The explanations:** which reasons the message of `crashed_in_trials` gives, and which memory failure
   `ending.message` names.
+- **That no count is among the alternatives twice.**
 - **That a study without `steps` keeps its answers,** on 200 made-up programs whose trials and requests
   are recorded.
 - **That results survive** races, crashes and disk faults.
@@ -237,6 +256,11 @@ has both. In each cell, trials may have any size / only the full size:
 | `expected_seconds` 0.9 to 1.4 times the truth | 98% / 99% | 99% / 98% | 98% / 99% | 90% |
 | Efficiency within 10 points | 93% / 94% | 92% / 90% | 94% / 96% | 70% |
 | Efficiency within 20 points | 99% / 98% | 99% / 97% | 99% / 99% | 90% |
+
+Alternatives were measured on the cluster in the walk through, for the 200 programs with halos and
+buffers, and for the 200 whose start-up is partly shared, with up to 10 jobs. Of 541 and 868
+alternatives, under 2% and none were too small, and 94% and 98% had `expected_seconds` of 0.9 to 1.4
+times the truth. The tests require at most 2%, and 90%. Their efficiency wasn't measured.
 
 **Some start-ups will still fool the service,** which may scale part of them up with the steps:
 - One that grows faster than the size, as when each cell is compared with all the others.
