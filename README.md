@@ -139,87 +139,95 @@ the first if several qualify. If it was a fluke, she can open a new study.
 ## What's checked
 
 ### Proved
+These rules are about what the service does with its forecasts. **That a forecast is right isn't proved,**
+so a request can follow them all and still lack time or memory. Each rule is about one study's trials.
+
 The budget and the results:
-- A proposed trial's machines times its minutes fit what's left of the budget, and the budget is never
-  overspent. Each trial is charged as in the table above.
+- A proposed trial fits what's left of the budget even if it runs to its limit, and the budget is never
+  overspent. Each trial is charged as in the table of outcomes above.
 - A report is accepted exactly when it repeats an earlier one, or is for the waiting trial and within
   its time limit and a machine's memory. One that's refused or repeated changes nothing.
 - No route changes a stored study's limits, problem, results or ending, short of deleting the study.
 
-Timeouts and memory:
-- The runs that finished are the only measurements. Every timeout is a floor under the time at its own
-  limit, and every run that lacked memory is a floor under the memory at a whole machine's.
-- Each floor adds a bound to what the solver is given, and no equation. If the finished runs' curve
-  already clears every timeout, the model of time is exactly what it would be without them.
-- A proposal or a recommendation gives more time than any run that timed out on as many machines at
-  that size or less and with no more steps, and at least the time of any such run that finished. It's
-  never expected to need less time than such a run used, nor less memory, whatever that run's steps.
-- Whatever its steps, it never has the number of machines of a run that ran out of memory at that size
-  or less. Nor does it have fewer, or if fewer have finished as large a size, more, unless its own
-  machines have finished its size.
+Timeouts:
+- Only runs that finished count as measurements. The model is given a timeout only as "at least its
+  limit", and a run that lacked memory only as "at least a machine's memory".
+- If the finished runs already predict every timeout, the model of time is what it would be without them.
+- A trial or a job gets more time than any run that timed out, and at least the time of any that
+  finished. Nor is it expected to take less than they used. This only counts runs on the same number of
+  machines, with no greater size and no more steps.
 
-The next trial:
-- A study gets a first trial on any cluster that passes the check for mistakes.
-- The trial is the first in the search's list of useful ones that's allowed and can be paid for, except
-  that it goes to suspect machines only if none in the list can run on others. It has from
-  `fewest_steps` to all the steps, and follows NOTES.md's rules about crashes. Once one has finished,
-  the list has only runs that haven't finished with those steps, and are expected to take at most two
-  hours, or twice the quickest run.
-- They're expected to fit in memory too, unless there would be no request and all the finished trials
-  have one size. Then a larger one may be risked, of at most twice that size. The rules above about the
-  budget and about runs that lacked memory hold for it as well.
-- A study ends by itself only after 20 trials, after 4 crashes in a row, or when nothing in that list
-  can be run, and `ending.reason` says truly which.
+Memory, whatever the steps:
+- Once a number of machines has run out of memory, it's never proposed or requested for that size or more.
+- That failure rules out fewer machines too, or more machines instead if fewer have finished as large a
+  size. But those other counts are never ruled out for a size that they have finished.
+- A job is never expected to need less memory than a run of no greater size used on the same number of
+  machines.
 
-The request:
-- There's one whenever a trial has finished and the model's forecast fits a setup that memory hasn't
-  ruled out, in any allowed split. It's the best of those by the order in NOTES.md.
-- Whatever the model says, there's one if the full problem has finished all its steps on machines that
-  never ran out of memory, and a queue gives whole hours that are enough for every run on them.
+The next trial, which is picked from a list that the search makes:
+- A study gets a first trial on any cluster that staff can enter.
+- The trial is the first in the list that's allowed and can be paid for. But machines that crashes have
+  made suspect (see NOTES.md) are used only if nothing in the list can run on others.
+- It has from `fewest_steps` to all the steps, and follows NOTES.md's rules about repeated crashes.
+- Once a trial has finished, later ones never repeat a finished run. They're expected to take at most two
+  hours, or twice the quickest run if that's more.
+- They're expected to fit in memory too, with one exception. If there would be no request, and all the
+  finished trials have one size, a trial of up to twice that size may be risked.
+- A study ends by itself only after 20 trials, after 4 crashes in a row, or when nothing in the list can
+  be run. `ending.reason` says which.
+
+The request. A machine count *fits* if no memory failure has ruled it out, and the forecast is within a
+machine's memory and a queue's whole hours, in some split that she allows:
+- A study ends with a request exactly when a trial has finished and some count fits. It's the best of
+  those by the order in NOTES.md, and is on suspect machines only if every count that fits is suspect.
+- Whatever the model says, a count fits if the full problem finished all its steps there, it never ran
+  out of memory, and a queue gives whole hours that are enough for every run there.
+- Like a trial, it has one of the cluster's machine counts, and the shortest queue that takes it.
 - Its jobs together run every step exactly once. There are at most `max_jobs`, and none is empty. The
   forecast is for one job, with `restart_seconds` added exactly when there are several.
-- No fewer jobs on its machines would leave the margin. If it lacks the margin, then so does every
-  allowed split there, and none is expected to have quicker jobs.
-- A job has the fewest hours that leave its margin of 15% to 100%, and are twice the limit of each
-  timeout on its machines, unless as large a trial has finished there. Or else it has all that a queue
-  gives, and `tight_time`.
-- Like a trial, it has one of the cluster's machine counts, and the shortest queue that takes it.
-- `is_extrapolated` is false exactly when the full size has finished on its machines, or on both fewer
-  and more, and also on the cluster's smallest count, and on some count with all its steps.
-- Its machine count is suspect, by NOTES.md's rule about crashes, only if every count that fits is.
-- She's warned if it's suspect, or if two trials crashed and nothing as large finished. Each
-  warning's code is given exactly when its condition holds.
+- A job gets the fewest hours that leave time to spare, or else all that a queue gives, and `tight_time`.
+  Time to spare means 15% to 100% over the forecast. It also means at least twice the limit of each
+  timeout on its machines, unless as large a trial has finished there.
+- It has the fewest jobs that leave time to spare. If no split does, it has those expected to be quickest.
+- It's marked `is_extrapolated` unless the full size has finished in all three of these ways: on its
+  machines, or on both fewer and more; on the cluster's smallest count; and with all its steps, on any count.
+- She's warned if its machines are suspect, or if two trials crashed and nothing as large finished.
+- Each other warning is given exactly when its condition holds. For `uncertain_time`, `poor_fit`,
+  `low_efficiency`, `tight_time` and `tight_memory`, that's by the model's own numbers, so their absence
+  is no promise.
 
 The alternatives:
 - There's a list exactly when the study has ended, and it's empty if there's no recommendation.
-- Otherwise it has each other count that fits by the model's forecast and that memory hasn't ruled out,
-  fewest machines first. But it has suspect counts only if the recommended one and all that fit are.
-- Whichever she picks, its queue allows each job, and the jobs together run every step exactly once.
-  What's said above of a request's memory, forecast, split, hours, queue and warnings holds for it too.
+- Otherwise it has each other count that fits, fewest machines first. But it has suspect counts only if
+  the recommended one and all that fit are suspect.
+- Whichever she picks, its queue allows each job, and the jobs together run every step exactly once. The
+  rules above about a request's memory, split, hours, queue and warnings hold for it too.
 - Looking at them saves nothing, which the compiler checks of the route.
 
 What she's sent, and who else sees it:
-- The record that becomes a study's JSON has that trial or that request, and every result and charge,
-  field for field. So does the one for its alternatives.
+- The reply that's built for a study has its trial or its request, and every result and charge,
+  unchanged. So does the one for its alternatives.
 - A study can only be read or changed for the member who owns it, and only staff can change a cluster.
-  Asking for a study by its id gets the same answer or refusal whatever studies others have.
+- Looking a study up by its id gives the same answer or refusal whatever studies others have.
 
-These proofs trust the library's sign-in and store, and say nothing of a call that panics. How a trial
-or a request is chosen is proved of opening, reporting and finishing, so a new way to change a study
-would need such claims of its own.
+These proofs trust the library's sign-in and store, and say nothing of a call that panics. The rules for
+choosing a trial or a request cover what this version chooses when a study is opened, reported on or
+finished. One that an older version saved stays as it is, and may not follow the rules added since.
 
 ### Checked as it runs
-A member has at most 1,000 studies. The store also checks the proved rules about changes at each one.
+Before it saves a change, the store checks that the member has at most 1,000 studies. It also checks the
+proved rules about who may change what, and that no result is taken back.
 
 ### Only tested
-- **The arithmetic of the model:** that the solver finds the best curve, that a floor which it misses
-  lifts it, that a setup which hasn't finished has a forecast, the doubt, the efficiency, and how
-  the start-up is told from the steps. The proofs take those numbers as they come.
+- **The arithmetic of the model:** that it finds the best curve, that a timeout or a lack of memory
+  lifts the curve and never pulls it down, that a setup which hasn't finished has a forecast, the doubt,
+  the efficiency, and how the start-up is told from the steps.
 - **The search:** which trials are useful after the first, with what steps, in what order, and how many
   spare minutes each gets, and that a larger trial is risked before runs of one size end a study with
   no request. A search that gave up after one trial would pass every proof.
 - **The routes:** that each checks and passes on its inputs and sends the saved study, its status, the JSON's
   spelling, some of the messages, and that the list of studies reveals nothing of anyone else's.
+- **That only an admin can appoint or dismiss staff.**
 - **The explanations:** which reasons the message of `crashed_in_trials` gives, and which memory failure
   `ending.message` names.
 - **That no count is among the alternatives twice.**
@@ -234,13 +242,14 @@ A member has at most 1,000 studies. The store also checks the proved rules about
 | Over twice the hours that are needed | At most 5% |
 | `expected_seconds` | 0.9 to 1.4 times the truth, for 90% of the requests |
 | `expected_efficiency_percent` | Within 10 points for 70%, within 20 for 95%, and over 10 too high for at most 5% |
-| `expected_memory_mb`, if memory is just a shared part and a fixed one | 0.98 to 1.05 times the truth, for all |
+| `expected_memory_mb`, if memory is just a fixed part, and a shared one in proportion to the size | 0.98 to 1.05 times the truth, for all |
 | The same, with halos and a buffer for each peer | Half to twice the truth for 80%, and no request runs out of memory |
 
 So take the expected efficiency as a rough guide, and the expected memory too if the program has such
 buffers: the worst of those 200 was 24 times too high, and another got 36% of the truth. A real
 program that changes its behavior past the sizes that were tried, as when it falls out of cache, can
-also fool the model.
+also fool the model. So can memory that grows faster than the size, and a `smallest_size` that's near the
+full size. REVIEWS.md has a case of each.
 
 Studies with steps were measured on three more sets of 200 programs, with 100 to 10,000,000 steps, times
 that vary by 5%, and a budget of 5,000 machine minutes. All take up to 100 seconds to launch, and up to 2
