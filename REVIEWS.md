@@ -98,3 +98,79 @@ The first isn't mentioned anywhere. README.md or NOTES.md allows each of the oth
    whole budget. A new study also forgets which setups ran out of memory.
 9. **The last admin can delete their own account,** and then nobody can appoint staff until the service
    is restarted with a new `ADMIN_NAME`.
+
+## 2027-01-07, at 438e5cc
+
+A second review of the same code, which looked where the first didn't. It found two more bugs. All of it
+was tried on built servers, over HTTP:
+- **Older builds' data.** 2,700 studies were saved by 53e9737, 2ebb402 and 6ebe074. All opened with their
+  results, budgets, requests and warning codes. The ended ones answered for their alternatives, and the
+  1,036 that were waiting ran to an end. 2ebb402 refuses to start on today's data, and leaves it whole.
+- **The disk.** Writes that fail, each data file cut short, changed or removed, a linked folder, and two
+  servers on one folder. Only gap 4 below lost anything.
+- **Accounts.** Appointing and dismissing members with odd names, a second admin, an `ADMIN_NAME` that's
+  taken, reused idempotency keys, and deleting an account with 500 studies.
+- **Forecasts.** 22,000 made-up programs on seven clusters, and a grid of 12,960 on README.md's. They had
+  no noise, and up to 50,000 MB of fixed memory, where the tests' drawn programs have at most 4,000.
+- **Speed.** 500 studies with 200 counts, 50 queues, 100 jobs and many memory failures. No reply took 0.2 s.
+
+The cases follow the conventions of the review above, and have no `smallest_size` unless they give one.
+
+### Bug 1: she's told that nothing fits, with 96% of her budget left, though three counts do
+**Input.** `steps` is 1,000. Seconds are 30 + 1000sx(1/m + 0.05), and MB are 40000 + 20000x/m.
+
+**Right answer.** A request. The full problem takes 31.3 hours on 16 machines, 22.6 on 32 and 18.2 on 64,
+and needs at most 41,250 of their 64,000 MB. If the trials can't show that yet, the study should go on.
+The program is of just the kind that README.md says is fitted. Its memory is "a fixed part, and a shared
+one in proportion to the size", for which README.md reports 0.98 to 1.05 times the truth. The ticket in
+fc7eeb1 called it a fault to be told that nothing fits with the budget unspent. NOTES.md's rule about
+risking a trial only covers trials of one size, and these have four.
+
+**What it did.** Four trials finished, and none failed:
+
+| Trial | Machines | Size | Steps | Seconds | MB |
+|-|-|-|-|-|-|
+| 1 | 1 | 976 | 1 | 32 | 40,020 |
+| 2 | 4 | 3,906 | 2 | 33 | 40,020 |
+| 3 | 16 | 15,625 | 8 | 45 | 40,020 |
+| 4 | 64 | 62,500 | 32 | 162 | 40,020 |
+
+It then ended with `no_useful_trial`, no recommendation, no alternatives, and 4,787 of 5,000 machine
+minutes left. The message says that "the full problem needs more memory or time than any queue gives".
+It's the same with `max_jobs` 10, or with 33,000 MB in place of 40,000. With 30,000, or if the same run is
+entered without `steps`, she gets 16 machines.
+
+In the grid, this happened to 26 of the 8,064 programs with steps that fit with room to spare. All 26 had
+40,000 MB of fixed memory.
+
+### Bug 2: a member who signed up with an e-mail address can never be made staff
+**Input.** `POST /join` with the name `sam@uni.example`, which gets 200. Then, as the admin,
+`PUT /staff/sam@uni.example`.
+
+**Right answer.** 204, and Sam can then enter a cluster, as `Bob`, `jo smith` and `zoë` could. README.md
+says that this route appoints staff, and no page limits a member's name. If such a name can't be staff,
+either the sign-up or the appointment should say so.
+
+**What it did.** 404, "it wasn't found", as if there were no such member, though Sam can log in and a
+second sign-up gets 409 `taken`. It's the same with `%40` for the `@`, or with Sam's id, and Sam's
+`PUT /clusters/b` still gets 403. The sign-up's reply has `"unconfirmed": true`, and no route confirms an
+address or changes a name. So Sam has to open another account.
+
+### For the owner to decide
+1. **A job that wastes three quarters of its machines can be called 100% efficient.** `steps` is
+   10,000,000, seconds are 30 + 0.1sx(1/m + 0.05), and MB are 40000 + 1000000x/m. She gets 64 machines at
+   "100%", and the truth is 25%. There only 64 fit, but it can also change the request. With 1,000 steps,
+   30 + sx(100/m + 1) seconds and 500 + 20000x/m MB, she's sent to 64 at "91%". That's really 61%, she
+   asked for 70%, and 32 would give 76%. Both have `untried_baseline`, and README.md calls the efficiency
+   a rough guide. 165 of the grid's 9,720 programs with steps were over 25 points too high.
+2. **If the smallest trial is long, the trials take days, and may end with no request.** With
+   `smallest_size` 10,000, 60 + 4000000x/m seconds and 40000 + 20000x/m MB, the first four trials are all on
+   1 machine, with limits of 0.5, 2, 8 and 32 hours. On 64 machines that size takes 12 minutes. It ends with
+   `budget_spent`, and says that nothing fits, though the full problem takes 17.4 hours on 64.
+3. **An admin can't be dismissed.** A second admin gets 403 `outranked` from `DELETE /staff/admin`, and no
+   route changes a password. So one who has left, or whose password has leaked, keeps the role unless
+   someone logs in as them and deletes the account.
+4. **A data file that's cut short is taken for an unfinished write.** After a kill, I cut state.1 in half,
+   as a partial copy might. The server started with 29 of its 60 studies, and logged only that it was
+   removing 119 bytes. That's the library's way. It refused to start if the file was missing or had a
+   changed byte. README.md says nothing about backups.
