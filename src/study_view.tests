@@ -104,6 +104,33 @@ test "trials leave suspect machines, and find those that work" {
   expect view.trials[4].proposal.value.machines <= 4 and view.request().machines <= 4
 }
 
+test "after four crashes in a row, the study goes back to machines that worked" {
+  program = sharing(78_933.0, 21_149.0)
+  study = run_to_end(
+    (_, trial) => if trial.setup.machines >= 8 { crash } else { program.answer(trial) },
+    aspen(),
+    500,
+    none,
+  )
+
+  request = view_of(study).request()
+  expect request.machines == 4 and 6 <= request.hours <= 12
+  expect listed_for(study).all(it => it.machines < 8)
+}
+
+test "if that trial crashes too, the study ends" {
+  program = sharing(78_933.0, 21_149.0)
+  view = ended((number, trial) => if number == 1 { program.answer(trial) } else { crash })
+  expect view.trials.map(trial => trial.proposal.value.machines) == [1, 4, 4, 2, 2, 1]
+  expect view.ending?.reason == :keeps_crashing
+}
+
+test "if no trial has finished, four crashes end the study" {
+  view = ended((_, _) => crash)
+  expect view.trials.size == 4 and view.ending?.reason == :keeps_crashing
+  expect view.recommendation is none
+}
+
 test "she's warned if the program crashed at every large size" {
   program = sharing(400_000.0, 20_000.0)
   view = ended((_, trial) => if trial.setup.size > 50_000 { crash } else { program.answer(trial) })
