@@ -1,7 +1,9 @@
 // Choosing the next trial. `candidates` says which trials would be useful, and `propose` alone
 // decides what's allowed, so the search can change without touching a proof.
+import ./advice
 import ./candidates { Candidate }
 import ./cluster { Cluster }
+import ./model
 import ./problem { Problem }
 import ./trial {
   is_ruled_out_by_memory, lacks_memory, minutes_too_few, outlasts_earlier_runs, Proposal,
@@ -61,9 +63,16 @@ spec fn can_run(cluster: Cluster, problem: Problem, trials: [Trial], candidate: 
     and trials.sum(trial => trial.cost()) + cost <= cluster.trial_budget
 }
 
-spec fn ends_in_four_crashes(trials: [Trial]) -> Bool {
-  trials.size >= 4
-    and every at in trials.size - 4..trials.size { trials[at].outcome is :crashed(_) }
+spec fn ends_in_crashes(trials: [Trial], crashes: Size) -> Bool {
+  trials.size >= crashes
+    and every at in trials.size - crashes..trials.size { trials[at].outcome is :crashed(_) }
+}
+
+// A trial has finished on these machines, and they aren't suspect.
+spec fn has_worked(trials: [Trial], machines: Int) -> Bool {
+  not trial.is_suspect(trials, machines) and any trial in trials {
+    trial.outcome is :finished(_) and trial.proposal.setup.machines == machines
+  }
 }
 
 pub fn next_step(cluster: Cluster, problem: Problem, trials: [Trial]) -> Step {
@@ -82,7 +91,7 @@ pub fn next_step(cluster: Cluster, problem: Problem, trials: [Trial]) -> Step {
   // It goes on whenever it can, with the most useful trial that's allowed and can be paid for,
   // passing over only those on suspect machines. Otherwise it gives the true reason.
   claim (result is :end(:trial_limit)) == (trials.size >= 20)
-  claim (result is :end(:keeps_crashing)) == (trials.size < 20 and ends_in_four_crashes(trials))
+  claim (result is :end(:keeps_crashing)) == (trials.size < 20 and ends_in_crashes(trials, 4))
   claim result is not :end(:stopped_early)
   claim if result is :run(proposal) {
     useful = useful_trials(cluster, problem, trials)
@@ -105,6 +114,23 @@ pub fn next_step(cluster: Cluster, problem: Problem, trials: [Trial]) -> Step {
         trial.is_suspect(trials, candidate.setup.machines)
       }
     }
+  }
+
+  // Crashes never leave her with suspect machines or no request before the study has gone back to
+  // machines that worked, if a useful trial can run there. A fifth crash is one on such machines.
+  spec is_stranded = model.fit(cluster, trials) is not some(fitted)
+    or advice.choose(cluster, problem, trials, fitted) is not some(request)
+    or trial.is_suspect(trials, request.machines)
+  claim if result is :end(:keeps_crashing) and is_stranded and not ends_in_crashes(trials, 5) {
+    every candidate in useful_trials(cluster, problem, trials) {
+      if has_worked(trials, candidate.setup.machines) {
+        not can_run(cluster, problem, trials, candidate)
+      }
+    }
+  }
+
+  claim if result is :run(proposal) and ends_in_crashes(trials, 4) {
+    has_worked(trials, proposal.setup.machines)
   }
 
   claim if result is :end(:budget_spent) {

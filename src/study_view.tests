@@ -34,6 +34,10 @@ fn Program.answer(self, proposal: Proposal) -> Outcome {
   @run(aspen(), proposal, edit rng)
 }
 
+fn Program.stepping(self, max_jobs: problem.Jobs = 1) -> Stepping? {
+  if @steps == 1 { none } else { Stepping { steps: @steps, fewest_steps: 1, max_jobs } }
+}
+
 // Runs a study until it ends by itself. `answer` is given each trial's number too.
 fn run_to_end(
   answer: fn(Int, Proposal) -> Outcome,
@@ -129,6 +133,26 @@ test "if no trial has finished, four crashes end the study" {
   view = ended((_, _) => crash)
   expect view.trials.size == 4 and view.ending?.reason == :keeps_crashing
   expect view.recommendation is none
+}
+
+// Each of these programs fits on one machine, and its trials are short.
+test "wherever a program starts to crash, she's sent to machines that work" {
+  too_many = each(2, 4, 8, 16)
+  for seed in 0..40 {
+    var rng = random.new(u64(seed))
+    program = Program {
+      ..sharing(between(edit rng, 20_000.0, 100_000.0), between(edit rng, 1000.0, 15_000.0)),
+      steps: [1, 1000][rng.below(2)],
+      fixed_mb: between(edit rng, 100.0, 30_000.0),
+    }
+
+    view = ended(
+      (_, trial) => if trial.setup.machines >= too_many { crash } else { program.answer(trial) },
+      stepping: program.stepping(),
+    )
+
+    expect view.request().machines < too_many
+  }
 }
 
 test "she's warned if the program crashed at every large size" {
@@ -511,12 +535,7 @@ fn expect_accurate_alternatives(draw: fn(edit random.Rng) -> Program) {
   for seed in 0..200 {
     var rng = random.new(u64(seed))
     program = draw(edit rng)
-    stepping = if program.steps == 1 {
-      none
-    } else {
-      Stepping { steps: program.steps, fewest_steps: 1, max_jobs: 10 }
-    }
-
+    stepping = program.stepping(max_jobs: 10)
     study = run_to_end((_, trial) => program.run(aspen(), trial, edit rng), aspen(), 1, stepping)
     for it in listed_for(study) {
       seconds = program.seconds(it.machines, full_size, it.steps_per_job else 1)
