@@ -22,6 +22,8 @@
     is scaled up.
 11. If my study has no `steps`, nothing about steps or start-ups changes my trials or my request.
 12. Looking at the alternatives changes nothing in my study, and costs none of my budget.
+13. Crashes never end my study on suspect machines before it has gone back to ones that worked, if a
+    useful trial can run there.
 
 ## Other rules that a user would notice
 - Each study gets the whole of its cluster's trial budget, however many others its researcher has.
@@ -46,6 +48,9 @@
 - Ending a study early withdraws its waiting trial, which isn't charged and can't be reported.
 - A study ends after 20 trials, after 4 crashes in a row, or when no useful trial is allowed or can
   be paid for. It needn't spend its budget.
+- But if 4 crashes in a row would leave suspect machines or no request, the study goes back to a count
+  that has finished a trial and isn't suspect, if a useful trial there is allowed and can be paid for.
+  It ends if that one crashes too, and after any other outcome it goes on as usual.
 - A trial goes to suspect machines only if no useful trial on others is allowed and can be paid for.
 - Once a trial has finished, later ones are expected to take at most two hours, or twice the quickest
   so far if that's more, and to fit in memory. A trial may be the full problem, if that's cheap enough.

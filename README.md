@@ -175,6 +175,9 @@ The next trial, which is picked from a list that the search makes:
   finished trials have one size, a trial of up to twice that size may be risked.
 - A study ends by itself only after 20 trials, after 4 crashes in a row, or when nothing in the list can
   be run. `ending.reason` says which.
+- If 4 crashes in a row would leave suspect machines or no request, it first goes back to a count that has
+  finished a trial and isn't suspect, whenever a trial in the list can be run on one. It takes the first
+  such trial, and a fifth crash ends the study.
 
 The request. A machine count *fits* if no memory failure has ruled it out, and the forecast is within a
 machine's memory and a queue's whole hours, in some split that she allows:

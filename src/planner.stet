@@ -89,9 +89,11 @@ pub fn next_step(cluster: Cluster, problem: Problem, trials: [Trial]) -> Step {
   claim if trials.is_empty() and cluster.can_start_a_study() { result is :run(_) }
 
   // It goes on whenever it can, with the most useful trial that's allowed and can be paid for,
-  // passing over only those on suspect machines. Otherwise it gives the true reason.
+  // passing over only those on suspect machines, or after four crashes on any that haven't worked.
+  // Otherwise it gives the true reason.
   claim (result is :end(:trial_limit)) == (trials.size >= 20)
-  claim (result is :end(:keeps_crashing)) == (trials.size < 20 and ends_in_crashes(trials, 4))
+  claim (result is :end(:keeps_crashing))
+    == (trials.size < 20 and ends_in_crashes(trials, 4) and result is not :run(_))
   claim result is not :end(:stopped_early)
   claim if result is :run(proposal) {
     useful = useful_trials(cluster, problem, trials)
@@ -100,8 +102,12 @@ pub fn next_step(cluster: Cluster, problem: Problem, trials: [Trial]) -> Step {
         and proposal.minutes >= candidate.least_minutes
         and every better in useful[..at] {
           if can_run(cluster, problem, trials, better) {
-            trial.is_suspect(trials, better.setup.machines)
-              and not trial.is_suspect(trials, proposal.setup.machines)
+            if ends_in_crashes(trials, 4) {
+              not has_worked(trials, better.setup.machines)
+            } else {
+              trial.is_suspect(trials, better.setup.machines)
+                and not trial.is_suspect(trials, proposal.setup.machines)
+            }
           }
         }
     }
@@ -130,7 +136,7 @@ pub fn next_step(cluster: Cluster, problem: Problem, trials: [Trial]) -> Step {
   }
 
   claim if result is :run(proposal) and ends_in_crashes(trials, 4) {
-    has_worked(trials, proposal.setup.machines)
+    has_worked(trials, proposal.setup.machines) and is_stranded and not ends_in_crashes(trials, 5)
   }
 
   claim if result is :end(:budget_spent) {
@@ -145,9 +151,9 @@ pub fn next_step(cluster: Cluster, problem: Problem, trials: [Trial]) -> Step {
   }
 
   if trials.size >= max_trials { return :end(:trial_limit) }
-  if trials.last_items(max_crashes_in_a_row).count(trial => trial.outcome is :crashed(_))
-      == max_crashes_in_a_row {
-    return :end(:keeps_crashing)
+  if have_crashed(trials, max_crashes_in_a_row) {
+    proposal = going_back(cluster, problem, trials) else return :end(:keeps_crashing)
+    return :run(proposal)
   }
 
   remaining = cluster.trial_budget - trials.sum(trial => trial.cost())
@@ -187,6 +193,42 @@ pub fn next_step(cluster: Cluster, problem: Problem, trials: [Trial]) -> Step {
   }
 
   if last_resort is some(proposal) { :run(proposal) } else { :end(ending) }
+}
+
+// Returns whether the last `crashes` trials all crashed.
+fn have_crashed(trials: [Trial], crashes: Size) -> Bool {
+  claim result == ends_in_crashes(trials, crashes)
+
+  trials.size >= crashes and trials.last_items(crashes).all(trial => trial.outcome is :crashed(_))
+}
+
+// The trials that crashed may have been the ones that would show that fewer machines will do. So
+// before crashes cost her a request on machines that work, those get one more trial.
+fn going_back(cluster: Cluster, problem: Problem, trials: [Trial]) -> Proposal? {
+  if have_crashed(trials, max_crashes_in_a_row + 1) { return none }
+
+  fitted = try model.fit(cluster, trials)
+  if advice.choose(cluster, problem, trials, fitted) is some(request)
+      and not trial.suspects(trials, request.machines) {
+    return none
+  }
+
+  remaining = cluster.trial_budget - trials.sum(trial => trial.cost())
+  ranked = useful_trials(cluster, problem, trials)
+  for at, candidate in ranked {
+    invariant every passed in ranked[..at] {
+      not has_worked(trials, passed.setup.machines) or not can_run(cluster, problem, trials, passed)
+    }
+
+    machines = candidate.setup.machines
+    if trials.any(trial => trial.is_finished() and trial.setup().machines == machines)
+        and not trial.suspects(trials, machines)
+        and propose(cluster, problem, trials, remaining, candidate) is :accepted(proposal) {
+      return proposal
+    }
+  }
+
+  none
 }
 
 fn useful_trials(cluster: Cluster, problem: Problem, trials: [Trial]) -> List<Candidate> {

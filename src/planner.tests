@@ -51,6 +51,28 @@ test "a setup that crashes is tried once more, and four crashes in a row end the
   expect next_step(sample_cluster(), problem(), [one, one, two, two]) == :end(:keeps_crashing)
 }
 
+// At this rate, the full problem would lack memory on under 16 machines.
+fn small_run() -> Trial { finished(1, 1000, 100, 500) }
+
+fn four_crashes() -> List<Trial> {
+  [crashed(4, 4000), crashed(4, 4000), crashed(2, 4000), crashed(2, 4000)]
+}
+
+test "after four crashes, it only goes back if she'd have suspect machines or no request" {
+  expect next([small_run()] + four_crashes())?.0 == 1
+  expect next([finished(1, 1000, 100, 20_000)] + four_crashes())?.0 == 1
+  expect next_step(sample_cluster(), problem(), [finished(1, 1000, 100, 5)] + four_crashes())
+    == :end(:keeps_crashing)
+}
+
+test "it doesn't go back twice in a row, to suspect machines, or past the budget" {
+  (trials, crash) = ([small_run()] + four_crashes(), crashed(1, 4000))
+  expect next_step(sample_cluster(), problem(), trials + [crash]) == :end(:keeps_crashing)
+  expect next_step(sample_cluster(), problem(), trials[..3] + [crash, crash])
+    == :end(:keeps_crashing)
+  expect next_step(with_budget(2), problem(), trials) == :end(:keeps_crashing)
+}
+
 test "a trial goes to suspect machines only if no others will do" {
   trials = [out_of_memory(2, 100), crashed(4, 100), crashed(4, 100)]
   expect next(trials, Cluster { ..sample_cluster(), machine_counts: [2, 3, 4, 8] })?.0 == 3
