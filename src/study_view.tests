@@ -225,6 +225,22 @@ test "whatever memory is fixed, runs of one size never show that a problem fits 
   expect view.recommendation is not none or sizes.size > 1
 }
 
+// Its first four trials each give a machine the same share of the problem.
+test "memory is tested before she's told that nothing fits, though trials had several sizes" {
+  program = Program {
+    ..sharing(1_000_000.0, 20_000.0),
+    steps: 1000,
+    serial_share: 0.05,
+    fixed_mb: 40_000.0,
+  }
+
+  expect program.seconds(16, full_size, 1000).round() == 112_530.0
+
+  request = program.studied(smallest_size: 1).request()
+  expect request.machines is 16 | 32 | 64
+  expect F64(request.hours * 3600) >= program.seconds(request.machines, full_size, 1000)
+}
+
 fn StudyView.last_words(self) -> Text { @ending?.message else panic("the study has ended") }
 
 test "she's told of the one memory failure that cost her the request" {
