@@ -241,6 +241,24 @@ test "memory is tested before she's told that nothing fits, though trials had se
   expect F64(request.hours * 3600) >= program.seconds(request.machines, full_size, 1000)
 }
 
+// Each of these programs fits on 64 machines, and its first trials are short.
+test "however much memory is fixed, a problem that fits gets a request that holds it" {
+  smallest_size = each(1, 976)
+  for seed in 0..150 {
+    var rng = random.new(u64(seed))
+    program = Program {
+      ..sharing(between(edit rng, 200_000.0, 2_000_000.0), between(edit rng, 2000.0, 100_000.0)),
+      steps: [1, 100, 1000, 10_000][rng.below(4)],
+      serial_share: between(edit rng, 0.005, 0.05),
+      fixed_mb: between(edit rng, 20_000.0, 60_000.0),
+    }
+
+    view = ended((_, trial) => program.answer(trial), aspen(), smallest_size, program.stepping())
+    expect view.recommendation is some(request)
+      and program.memory_mb(request.machines, full_size) <= 64_000.0
+  }
+}
+
 fn StudyView.last_words(self) -> Text { @ending?.message else panic("the study has ended") }
 
 test "she's told of the one memory failure that cost her the request" {
