@@ -75,7 +75,9 @@ pub fn best_first(
   }
 
   fitted = model.fit(cluster, trials) else return first_runs(cluster, problem, trials)
-  informative_runs(cluster, problem, trials, fitted, remaining)
+  untried = untried_runs(cluster, problem, trials, fitted)
+  safe = untried.filter(run => run.forecast.memory_mb <= cluster.memory_mb)
+  informative_runs(safe, goal_of(cluster, problem, trials, fitted), fitted, remaining)
     + risky_runs(cluster, problem, trials, fitted)
 }
 
@@ -124,42 +126,67 @@ fn first_size(problem: Problem, trials: [Trial]) -> ProblemSize {
   max(last.setup().size / size_step, problem.smallest_size)
 }
 
-// Ranks the untried setups by how much each would teach about the likely request, for its cost.
-fn informative_runs(
+// A trial that could be run next, and what's expected of it.
+data Untried { candidate: Candidate, forecast: Forecast }
+
+// In machine minutes.
+fn Untried.cost(self) -> F64 {
+  F64(@candidate.setup.machines) * F64(@forecast.seconds.ceil_div(60))
+}
+
+// Returns the setups in reach that haven't finished, and are expected to be short.
+fn untried_runs(
   cluster: Cluster,
   problem: Problem,
   trials: [Trial],
   model: Model,
-  remaining: Int,
-) -> List<Candidate> {
-  claim every candidate in result {
-    candidate.is_short_and_new(trials, model) and candidate.fits_in_memory(cluster, trials, model)
+) -> List<Untried> {
+  claim every run in result {
+    run.candidate.is_short_and_new(trials, model)
+      and model.forecast(trials, run.candidate.setup) == run.forecast
   }
 
   finished = trial.finished_setups(trials)
-  goal = goal_of(cluster, problem, trials, model)
   longest = longest_trial_seconds(trials)
+  within_reach(cluster, problem, finished).filter_map(setup => {
+    if finished.has(setup) { return none }
+    forecast = try model.forecast(trials, setup)
+    if forecast.seconds > longest { return none }
+    Untried { candidate: Candidate(setup, forecast), forecast }
+  })
+}
+
+// Returns the runs that are worth at least `least`, with those first that are worth the most for
+// the share of the budget that they'd use.
+fn ranked(
+  runs: [Untried],
+  remaining: Int,
+  least: F64,
+  worth_of: fn(Untried) -> F64,
+) -> List<Candidate> {
+  claim every candidate in result { runs.any(run => run.candidate == candidate) }
+
   var scored = List<(F64, Candidate)>()
-  for setup in within_reach(cluster, problem, finished) {
-    invariant every entry in scored {
-      entry.1.is_short_and_new(trials, model) and entry.1.fits_in_memory(cluster, trials, model)
-    }
+  for run in runs {
+    invariant every entry in scored { runs.any(other => other.candidate == entry.1) }
 
-    if finished.has(setup) { continue }
-    forecast = model.forecast(trials, setup) else continue
-    if forecast.memory_mb > cluster.memory_mb or forecast.seconds > longest { continue }
-
-    // A trial isn't worth much of what the full job costs, however large the budget is.
-    cost = F64(setup.machines) * F64(forecast.seconds.ceil_div(60))
-    worth = goal.lesson(model, setup) - cost / goal.cost
-    if worth < least_worth { continue }
-
-    score = worth / (0.2 + cost / F64(remaining + 1))
-    scored.push((score, Candidate(setup, forecast)))
+    worth = worth_of(run)
+    if worth < least { continue }
+    scored.push((worth / (0.2 + run.cost() / F64(remaining + 1)), run.candidate))
   }
 
   scored.sort_by(((score, _)) => -score)
   scored.map(((_, candidate)) => candidate)
+}
+
+// Ranks `runs` by how much each would teach about the likely request.
+fn informative_runs(runs: [Untried], goal: Goal, model: Model, remaining: Int) -> List<Candidate> {
+  claim every candidate in result { runs.any(run => run.candidate == candidate) }
+
+  // A trial isn't worth much of what the full job costs, however large the budget is.
+  ranked(runs, remaining, least_worth, run => {
+    goal.lesson(model, run.candidate.setup) - run.cost() / goal.cost
+  })
 }
 
 // Runs of one size can't tell fixed memory from memory that grows, and the curve takes it to grow.
