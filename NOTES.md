@@ -59,6 +59,11 @@
   problem is expected to lack only memory. It has twice that size, or less if the full size or another
   rule for trials calls for it, and the fewest machines and steps that are allowed. Every rule but the
   one on expected memory applies to it.
+- Memory is also tested before a study ends with no request, if a count is expected to lack memory, but
+  wouldn't if as much were fixed as the trials allow. The same goes for a count that isn't suspect, if the
+  request would be. The trial has the fewest steps, and is one whose memory would show which is right.
+  It's risked only if there's no request and no safer one can run, and then has at most twice the size
+  of a finished trial.
 - Running out of memory reaches over one study, since the service can't tell that two are about the
   same program and input.
 - Running out of memory also rules out fewer machines on that size or more. But if fewer machines

@@ -171,8 +171,8 @@ The next trial, which is picked from a list that the search makes:
 - It has from `fewest_steps` to all the steps, and follows NOTES.md's rules about repeated crashes.
 - Once a trial has finished, later ones never repeat a finished run. They're expected to take at most two
   hours, or twice the quickest run if that's more.
-- They're expected to fit in memory too, with one exception. If there would be no request, and all the
-  finished trials have one size, a trial of up to twice that size may be risked.
+- They're expected to fit in memory too, with one exception. If there would be no request, a trial of up
+  to twice the size of a finished one may be risked.
 - A study ends by itself only after 20 trials, after 4 crashes in a row, or when nothing in the list can
   be run. `ending.reason` says which.
 - If 4 crashes in a row would leave suspect machines or no request, it first goes back to a count that has
@@ -226,8 +226,8 @@ proved rules about who may change what, and that no result is taken back.
   lifts the curve and never pulls it down, that a setup which hasn't finished has a forecast, the doubt,
   the efficiency, and how the start-up is told from the steps.
 - **The search:** which trials are useful after the first, with what steps, in what order, and how many
-  spare minutes each gets, and that a larger trial is risked before runs of one size end a study with
-  no request. A search that gave up after one trial would pass every proof.
+  spare minutes each gets, and that memory is tested before it ends a study with no request.
+  A search that gave up after one trial would pass every proof.
 - **The routes:** that each checks and passes on its inputs and sends the saved study, its status, the JSON's
   spelling, some of the messages, and that the list of studies reveals nothing of anyone else's.
 - **That only an admin can appoint or dismiss staff.**

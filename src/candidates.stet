@@ -43,6 +43,12 @@ spec fn Candidate.is_second_size(self, trials: [Trial]) -> Bool {
   }
 }
 
+spec fn Candidate.at_most_doubles_a_size(self, trials: [Trial]) -> Bool {
+  any trial in trials {
+    trial.outcome is :finished(_) and @setup.size <= 2 * trial.proposal.setup.size
+  }
+}
+
 pub fn best_first(
   cluster: Cluster,
   problem: Problem,
@@ -65,11 +71,11 @@ pub fn best_first(
     every candidate in result { candidate.is_short_and_new(trials, fitted) }
   }
 
-  // Memory is only risked on a second size, and only when there would be no request.
+  // Memory is only risked near a size that finished, and only when there would be no request.
   claim if model.fit(cluster, trials) is some(fitted) {
     every candidate in result {
       candidate.fits_in_memory(cluster, trials, fitted)
-        or (candidate.is_second_size(trials)
+        or (candidate.at_most_doubles_a_size(trials)
           and advice.choose(cluster, problem, trials, fitted) is none)
     }
   }
@@ -79,6 +85,7 @@ pub fn best_first(
   safe = untried.filter(run => run.forecast.memory_mb <= cluster.memory_mb)
   informative_runs(safe, goal_of(cluster, problem, trials, fitted), fitted, remaining)
     + risky_runs(cluster, problem, trials, fitted)
+    + memory_tests(untried, cluster, problem, trials, fitted, remaining)
 }
 
 // A trial goes at most this many times past the largest size, the most machines and the most steps
@@ -228,6 +235,66 @@ fn risky_runs(
     if forecast.seconds <= longest { Candidate(setup, forecast) } else { none }
   })
 }
+
+// Trials that add machines along with the size can't tell fixed memory from shared either. If she'd
+// get suspect machines or none, and a count is only expected to lack memory because the curve takes
+// it to grow, these runs would show whether it does. Those that are expected to fit come first.
+fn memory_tests(
+  runs: [Untried],
+  cluster: Cluster,
+  problem: Problem,
+  trials: [Trial],
+  model: Model,
+  remaining: Int,
+) -> List<Candidate> {
+  claim every candidate in result {
+    any run in runs {
+      run.candidate == candidate
+        and (run.forecast.memory_mb <= cluster.memory_mb
+          or (candidate.at_most_doubles_a_size(trials)
+            and advice.choose(cluster, problem, trials, model) is none))
+    }
+  }
+
+  request = advice.choose(cluster, problem, trials, model)
+  if request is some(it) and not trial.suspects(trials, it.machines) { return [] }
+
+  // Time is left out of this, since the trials that would show it may be expected to lack memory.
+  flat = model.with_flat_memory(cluster, trials)
+  is_in_doubt = cluster.machine_counts.any(machines => {
+    full = problem.full_run(machines)
+    flat.memory_at(full) <= F64(cluster.memory_mb) < model.memory_at(full)
+      and not trial.lacks_memory(trials, full)
+      and (request is none or not trial.suspects(trials, machines))
+  })
+
+  if not is_in_doubt { return [] }
+
+  // Memory ignores steps, so the fewest will do.
+  short = runs.filter(run => run.candidate.setup.steps == problem.fewest_steps())
+  safe = short.filter(run => run.forecast.memory_mb <= cluster.memory_mb)
+  tests = ranked(safe, remaining, least_memory_gap, run => memory_gap(model, flat, run))
+  if request is not none { return tests }
+
+  risky = short.filter(run => {
+    setup = run.candidate.setup
+    flat.memory_at(setup) <= F64(cluster.memory_mb)
+      and run.forecast.memory_mb > cluster.memory_mb
+      and trials.any(trial => trial.is_finished() and setup.size <= 2 * trial.setup().size)
+  })
+
+  tests + ranked(risky, remaining, 0.0, run => memory_gap(model, flat, run))
+}
+
+// Near a machine's limit, even this share of the memory can decide whether the full problem fits.
+const least_memory_gap = 0.01
+
+fn memory_gap(model: Model, flat: Model, run: Untried) -> F64 {
+  gap(model.memory_at(run.candidate.setup), flat.memory_at(run.candidate.setup))
+}
+
+// Returns roughly the share by which two amounts differ.
+fn gap(a: F64, b: F64) -> F64 { (a / b).ln().abs() }
 
 fn only_finished_size(trials: [Trial]) -> ProblemSize? {
   claim if result is some(size) {

@@ -35,9 +35,15 @@ pub const usual_noise = 0.05
 const min_exponent = 1.0
 const max_exponent = 4.0
 
-// Trials often leave several curves that fit alike. These small penalties choose the simplest, in
-// which nearly everything is shared.
-const penalties: Vector = [0.01, 1.0, 1.0, 1.0, 1.0, 1.0, 1.0, 1.0, 1.0]
+// Trials often leave several curves that fit alike. A leaning chooses among them, by a small
+// penalty on each weight.
+pub type Leaning { penalties: Vector }
+
+// Nearly everything is shared. Forecasts are made with this.
+pub const simple = Leaning { penalties: [0.01, 1.0, 1.0, 1.0, 1.0, 1.0, 1.0, 1.0, 1.0] }
+
+// As little as possible grows with the size, or is shared.
+pub const flat = Leaning { penalties: [1.0, 1.0, 0.0, 0.01, 1.0, 1.0, 1.0, 1.0, 1.0] }
 
 const startup_terms = [4, 5, 6, 7, 8]
 
@@ -46,19 +52,21 @@ const startup_terms = [4, 5, 6, 7, 8]
 const floor_firmness = 4.0
 
 // Returns the curve that comes nearest to `measured`, without falling far short of `floors`.
-pub fn fit(measured: [Point], floors: [Point]) -> Curve {
+pub fn fit(measured: [Point], floors: [Point], leaning: Leaning = simple) -> Curve {
   require not measured.is_empty()
 
   // Floors that the measurements already clear have no effect at all.
-  claim if best_curve(measured, []).clears(floors) { identical(result, best_curve(measured, [])) }
-
-  // Otherwise they're all used, and still as floors.
-  claim if not best_curve(measured, []).clears(floors) {
-    identical(result, best_curve(measured, floors))
+  claim if best_curve(measured, [], leaning).clears(floors) {
+    identical(result, best_curve(measured, [], leaning))
   }
 
-  plain = best_curve(measured, [])
-  if plain.clears(floors) { plain } else { best_curve(measured, floors) }
+  // Otherwise they're all used, and still as floors.
+  claim if not best_curve(measured, [], leaning).clears(floors) {
+    identical(result, best_curve(measured, floors, leaning))
+  }
+
+  plain = best_curve(measured, [], leaning)
+  if plain.clears(floors) { plain } else { best_curve(measured, floors, leaning) }
 }
 
 pub fn Curve.at(self, setup: Setup) -> F64 { @total(@terms(setup)) }
@@ -111,16 +119,18 @@ fn Curve.terms(self, setup: Setup) -> Vector {
 }
 
 // Searches for the exponent in even steps, and then closes in on the best of them.
-fn best_curve(measured: [Point], floors: [Point]) -> Curve {
+fn best_curve(measured: [Point], floors: [Point], leaning: Leaning) -> Curve {
   // The solver always gets a bound for each floor, and equations only for the measurements and the
   // penalties.
   claim before least_squares.solve(equations, bounds) {
     equations.size == measured.size + unknowns and bounds.size == floors.size
   }
 
-  var best = with_exponent(measured, floors, min_exponent), step = 0.25, next = min_exponent + 0.25
+  var best = with_exponent(measured, floors, leaning, min_exponent)
+  var step = 0.25
+  var next = min_exponent + 0.25
   while next <= max_exponent {
-    tried = with_exponent(measured, floors, next)
+    tried = with_exponent(measured, floors, leaning, next)
     if tried.loss < best.loss { best = tried }
     next += step
   }
@@ -129,7 +139,7 @@ fn best_curve(measured: [Point], floors: [Point]) -> Curve {
     step /= 2.0
     for exponent in [best.exponent - step, best.exponent + step] {
       if exponent < min_exponent or exponent > max_exponent { continue }
-      tried = with_exponent(measured, floors, exponent)
+      tried = with_exponent(measured, floors, leaning, exponent)
       if tried.loss < best.loss { best = tried }
     }
   }
@@ -137,7 +147,7 @@ fn best_curve(measured: [Point], floors: [Point]) -> Curve {
   best
 }
 
-fn with_exponent(measured: [Point], floors: [Point], exponent: F64) -> Curve {
+fn with_exponent(measured: [Point], floors: [Point], leaning: Leaning, exponent: F64) -> Curve {
   largest = measured.max_by(point => point.setup.size) else panic("a curve needs a measurement")
   steps = largest.setup.steps
   var curve = Curve {
@@ -160,7 +170,7 @@ fn with_exponent(measured: [Point], floors: [Point], exponent: F64) -> Curve {
   curve.ceilings = ceilings
 
   var rows = measured.map(point => curve.row(point, 1.0))
-  for i, penalty in penalties {
+  for i, penalty in leaning.penalties {
     var factors = [0.0; unknowns]
     factors[i] = penalty
     rows.push(Row { factors: curve.fitted_part(factors), target: 0.0 })

@@ -44,6 +44,12 @@ test "an amount that doesn't grow is fixed" {
   expect curve.is_near(8, 200, 5000.0, 0.02)
 }
 
+test "runs that give each machine the same share may be all shared or all fixed" {
+  measured = [point(1, 100, 5000), point(4, 400, 5000)]
+  expect fit(measured, []).is_near(4, 4000, 50_000.0, 0.01)
+  expect fit(measured, [], flat).is_near(4, 4000, 5000.0, 0.01)
+}
+
 test "a curve that's all messages is still positive on one machine" {
   expect fit([point(3, 1, 4), point(2, 1, 1)], []).at(Setup { machines: 1, size: 1 }) == 1.0
 }

@@ -2,7 +2,7 @@
 //
 // Each measurement narrows the covariance of the curve's parameters, as in a Kalman filter. The
 // same step says how much a trial would teach before it's run.
-import ./curve { Curve, parameters, Point }
+import ./curve { Curve, Leaning, parameters, Point }
 import ./trial { Setup }
 
 type Direction = [F64; parameters]
@@ -17,11 +17,11 @@ pub type Estimate {
 const first_variance = 0.25
 
 // Floors move the curve, but they aren't measurements, so they make it no surer.
-pub fn Estimate.new(measured: [Point], floors: [Point]) -> Estimate {
+pub fn Estimate.new(measured: [Point], floors: [Point], leaning: Leaning = curve.simple) -> Estimate {
   require not measured.is_empty()
-  claim identical(result, around(curve.fit(measured, floors), measured))
+  claim identical(result, around(curve.fit(measured, floors, leaning), measured))
 
-  around(curve.fit(measured, floors), measured)
+  around(curve.fit(measured, floors, leaning), measured)
 }
 
 fn around(fitted: Curve, measured: [Point]) -> Estimate {

@@ -47,6 +47,12 @@ pub fn fit(cluster: Cluster, trials: [Trial]) -> Model? {
   }
 }
 
+// Returns this model, but taking as much of the memory to be fixed as the trials allow.
+pub fn Model.with_flat_memory(self, cluster: Cluster, trials: [Trial]) -> Model {
+  memories = evidence_of_memory(cluster, trials)
+  Model { ..self, memory: Estimate(memories.measured, memories.floors, curve.flat) }
+}
+
 fn evidence_of_time(trials: [Trial]) -> Evidence {
   // Only a run that finished is a measurement.
   claim result.measured.size == trials.count(trial => trial.is_finished())
@@ -93,6 +99,8 @@ fn evidence_of_memory(cluster: Cluster, trials: [Trial]) -> Evidence {
 
   evidence
 }
+
+pub fn Model.memory_at(self, setup: Setup) -> F64 { @memory.at(without_steps(setup)) }
 
 // Memory ignores steps, so its curve is only ever given one.
 fn without_steps(setup: Setup) -> Setup { Setup { ..setup, steps: 1 } }

@@ -124,3 +124,23 @@ test "no trial is risked for a problem that only time rules out" {
   expect next_step(one_machine(), small, [finished(1, 124, 5000, 40_000)]) is :run(proposal)
     and proposal.setup.size == 248
 }
+
+// Memory that's all shared and memory that's all fixed would both give these.
+fn alike_runs() -> List<Trial> { [finished(1, 100, 5, 40_000), finished(2, 200, 5, 40_000)] }
+
+fn two_machines() -> Cluster { Cluster { ..sample_cluster(), machine_counts: [1, 2] } }
+
+test "memory is tested by a trial that's expected to fit, if one is allowed" {
+  expect next(alike_runs(), two_machines()) is some((2, 100 | 125 | 250, _))
+}
+
+test "otherwise a trial is risked, though the finished ones have several sizes" {
+  trials: List<Trial> = [finished(1, 100, 5, 60_000), finished(1, 125, 6, 60_000)]
+  expect next(trials, one_machine())?.1 == 250
+  expect next(trials + [out_of_memory(1, 250)], one_machine()) is none
+}
+
+test "memory isn't tested once the trials show that it grows too much" {
+  trials = alike_runs() + [finished(2, 100, 3, 20_000), finished(2, 250, 6, 50_000)]
+  expect next_step(two_machines(), problem(), trials) == :end(:no_useful_trial)
+}
