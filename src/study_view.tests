@@ -314,6 +314,27 @@ test "whichever trials lack memory, the first that alone costs the request is na
   expect [0, 1, 2].all(count => with_causes.has(count))
 }
 
+fn with_hung_trial(hung: Int) -> StudyView {
+  program = sharing(400_000.0, 200_000.0)
+  ended((number, trial) => if number == hung { :timed_out } else { program.answer(trial) })
+}
+
+test "she's told of the one timeout that cost her the request" {
+  view = with_hung_trial(3)
+  expect view.recommendation is none
+  expect view.last_words().ends_with(
+    "Trial 3 (16 machines, size 15625) timed out, and this result alone rules out a request. "
+      + "If it hung, you can open a new study."
+  )
+}
+
+test "she's told which timeout her request rests on" {
+  expect with_hung_trial(6).message_of(:rests_on_timeout)
+    == "Trial 6 (16 machines, size 62500) timed out. That's slower than the finished trials predict, "
+      + "by an unknown amount, so the job may take much longer than expected. "
+      + "If it hung, you can open a new study."
+}
+
 // It takes 60 seconds to start, and 0.1 + 40 / machines for each step.
 fn mesh(steps: trial.Steps) -> Program {
   Program { ..sharing(40.0 * F64(steps), 30_000.0), steps, serial_share: 0.0025, startup: 60.0 }
