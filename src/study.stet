@@ -162,15 +162,24 @@ pub fn Study.find_deciding_memory_failure(self) -> Int? {
     0 <= at < @trials.size and @trials[at].outcome is :out_of_memory(_)
   }
 
+  // If one timeout alone costs her the request, she's told of a trial.
+  claim if @stage is :ended(_, :nothing_fits) and result is none {
+    every at, trial in @trials {
+      trial.outcome is not :timed_out
+        or conclude(@cluster, @problem, without(@trials, at)) is not :recommended(_)
+    }
+  }
+
   if @stage is not :ended(_, :nothing_fits) { return none }
   for at, trial in @trials {
     if trial.outcome is not :out_of_memory(_) { continue }
-    others = @trials[..at] + @trials[at + 1..]
-    if conclude(@cluster, @problem, others) is :recommended(_) { return at }
+    if conclude(@cluster, @problem, without(@trials, at)) is :recommended(_) { return at }
   }
 
   none
 }
+
+fn without(trials: [Trial], at: Int) -> List<Trial> { trials[..at] + trials[at + 1..] }
 
 fn next_stage(cluster: Cluster, problem: Problem, trials: [Trial]) -> Stage {
   claim if result is :waiting(proposal) { planner.is_sound(proposal, cluster, problem, trials) }

@@ -271,49 +271,6 @@ test "she's told of the one memory failure that cost her the request" {
   )
 }
 
-fn StudyView.has_request_without(self, number: Int) -> Bool {
-  var others = List<Trial>()
-  for shown in @trials {
-    it = shown.proposal.value
-    if it.number != number {
-      others.push(ran(it.machines, it.size, it.minutes, shown.result))
-    }
-  }
-
-  fitted = model.fit(aspen(), others) else return false
-  advice.choose(aspen(), sample_problem(full_size), others, fitted) is not none
-}
-
-test "whichever trials lack memory, the first that alone costs the request is named, and no other" {
-  var with_causes = Set<Int>()
-  for seed in 0..150 {
-    var rng = random.new(u64(seed))
-    program = any_program(edit rng)
-    flukes = List.filled_by(3, _ => 1 + rng.below(12))
-    view =
-      ended((number, trial) => if flukes.has(number) { no_memory } else { program.answer(trial) })
-    if view.recommendation is not none {
-      expect view.last_words().ends_with("A request is recommended.")
-      continue
-    }
-
-    failures = view.trials.filter(trial => trial.result is :out_of_memory(_))
-    causes =
-      failures.map(trial => trial.proposal.value).filter(it => view.has_request_without(it.number))
-    with_causes.add(causes.size)
-    if causes.first() is some(it) {
-      expect view.last_words().count("Trial ") == 1
-      expect view.last_words().contains("Trial {it.number} ({it.machines} machine")
-      expect view.last_words().contains("size {it.size})")
-    } else {
-      expect view.last_words().ends_with("than any queue gives in whole hours.")
-    }
-  }
-
-  // The studies that were drawn include each kind.
-  expect [0, 1, 2].all(count => with_causes.has(count))
-}
-
 fn with_hung_trial(hung: Int) -> StudyView {
   program = sharing(400_000.0, 200_000.0)
   ended((number, trial) => if number == hung { :timed_out } else { program.answer(trial) })
@@ -333,6 +290,90 @@ test "she's told which timeout her request rests on" {
     == "Trial 6 (16 machines, size 62500) timed out. That's slower than the finished trials predict, "
       + "by an unknown amount, so the job may take much longer than expected. "
       + "If it hung, you can open a new study."
+}
+
+fn StudyView.trials_where(self, keeps: fn(TrialView) -> Bool) -> List<Trial> {
+  @trials.filter(keeps).map(shown => {
+    it = shown.proposal.value
+    ran(it.machines, it.size, it.minutes, shown.result)
+  })
+}
+
+fn StudyView.has_request_without(self, number: Int) -> Bool {
+  others = @trials_where(trial => trial.proposal.value.number != number)
+  fitted = model.fit(aspen(), others) else return false
+  advice.choose(aspen(), sample_problem(full_size), others, fitted) is not none
+}
+
+// Up to three trials of a drawn program fail for no reason of its own.
+fn with_flukes(seed: Int, failures: [Outcome]) -> StudyView {
+  var rng = random.new(u64(seed))
+  program = any_program(edit rng)
+  flukes = List.filled_by(3, _ => 1 + rng.below(12))
+  ended((number, trial) => {
+    if flukes.has(number) { failures[number % failures.size] } else { program.answer(trial) }
+  })
+}
+
+fn TrialView.is_named_in(self, message: Str) -> Bool {
+  it = @proposal.value
+  noun = if it.machines == 1 { "machine" } else { "machines" }
+  message.contains("Trial {it.number} ({it.machines} {noun}, size {it.size})")
+}
+
+test "whichever trials fail, the first that alone costs the request is named, and no other" {
+  var kinds = Set<(Int, Int)>()
+  for seed in 0..450 {
+    failures: List<List<Outcome>> = [[no_memory], [:timed_out], [no_memory, :timed_out]]
+    view = with_flukes(seed % 150, failures[seed / 150])
+    if view.recommendation is not none {
+      expect view.last_words().ends_with("A request is recommended.")
+      continue
+    }
+
+    causes = view.trials.filter(trial => view.has_request_without(trial.proposal.value.number))
+    lacked_memory = causes.filter(trial => trial.result is :out_of_memory(_))
+    timeouts = causes.filter(trial => trial.result is :timed_out)
+    kinds.add((lacked_memory.size, timeouts.size))
+    if (lacked_memory + timeouts).first() is some(cause) {
+      expect view.last_words().count("Trial ") == 1 and cause.is_named_in(view.last_words())
+      expect view.last_words().contains("If it hung") == lacked_memory.is_empty()
+    } else {
+      expect view.last_words().ends_with("than any queue gives in whole hours.")
+    }
+  }
+
+  // The studies that were drawn include each kind.
+  expect [(0, 0), (1, 0), (2, 0), (0, 1)].all(kind => kinds.has(kind))
+}
+
+test "whichever trials hang, a request names just those that outlasted the finished runs' curve" {
+  var counts = Set<(Int, Int)>()
+  for seed in 0..150 {
+    view = with_flukes(seed, [:timed_out])
+    if view.recommendation is none { continue }
+
+    plain = model.fit(aspen(), view.trials_where(trial => trial.result is :finished(_)))
+      else panic("a request needs a finished trial")
+    timeouts = view.trials.filter(trial => trial.result is :timed_out)
+    outlasting = timeouts.filter(trial => {
+      it = trial.proposal.value
+      plain.time.at(Setup { machines: it.machines, size: it.size }) < F64(it.minutes * 60)
+    })
+
+    counts.add((outlasting.size, timeouts.size))
+    message = view.message_of(:rests_on_timeout) else {
+      expect outlasting.is_empty()
+      continue
+    }
+
+    expect message.count("Trial ") == outlasting.size
+    expect outlasting.all(trial => trial.is_named_in(message))
+    expect message.ends_with("hung, you can open a new study.")
+  }
+
+  // The studies that were drawn include each kind.
+  expect [(0, 1), (1, 1), (1, 2), (2, 2)].all(kind => counts.has(kind))
 }
 
 // It takes 60 seconds to start, and 0.1 + 40 / machines for each step.
