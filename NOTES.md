@@ -24,6 +24,7 @@
 12. Looking at the alternatives changes nothing in my study, and costs none of my budget.
 13. Crashes never end my study on suspect machines before it has gone back to ones that worked, if a
     useful trial can run there.
+14. If one timeout alone costs me my request, I'm told which.
 
 ## Other rules that a user would notice
 - Each study gets the whole of its cluster's trial budget, however many others its researcher has.

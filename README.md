@@ -136,6 +136,11 @@ out. So one fluke can cost the whole request. If the other trials would give a r
 `out_of_memory` result is left out, `ending.message` names that trial, with its machines and size, or
 the first if several qualify. If it was a fluke, she can open a new study.
 
+Nor can it tell a hang from a slow run, so one hung trial can cost the request, or make it many times too
+long. If no memory failure qualifies, `ending.message` names a timeout in the same way. The message of
+`rests_on_timeout` names each timeout that outlasted what the finished runs predict. If it hung, she can
+open a new study.
+
 ## What's checked
 
 ### Proved

@@ -47,6 +47,19 @@ pub fn fit(cluster: Cluster, trials: [Trial]) -> Model? {
   }
 }
 
+// Returns the positions of the timeouts that lasted longer than the finished runs predict.
+pub fn find_outlasting_timeouts(trials: [Trial]) -> List<Int> {
+  require trials.any(trial => trial.is_finished())
+
+  plain = curve.fit(evidence_of_time(trials).measured, [])
+  var found = List<Int>()
+  for at in 0..trials.size {
+    if not plain.clears(evidence_of_time(trials[at..at + 1]).floors) { found.push(at) }
+  }
+
+  found
+}
+
 // Returns this model, but taking as much of the memory to be fixed as the trials allow.
 pub fn Model.with_flat_memory(self, cluster: Cluster, trials: [Trial]) -> Model {
   memories = evidence_of_memory(cluster, trials)

@@ -156,30 +156,47 @@ pub fn Study.alternatives(self) -> List<Recommendation>? {
 }
 
 // Returns the position of the first trial that ran out of memory, and without which the others
-// would give a request. It's none unless the study has ended with nothing fitting.
-pub fn Study.find_deciding_memory_failure(self) -> Int? {
+// would give a request, or else of the first such timeout. It's none unless the study has ended
+// with nothing fitting.
+pub fn Study.find_deciding_failure(self) -> Int? {
   claim if result is some(at) {
-    0 <= at < @trials.size and @trials[at].outcome is :out_of_memory(_)
+    0 <= at < @trials.size
+      and @trials[at].outcome is :out_of_memory(_) | :timed_out
+      and @has_request_without(at)
   }
 
-  // If one timeout alone costs her the request, she's told of a trial.
-  claim if @stage is :ended(_, :nothing_fits) and result is none {
+  // If one timeout or memory failure alone costs her the request, she's told which.
+  claim if @stage is :ended(_, :nothing_fits) {
     every at, trial in @trials {
-      trial.outcome is not :timed_out
-        or conclude(@cluster, @problem, without(@trials, at)) is not :recommended(_)
+      if trial.outcome is :out_of_memory(_) and @has_request_without(at) {
+        result is some(named) and named <= at and @trials[named].outcome is :out_of_memory(_)
+      }
+    }
+  }
+
+  claim if @stage is :ended(_, :nothing_fits) {
+    every at, trial in @trials {
+      if trial.outcome is :timed_out and @has_request_without(at) {
+        result is some(named) and (named <= at or @trials[named].outcome is :out_of_memory(_))
+      }
     }
   }
 
   if @stage is not :ended(_, :nothing_fits) { return none }
   for at, trial in @trials {
-    if trial.outcome is not :out_of_memory(_) { continue }
-    if conclude(@cluster, @problem, without(@trials, at)) is :recommended(_) { return at }
+    if trial.outcome is :out_of_memory(_) and @has_request_without(at) { return at }
+  }
+
+  for at, trial in @trials {
+    if trial.outcome is :timed_out and @has_request_without(at) { return at }
   }
 
   none
 }
 
-fn without(trials: [Trial], at: Int) -> List<Trial> { trials[..at] + trials[at + 1..] }
+fn Study.has_request_without(self, at: Int) -> Bool {
+  conclude(@cluster, @problem, @trials[..at] + @trials[at + 1..]) is :recommended(_)
+}
 
 fn next_stage(cluster: Cluster, problem: Problem, trials: [Trial]) -> Stage {
   claim if result is :waiting(proposal) { planner.is_sound(proposal, cluster, problem, trials) }

@@ -5,7 +5,7 @@ import ./planner { Ending }
 import ./problem { Problem }
 import ./state { SavedStudy }
 import ./study { Conclusion, Recommendation, Study }
-import ./trial { Outcome, Proposal, Setup }
+import ./trial { Outcome, Proposal }
 import ./warning { Warning }
 
 pub data StudyView {
@@ -295,12 +295,16 @@ pub fn alternatives(study: Study) -> AlternativesView? {
 
 fn ending_view(study: Study, reason: Ending, conclusion: Conclusion) -> EndingView {
   var message = "{why_it_ended(reason)} {what_it_found(conclusion)}"
-  if study.find_deciding_memory_failure() is some(at) {
-    Setup { machines, size, steps: _ } = study.trials[at].setup()
-    noun = if machines == 1 { "machine" } else { "machines" }
-    message.add(" Trial {at + 1} ({machines} {noun}, size {size}) ran out of memory,")
-    message.add(" and this result alone rules out a request.")
-    message.add(" If it was a fluke, you can open a new study.")
+  if study.find_deciding_failure() is some(at) {
+    failed = study.trials[at]
+    (happened, doubt) = if failed.outcome is :timed_out {
+      ("timed out", "hung")
+    } else {
+      ("ran out of memory", "was a fluke")
+    }
+
+    message.add(" {failed.label(at + 1)} {happened}, and this result alone rules out a request.")
+    message.add(" If it {doubt}, you can open a new study.")
   }
 
   EndingView { reason, message }

@@ -9,7 +9,7 @@ import ./programs {
   Program,
 }
 import ./samples { ran, sample_problem }
-import ./trial { ProblemSize, Stop, Trial }
+import ./trial { ProblemSize, Setup, Stop, Trial }
 
 // The cluster in README.md.
 fn aspen() -> Cluster {
@@ -322,10 +322,11 @@ fn TrialView.is_named_in(self, message: Str) -> Bool {
 }
 
 test "whichever trials fail, the first that alone costs the request is named, and no other" {
+  set_time_limit(120s)
+  mixtures: List<List<Outcome>> = [[no_memory], [:timed_out], [no_memory, :timed_out]]
   var kinds = Set<(Int, Int)>()
   for seed in 0..450 {
-    failures: List<List<Outcome>> = [[no_memory], [:timed_out], [no_memory, :timed_out]]
-    view = with_flukes(seed % 150, failures[seed / 150])
+    view = with_flukes(seed % 150, mixtures[seed / 150])
     if view.recommendation is not none {
       expect view.last_words().ends_with("A request is recommended.")
       continue

@@ -227,7 +227,7 @@ pub fn Warning.message(
       most = most_steps_finished(trials, problem.size)
       "The full run has {problem.steps()} steps, and the most that a comparable trial finished is {most}."
     }
-    :rests_on_timeout => "A trial that timed out was slower than predicted, by an unknown amount, so the job may take much longer than expected."
+    :rests_on_timeout => timeout_message(trials)
     :poor_fit => "The scaling model typically misses the trials by over 15%."
     :uncertain_time => "The trials leave the time uncertain by more than a factor of two."
     :low_efficiency if is_alternative => "This many machines are expected to reach {request.efficiency_percent}% efficiency, which is under the {problem.min_efficiency_percent}% that you asked for."
@@ -239,6 +239,16 @@ pub fn Warning.message(
     :tight_memory => "The machines have less memory to spare than the model's doubt calls for."
     :crashed_in_trials => crash_message(problem, trials, request.machines)
   }
+}
+
+fn timeout_message(trials: [Trial]) -> Text {
+  labels = model.find_outlasting_timeouts(trials).map(at => trials[at].label(at + 1))
+
+  // A request that an older model saved may rest on a timeout that today's would expect.
+  who = if labels.is_empty() { "A trial" } else { labels.join(" and ") }
+  which = if labels.size > 1 { "one of them" } else { "it" }
+  "{who} timed out. That's slower than the finished trials predict, by an unknown amount, so the "
+    + "job may take much longer than expected. If {which} hung, you can open a new study."
 }
 
 fn crash_message(problem: Problem, trials: [Trial], machines: Machines) -> Text {

@@ -67,6 +67,18 @@ test "it says when the model is weak" {
   expect warned(runs()[..1], 3200, roomy(1)) == [:larger_problem, :uncertain_time]
 }
 
+test "the warning about timeouts names each that wasn't to be expected" {
+  trials = runs() + [timed_out(8, 3200, 8), timed_out(8, 3200, 2), timed_out(1, 1600, 60)]
+  message = Warning.rests_on_timeout.message(sample_problem(3200), trials, roomy(8))
+  expect message.starts_with("Trial 6 (8 machines, size 3200) and Trial 8 (1 machine, size 1600) ")
+  expect message.ends_with("If one of them hung, you can open a new study.")
+  expect Warning.rests_on_timeout.message(
+    sample_problem(3200),
+    runs() + [timed_out(8, 3200, 2)],
+    roomy(8),
+  ).starts_with("A trial timed out.")
+}
+
 test "it says when the request is inefficient or has little to spare" {
   var request = roomy(8)
   request.efficiency_percent = 69
