@@ -18,6 +18,7 @@ pub data Program {
   shared_loading: F64 = 0.0,
   per_machine: F64 = 0.0,  // As when one machine talks to each of the others in turn.
   shared_mb: F64 = 20_000.0,
+  memory_exponent: F64 = 1.0,
   fixed_mb: F64 = 300.0,
   halo_mb: F64 = 0.0,  // For a copy of the edge of each machine's part.
   peer_mb: F64 = 0.0,  // A buffer for each other machine.
@@ -36,7 +37,7 @@ pub fn Program.seconds(self, machines: Int, size: Int, steps: Int = 1) -> F64 {
 }
 
 pub fn Program.memory_mb(self, machines: Int, size: Int) -> F64 {
-  each = F64(size) / F64(full_size) / F64(machines)
+  each = (F64(size) / F64(full_size)).pow(@memory_exponent) / F64(machines)
   edge = if machines == 1 { 0.0 } else { @halo_mb * each.pow(2.0 / 3.0) }
   @fixed_mb + @shared_mb * each + edge + @peer_mb * F64(machines - 1)
 }

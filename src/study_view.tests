@@ -618,6 +618,33 @@ test "she isn't offered the machines that crashed as an alternative, if fewer fi
   expect listed_for(study).map(it => it.machines) == [4, 8]
 }
 
+fn Program.study(self, smallest_size: ProblemSize = 1) -> Study {
+  run_to_end((_, trial) => @answer(trial), aspen(), smallest_size, @stepping())
+}
+
+fn RecommendationView.doubts_memory(self) -> Bool {
+  @warnings.any(warning => warning.code.name == "uncertain_memory")
+}
+
+test "she's warned of alternatives that would lack memory, if it grows as the square of the size" {
+  program = Program { ..sharing(100_000.0, 200_000.0), fixed_mb: 2000.0, memory_exponent: 2.0 }
+  expect program.memory_mb(2, full_size) == 102_000.0
+
+  study = program.study()
+  expect listed_for(study).all(it => it.machines > 2 or it.doubts_memory())
+
+  request = view_of(study).request()
+  expect request.machines >= 4
+  expect F64(request.hours * 3600) >= program.seconds(request.machines, full_size)
+}
+
+test "she isn't warned about memory where there's clearly room" {
+  study = sharing(400_000.0, 200_000.0).study(smallest_size: 500)
+  all = listed_for(study) + [view_of(study).request()]
+  expect all.map(it => it.machines) == [4, 8, 16, 32, 64]
+  expect all[3..].all(it => not it.doubts_memory() and not it.warns_of(:tight_memory))
+}
+
 // Trials are chosen for what they teach about the likely recommendation, and not about these.
 test "over many programs, alternatives are enough, and their times are near the truth" {
   expect_accurate_alternatives((edit rng) => any_program_with_buffers(edit rng))
