@@ -645,6 +645,33 @@ test "she isn't warned about memory where there's clearly room" {
   expect all[3..].all(it => not it.doubts_memory() and not it.warns_of(:tight_memory))
 }
 
+test "over many programs, she's warned wherever memory would run out, and seldom if there's room" {
+  var lacking = 0, roomy = 0, false_alarms = 0
+  for seed in 0..200 {
+    var rng = random.new(u64(seed))
+    program = Program {
+      ..sharing(between(edit rng, 20_000.0, 1e6), between(edit rng, 5000.0, 1e6)),
+      exponent: [1.0, 1.0, 1.5, 2.0][rng.below(4)],
+      fixed_mb: between(edit rng, 100.0, 20_000.0),
+      memory_exponent: [1.0, 1.5, 2.0, 2.0][rng.below(4)],
+    }
+
+    study = program.study()
+    for it in listed_for(study) + [view_of(study).request()] {
+      memory_mb = program.memory_mb(it.machines, full_size)
+      if memory_mb > 64_000.0 {
+        lacking += 1
+        expect it.doubts_memory()
+      } else if memory_mb < 16_000.0 {
+        roomy += 1
+        if it.doubts_memory() { false_alarms += 1 }
+      }
+    }
+  }
+
+  expect lacking >= 20 and roomy >= 500 and false_alarms <= roomy / 20
+}
+
 // Trials are chosen for what they teach about the likely recommendation, and not about these.
 test "over many programs, alternatives are enough, and their times are near the truth" {
   expect_accurate_alternatives((edit rng) => any_program_with_buffers(edit rng))
