@@ -98,6 +98,10 @@
   job gets no request if the longest queue gives 90 minutes.
 - A request has 15% to 100% more time than expected, and 5% to 100% more memory, by the model's doubt.
   If it has less room than that, it's given with a warning.
+- A request or an alternative has `uncertain_memory` if a curve on which it fills a machine would explain
+  the trials about as well as the best one. It never has it if the full size finished on its machines,
+  or if it's expected to need at most a twentieth of their memory. The warning doesn't affect which
+  request is chosen.
 - A request gives at least twice the limit of each trial that timed out on its machines, unless a trial
   at least as large has finished on them. If no queue gives that much in whole hours, it gets all that
   a queue gives, counts as having too little spare time, and has `tight_time`. That goes for each job,

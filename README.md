@@ -63,7 +63,8 @@ If that many machines would be slow to come free, she can ask what to request on
 The reply is `{"alternatives": [...]}`, with the fewest machines first. Each entry has the fields of
 `recommendation`, worked out for its own count, and one that's under her efficiency has `low_efficiency`.
 A count is left out if the full problem isn't expected to fit on it, or if crashes have made it suspect
-and other counts fit. The list is empty if there's no recommendation, and a study that hasn't ended gets
+and other counts fit. One that's expected to fit has `uncertain_memory` if the trials can't show that it
+does, and so may the recommendation. The list is empty if there's no recommendation, and a study that hasn't ended gets
 409, with the code `not_ended`. Asking changes nothing, and costs none of her budget.
 
 | Route | Who | What |
@@ -201,8 +202,8 @@ machine's memory and a queue's whole hours, in some split that she allows:
   machines, or on both fewer and more; on the cluster's smallest count; and with all its steps, on any count.
 - She's warned if its machines are suspect, or if two trials crashed and nothing as large finished.
 - Each other warning is given exactly when its condition holds. For `uncertain_time`, `poor_fit`,
-  `low_efficiency`, `tight_time` and `tight_memory`, that's by the model's own numbers, so their absence
-  is no promise.
+  `low_efficiency`, `tight_time`, `tight_memory` and `uncertain_memory`, that's by the model's own numbers,
+  so their absence is no promise.
 
 The alternatives:
 - There's a list exactly when the study has ended, and it's empty if there's no recommendation.

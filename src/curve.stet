@@ -80,6 +80,15 @@ pub fn Curve.clears(self, floors: [Point]) -> Bool {
   floors.all(floor => @at(floor.setup) >= F64(floor.value))
 }
 
+// Missing one measurement by its noise adds 1 to a curve's loss. Curves within this fit about alike.
+const little_loss = 2.0
+
+// Returns whether a curve that reaches `point` would fit about as well as this one, which has to be
+// the fit of the same `measured` and `floors`.
+pub fn Curve.could_reach(self, point: Point, measured: [Point], floors: [Point]) -> Bool {
+  best_curve(measured, floors + [point], simple).loss < @loss + little_loss
+}
+
 // The numbers that a fit chooses: the weights, and then the exponent.
 pub const parameters = unknowns + 1
 

@@ -8,7 +8,7 @@ import ./trial { Setup }
 type Direction = [F64; parameters]
 
 pub type Estimate {
-  curve: Curve,
+  pub readonly curve: Curve,
   covariance: [Direction; parameters],
   pub readonly scatter: F64,  // The measurements' typical miss, as a share of their values.
 }

@@ -66,6 +66,14 @@ pub fn Model.with_flat_memory(self, cluster: Cluster, trials: [Trial]) -> Model 
   Model { ..self, memory: Estimate(memories.measured, memories.floors, curve.flat) }
 }
 
+// Returns whether a curve on which `setup` fills a machine would explain the trials about as well.
+// Unlike the doubt, this sees memory that may grow much faster than it seems to.
+pub fn Model.could_lack_memory(self, cluster: Cluster, trials: [Trial], setup: Setup) -> Bool {
+  memories = evidence_of_memory(cluster, trials)
+  full = Point { setup: without_steps(setup), value: cluster.memory_mb }
+  @memory.curve.could_reach(full, memories.measured, memories.floors)
+}
+
 fn evidence_of_time(trials: [Trial]) -> Evidence {
   // Only a run that finished is a measurement.
   claim result.measured.size == trials.count(trial => trial.is_finished())

@@ -622,16 +622,12 @@ fn Program.study(self, smallest_size: ProblemSize = 1) -> Study {
   run_to_end((_, trial) => @answer(trial), aspen(), smallest_size, @stepping())
 }
 
-fn RecommendationView.doubts_memory(self) -> Bool {
-  @warnings.any(warning => warning.code.name == "uncertain_memory")
-}
-
 test "she's warned of alternatives that would lack memory, if it grows as the square of the size" {
   program = Program { ..sharing(100_000.0, 200_000.0), fixed_mb: 2000.0, memory_exponent: 2.0 }
   expect program.memory_mb(2, full_size) == 102_000.0
 
   study = program.study()
-  expect listed_for(study).all(it => it.machines > 2 or it.doubts_memory())
+  expect listed_for(study).all(it => it.machines > 2 or it.warns_of(:uncertain_memory))
 
   request = view_of(study).request()
   expect request.machines >= 4
@@ -642,7 +638,7 @@ test "she isn't warned about memory where there's clearly room" {
   study = sharing(400_000.0, 200_000.0).study(smallest_size: 500)
   all = listed_for(study) + [view_of(study).request()]
   expect all.map(it => it.machines) == [4, 8, 16, 32, 64]
-  expect all[3..].all(it => not it.doubts_memory() and not it.warns_of(:tight_memory))
+  expect all[3..].all(it => not it.warns_of(:uncertain_memory) and not it.warns_of(:tight_memory))
 }
 
 test "over many programs, she's warned wherever memory would run out, and seldom if there's room" {
@@ -661,10 +657,10 @@ test "over many programs, she's warned wherever memory would run out, and seldom
       memory_mb = program.memory_mb(it.machines, full_size)
       if memory_mb > 64_000.0 {
         lacking += 1
-        expect it.doubts_memory()
+        expect it.warns_of(:uncertain_memory)
       } else if memory_mb < 16_000.0 {
         roomy += 1
-        if it.doubts_memory() { false_alarms += 1 }
+        if it.warns_of(:uncertain_memory) { false_alarms += 1 }
       }
     }
   }

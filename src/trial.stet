@@ -280,7 +280,7 @@ pub spec fn has_finished_as_large(trials: [Trial], setup: Setup) -> Bool {
   }
 }
 
-spec fn has_finished_size(trials: [Trial], setup: Setup) -> Bool {
+pub spec fn has_finished_size(trials: [Trial], setup: Setup) -> Bool {
   any trial in trials {
     tried = trial.proposal.setup
     trial.outcome is :finished(_) and tried.machines == setup.machines and tried.size >= setup.size

@@ -1,7 +1,7 @@
 // What a researcher should know before she relies on a request.
 import ./advice { Request }
 import ./cluster { Cluster, Machines }
-import ./model { Model }
+import ./model { Forecast, Model }
 import ./problem { Problem }
 import ./trial { Setup, Trial }
 
@@ -18,6 +18,7 @@ pub type Warning =
   | tight_memory
   | crashed_in_trials
   | more_steps
+  | uncertain_memory
 
 pub fn Warning.is_extrapolation(self) -> Bool {
   self is :larger_problem | :more_machines | :fewer_machines | :untried_baseline | :more_steps
@@ -67,11 +68,25 @@ pub fn warnings(
   if request.efficiency_percent < problem.min_efficiency_percent { found.push(:low_efficiency) }
   if not request.has_spare_time(trials) { found.push(:tight_time) }
   if not request.has_spare_memory(cluster) { found.push(:tight_memory) }
+  if not has_clear_room(cluster, trials, setup, request.forecast)
+      and model.could_lack_memory(cluster, trials, setup) {
+    found.push(:uncertain_memory)
+  }
+
   if trial.suspects(trials, setup.machines) or trial.may_crash_when_large(trials) {
     found.push(:crashed_in_trials)
   }
 
   found
+}
+
+// Small trials can seldom rule out the very fastest growth, so a job that's expected to need this
+// little of a machine isn't doubted.
+const clear_room_factor = 20
+
+fn has_clear_room(cluster: Cluster, trials: [Trial], setup: Setup, forecast: Forecast) -> Bool {
+  forecast.memory_mb <= cluster.memory_mb / clear_room_factor
+    or trial.enough_memory_for(trials, setup) is not none
 }
 
 // If the full problem has been run, only those runs vouch for a number of machines.
@@ -200,6 +215,9 @@ spec fn Warning.applies(
     :low_efficiency => request.efficiency_percent < problem.min_efficiency_percent
     :tight_time => not request.leaves_margin_in(request.hours, trials)
     :tight_memory => request.forecast.safe_memory_mb > cluster.memory_mb
+    :uncertain_memory => 20 * request.forecast.memory_mb > cluster.memory_mb
+      and not trial.has_finished_size(trials, problem.full_run(machines))
+      and model.could_lack_memory(cluster, trials, problem.full_run(machines))
     :crashed_in_trials =>
       trial.is_suspect(trials, machines) or trial.has_crashes_past_finished_runs(trials)
   }
@@ -237,6 +255,8 @@ pub fn Warning.message(
     :tight_time =>
       "The queue's time limit leaves less time to spare than the model's doubt calls for."
     :tight_memory => "The machines have less memory to spare than the model's doubt calls for."
+    :uncertain_memory =>
+      "The trials can't show that the full problem fits in the memory of this many machines."
     :crashed_in_trials => crash_message(problem, trials, request.machines)
   }
 }

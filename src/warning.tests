@@ -88,6 +88,24 @@ test "it says when the request is inefficient or has little to spare" {
     == [:low_efficiency, :tight_time, :tight_memory]
 }
 
+fn doubts_memory(trials: [Trial], memory_mb: Int) -> Bool {
+  var request = roomy(1)
+  request.forecast.memory_mb = memory_mb
+  warned(trials, 3200, request).has(:uncertain_memory)
+}
+
+test "it doubts the memory, unless there's clearly room or the full size has finished there" {
+  small: List<Trial> = [finished(1, 1, 1, 10)]
+  expect doubts_memory(small, 3201) and not doubts_memory(small, 3200)
+  expect doubts_memory([finished(1, 3199, 800, 63_000)], 63_020)
+  expect not doubts_memory([finished(1, 3200, 800, 63_000)], 63_000)
+}
+
+test "it doesn't doubt memory that the trials have shown to grow in proportion" {
+  trials = [100, 400, 1600].map(size => finished(1, size, size, 10 * size))
+  expect not doubts_memory(trials, 32_000)
+}
+
 test "it says when the request has under twice the limit of a timeout on its machines" {
   expect not warned(runs() + [timed_out(8, 3200, 30)], 3200, roomy(8)).has(:tight_time)
 
