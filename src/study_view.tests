@@ -668,6 +668,25 @@ test "over many programs, she's warned wherever memory would run out, and seldom
   expect lacking >= 20 and roomy >= 500 and false_alarms <= roomy / 20
 }
 
+fn RecommendationView.has_enough_hours_for(self, program: Program) -> Bool {
+  F64(@hours * 3600) >= program.seconds(@machines, full_size)
+}
+
+fn RecommendationView.has_efficiency_of(self, program: Program) -> Bool {
+  (F64(@expected_efficiency_percent) - 100.0 * program.efficiency(@machines)).abs() <= 20.0
+}
+
+// Its first two runs have 2 machines and half the size, and 8 machines and all of it.
+test "work that grows as the cube of the size isn't taken for poor scaling" {
+  program = Program { ..sharing(20_000.0, 200_000.0), exponent: 3.0 }
+  expect program.seconds(4, full_size) == 5030.0
+
+  study = program.study(smallest_size: 500_000)
+  all = listed_for(study) + [view_of(study).request()]
+  expect all.map(it => it.machines).sorted() == [4, 8, 16, 32, 64]
+  expect all.all(it => it.has_enough_hours_for(program) and it.has_efficiency_of(program))
+}
+
 // Trials are chosen for what they teach about the likely recommendation, and not about these.
 test "over many programs, alternatives are enough, and their times are near the truth" {
   expect_accurate_alternatives((edit rng) => any_program_with_buffers(edit rng))
