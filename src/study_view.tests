@@ -687,6 +687,25 @@ test "work that grows as the cube of the size isn't taken for poor scaling" {
   expect all.all(it => it.has_enough_hours_for(program) and it.has_efficiency_of(program))
 }
 
+// Each of these programs takes little of the budget, even at its full size.
+test "whatever its growth and scaling, a program with few sizes gets right advice, or a warning" {
+  smallest_size = each(100_000, 250_000, 500_000, 700_000)
+  for seed in 0..100 {
+    var rng = random.new(u64(seed))
+    program = Program {
+      ..sharing(between(edit rng, 5000.0, 20_000.0), between(edit rng, 20_000.0, 400_000.0)),
+      exponent: [1.0, 1.5, 2.0, 3.0][rng.below(4)],
+      serial_share: [0.0, 0.01, 0.05, 0.2][rng.below(4)],
+    }
+
+    study = program.study(smallest_size)
+    for it in listed_for(study) + [view_of(study).request()] {
+      expect it.warns_of(:uncertain_time)
+        or (it.has_enough_hours_for(program) and it.has_efficiency_of(program))
+    }
+  }
+}
+
 // Trials are chosen for what they teach about the likely recommendation, and not about these.
 test "over many programs, alternatives are enough, and their times are near the truth" {
   expect_accurate_alternatives((edit rng) => any_program_with_buffers(edit rng))
