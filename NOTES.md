@@ -52,6 +52,8 @@
 - But if 4 crashes in a row would leave suspect machines or no request, the study goes back to a count
   that has finished a trial and isn't suspect, if a useful trial there is allowed and can be paid for.
   It ends if that one crashes too, and after any other outcome it goes on as usual.
+- A trial counts as useful, whatever the full job costs, if it would tell fast growth from poor scaling.
+  That's when a curve that favors each differs by about a fifth, both on it and on the full problem.
 - A trial goes to suspect machines only if no useful trial on others is allowed and can be paid for.
 - Once a trial has finished, later ones are expected to take at most two hours, or twice the quickest
   so far if that's more, and to fit in memory. A trial may be the full problem, if that's cheap enough.

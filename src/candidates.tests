@@ -125,7 +125,7 @@ test "studies without steps keep their trials and requests" {
   }
 
   expect codec.hex(sha256.sha256(answers))
-    == "4f9bf19fd2fd2cb87098eef6704abcc216106709df94c56f6ad1b5a7dbfae84e"
+    == "7381016c70d8dfc9b92f115302dc8b393e0821b2378760979dc2d69feb4f56ad"
 }
 
 // How far a request's forecasts are from the truth: in points of efficiency, and as multiples of

@@ -36,14 +36,17 @@ const min_exponent = 1.0
 const max_exponent = 4.0
 
 // Trials often leave several curves that fit alike. A leaning chooses among them, by a small
-// penalty on each weight.
-pub type Leaning { penalties: Vector }
+// penalty on each weight, and on the distance from its own exponent.
+pub type Leaning { penalties: Vector, exponent: F64 = 1.0, exponent_penalty: F64 = 1.0 }
 
 // Nearly everything is shared. Forecasts are made with this.
 pub const simple = Leaning { penalties: [0.01, 1.0, 1.0, 1.0, 1.0, 1.0, 1.0, 1.0, 1.0] }
 
 // As little as possible grows with the size, or is shared.
 pub const flat = Leaning { penalties: [1.0, 1.0, 0.0, 0.01, 1.0, 1.0, 1.0, 1.0, 1.0] }
+
+// As much as possible is put down to work that grows fast with the size.
+pub const steep = Leaning { ..simple, exponent: 3.0, exponent_penalty: 0.01 }
 
 const startup_terms = [4, 5, 6, 7, 8]
 
@@ -80,7 +83,8 @@ pub fn Curve.clears(self, floors: [Point]) -> Bool {
   floors.all(floor => @at(floor.setup) >= F64(floor.value))
 }
 
-// Missing one measurement by its noise adds 1 to a curve's loss. Curves within this fit about alike.
+// Missing one measurement by its noise adds 1 to a curve's loss. Curves within this fit about
+// alike.
 const little_loss = 2.0
 
 // Returns whether a curve that reaches `point` would fit about as well as this one, which has to be
@@ -186,7 +190,8 @@ fn with_exponent(measured: [Point], floors: [Point], leaning: Leaning, exponent:
   }
 
   solution = least_squares.solve(rows, floors.map(point => curve.row(point, floor_firmness)))
-  Curve { ..curve, weights: solution.weights, loss: solution.loss + (exponent - 1.0).powi(2) }
+  distance = leaning.exponent_penalty * (exponent - leaning.exponent)
+  Curve { ..curve, weights: solution.weights, loss: solution.loss + distance.powi(2) }
 }
 
 // Returns an equation whose miss is counted in multiples of the point's noise.

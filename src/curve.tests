@@ -50,6 +50,12 @@ test "runs that give each machine the same share may be all shared or all fixed"
   expect fit(measured, [], flat).is_near(4, 4000, 5000.0, 0.01)
 }
 
+test "a slow run on more machines may be fast growth or poor scaling" {
+  measured = [point(2, 500, 1250), point(8, 1000, 2500)]
+  expect fit(measured, [], steep).is_near(4, 1000, 5000.0, 0.01)
+  expect fit(measured, [], flat).at(Setup { machines: 4, size: 1000 }) < 2500.0
+}
+
 test "a curve that's all messages is still positive on one machine" {
   expect fit([point(3, 1, 4), point(2, 1, 1)], []).at(Setup { machines: 1, size: 1 }) == 1.0
 }

@@ -1,6 +1,6 @@
 // What a study's trials say about the time and memory of any setup.
 import ./cluster { Cluster, Machines }
-import ./curve { Point }
+import ./curve { Curve, Leaning, Point }
 import ./estimate { Estimate }
 import ./problem { RestartSeconds }
 import ./trial { enough_memory_for, enough_time_for, minutes_too_few, most_used, Setup, Trial }
@@ -58,6 +58,12 @@ pub fn find_outlasting_timeouts(trials: [Trial]) -> List<Int> {
   }
 
   found
+}
+
+// Returns another curve that could explain the trials' times.
+pub fn time_curve(trials: [Trial], leaning: Leaning) -> Curve {
+  times = evidence_of_time(trials)
+  curve.fit(times.measured, times.floors, leaning)
 }
 
 // Returns this model, but taking as much of the memory to be fixed as the trials allow.
