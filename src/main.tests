@@ -86,6 +86,21 @@ test "only an admin appoints and dismisses staff" with scenarios {
   })
 }
 
+test "an admin is told why a member whose name is an address can't be staff" with scenarios {
+  with_server(() => {
+    add_cluster()
+    (admin, sam, _) = (log_in("admin"), sign_up("sam@uni.example"), sign_up("bob"))
+    refused = admin.put("/staff/sam@uni.example", "")
+    expect refused.status() == 422 and refused.text_at("error") == "unconfirmed_address"
+    expect refused.text_at("message").contains("staff need a name that isn't an address")
+
+    expect open_study(sam).status() == 201
+    expect sam.put("/clusters/aspen", json.encode(sample_cluster())).status() == 403
+    expect admin.put("/staff/bob", "").status() == 204
+    expect admin.put("/staff/nobody", "").status() == 404
+  })
+}
+
 fn add_cluster() {
   expect log_in("admin").put("/clusters/aspen", json.encode(sample_cluster())).status() == 200
 }
