@@ -101,6 +101,32 @@ test "an admin is told why a member whose name is an address can't be staff" wit
   })
 }
 
+test "whatever a member's name is, an admin is only told that it wasn't found if it's nobody's"
+    with scenarios {
+  with_server(() => {
+    (name, status) = each(
+      ("Bob", 204),
+      ("jo smith", 204),
+      ("zoë", 204),
+      ("@sam", 204),
+      ("sam@", 422),
+      ("Sam@Uni.Example", 422),
+      ("a@b@c", 422),
+    )
+
+    (admin, body) = (log_in("admin"), json.encode(sample_cluster()))
+    path = "/staff/{name.percent_encode()}"
+    expect admin.put(path, "").status() == 404 and admin.delete(path).status() == 404
+
+    member = sign_up(name.percent_encode())
+    expect member.put(path, "").status() == 403
+    expect admin.put(path, "").status() == status
+    expect member.put("/clusters/aspen", body).status() == if status == 204 { 200 } else { 403 }
+    expect admin.delete(path).status() == status
+    expect member.put("/clusters/aspen", body).status() == 403
+  })
+}
+
 fn add_cluster() {
   expect log_in("admin").put("/clusters/aspen", json.encode(sample_cluster())).status() == 200
 }
