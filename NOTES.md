@@ -127,4 +127,6 @@
   other name in a path gets 404.
 - A cluster has at most 200 machine counts and 50 queues, and a queue has to take each count. A member
   has at most 1,000 studies. Anyone who can reach the service may sign up.
+- A member may sign up with an e-mail address as their name, and run studies. But appointing or dismissing
+  them gets 422, with `unconfirmed_address`. Any name with an @ after its first character is an address.
 - The last admin can delete their own account. Starting with a new `ADMIN_NAME` adds another.

@@ -81,6 +81,9 @@ does, and so may the recommendation. The list is empty if there's no recommendat
 | `GET /studies/:id/alternatives` | Its owner | Once it has ended, list the requests on other machine counts |
 | `GET /healthz` | Anyone | See that the server is up |
 
+Staff need a name that isn't an e-mail address, since the service can't confirm one. Appointing such a
+member gets 422, with the code `unconfirmed_address`. No route changes a name, so they need a second account.
+
 Lists take `?limit=` and `?from=`, which is the `next` of the page before.
 
 ## A run of many steps

@@ -52,7 +52,16 @@ fn set_role(caller: Staff<Text>, request: Request, name: Str, role: Int) -> Resp
   if caller.role < admin_role { fail error.forbidden("only an admin can choose staff") }
 
   database.write(request, caller, (_, tx) => {
-    member = error.found(tx.members.by_name(name))
+    // Anyone can sign up with any address, so a role for one could go to a stranger.
+    member = error.found(tx.members.any_by_name(name))
+    if member.unconfirmed {
+      fail error.new(
+        422,
+        "the service can't confirm an e-mail address, so staff need a name that isn't an address",
+        code: "unconfirmed_address",
+      )
+    }
+
     members.set_role(edit tx, member.id, role, members.as_staff(caller), database)
     http.empty(204)
   })
