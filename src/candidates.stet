@@ -49,24 +49,25 @@ spec fn Candidate.at_most_doubles_a_size(self, trials: [Trial]) -> Bool {
   }
 }
 
+// Any number of machines will do, for as little as a minute.
+spec fn can_start_anywhere(candidates: [Candidate], cluster: Cluster, problem: Problem) -> Bool {
+  every machines in cluster.machine_counts {
+    any candidate in candidates {
+      candidate.setup.machines == machines
+        and problem.smallest_size <= candidate.setup.size <= problem.size
+        and candidate.setup.steps == problem.fewest_steps()
+        and candidate.least_minutes <= 1
+    }
+  }
+}
+
 pub fn best_first(
   cluster: Cluster,
   problem: Problem,
   trials: [Trial],
   remaining: Int,
 ) -> List<Candidate> {
-  // At first, any number of machines will do, for as little as a minute.
-  claim if trials.is_empty() {
-    every machines in cluster.machine_counts {
-      any candidate in result {
-        candidate.setup.machines == machines
-          and problem.smallest_size <= candidate.setup.size <= problem.size
-          and candidate.setup.steps == problem.fewest_steps()
-          and candidate.least_minutes <= 1
-      }
-    }
-  }
-
+  claim if trials.is_empty() { can_start_anywhere(result, cluster, problem) }
   claim if model.fit(cluster, trials) is some(fitted) {
     every candidate in result { candidate.is_short_and_new(trials, fitted) }
   }
@@ -81,12 +82,34 @@ pub fn best_first(
   }
 
   fitted = model.fit(cluster, trials) else return first_runs(cluster, problem, trials)
-  untried = untried_runs(cluster, problem, trials, fitted)
+  later_runs(cluster, problem, trials, fitted, remaining)
+}
+
+fn later_runs(
+  cluster: Cluster,
+  problem: Problem,
+  trials: [Trial],
+  model: Model,
+  remaining: Int,
+) -> List<Candidate> {
+  claim every candidate in result { candidate.is_short_and_new(trials, model) }
+  claim every candidate in result {
+    candidate.fits_in_memory(cluster, trials, model)
+      or (candidate.at_most_doubles_a_size(trials)
+        and advice.choose(cluster, problem, trials, model) is none)
+  }
+
+  untried = untried_runs(cluster, problem, trials, model)
   safe = untried.filter(run => run.forecast.memory_mb <= cluster.memory_mb)
-  informative_runs(safe, goal_of(cluster, problem, trials, fitted), fitted, remaining)
+  about_time = informative_runs(safe, goal_of(cluster, problem, trials, model), model, remaining)
     + growth_tests(safe, cluster, problem, trials, remaining)
-    + risky_runs(cluster, problem, trials, fitted)
-    + memory_tests(untried, cluster, problem, trials, fitted, remaining)
+  prove every candidate in about_time {
+    candidate.is_short_and_new(trials, model) and candidate.fits_in_memory(cluster, trials, model)
+  }
+
+  about_time
+    + risky_runs(cluster, problem, trials, model)
+    + memory_tests(untried, cluster, problem, trials, model, remaining)
 }
 
 // A trial goes at most this many times past the largest size, the most machines and the most steps
@@ -98,6 +121,8 @@ const steps_reach = 32
 // Until a trial finishes there's no model, so this looks for any run that works: a small problem on
 // few machines, then a smaller one, and then more time or more machines.
 fn first_runs(cluster: Cluster, problem: Problem, trials: [Trial]) -> List<Candidate> {
+  claim if trials.is_empty() { can_start_anywhere(result, cluster, problem) }
+
   size = first_size(problem, trials)
 
   // What timeouts have used, in machine minutes, and the most machines that lacked memory.
@@ -236,6 +261,7 @@ fn risky_runs(
     candidate.is_short_and_new(trials, model) and candidate.is_second_size(trials)
   }
 
+  claim every candidate in result { candidate.at_most_doubles_a_size(trials) }
   claim result.is_empty() or advice.choose(cluster, problem, trials, model) is none
 
   size = only_finished_size(trials) else return []
@@ -273,13 +299,12 @@ fn memory_tests(
   model: Model,
   remaining: Int,
 ) -> List<Candidate> {
+  proved require every run in runs { model.forecast(trials, run.candidate.setup) == run.forecast }
+  claim every candidate in result { runs.any(run => run.candidate == candidate) }
   claim every candidate in result {
-    any run in runs {
-      run.candidate == candidate
-        and (run.forecast.memory_mb <= cluster.memory_mb
-          or (candidate.at_most_doubles_a_size(trials)
-            and advice.choose(cluster, problem, trials, model) is none))
-    }
+    candidate.fits_in_memory(cluster, trials, model)
+      or (candidate.at_most_doubles_a_size(trials)
+        and advice.choose(cluster, problem, trials, model) is none)
   }
 
   request = advice.choose(cluster, problem, trials, model)
@@ -324,7 +349,7 @@ fn gap(a: F64, b: F64) -> F64 { (a / b).ln().abs() }
 
 fn only_finished_size(trials: [Trial]) -> ProblemSize? {
   claim if result is some(size) {
-    every trial in trials {
+    trials.any(trial => trial.outcome is :finished(_)) and every trial in trials {
       if trial.outcome is :finished(_) { trial.proposal.setup.size == size }
     }
   }

@@ -17,7 +17,11 @@ pub type Estimate {
 const first_variance = 0.25
 
 // Floors move the curve, but they aren't measurements, so they make it no surer.
-pub fn Estimate.new(measured: [Point], floors: [Point], leaning: Leaning = curve.simple) -> Estimate {
+pub fn Estimate.new(
+  measured: [Point],
+  floors: [Point],
+  leaning: Leaning = curve.simple,
+) -> Estimate {
   require not measured.is_empty()
   claim identical(result, around(curve.fit(measured, floors, leaning), measured))
 

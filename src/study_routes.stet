@@ -104,7 +104,8 @@ fn show(caller: SignedIn<Text>, request: Request, id: Str) -> StudyView {
   saved = access.study(database.state(), access.viewer_for(caller), id)
   if saved.study.problem.max_jobs() == 1 { return study_view.of(id, saved) }
 
-  // If nothing fits, this tries every split on every count again, for each timeout and memory failure.
+  // If nothing fits, this tries every split on every count again, for each timeout and memory
+  // failure.
   request.compute(() => study_view.of(id, saved))
 }
 
