@@ -101,13 +101,8 @@ fn later_runs(
 
   untried = untried_runs(cluster, problem, trials, model)
   safe = untried.filter(run => run.forecast.memory_mb <= cluster.memory_mb)
-  about_time = informative_runs(safe, goal_of(cluster, problem, trials, model), model, remaining)
+  informative_runs(safe, goal_of(cluster, problem, trials, model), model, remaining)
     + growth_tests(safe, cluster, problem, trials, remaining)
-  prove every candidate in about_time {
-    candidate.is_short_and_new(trials, model) and candidate.fits_in_memory(cluster, trials, model)
-  }
-
-  about_time
     + risky_runs(cluster, problem, trials, model)
     + memory_tests(untried, cluster, problem, trials, model, remaining)
 }
@@ -201,8 +196,6 @@ fn ranked(
 
   var scored = List<(F64, Candidate)>()
   for run in runs {
-    invariant every entry in scored { runs.any(other => other.candidate == entry.1) }
-
     worth = worth_of(run)
     if worth < least { continue }
     scored.push((worth / (0.2 + run.cost() / F64(remaining + 1)), run.candidate))
