@@ -1,10 +1,7 @@
 # Notes
 
 ## Open questions
-- **Should the alternatives list suspect machines?** They were asked for on each other count that
-  fits, but rule 8 says that I'm never told to request suspect machines while others fit. Each
-  alternative is a request to submit as it stands, so rule 8 wins, and such counts are left out. To
-  list them with `crashed_in_trials` instead, rule 8 would have to cover only the recommendation.
+None.
 
 ## Rules that must always hold
 1. A trial that I'm asked to run can't cost more than I have left, even if it runs to its limit.
@@ -15,7 +12,8 @@
 5. Whatever I'm told to request, and whichever alternative I pick, the queue allows each job of it.
 6. If my recommendation or an alternative goes beyond the trials that finished, it says so.
 7. Only I can see or change my studies, and only support staff can change a cluster.
-8. I'm never told to request suspect machines while others fit, and never without a warning.
+8. I'm never told to request suspect machines while others fit, even as an alternative, and never
+   without a warning.
 9. My jobs together run every step exactly once, and none is empty, whichever alternative I pick.
 10. My start-up is paid once for each job, and isn't scaled up with my steps, whether or not the
     machines share it. The limit is that if all my finished trials have the same steps, all their time
@@ -57,8 +55,8 @@
 - A trial goes to suspect machines only if no useful trial on others is allowed and can be paid for.
 - Once a trial has finished, later ones are expected to take at most two hours, or twice the quickest
   so far if that's more, and to fit in memory. A trial may be the full problem, if that's cheap enough.
-- But a trial is risked if nothing fits, the study would otherwise end by itself or go to suspect
-  machines, all its finished trials have one size under the full size, and a larger trial or the full
+- But a trial is risked if nothing fits, no useful trial about time can run on machines that aren't
+  suspect, all the finished trials have one size under the full size, and a larger trial or the full
   problem is expected to lack only memory. It has twice that size, or less if the full size or another
   rule for trials calls for it, and the fewest machines and steps that are allowed. Every rule but the
   one on expected memory applies to it.

@@ -125,6 +125,10 @@ would remove the most doubt about the likely request for its cost (src/candidate
 that the rules allow (src/planner.stet). src/advice.stet chooses the request, and src/study.stet holds
 it all together.
 
+Few trials can leave very different curves that fit alike. So before a study ends, it also fits the time
+leaning to fast growth and to poor scaling, and goes on while a trial would tell them apart. If she'd get
+no request, or suspect machines, it does the same with memory that's as fixed as the trials allow.
+
 With steps, that curve is the time of one step, and each job also has a start-up. That's fitted as a
 part that the machines share evenly and a part that they don't, each of which may grow in proportion to
 the size, and a part in proportion to the machines. While all finished trials have the same steps, none
@@ -208,6 +212,10 @@ machine's memory and a queue's whole hours, in some split that she allows:
   `low_efficiency`, `tight_time`, `tight_memory` and `uncertain_memory`, that's by the model's own numbers,
   so their absence is no promise.
 
+If a study ends with nothing fitting:
+- A trial is picked for `ending.message` whenever leaving out one memory failure or one timeout would give
+  a request, and only then. It's the first such memory failure, or else the first such timeout.
+
 The alternatives:
 - There's a list exactly when the study has ended, and it's empty if there's no recommendation.
 - Otherwise it has each other count that fits, fewest machines first. But it has suspect counts only if
@@ -233,15 +241,16 @@ proved rules about who may change what, and that no result is taken back.
 ### Only tested
 - **The arithmetic of the model:** that it finds the best curve, that a timeout or a lack of memory
   lifts the curve and never pulls it down, that a setup which hasn't finished has a forecast, the doubt,
-  the efficiency, and how the start-up is told from the steps.
+  the efficiency, how the start-up is told from the steps, and whether the trials show that memory fits.
 - **The search:** which trials are useful after the first, with what steps, in what order, and how many
-  spare minutes each gets, and that memory is tested before it ends a study with no request.
-  A search that gave up after one trial would pass every proof.
+  spare minutes each gets. That includes testing memory before it ends a study with no request, telling
+  fast growth from poor scaling, and having a trial to go back to after crashes. A search that gave up
+  after one trial would pass every proof.
 - **The routes:** that each checks and passes on its inputs and sends the saved study, its status, the JSON's
   spelling, some of the messages, and that the list of studies reveals nothing of anyone else's.
-- **That only an admin can appoint or dismiss staff.**
-- **The explanations:** which reasons the message of `crashed_in_trials` gives, and which memory failure
-  `ending.message` names.
+- **That only an admin can appoint or dismiss staff,** and never a member with an unconfirmed address.
+- **The explanations:** which reasons the message of `crashed_in_trials` gives, which timeouts that of
+  `rests_on_timeout` names, and that `ending.message` names the trial that was picked for it.
 - **That no count is among the alternatives twice.**
 - **That a study without `steps` keeps its answers,** on 200 made-up programs whose trials and requests
   are recorded.
@@ -260,8 +269,7 @@ proved rules about who may change what, and that no result is taken back.
 So take the expected efficiency as a rough guide, and the expected memory too if the program has such
 buffers: the worst of those 200 was 24 times too high, and another got 36% of the truth. A real
 program that changes its behavior past the sizes that were tried, as when it falls out of cache, can
-also fool the model. So can memory that grows faster than the size, and a `smallest_size` that's near the
-full size. REVIEWS.md has a case of each.
+also fool the model. See also the limits below.
 
 Studies with steps were measured on three more sets of 200 programs, with 100 to 10,000,000 steps, times
 that vary by 5%, and a budget of 5,000 machine minutes. All take up to 100 seconds to launch, and up to 2
@@ -272,15 +280,15 @@ has both. In each cell, trials may have any size / only the full size:
 | | Not shared | Partly shared | Shared | The tests require |
 |-|-|-|-|-|
 | Got a request, for one job | 194 / 193 | 194 / 193 | 194 / 195 | At least 180 |
-| Too small | 2 / 1 | 1 / 0 | 1 / 1 | At most 2% |
-| Over twice the hours that are needed | 0 / 1 | 2 / 2 | 1 / 1 | At most 5% |
-| `expected_seconds` 0.9 to 1.4 times the truth | 98% / 99% | 99% / 98% | 98% / 99% | 90% |
-| Efficiency within 10 points | 93% / 94% | 92% / 90% | 94% / 96% | 70% |
-| Efficiency within 20 points | 99% / 98% | 99% / 97% | 99% / 99% | 90% |
+| Too small | 1 / 1 | 1 / 0 | 1 / 1 | At most 2% |
+| Over twice the hours that are needed | 0 / 1 | 1 / 2 | 0 / 1 | At most 5% |
+| `expected_seconds` 0.9 to 1.4 times the truth | 99% / 99% | 99% / 98% | 99% / 99% | 90% |
+| Efficiency within 10 points | 94% / 94% | 94% / 90% | 95% / 96% | 70% |
+| Efficiency within 20 points | 99% / 98% | 100% / 97% | 100% / 99% | 90% |
 
 Alternatives were measured on the cluster in the walk through, for the 200 programs with halos and
 buffers, and for the 200 whose start-up is partly shared, with up to 10 jobs. Of 541 and 868
-alternatives, under 2% and none were too small, and 94% and 98% had `expected_seconds` of 0.9 to 1.4
+alternatives, under 2% and none were too small, and 94% and 99% had `expected_seconds` of 0.9 to 1.4
 times the truth. The tests require at most 2%, and 90%. Their efficiency wasn't measured.
 
 **Some start-ups will still fool the service,** which may scale part of them up with the steps:
@@ -296,3 +304,24 @@ In one measurement of such programs, which isn't among the tests, the first thre
 
 Every trial pays for the start-up. If that's half an hour on many machines, or hours on one, the study
 can end before the steps have been measured, with a rough request or with none.
+
+## Limits
+- **Time that grows more slowly than the size is overestimated,** since the curve has no such shape. With
+  10 + 400000√x/m seconds on m machines, where x is the share of the full size, and a `smallest_size` of
+  500, she's told to request 48 hours for a job of under 2. With smaller trials, she gets no request.
+- **Crashes can still leave her with suspect machines,** and `crashed_in_trials`. That happens if the trial
+  that goes back crashes too, if no useful one can run there, or if the full problem still isn't expected
+  to fit on the machines that worked.
+- **She can still be told that nothing fits when it does,** if the trial that would test the memory is too
+  long or too costly. A setup that ran out of memory is never tested again.
+- **A hung trial is named, but still counts.** Only a new study gets rid of it. If it takes two timeouts to
+  cost the request, neither is named. And the timeout that's named may have been a slow run.
+- **Memory that grows faster than the size is usually underestimated,** and `uncertain_memory` doesn't catch
+  every case. Over 200 made-up programs, whose memory grows up to the square of the size, the tests require
+  it wherever a job would run out, and on at most 5% of those that need under a quarter of a machine. It
+  misses more if memory grows as the cube or has a buffer for each peer. It's never given for a job that's
+  expected to need at most a twentieth of a machine, or whose full size finished on those machines.
+- **Fast growth and poor scaling stay mixed up** if she ends the study early, or the trial that would tell
+  them apart is too long or too costly. That's likeliest if `smallest_size` is near the full size and takes
+  hours. The hours can then be too few and the efficiency far off, and `uncertain_time` may be missing.
+  Counts far past those that were tried can be as far off, but usually have that warning.
