@@ -3,32 +3,15 @@ import codec
 import random
 import sha256
 import ./advice { Request }
-import ./planner { Ending }
 import ./programs {
   any_program, any_program_with_buffers, any_program_with_shared_startup, any_program_with_steps,
   full_size, Program,
 }
-import ./samples { sample_cluster, sample_problem, stepped_problem }
+import ./samples { sample_cluster }
+import ./study { Study }
 
-data Run { trials: List<Trial>, ending: Ending, request: Request? }
-
-fn experiment(
-  program: Program,
-  edit rng: random.Rng,
-  cluster: Cluster = sample_cluster(),
-  problem: Problem = sample_problem(full_size),
-) -> Run {
-  var trials = List<Trial>()
-  loop {
-    match planner.next_step(cluster, problem, trials) {
-      :run(proposal) =>
-        trials.push(Trial { proposal, outcome: program.run(cluster, proposal, edit rng) })
-      :end(ending) => {
-        fitted = model.fit(cluster, trials) else return Run { trials, ending, request: none }
-        return Run { trials, ending, request: advice.choose(cluster, problem, trials, fitted) }
-      }
-    }
-  }
+fn Study.request(self) -> Request? {
+  if @stage is :ended(_, :recommended(it)) { it.request } else { none }
 }
 
 fn Program.fits(self, cluster: Cluster, machines: Machines, minutes: Int) -> Bool {
@@ -37,40 +20,41 @@ fn Program.fits(self, cluster: Cluster, machines: Machines, minutes: Int) -> Boo
 }
 
 test "a program that scales badly gets few machines, and one that scales well gets many" {
-  var rng = random.new(1)
-  poor = experiment(Program { work: 150_000.0, serial_share: 0.1 }, edit rng)
-  expect poor.request?.machines == 4
+  poor = Program { work: 150_000.0, serial_share: 0.1 }.study(
+    smallest_size: 1,
+    cluster: sample_cluster(),
+  )
+  expect poor.request()?.machines == 4
 
-  good = experiment(Program { work: 1_500_000.0, serial_share: 0.0005 }, edit rng)
-  expect good.request is some(request) and request.machines >= 128
+  good = Program { work: 1_500_000.0, serial_share: 0.0005 }.study(
+    smallest_size: 1,
+    cluster: sample_cluster(),
+  )
+  expect good.request() is some(request) and request.machines >= 128
 }
 
 test "a program that needs much memory gets the machines that hold it" {
-  var rng = random.new(1)
   program = Program { work: 100_000.0, serial_share: 0.1, shared_mb: 1_500_000.0 }
-  expect experiment(program, edit rng).request?.machines == 32
+  expect program.study(smallest_size: 1, cluster: sample_cluster()).request()?.machines == 32
 }
 
 test "a problem that can't be made smaller is tried on more machines" {
-  var rng = random.new(1)
-  whole = Problem { ..sample_problem(full_size), smallest_size: full_size }
+  cluster = Cluster { ..sample_cluster(), trial_budget: 20_000 }
   program = Program { work: 20_000.0, serial_share: 0.02 }
-  run = experiment(program, edit rng, Cluster { ..sample_cluster(), trial_budget: 20_000 }, whole)
-  expect run.request is some(request) and request.machines == 8 and request.hours == 1
+  run = program.study(smallest_size: full_size, cluster: cluster)
+  expect run.request() is some(request) and request.machines == 8 and request.hours == 1
 }
 
 test "it crosses a wide gap between machine counts" {
-  var rng = random.new(1)
   cluster = Cluster { ..sample_cluster(), machine_counts: [1, 64] }
-  run = experiment(Program { work: 150_000.0 }, edit rng, cluster)
-  expect run.request?.machines == 64
+  run = Program { work: 150_000.0 }.study(smallest_size: 1, cluster: cluster)
+  expect run.request()?.machines == 64
 }
 
 test "it stops when there's little left to learn, however large the budget is" {
-  var rng = random.new(1)
   cluster = Cluster { ..sample_cluster(), trial_budget: 1_000_000_000 }
-  run = experiment(Program { work: 600_000.0, serial_share: 0.01 }, edit rng, cluster)
-  expect run.ending == :no_useful_trial and run.trials.size <= 12
+  run = Program { work: 600_000.0, serial_share: 0.01 }.study(smallest_size: 1, cluster: cluster)
+  expect run.stage is :ended(:no_useful_trial, _) and run.trials.size <= 12
   expect run.trials.sum(trial => trial.cost()) < 5000  // Half of what the job takes.
 }
 
@@ -80,14 +64,14 @@ test "over many programs, requests are enough, and not much more" {
   for seed in 0..programs {
     var rng = random.new(u64(seed))
     program = any_program(edit rng)
-    run = experiment(program, edit rng)
+    run = program.study(smallest_size: 1, cluster: cluster, rng: rng)
     expect run.trials.size <= 15
 
     possible = cluster.machine_counts.filter(machines => {
       program.fits(cluster, machines, cluster.longest_job(machines) else panic("each has a queue"))
     })
 
-    request = run.request else {
+    request = run.request() else {
       if not possible.is_empty() { missed += 1 }
       continue
     }
@@ -114,12 +98,13 @@ test "studies without steps keep their trials and requests" {
   var answers = ""
   for seed in 0..200 {
     var rng = random.new(u64(seed))
-    run = experiment(any_program_with_buffers(edit rng), edit rng)
+    program = any_program_with_buffers(edit rng)
+    run = program.study(smallest_size: 1, cluster: sample_cluster(), rng: rng)
     for tried in run.trials {
       answers.add("{tried.setup().machines} {tried.setup().size} {tried.proposal.minutes}, ")
     }
 
-    if run.request is some(it) {
+    if run.request() is some(it) {
       answers.add("{it.machines} {it.hours} {it.efficiency_percent} {it.forecast}\n")
     }
   }
@@ -133,19 +118,13 @@ test "studies without steps keep their trials and requests" {
 data Miss { efficiency: F64, time: F64, memory: F64, runs_out_of_memory: Bool, hours: F64 }
 
 // Returns one for each of 200 programs that gets a request.
-fn misses(draw: fn(edit random.Rng) -> Program, smallest_size: ProblemSize = 1) -> List<Miss> {
+fn misses(draw: fn(edit random.Rng) -> Program, smallest_size: ProblemSize) -> List<Miss> {
   var found = List<Miss>()
   for seed in 0..200 {
     var rng = random.new(u64(seed))
     program = draw(edit rng)
-    problem = if program.steps == 1 {
-      sample_problem(full_size)
-    } else {
-      stepped_problem(full_size, program.steps)
-    }
-
-    run = experiment(program, edit rng, sample_cluster(), Problem { ..problem, smallest_size })
-    request = run.request else continue
+    run = program.study(smallest_size, cluster: sample_cluster(), rng: rng)
+    request = run.request() else continue
     seconds = program.seconds(request.machines, full_size, program.steps)
     memory_mb = program.memory_mb(request.machines, full_size)
     found.push(Miss {
@@ -166,7 +145,7 @@ fn percent(all: [Miss], applies: fn(Miss) -> Bool) -> F64 {
 }
 
 test "over many programs, the expected efficiency, time and memory are near the truth" {
-  all = misses((edit rng) => any_program(edit rng))
+  all = misses((edit rng) => any_program(edit rng), smallest_size: 1)
   expect all.size >= 180
   expect percent(all, miss => miss.efficiency.abs() <= 5.0) >= 50.0
   expect percent(all, miss => miss.efficiency.abs() <= 10.0) >= 70.0
@@ -181,7 +160,7 @@ test "over many programs, the expected efficiency, time and memory are near the 
 // Trials are chosen for what they teach about time, and often add machines and size together. So
 // the curve can take buffers for a part that grows with the size, and be far off.
 test "memory that the curve has no term for is forecast roughly, but a request still holds it" {
-  all = misses((edit rng) => any_program_with_buffers(edit rng))
+  all = misses((edit rng) => any_program_with_buffers(edit rng), smallest_size: 1)
   expect all.size >= 170
   expect percent(all, miss => 0.5 <= miss.memory <= 2.0) >= 80.0
   expect percent(all, miss => miss.memory < 0.75) <= 5.0

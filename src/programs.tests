@@ -1,7 +1,11 @@
-// Made-up programs that answer trials. They have costs that the service's curve has no term for.
+// Made-up programs that answer trials, and whole studies of them. They can have costs that the
+// service's curve has no term for.
 import random
 import ./cluster { Cluster }
-import ./trial { Outcome, Proposal, Steps, Stop, Usage }
+import ./problem { Jobs, Problem, RestartSeconds, Stepping }
+import ./samples { aspen, sample_problem }
+import ./study { Study }
+import ./trial { Outcome, ProblemSize, Proposal, Steps, Stop, Usage }
 
 pub const full_size = 1_000_000
 
@@ -54,6 +58,65 @@ pub fn Program.run(self, cluster: Cluster, proposal: Proposal, edit rng: random.
   took = @seconds(machines, size, proposal.setup.steps) * (1.0 + @noise * (2.0 * rng.float() - 1.0))
   seconds = took.ceil().to_int(1, proposal.minutes * 60) else return :timed_out
   :finished(Usage { seconds, memory_mb })
+}
+
+// What a trial on `aspen` gives, for a test that changes some of the results.
+pub fn Program.answer(self, proposal: Proposal) -> Outcome {
+  var rng = random.new(1)
+  @run(aspen(), proposal, edit rng)
+}
+
+// A program of one step gets a study without `steps`.
+pub fn Program.problem(
+  self,
+  smallest_size: ProblemSize,
+  fewest_steps: Steps = 1,
+  max_jobs: Jobs = 1,
+  restart_seconds: RestartSeconds = 0,
+) -> Problem {
+  plain = Problem { ..sample_problem(full_size), smallest_size }
+  if @steps == 1 { return plain }
+  Problem { ..plain, stepping: Stepping { steps: @steps, fewest_steps, max_jobs, restart_seconds } }
+}
+
+// Runs a study until it ends by itself. `answer` is given each trial's number too.
+pub fn run_study(
+  cluster: Cluster,
+  problem: Problem,
+  answer: fn(Int, Proposal) -> Outcome,
+) -> Study {
+  var running = Study(cluster, problem)
+  while copy running.stage is :waiting(proposal) {
+    number = running.trials.size + 1
+    running.report(number, answer(number, proposal))
+  }
+
+  running
+}
+
+// Runs a study in which this program answers every trial, with its noise drawn from `rng`.
+pub fn Program.study(
+  self,
+  smallest_size: ProblemSize,
+  fewest_steps: Steps = 1,
+  max_jobs: Jobs = 1,
+  restart_seconds: RestartSeconds = 0,
+  cluster: Cluster = aspen(),
+  rng: random.Rng = random.new(1),
+) -> Study {
+  var noise = copy rng
+  problem = @problem(smallest_size, fewest_steps, max_jobs, restart_seconds)
+  run_study(cluster, problem, (_, trial) => @run(cluster, trial, edit noise))
+}
+
+// It takes 30 seconds and 500 MB, and its machines share the rest evenly.
+pub fn sharing(work: F64, shared_mb: F64) -> Program {
+  Program { work, shared_mb, startup: 30.0, fixed_mb: 500.0 }
+}
+
+// It takes 10 + (startup + step * steps) / machines seconds.
+pub fn parallel_mesh(steps: Steps, startup: F64, step: F64) -> Program {
+  Program { ..sharing(step * F64(steps), 30_000.0), steps, startup: 10.0, shared_startup: startup }
 }
 
 // Returns a program whose full problem takes 20 to 2,000 machine hours.

@@ -16,6 +16,19 @@ pub fn sample_cluster() -> Cluster {
   }
 }
 
+// The cluster in README.md.
+pub fn aspen() -> Cluster {
+  Cluster {
+    memory_mb: 64_000,
+    machine_counts: [1, 2, 4, 8, 16, 32, 64],
+    queues: [
+      Queue { name: "debug", max_machines: 8, max_minutes: 30 },
+      Queue { name: "normal", max_machines: 64, max_minutes: 2880 },
+    ],
+    trial_budget: 5000,
+  }
+}
+
 pub fn sample_problem(size: ProblemSize) -> Problem {
   Problem { size, smallest_size: 1, min_efficiency_percent: 70 }
 }

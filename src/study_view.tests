@@ -3,69 +3,15 @@ import random
 import ./advice
 import ./cluster { Cluster, Machines, Queue }
 import ./model
-import ./problem { Problem, Stepping }
 import ./programs {
   any_program, any_program_with_buffers, any_program_with_shared_startup, between, full_size,
-  Program,
+  parallel_mesh, Program, run_study, sharing,
 }
-import ./samples { ran, sample_problem }
-import ./trial { ProblemSize, Setup, Stop, Trial }
-
-// The cluster in README.md.
-fn aspen() -> Cluster {
-  Cluster {
-    memory_mb: 64_000,
-    machine_counts: [1, 2, 4, 8, 16, 32, 64],
-    queues: [
-      Queue { name: "debug", max_machines: 8, max_minutes: 30 },
-      Queue { name: "normal", max_machines: 64, max_minutes: 2880 },
-    ],
-    trial_budget: 5000,
-  }
-}
-
-// It takes 30 seconds and 500 MB, and its machines share the rest evenly.
-fn sharing(work: F64, shared_mb: F64) -> Program {
-  Program { work, shared_mb, startup: 30.0, fixed_mb: 500.0 }
-}
-
-fn Program.answer(self, proposal: Proposal) -> Outcome {
-  var rng = random.new(1)
-  @run(aspen(), proposal, edit rng)
-}
-
-fn Program.stepping(self, max_jobs: problem.Jobs = 1) -> Stepping? {
-  if @steps == 1 { none } else { Stepping { steps: @steps, fewest_steps: 1, max_jobs } }
-}
-
-// Runs a study until it ends by itself. `answer` is given each trial's number too.
-fn run_to_end(
-  answer: fn(Int, Proposal) -> Outcome,
-  cluster: Cluster,
-  smallest_size: ProblemSize,
-  stepping: Stepping?,
-) -> Study {
-  var study =
-    Study(cluster, Problem { size: full_size, smallest_size, min_efficiency_percent: 70, stepping })
-  while copy study.stage is :waiting(proposal) {
-    number = study.trials.size + 1
-    study.report(number, answer(number, proposal))
-  }
-
-  study
-}
+import ./samples { aspen, ran, sample_problem }
+import ./trial { Setup, Stop, Trial }
 
 fn view_of(study: Study) -> StudyView {
   of("id", SavedStudy { title: "Ocean", cluster_name: "aspen", opened_at: Moment.epoch(), study })
-}
-
-fn ended(
-  answer: fn(Int, Proposal) -> Outcome,
-  cluster: Cluster = aspen(),
-  smallest_size: ProblemSize = 500,
-  stepping: Stepping? = none,
-) -> StudyView {
-  view_of(run_to_end(answer, cluster, smallest_size, stepping))
 }
 
 fn StudyView.request(self) -> RecommendationView {
@@ -73,7 +19,7 @@ fn StudyView.request(self) -> RecommendationView {
 }
 
 test "a program that never fails gets a request with no word of failures" {
-  view = ended((_, trial) => sharing(400_000.0, 200_000.0).answer(trial))
+  view = view_of(sharing(400_000.0, 200_000.0).study(smallest_size: 500))
   expect view.trials.size == 7 and view.budget.spent == 1048
   expect view.request().machines == 64 and view.request().hours == 3
   expect view.request().expected_seconds == 6321
@@ -86,37 +32,38 @@ test "a program that never fails gets a request with no word of failures" {
 
 const crash = Outcome.crashed(Stop { seconds: 20 })
 
+// Every trial on `too_many` machines or more crashes.
+fn crashing_from(too_many: Machines, program: Program, smallest_size: trial.ProblemSize) -> Study {
+  run_study(aspen(), program.problem(smallest_size), (_, trial) => {
+    if trial.setup.machines >= too_many { crash } else { program.answer(trial) }
+  })
+}
+
 fn StudyView.message_of(self, code: Warning) -> Text? {
   @request().warnings.first_where(warning => warning.code == code)?.message
 }
 
 test "she isn't sent to the machines that crashed, if fewer fit" {
   program = sharing(280_000.0, 240_000.0)
-  view = ended((_, trial) => if trial.setup.machines >= 32 { crash } else { program.answer(trial) })
+  view = view_of(crashing_from(32, program, smallest_size: 500))
   expect view.request().machines <= 16
 }
 
 test "nor is she sent to more machines than those that crashed" {
   program = sharing(70_000.0, 460_000.0)
-  view = ended((_, trial) => if trial.setup.machines >= 16 { crash } else { program.answer(trial) })
+  view = view_of(crashing_from(16, program, smallest_size: 500))
   expect view.request().machines == 8 and view.request().hours >= 3
 }
 
 test "trials leave suspect machines, and find those that work" {
   program = sharing(20_000.0, 20_000.0)
-  view = ended((_, trial) => if trial.setup.machines >= 8 { crash } else { program.answer(trial) })
+  view = view_of(crashing_from(8, program, smallest_size: 500))
   expect view.trials[4].proposal.value.machines <= 4 and view.request().machines <= 4
 }
 
 test "after four crashes in a row, the study goes back to machines that worked" {
   program = sharing(78_933.0, 21_149.0)
-  study = run_to_end(
-    (_, trial) => if trial.setup.machines >= 8 { crash } else { program.answer(trial) },
-    aspen(),
-    500,
-    none,
-  )
-
+  study = crashing_from(8, program, smallest_size: 500)
   request = view_of(study).request()
   expect request.machines == 4 and 6 <= request.hours <= 12
   expect listed_for(study).all(it => it.machines < 8)
@@ -124,13 +71,17 @@ test "after four crashes in a row, the study goes back to machines that worked" 
 
 test "if that trial crashes too, the study ends" {
   program = sharing(78_933.0, 21_149.0)
-  view = ended((number, trial) => if number == 1 { program.answer(trial) } else { crash })
+  view = view_of(run_study(aspen(), program.problem(smallest_size: 500), (number, trial) => {
+    if number == 1 { program.answer(trial) } else { crash }
+  }))
+
   expect view.trials.map(trial => trial.proposal.value.machines) == [1, 4, 4, 2, 2, 1]
   expect view.ending?.reason == :keeps_crashing
 }
 
 test "if no trial has finished, four crashes end the study" {
-  view = ended((_, _) => crash)
+  problem = Problem { ..sample_problem(full_size), smallest_size: 500 }
+  view = view_of(run_study(aspen(), problem, (_, _) => crash))
   expect view.trials.size == 4 and view.ending?.reason == :keeps_crashing
   expect view.recommendation is none
 }
@@ -146,28 +97,28 @@ test "wherever a program starts to crash, she's sent to machines that work" {
       fixed_mb: between(edit rng, 100.0, 30_000.0),
     }
 
-    view = ended(
-      (_, trial) => if trial.setup.machines >= too_many { crash } else { program.answer(trial) },
-      stepping: program.stepping(),
-    )
-
+    view = view_of(crashing_from(too_many, program, smallest_size: 500))
     expect view.request().machines < too_many
   }
 }
 
 test "she's warned if the program crashed at every large size" {
   program = sharing(400_000.0, 20_000.0)
-  view = ended((_, trial) => if trial.setup.size > 50_000 { crash } else { program.answer(trial) })
+  view = view_of(run_study(aspen(), program.problem(smallest_size: 500), (_, trial) => {
+    if trial.setup.size > 50_000 { crash } else { program.answer(trial) }
+  }))
+
   expect view.message_of(:larger_problem) is not none
   expect view.message_of(:crashed_in_trials)
     == "Trials crashed at sizes larger than any that finished, so the full size may too."
 }
 
 test "after her full problem times out, she isn't told to request little more than that" {
-  view = ended((_, trial) => {
-    work = if trial.setup.size > 600_000 { 22_000.0 } else { 2200.0 }
-    Program { work, startup: 10.0, shared_mb: 30_000.0, fixed_mb: 100.0 }.answer(trial)
-  })
+  small = Program { work: 2200.0, startup: 10.0, shared_mb: 30_000.0, fixed_mb: 100.0 }
+  large = Program { ..small, work: 22_000.0 }
+  view = view_of(run_study(aspen(), small.problem(smallest_size: 500), (_, trial) => {
+    if trial.setup.size > 600_000 { large.answer(trial) } else { small.answer(trial) }
+  }))
 
   late = view.trials[4].proposal.value
   expect view.trials[4].result == :timed_out
@@ -190,16 +141,16 @@ fn mostly_fixed() -> Program {
 }
 
 test "a larger trial is risked before she's told that nothing fits" {
-  view = ended((_, trial) => mostly_fixed().answer(trial), with_only(1), smallest_size: 1000)
+  view = view_of(mostly_fixed().study(smallest_size: 1000, cluster: with_only(1)))
   expect view.trials.size > 1 and 1000 < view.trials[1].proposal.value.size <= 2000
   expect view.request().machines == 1 and view.request().hours >= 6
 }
 
 test "if the risked trial runs out of memory, none as large is tried again" {
-  view = ended(
-    (_, trial) => if trial.setup.size > 1000 { no_memory } else { mostly_fixed().answer(trial) },
-    with_only(1),
-    smallest_size: 1000,
+  view = view_of(
+    run_study(with_only(1), mostly_fixed().problem(smallest_size: 1000), (_, trial) => {
+      if trial.setup.size > 1000 { no_memory } else { mostly_fixed().answer(trial) }
+    })
   )
 
   sizes = view.trials.map(trial => trial.proposal.value.size)
@@ -219,7 +170,7 @@ test "whatever memory is fixed, runs of one size never show that a problem fits 
   smallest_size: SmallerSize,
 ) {
   program = Program { ..sharing(1500.0, 1000.0), fixed_mb: F64(fixed_mb) }
-  view = ended((_, trial) => program.answer(trial), with_only(machines), smallest_size)
+  view = view_of(program.study(smallest_size, cluster: with_only(machines)))
   runs = view.trials.filter(trial => trial.result is :finished(_))
   sizes = Set.of(runs.map(trial => trial.proposal.value.size))
   expect view.recommendation is not none or sizes.size > 1
@@ -236,7 +187,7 @@ test "memory is tested before she's told that nothing fits, though trials had se
 
   expect program.seconds(16, full_size, 1000).round() == 112_530.0
 
-  request = program.studied(smallest_size: 1).request()
+  request = view_of(program.study(smallest_size: 1)).request()
   expect request.machines is 16 | 32 | 64
   expect F64(request.hours * 3600) >= program.seconds(request.machines, full_size, 1000)
 }
@@ -253,7 +204,7 @@ test "however much memory is fixed, a problem that fits gets a request that hold
       fixed_mb: between(edit rng, 20_000.0, 60_000.0),
     }
 
-    view = ended((_, trial) => program.answer(trial), aspen(), smallest_size, program.stepping())
+    view = view_of(program.study(smallest_size))
     expect view.recommendation is some(request)
       and program.memory_mb(request.machines, full_size) <= 64_000.0
   }
@@ -263,7 +214,10 @@ fn StudyView.last_words(self) -> Text { @ending?.message else panic("the study h
 
 test "she's told of the one memory failure that cost her the request" {
   program = sharing(846_000.0, 1_391_000.0)
-  view = ended((number, trial) => if number == 7 { no_memory } else { program.answer(trial) })
+  view = view_of(run_study(aspen(), program.problem(smallest_size: 500), (number, trial) => {
+    if number == 7 { no_memory } else { program.answer(trial) }
+  }))
+
   expect view.recommendation is none
   expect view.last_words().ends_with(
     "Trial 7 (8 machines, size 62500) ran out of memory, and this result alone rules out a request. "
@@ -273,7 +227,9 @@ test "she's told of the one memory failure that cost her the request" {
 
 fn with_hung_trial(hung: Int) -> StudyView {
   program = sharing(400_000.0, 200_000.0)
-  ended((number, trial) => if number == hung { :timed_out } else { program.answer(trial) })
+  view_of(run_study(aspen(), program.problem(smallest_size: 500), (number, trial) => {
+    if number == hung { :timed_out } else { program.answer(trial) }
+  }))
 }
 
 test "she's told of the one timeout that cost her the request" {
@@ -310,9 +266,9 @@ fn with_flukes(seed: Int, failures: [Outcome]) -> StudyView {
   var rng = random.new(u64(seed))
   program = any_program(edit rng)
   flukes = List.filled_by(3, _ => 1 + rng.below(12))
-  ended((number, trial) => {
+  view_of(run_study(aspen(), program.problem(smallest_size: 500), (number, trial) => {
     if flukes.has(number) { failures[number % failures.size] } else { program.answer(trial) }
-  })
+  }))
 }
 
 fn TrialView.is_named_in(self, message: Str) -> Bool {
@@ -382,19 +338,6 @@ fn mesh(steps: trial.Steps) -> Program {
   Program { ..sharing(40.0 * F64(steps), 30_000.0), steps, serial_share: 0.0025, startup: 60.0 }
 }
 
-fn Program.studied(
-  self,
-  fewest_steps: trial.Steps = 1,
-  smallest_size: ProblemSize = full_size,
-) -> StudyView {
-  stepping = Stepping { steps: @steps, fewest_steps }
-  ended((_, trial) => @answer(trial), aspen(), smallest_size, stepping)
-}
-
-fn mesh_study(stepping: Stepping) -> StudyView {
-  ended((_, trial) => mesh(stepping.steps).answer(trial), aspen(), full_size, stepping)
-}
-
 fn RecommendationView.is_near(self, seconds: F64, share: F64) -> Bool {
   (F64(@expected_seconds) / seconds - 1.0).abs() <= share and F64(@hours * 3600) >= seconds
 }
@@ -411,7 +354,7 @@ fn RecommendationView.suits(self, program: Program, restart_seconds: Int = 0) ->
 }
 
 test "a few steps of a mesh that can't be made smaller are scaled up to all of them" {
-  view = mesh(100_000).studied()
+  view = view_of(mesh(100_000).study(smallest_size: full_size))
   expect view.request().machines == 64 and view.request().is_near(72_560.0, 0.1)
   expect view.request().jobs == 1 and view.request().steps_per_job == 100_000
   expect view.request().suits(mesh(100_000))
@@ -422,13 +365,13 @@ test "a start-up that's most of a short trial isn't scaled up with the steps" {
   program = Program { ..sharing(400_000.0, 30_000.0), steps: 50_000, startup: 20.0, loading: 600.0 }
   expect program.seconds(64, full_size, 50_000) == 6870.0
 
-  request = program.studied(smallest_size: 10_000).request()
+  request = view_of(program.study(smallest_size: 10_000)).request()
   expect request.suits(program)
 }
 
 test "machines that ran out of memory aren't tried again with other steps" {
   program = Program { ..mesh(100_000), shared_mb: 600_000.0 }
-  view = program.studied()
+  view = view_of(program.study(smallest_size: full_size))
   counts = view.trials.map(trial => trial.proposal.value.machines)
   expect counts.filter(machines => machines < 16) == [1, 2, 4, 8]
   expect view.request().machines >= 32
@@ -436,65 +379,64 @@ test "machines that ran out of memory aren't tried again with other steps" {
 }
 
 test "if every trial has to run all the steps, none are scaled up" {
-  view = mesh(50).studied(fewest_steps: 50)
+  view = view_of(mesh(50).study(smallest_size: full_size, fewest_steps: 50))
   expect view.trials.all(trial => trial.proposal.value.steps == 50)
   expect view.message_of(:more_steps) is none and view.request().jobs == 1
 
-  stepping = Stepping { steps: 50, fewest_steps: 50, max_jobs: 10, restart_seconds: 86_400 }
-  expect mesh_study(stepping).request() == view.request()
+  splittable = mesh(50)
+    .study(smallest_size: full_size, fewest_steps: 50, max_jobs: 10, restart_seconds: 86_400)
+  expect view_of(splittable).request() == view.request()
 }
 
 test "trials grow until steps that are lost in the start-up can be measured" {
   program = Program { ..sharing(400_000.0, 30_000.0), steps: 1_000_000_000, startup: 60.0 }
-  request = program.studied().request()
+  request = view_of(program.study(smallest_size: full_size)).request()
   expect request.machines == 64 and request.is_near(6310.0, 0.1)
 }
 
 test "a run that outlasts every queue is split, if she allows enough jobs" {
-  stepping = Stepping { steps: 1_000_000, fewest_steps: 1, max_jobs: 10, restart_seconds: 300 }
-  request = mesh_study(stepping).request()
+  program = mesh(1_000_000)
+  study = program.study(smallest_size: full_size, max_jobs: 10, restart_seconds: 300)
+  request = view_of(study).request()
   expect request.machines == 64 and request.jobs == 5 and request.steps_per_job == 200_000
   expect request.is_near(145_360.0, 0.1)
-  expect mesh_study(Stepping { ..stepping, max_jobs: each(1, 3) }).recommendation is none
-}
 
-// It takes 10 + (startup + step * steps) / machines seconds.
-fn parallel_mesh(steps: trial.Steps, startup: F64, step: F64) -> Program {
-  Program { ..sharing(step * F64(steps), 30_000.0), steps, startup: 10.0, shared_startup: startup }
+  too_few = program.study(smallest_size: full_size, max_jobs: each(1, 3), restart_seconds: 300)
+  expect view_of(too_few).recommendation is none
 }
 
 test "an hour of start-up that the machines share doesn't cost her the request" {
   program = parallel_mesh(100_000, startup: 3600.0, step: 4.0)
   expect program.seconds(64, full_size, 100_000).ceil() == 6317.0
-  expect program.studied().request().suits(program)
+  expect view_of(program.study(smallest_size: full_size)).request().suits(program)
 }
 
 test "nor does it turn a run of 54 minutes into one of two days" {
   program = parallel_mesh(10_000, startup: 3600.0, step: 20.0)
   expect program.seconds(64, full_size, 10_000).ceil() == 3192.0
-  expect program.studied().request().suits(program)
+  expect view_of(program.study(smallest_size: full_size)).request().suits(program)
 }
 
 test "a start-up that the machines share doesn't make her steps look efficient" {
   program = Program { ..parallel_mesh(100_000, startup: 600.0, step: 4.0), serial_share: 0.025 }
   expect program.seconds(16, full_size, 100_000).ceil() == 35_048.0
 
-  request = program.studied().request()
+  request = view_of(program.study(smallest_size: full_size)).request()
   expect request.machines is 8 | 16 and request.suits(program)
 }
 
 test "a start-up that the machines share may grow with the size" {
   program = Program { ..parallel_mesh(2000, startup: 0.0, step: 100.0), shared_loading: 2400.0 }
   expect program.seconds(64, full_size, 2000).ceil() == 3173.0
-  expect program.studied(smallest_size: 10_000).request().suits(program)
+  expect view_of(program.study(smallest_size: 10_000)).request().suits(program)
 }
 
 test "a run whose machines share its start-up is split like any other" {
   program = parallel_mesh(1_000_000, startup: 2400.0, step: 40.0)
   expect program.seconds(64, full_size, 200_000).ceil() + 300.0 == 125_348.0
 
-  stepping = Stepping { steps: 1_000_000, fewest_steps: 1, max_jobs: 10, restart_seconds: 300 }
-  request = ended((_, trial) => program.answer(trial), aspen(), full_size, stepping).request()
+  study = program.study(smallest_size: full_size, max_jobs: 10, restart_seconds: 300)
+  request = view_of(study).request()
   expect request.machines == 64 and 5 <= request.jobs <= 8
   expect request.suits(program, restart_seconds: 300)
 }
@@ -525,15 +467,15 @@ test "whatever a start-up is made of, each job pays for it once" {
       per_machine: parts[4],
     }
 
-    stepping = Stepping { steps, fewest_steps: 1, max_jobs, restart_seconds: 300 }
-    request = ended((_, trial) => program.answer(trial), aspen(), smallest_size, stepping).request()
+    study = program.study(smallest_size, max_jobs: max_jobs, restart_seconds: 300)
+    request = view_of(study).request()
     expect request.suits(program, restart_seconds: 300)
   }
 }
 
 test "smaller and smaller trials that all wait on one start-up don't cost her the request" {
   program = parallel_mesh(100_000, startup: 14_400.0, step: 4.0)
-  expect program.studied(smallest_size: 1).request().suits(program)
+  expect view_of(program.study(smallest_size: 1)).request().suits(program)
 }
 
 // While they're all the same, the whole start-up is scaled up with them.
@@ -548,7 +490,7 @@ test "however long the start-up is, trials vary the steps, and the request is en
       step: between(edit rng, 5e4, 4e6) / F64(steps),
     )
 
-    view = program.studied(smallest_size: smallest_size)
+    view = view_of(program.study(smallest_size))
     finished = view.trials.filter(trial => trial.result is :finished(_))
     expect Set.of(finished.map(trial => trial.proposal.value.steps)).size > 1
 
@@ -567,8 +509,7 @@ fn RecommendationView.warns_of(self, code: Warning) -> Bool {
 
 test "alternatives under her efficiency are listed, and each gives its own" {
   program = Program { ..parallel_mesh(100_000, startup: 600.0, step: 4.0), serial_share: 0.025 }
-  stepping = Stepping { steps: 100_000, fewest_steps: 1 }
-  study = run_to_end((_, trial) => program.answer(trial), aspen(), full_size, stepping)
+  study = program.study(smallest_size: full_size)
   expect view_of(study).request().machines == 16
 
   listed = listed_for(study)
@@ -584,14 +525,10 @@ test "alternatives under her efficiency are listed, and each gives its own" {
   }
 }
 
-fn split_study(max_jobs: problem.Jobs) -> Study {
-  program = parallel_mesh(1_000_000, startup: 2400.0, step: 40.0)
-  stepping = Stepping { steps: 1_000_000, fewest_steps: 1, max_jobs, restart_seconds: 300 }
-  run_to_end((_, trial) => program.answer(trial), aspen(), full_size, stepping)
-}
+fn long_mesh() -> Program { parallel_mesh(1_000_000, startup: 2400.0, step: 40.0) }
 
 test "an alternative is split into the jobs that its own machines need" {
-  study = split_study(max_jobs: 10)
+  study = long_mesh().study(smallest_size: full_size, max_jobs: 10, restart_seconds: 300)
   expect view_of(study).request().machines == 64 and view_of(study).request().jobs == 5
 
   [only] = listed_for(study) else panic("there should be one alternative")
@@ -601,32 +538,22 @@ test "an alternative is split into the jobs that its own machines need" {
 }
 
 test "a study with no recommendation has no alternatives" {
-  study = split_study(max_jobs: 3)
+  study = long_mesh().study(smallest_size: full_size, max_jobs: 3, restart_seconds: 300)
   expect view_of(study).recommendation is none and listed_for(study) == []
 }
 
 test "she isn't offered the machines that crashed as an alternative, if fewer fit" {
   program = sharing(280_000.0, 240_000.0)
-  study = run_to_end(
-    (_, trial) => if trial.setup.machines >= 32 { crash } else { program.answer(trial) },
-    aspen(),
-    500,
-    none,
-  )
-
+  study = crashing_from(32, program, smallest_size: 500)
   expect view_of(study).request().machines == 16
   expect listed_for(study).map(it => it.machines) == [4, 8]
-}
-
-fn Program.study(self, smallest_size: ProblemSize = 1) -> Study {
-  run_to_end((_, trial) => @answer(trial), aspen(), smallest_size, @stepping())
 }
 
 test "she's warned of alternatives that would lack memory, if it grows as the square of the size" {
   program = Program { ..sharing(100_000.0, 200_000.0), fixed_mb: 2000.0, memory_exponent: 2.0 }
   expect program.memory_mb(2, full_size) == 102_000.0
 
-  study = program.study()
+  study = program.study(smallest_size: 1)
   expect listed_for(study).all(it => it.machines > 2 or it.warns_of(:uncertain_memory))
 
   request = view_of(study).request()
@@ -652,7 +579,7 @@ test "over many programs, she's warned wherever memory would run out, and seldom
       memory_exponent: [1.0, 1.5, 2.0, 2.0][rng.below(4)],
     }
 
-    study = program.study()
+    study = program.study(smallest_size: 1)
     for it in listed_for(study) + [view_of(study).request()] {
       memory_mb = program.memory_mb(it.machines, full_size)
       if memory_mb > 64_000.0 {
@@ -720,8 +647,7 @@ fn expect_accurate_alternatives(draw: fn(edit random.Rng) -> Program) {
   for seed in 0..200 {
     var rng = random.new(u64(seed))
     program = draw(edit rng)
-    stepping = program.stepping(max_jobs: 10)
-    study = run_to_end((_, trial) => program.run(aspen(), trial, edit rng), aspen(), 1, stepping)
+    study = program.study(smallest_size: 1, max_jobs: 10, rng: rng)
     for it in listed_for(study) {
       seconds = program.seconds(it.machines, full_size, it.steps_per_job else 1)
       lacks_memory = program.memory_mb(it.machines, full_size) > F64(aspen().memory_mb)
