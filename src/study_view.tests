@@ -3,14 +3,12 @@ import random
 import ./advice
 import ./cluster { Cluster, Machines, Queue }
 import ./model
-import ./programs {
-  any_program, any_program_with_buffers, any_program_with_shared_startup, between, full_size,
-  parallel_mesh, Program, run_study, sharing,
-}
+import ./programs { any_program, between, full_size, parallel_mesh, Program, run_study, sharing }
 import ./samples { aspen, ran, sample_problem }
 import ./trial { Setup, Stop, Trial }
+import ./whole_studies/misses { Miss }
 
-fn view_of(study: Study) -> StudyView {
+pub fn view_of(study: Study) -> StudyView {
   of("id", SavedStudy { title: "Ocean", cluster_name: "aspen", opened_at: Moment.epoch(), study })
 }
 
@@ -189,7 +187,7 @@ test "memory is tested before she's told that nothing fits, though trials had se
 
   request = view_of(program.study(smallest_size: 1)).request()
   expect request.machines is 16 | 32 | 64
-  expect F64(request.hours * 3600) >= program.seconds(request.machines, full_size, 1000)
+  expect Miss(program, request).has_enough_hours()
 }
 
 // Each of these programs fits on 64 machines, and its first trials are short.
@@ -342,22 +340,11 @@ fn RecommendationView.is_near(self, seconds: F64, share: F64) -> Bool {
   (F64(@expected_seconds) / seconds - 1.0).abs() <= share and F64(@hours * 3600) >= seconds
 }
 
-// Its hours are enough for a job, and at most twice the whole hours that one needs. Its time is
-// within 25% of the truth, and its efficiency within 15 points.
-fn RecommendationView.suits(self, program: Program, restart_seconds: Int = 0) -> Bool {
-  steps = @steps_per_job else panic("the study has steps")
-  seconds = program.seconds(@machines, full_size, steps)
-    + if @jobs > 1 { F64(restart_seconds) } else { 0.0 }
-  @is_near(seconds, 0.25)
-    and F64(@hours) <= 2.0 * (seconds / 3600.0).ceil()
-    and (F64(@expected_efficiency_percent) - 100.0 * program.efficiency(@machines)).abs() <= 15.0
-}
-
 test "a few steps of a mesh that can't be made smaller are scaled up to all of them" {
   view = view_of(mesh(100_000).study(smallest_size: full_size))
   expect view.request().machines == 64 and view.request().is_near(72_560.0, 0.1)
   expect view.request().jobs == 1 and view.request().steps_per_job == 100_000
-  expect view.request().suits(mesh(100_000))
+  expect Miss(mesh(100_000), view.request()).is_slight()
   expect view.message_of(:more_steps) is not none and view.message_of(:larger_problem) is none
 }
 
@@ -366,7 +353,7 @@ test "a start-up that's most of a short trial isn't scaled up with the steps" {
   expect program.seconds(64, full_size, 50_000) == 6870.0
 
   request = view_of(program.study(smallest_size: 10_000)).request()
-  expect request.suits(program)
+  expect Miss(program, request).is_slight()
 }
 
 test "machines that ran out of memory aren't tried again with other steps" {
@@ -408,13 +395,13 @@ test "a run that outlasts every queue is split, if she allows enough jobs" {
 test "an hour of start-up that the machines share doesn't cost her the request" {
   program = parallel_mesh(100_000, startup: 3600.0, step: 4.0)
   expect program.seconds(64, full_size, 100_000).ceil() == 6317.0
-  expect view_of(program.study(smallest_size: full_size)).request().suits(program)
+  expect Miss(program, view_of(program.study(smallest_size: full_size)).request()).is_slight()
 }
 
 test "nor does it turn a run of 54 minutes into one of two days" {
   program = parallel_mesh(10_000, startup: 3600.0, step: 20.0)
   expect program.seconds(64, full_size, 10_000).ceil() == 3192.0
-  expect view_of(program.study(smallest_size: full_size)).request().suits(program)
+  expect Miss(program, view_of(program.study(smallest_size: full_size)).request()).is_slight()
 }
 
 test "a start-up that the machines share doesn't make her steps look efficient" {
@@ -422,13 +409,13 @@ test "a start-up that the machines share doesn't make her steps look efficient" 
   expect program.seconds(16, full_size, 100_000).ceil() == 35_048.0
 
   request = view_of(program.study(smallest_size: full_size)).request()
-  expect request.machines is 8 | 16 and request.suits(program)
+  expect request.machines is 8 | 16 and Miss(program, request).is_slight()
 }
 
 test "a start-up that the machines share may grow with the size" {
   program = Program { ..parallel_mesh(2000, startup: 0.0, step: 100.0), shared_loading: 2400.0 }
   expect program.seconds(64, full_size, 2000).ceil() == 3173.0
-  expect view_of(program.study(smallest_size: 10_000)).request().suits(program)
+  expect Miss(program, view_of(program.study(smallest_size: 10_000)).request()).is_slight()
 }
 
 test "a run whose machines share its start-up is split like any other" {
@@ -438,7 +425,7 @@ test "a run whose machines share its start-up is split like any other" {
   study = program.study(smallest_size: full_size, max_jobs: 10, restart_seconds: 300)
   request = view_of(study).request()
   expect request.machines == 64 and 5 <= request.jobs <= 8
-  expect request.suits(program, restart_seconds: 300)
+  expect Miss(program, request, restart_seconds: 300).is_slight()
 }
 
 // These runs have no noise, and their steps have no cost that the curve lacks. So the start-up is
@@ -469,13 +456,13 @@ test "whatever a start-up is made of, each job pays for it once" {
 
     study = program.study(smallest_size, max_jobs: max_jobs, restart_seconds: 300)
     request = view_of(study).request()
-    expect request.suits(program, restart_seconds: 300)
+    expect Miss(program, request, restart_seconds: 300).is_slight()
   }
 }
 
 test "smaller and smaller trials that all wait on one start-up don't cost her the request" {
   program = parallel_mesh(100_000, startup: 14_400.0, step: 4.0)
-  expect view_of(program.study(smallest_size: 1)).request().suits(program)
+  expect Miss(program, view_of(program.study(smallest_size: 1)).request()).is_slight()
 }
 
 // While they're all the same, the whole start-up is scaled up with them.
@@ -494,12 +481,11 @@ test "however long the start-up is, trials vary the steps, and the request is en
     finished = view.trials.filter(trial => trial.result is :finished(_))
     expect Set.of(finished.map(trial => trial.proposal.value.steps)).size > 1
 
-    request = view.request()
-    expect F64(request.hours * 3600) >= program.seconds(request.machines, full_size, steps)
+    expect Miss(program, view.request()).has_enough_hours()
   }
 }
 
-fn listed_for(study: Study) -> List<RecommendationView> {
+pub fn listed_for(study: Study) -> List<RecommendationView> {
   alternatives(study)?.alternatives else panic("the study has ended")
 }
 
@@ -558,7 +544,7 @@ test "she's warned of alternatives that would lack memory, if it grows as the sq
 
   request = view_of(study).request()
   expect request.machines >= 4
-  expect F64(request.hours * 3600) >= program.seconds(request.machines, full_size)
+  expect Miss(program, request).has_enough_hours()
 }
 
 test "she isn't warned about memory where there's clearly room" {
@@ -595,12 +581,8 @@ test "over many programs, she's warned wherever memory would run out, and seldom
   expect lacking >= 20 and roomy >= 500 and false_alarms <= roomy / 20
 }
 
-fn RecommendationView.has_enough_hours_for(self, program: Program) -> Bool {
-  F64(@hours * 3600) >= program.seconds(@machines, full_size)
-}
-
-fn RecommendationView.has_efficiency_of(self, program: Program) -> Bool {
-  (F64(@expected_efficiency_percent) - 100.0 * program.efficiency(@machines)).abs() <= 20.0
+fn Miss.is_right_about_scaling(self) -> Bool {
+  @has_enough_hours() and @has_efficiency_within(20.0)
 }
 
 // Its first two runs have 2 machines and half the size, and 8 machines and all of it.
@@ -611,7 +593,7 @@ test "work that grows as the cube of the size isn't taken for poor scaling" {
   study = program.study(smallest_size: 500_000)
   all = listed_for(study) + [view_of(study).request()]
   expect all.map(it => it.machines).sorted() == [4, 8, 16, 32, 64]
-  expect all.all(it => it.has_enough_hours_for(program) and it.has_efficiency_of(program))
+  expect all.all(it => Miss(program, it).is_right_about_scaling())
 }
 
 // Each of these programs takes little of the budget, even at its full size.
@@ -627,35 +609,7 @@ test "whatever its growth and scaling, a program with few sizes gets right advic
 
     study = program.study(smallest_size)
     for it in listed_for(study) + [view_of(study).request()] {
-      expect it.warns_of(:uncertain_time)
-        or (it.has_enough_hours_for(program) and it.has_efficiency_of(program))
+      expect it.warns_of(:uncertain_time) or Miss(program, it).is_right_about_scaling()
     }
   }
-}
-
-// Trials are chosen for what they teach about the likely recommendation, and not about these.
-test "over many programs, alternatives are enough, and their times are near the truth" {
-  expect_accurate_alternatives((edit rng) => any_program_with_buffers(edit rng))
-}
-
-test "so are those of programs with steps, which may be split" {
-  expect_accurate_alternatives((edit rng) => any_program_with_shared_startup(edit rng))
-}
-
-fn expect_accurate_alternatives(draw: fn(edit random.Rng) -> Program) {
-  var count = 0, too_small = 0, near = 0
-  for seed in 0..200 {
-    var rng = random.new(u64(seed))
-    program = draw(edit rng)
-    study = program.study(smallest_size: 1, max_jobs: 10, rng: rng)
-    for it in listed_for(study) {
-      seconds = program.seconds(it.machines, full_size, it.steps_per_job else 1)
-      lacks_memory = program.memory_mb(it.machines, full_size) > F64(aspen().memory_mb)
-      count += 1
-      if seconds > F64(it.hours * 3600) or lacks_memory { too_small += 1 }
-      if 0.9 <= F64(it.expected_seconds) / seconds <= 1.4 { near += 1 }
-    }
-  }
-
-  expect count >= 500 and too_small <= count / 50 and near >= count * 9 / 10
 }
