@@ -37,6 +37,8 @@ pub fn stepped_problem(size: ProblemSize, steps: Steps, fewest_steps: Steps = 1)
   Problem { ..sample_problem(size), stepping: Stepping { steps, fewest_steps } }
 }
 
+pub const no_memory = Outcome.out_of_memory(Stop { seconds: 20 })
+
 pub fn ran(machines: Machines, size: ProblemSize, minutes: Minutes, outcome: Outcome) -> Trial {
   Trial {
     proposal: Proposal { setup: Setup { machines, size }, minutes, queue: "normal" },

@@ -7,9 +7,9 @@ import ../programs {
   full_size, Program,
 }
 import ../samples { sample_cluster }
-import ../study_view { listed_for, view_of }
 import ../trial { ProblemSize }
 import ./misses { Miss }
+import ./replies { listed_for, view_of }
 
 fn Program.fits(self, cluster: Cluster, machines: Machines, minutes: Int) -> Bool {
   @seconds(machines, full_size) <= F64(minutes * 60)
