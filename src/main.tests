@@ -236,22 +236,33 @@ fn finished_in(seconds: Int) -> Text {
   json.object().put("outcome", "finished").put("seconds", seconds).put("memory_mb", 500).finish()
 }
 
+// Reports every trial of a study until it ends, and returns the last reply. `outcome_of` is given
+// the reply that proposes each.
+fn report_to_end(client: TestClient, take opened: Reply, outcome_of: fn(Reply) -> Text) -> Reply {
+  var study = opened
+  while study.json_at("next_trial") != "null" {
+    expect study.json_at("recommendation") == "null"
+    expect study.int_at("next_trial.max_cost") <= study.int_at("budget.remaining")
+    study =
+      report(client, study.text_at("id"), study.int_at("next_trial.number"), outcome_of(study))
+    expect study.status() == 200
+  }
+
+  study
+}
+
 test "a study goes from its first trial to a recommendation" with scenarios {
   with_server(() => {
     add_cluster()
     ann = sign_up("ann")
-    var study = open_study(ann)
-    id = study.text_at("id")
-    while study.json_at("next_trial") != "null" {
-      expect study.json_at("recommendation") == "null"
-      expect study.int_at("next_trial.max_cost") <= study.int_at("budget.remaining")
+    opened = open_study(ann)
+    id = opened.text_at("id")
 
-      // This program is 77% efficient on 16 machines, where it takes 6.8 hours, and 62% on 32.
-      work = study.int_at("next_trial.size") * 3 / 10
-      seconds = 5 + work / 50 + work * 49 / 50 / study.int_at("next_trial.machines")
-      study = report(ann, id, study.int_at("next_trial.number"), finished_in(seconds))
-      expect study.status() == 200
-    }
+    // This program is 77% efficient on 16 machines, where it takes 6.8 hours, and 62% on 32.
+    study = report_to_end(ann, opened, waiting => {
+      work = waiting.int_at("next_trial.size") * 3 / 10
+      finished_in(5 + work / 50 + work * 49 / 50 / waiting.int_at("next_trial.machines"))
+    })
 
     expect study.json_at("trials.0")
       == `{"number":1,"machines":1,"size":976,"steps":null,"minutes":30,"queue":"debug","max_cost":30,`
@@ -283,14 +294,13 @@ test "a run that outlasts every queue is split into jobs, which are kept" with s
     ann = sign_up("ann")
     mesh =
       `{"title":"Mesh","cluster":"aspen","size":1,"steps":1001,"max_jobs":10,"restart_seconds":100}`
-    var study = ann.post("/studies", mesh)
-    expect study.contains(`"steps":1001,"fewest_steps":1,"max_jobs":10,"restart_seconds":100`)
+    opened = ann.post("/studies", mesh)
+    expect opened.contains(`"steps":1001,"fewest_steps":1,"max_jobs":10,"restart_seconds":100`)
 
-    id = study.text_at("id")
-    while study.json_at("next_trial") != "null" {
-      seconds = 20 + 10 * study.int_at("next_trial.steps")
-      study = report(ann, id, study.int_at("next_trial.number"), finished_in(seconds))
-    }
+    id = opened.text_at("id")
+    study = report_to_end(ann, opened, waiting => {
+      finished_in(20 + 10 * waiting.int_at("next_trial.steps"))
+    })
 
     expect study.contains(`"jobs":4,"steps_per_job":251,"hours":1,"queue":"short"`)
     expect (study.int_at("recommendation.expected_seconds") - 2630).abs() <= 26
@@ -411,11 +421,7 @@ test "each ending is explained in its own words" with scenarios {
 
     cluster = json.encode(sample_cluster()).replace("5000", "{budget}")
     expect admin.put("/clusters/aspen", cluster).status() == 200
-    var study = open_study(ann)
-    while study.json_at("next_trial") != "null" {
-      study = report(ann, study.text_at("id"), study.int_at("next_trial.number"), outcome)
-    }
-
+    study = report_to_end(ann, open_study(ann), _ => outcome)
     expect study.text_at("ending.reason") == reason
     expect study.text_at("ending.message").contains(message)
     expect study.json_at("recommendation") == "null"
@@ -507,16 +513,16 @@ test "alternatives are for the study's own cluster, and looking at them changes 
     expect admin.put("/clusters/aspen", cluster).status() == 200
 
     ocean = `{"title":"Ocean","cluster":"aspen","size":1000000,"smallest_size":500}`
-    var study = ann.post("/studies", ocean)
-    id = study.text_at("id")
-    while study.json_at("next_trial") != "null" {
-      (size, machines) = (study.int_at("next_trial.size"), study.int_at("next_trial.machines"))
-      outcome = json.object()
+    opened = ann.post("/studies", ocean)
+    id = opened.text_at("id")
+    study = report_to_end(ann, opened, waiting => {
+      (size, machines) = (waiting.int_at("next_trial.size"), waiting.int_at("next_trial.machines"))
+      json.object()
         .put("outcome", "finished")
         .put("seconds", 30 + (2 * size).ceil_div(5 * machines))
         .put("memory_mb", 500 + size.ceil_div(5 * machines))
-      study = report(ann, id, study.int_at("next_trial.number"), outcome.finish())
-    }
+        .finish()
+    })
 
     expect study.int_at("recommendation.machines") == 64
     expect study.int_at("recommendation.hours") == 3
