@@ -47,6 +47,7 @@ test "a cluster that can't be used is refused, with the reason" with scenarios {
 
     no_budget = admin.put("/clusters/aspen", body.replace("5000", "0"))
     expect no_budget.status() == 400 and no_budget.text_at("field") == "trial_budget"
+    expect admin.put("/clusters/Aspen", body).status() == 404
   })
 }
 
@@ -188,6 +189,52 @@ test "a study needs a cluster and a sensible problem" with scenarios {
     }
 
     expect ann.get("/studies").int_at("studies.size") == 0
+  })
+}
+
+test "her studies are listed in pages" with scenarios {
+  with_server(() => {
+    add_cluster()
+    ann = sign_up("ann")
+    ids = List.filled_by(3, _ => open_study(ann).text_at("id"))
+    first = ann.get("/studies?limit=2")
+    second = ann.get("/studies?limit=2&from={first.text_at("next").percent_encode()}")
+    expect first.int_at("studies.size") == 2 and second.int_at("studies.size") == 1
+    expect second.json_at("next") == "null"
+    expect ids.all(id => first.contains(id) != second.contains(id))
+
+    for limit in [0, 201] {
+      refused = ann.get("/studies?limit={limit}")
+      expect refused.status() == 400 and refused.text_at("field") == "limit"
+    }
+  })
+}
+
+fn open_titled(client: TestClient, title: Str) -> Reply {
+  new = json.object().put("title", title).put("cluster", "aspen").put("size", 5)
+  client.post("/studies", new.finish())
+}
+
+test "a title has up to 200 characters, and isn't blank" with scenarios {
+  with_server(() => {
+    add_cluster()
+    ann = sign_up("ann")
+    expect open_titled(ann, "é".repeat(200)).status() == 201
+    for title in ["é".repeat(201), " ".repeat(3)] {
+      refused = open_titled(ann, title)
+      expect refused.status() == 400 and refused.text_at("field") == "title"
+    }
+  })
+}
+
+test "a study whose fields about steps are all null has no steps" with scenarios {
+  with_server(() => {
+    add_cluster()
+    nulls = `"steps":null,"fewest_steps":null,"max_jobs":null,"restart_seconds":null`
+    opened =
+      sign_up("ann").post("/studies", `{"title":"Ocean","cluster":"aspen","size":5,` + nulls + "}")
+    expect opened.status() == 201 and opened.contains(nulls)
+    expect opened.json_at("next_trial.steps") == "null"
   })
 }
 
@@ -691,5 +738,23 @@ test "an old session needs the password to delete the account" with scenarios {
     wait(day)
     expect ann.delete("/me").status() == 403
     expect ann.call("DELETE", "/me", `{"password":"ann password"}`).status() == 204
+  })
+}
+
+test "a deleted account's studies don't pass to the next member of that name" with scenarios {
+  with_server(() => {
+    add_cluster()
+    ann = sign_up("ann")
+    path = "/studies/{open_study(ann).text_at("id")}"
+    expect ann.post("/logout", "").status() == 204
+    expect ann.get(path).status() == 401
+
+    again = log_in("ann")
+    expect again.get(path).status() == 200
+    expect again.delete("/me").status() == 204
+
+    namesake = sign_up("ann")
+    expect namesake.get("/studies").json_at("studies") == "[]"
+    expect namesake.get(path).status() == 404
   })
 }

@@ -1,13 +1,15 @@
 // What the replies show of a study that has ended. whole_studies/ tests the advice itself.
 import ./programs { full_size, parallel_mesh, Program, sharing }
-import ./whole_studies/replies { is_near, listed_for, request_in, request_of, view_of, warns_of }
+import ./whole_studies/replies {
+  codes_of, is_near, listed_for, request_in, request_of, view_of, warns_of,
+}
 
 test "a program that never fails gets a request with no word of failures" {
   view = view_of(sharing(400_000.0, 200_000.0).study(smallest_size: 500))
   expect view.trials.size == 7 and view.budget.spent == 1048
   expect request_in(view).machines == 64 and request_in(view).hours == 3
   expect request_in(view).expected_seconds == 6321
-  expect request_in(view).warnings.map(warning => warning.code) == [:larger_problem]
+  expect codes_of(request_in(view)) == [:larger_problem]
   expect request_in(view).jobs == 1 and request_in(view).steps_per_job is none
   expect view.max_jobs is none and view.restart_seconds is none
   expect view.steps is none and view.fewest_steps is none

@@ -3,10 +3,10 @@ import random
 import ../cluster { Machines }
 import ../problem { Problem }
 import ../programs { between, full_size, Program, run_study, sharing }
-import ../samples { aspen, sample_problem }
+import ../samples { aspen, no_memory, sample_problem }
 import ../study { Study }
 import ../trial { Outcome, ProblemSize, Stop }
-import ./replies { listed_for, message_of, request_in, request_of, view_of }
+import ./replies { codes_of, listed_for, message_of, request_in, request_of, trials_in, view_of }
 
 const crash = Outcome.crashed(Stop { seconds: 20 })
 
@@ -58,6 +58,37 @@ test "if that trial crashes too, the study ends" {
 
   expect view.trials.map(trial => trial.proposal.value.machines) == [1, 4, 4, 2, 2, 1]
   expect view.ending?.reason == :keeps_crashing
+}
+
+test "if that trial fails without crashing, the study goes on" {
+  program = sharing(78_933.0, 21_149.0)
+  study = run_study(aspen(), program.problem(smallest_size: 500), (number, trial) => {
+    if number == 7 { return no_memory }
+    if trial.setup.machines >= 8 { crash } else { program.answer(trial) }
+  })
+
+  view = view_of(study)
+  expect trials_in(view)
+    == "1x976 4x3906 16x15625 16x15625 8x7812 8x7812 1x15625 2x15625 2x125000 4x125000 2x500"
+  expect view.budget.spent == 417
+
+  request = request_in(view)
+  expect request.machines == 4 and request.hours == 7 and codes_of(request) == [:larger_problem]
+  expect listed_for(study).map(it => (it.machines, it.hours)) == [(2, 13)]
+}
+
+test "memory is tested when only suspect machines would fit" {
+  program = Program { ..sharing(100_000.0, 2000.0), fixed_mb: 60_000.0 }
+  study = crashing_from(16, program, smallest_size: 100_000)
+  view = view_of(study)
+  expect trials_in(view)
+    == "1x100000 1x100000 1x100000 4x250000 16x500000 16x500000 8x250000 8x100000 2x100000"
+  expect view.trials[..3].count(trial => trial.result is :timed_out) == 2
+  expect view.budget.spent == 1538
+
+  expect request_in(view).machines == 8 and request_in(view).hours == 5
+  expect program.seconds(8, full_size) == 12_530.0 and program.memory_mb(8, full_size) == 60_250.0
+  expect listed_for(study).map(it => (it.machines, it.hours)) == [(4, 10)]
 }
 
 test "if no trial has finished, four crashes end the study" {

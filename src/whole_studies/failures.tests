@@ -6,7 +6,7 @@ import ../programs { any_program, full_size, Program, run_study, sharing }
 import ../samples { aspen, no_memory, ran, sample_problem }
 import ../study_view { StudyView, TrialView }
 import ../trial { Outcome, Setup, Trial }
-import ./replies { last_words, message_of, request_in, view_of }
+import ./replies { last_words, message_of, request_in, trials_in, view_of }
 
 test "after her full problem times out, she isn't told to request little more than that" {
   small = Program { work: 2200.0, startup: 10.0, shared_mb: 30_000.0, fixed_mb: 100.0 }
@@ -37,15 +37,15 @@ test "she's told of the one memory failure that cost her the request" {
   )
 }
 
-fn with_hung_trial(hung: Int) -> StudyView {
+fn with_hung_trials(hung: [Int]) -> StudyView {
   program = sharing(400_000.0, 200_000.0)
   view_of(run_study(aspen(), program.problem(smallest_size: 500), (number, trial) => {
-    if number == hung { :timed_out } else { program.answer(trial) }
+    if hung.has(number) { :timed_out } else { program.answer(trial) }
   }))
 }
 
 test "she's told of the one timeout that cost her the request" {
-  view = with_hung_trial(3)
+  view = with_hung_trials([3])
   expect view.recommendation is none
   expect last_words(view).ends_with(
     "Trial 3 (16 machines, size 15625) timed out, and this result alone rules out a request. "
@@ -53,8 +53,16 @@ test "she's told of the one timeout that cost her the request" {
   )
 }
 
+test "if it takes two timeouts to cost her the request, neither is named" {
+  view = with_hung_trials([2, 3])
+  expect trials_in(view) == "1x976 4x3906 2x3906 2x1953 8x1953 32x1953 32x3906 1x500"
+  expect view.budget.spent == 1282 and view.ending?.reason == :budget_spent
+  expect view.recommendation is none
+  expect last_words(view).ends_with("than any queue gives in whole hours.")
+}
+
 test "she's told which timeout her request rests on" {
-  expect message_of(with_hung_trial(6), :rests_on_timeout)
+  expect message_of(with_hung_trials([6]), :rests_on_timeout)
     == "Trial 6 (16 machines, size 62500) timed out. That's slower than the finished trials predict, "
       + "by an unknown amount, so the job may take much longer than expected. "
       + "If it hung, you can open a new study."

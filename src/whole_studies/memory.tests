@@ -4,7 +4,7 @@ import ../cluster { Cluster, Machines, Queue }
 import ../programs { between, full_size, Program, run_study, sharing }
 import ../samples { aspen, no_memory }
 import ./misses { Miss }
-import ./replies { listed_for, request_in, request_of, view_of, warns_of }
+import ./replies { codes_of, listed_for, message_of, request_in, request_of, view_of, warns_of }
 
 fn with_only(machines: Machines) -> Cluster {
   queues = [Queue { name: "normal", max_machines: machines, max_minutes: 2880 }]
@@ -95,6 +95,29 @@ test "she's warned of alternatives that would lack memory, if it grows as the sq
   request = request_of(study)
   expect request.machines >= 4
   expect Miss(program, request).has_enough_hours()
+}
+
+test "her recommendation can have that warning too" {
+  program = Program {
+    ..sharing(100_000.0, 200_000.0),
+    serial_share: 0.1,
+    fixed_mb: 2000.0,
+    memory_exponent: 2.0,
+  }
+
+  expect program.memory_mb(4, full_size) == 52_000.0
+
+  study = program.study(smallest_size: 1)
+  request = request_of(study)
+  expect study.trials.size == 6 and request.machines == 4 and request.hours == 12
+  expect request.expected_memory_mb == 7582
+  expect codes_of(request) == [:larger_problem, :uncertain_memory]
+  expect message_of(view_of(study), :uncertain_memory)
+    == "The trials can't show that the full problem fits in the memory of this many machines."
+
+  listed = listed_for(study)
+  expect listed.size == 6
+  expect listed.filter(it => warns_of(it, :uncertain_memory)).map(it => it.machines) == [1, 2]
 }
 
 test "she isn't warned about memory where there's clearly room" {

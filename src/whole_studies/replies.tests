@@ -19,6 +19,20 @@ pub fn listed_for(study: Study) -> List<RecommendationView> {
   study_view.alternatives(study)?.alternatives else panic("the study has ended")
 }
 
+// Each as machines x size, and then x steps if the study has them.
+pub fn trials_in(view: StudyView) -> Text {
+  setups = view.trials.map(trial => {
+    it = trial.proposal.value
+    if it.steps is some(steps) {
+      "{it.machines}x{it.size}x{steps}"
+    } else {
+      "{it.machines}x{it.size}"
+    }
+  })
+
+  setups.join(" ")
+}
+
 pub fn last_words(view: StudyView) -> Text {
   view.ending?.message else panic("the study has ended")
 }
@@ -27,9 +41,11 @@ pub fn message_of(view: StudyView, code: Warning) -> Text? {
   request_in(view).warnings.first_where(warning => warning.code == code)?.message
 }
 
-pub fn warns_of(request: RecommendationView, code: Warning) -> Bool {
-  request.warnings.any(warning => warning.code == code)
+pub fn codes_of(request: RecommendationView) -> List<Warning> {
+  request.warnings.map(warning => warning.code)
 }
+
+pub fn warns_of(request: RecommendationView, code: Warning) -> Bool { codes_of(request).has(code) }
 
 // Its hours are enough for `seconds`, and its expected time is within `share` of that.
 pub fn is_near(request: RecommendationView, seconds: F64, share: F64) -> Bool {

@@ -4,7 +4,9 @@ import ../cluster { Cluster }
 import ../programs { between, full_size, Program, sharing }
 import ../samples { sample_cluster }
 import ./misses { Miss }
-import ./replies { listed_for, request_of, warns_of }
+import ./replies {
+  codes_of, last_words, listed_for, request_in, request_of, trials_in, view_of, warns_of,
+}
 
 test "a program that scales badly gets few machines, and one that scales well gets many" {
   poor = Program { work: 150_000.0, serial_share: 0.1 }
@@ -54,6 +56,20 @@ test "work that grows as the cube of the size isn't taken for poor scaling" {
   expect all.all(it => Miss(program, it).is_right_about_scaling())
 }
 
+test "nor is it in a study with steps" {
+  program = Program { ..sharing(200_000.0, 200_000.0), steps: 1000, exponent: 3.0 }
+  expect program.seconds(32, full_size, 1000) == 6280.0
+
+  view = view_of(program.study(smallest_size: 500_000, max_jobs: 3))
+  expect trials_in(view)
+    == "1x500000x1 2x500000x1 8x500000x8 32x1000000x128 4x1000000x32 32x1000000x1 64x1000000x128"
+  expect view.trials[0].result is :out_of_memory(_) and view.budget.spent == 1115
+
+  request = request_in(view)
+  expect request.machines == 32 and request.jobs == 1 and request.hours == 2
+  expect request.expected_seconds == 6219 and codes_of(request) == [:untried_baseline, :more_steps]
+}
+
 // Each of these programs takes little of the budget, even at its full size.
 test "whatever its growth and scaling, a program with few sizes gets right advice, or a warning" {
   smallest_size = each(100_000, 250_000, 500_000, 700_000)
@@ -70,4 +86,17 @@ test "whatever its growth and scaling, a program with few sizes gets right advic
       expect warns_of(it, :uncertain_time) or Miss(program, it).is_right_about_scaling()
     }
   }
+}
+
+// This records a limit that README.md gives. The job takes under 2 hours on 64 machines.
+test "work that grows as the square root of the size is overestimated" {
+  program = Program { ..sharing(400_000.0, 30_000.0), startup: 10.0, exponent: 0.5 }
+  view = view_of(program.study(smallest_size: 500))
+  request = request_in(view)
+  expect view.trials.size == 9 and request.machines == 64 and request.hours == 48
+  expect warns_of(request, each(:rests_on_timeout, :uncertain_time, :tight_time))
+
+  from_tiny = view_of(program.study(smallest_size: 1))
+  expect from_tiny.trials.size == 11 and from_tiny.recommendation is none
+  expect last_words(from_tiny).contains("Trial 2 (1 machine, size 122)")
 }
