@@ -3,7 +3,8 @@ import ./cluster { Cluster, Machines, Name }
 import ./model { Forecast, Model, Percent }
 import ./problem { Jobs, Problem }
 import ./trial {
-  is_ruled_out_by_memory, lacks_memory, outlasts_earlier_runs, ran_out_of_memory, Setup, Trial,
+  is_ruled_out_by_memory_spec, is_ruled_out_by_memory, outlasts_earlier_runs, ran_out_of_memory,
+  Setup, Trial,
 }
 
 pub type Hours = Int where 1 <= it <= 8760
@@ -57,7 +58,7 @@ spec fn fits(
   model: Model,
   machines: Machines,
 ) -> Bool {
-  not is_ruled_out_by_memory(trials, problem.full_run(machines))
+  not is_ruled_out_by_memory_spec(trials, problem.full_run(machines))
     and any jobs in 1..problem.max_jobs() + 1 {
       job_forecast(problem, trials, model, machines, jobs) is some(forecast)
         and forecast.memory_mb <= cluster.memory_mb
@@ -135,7 +136,7 @@ spec fn Request.has_best_split(
 spec fn Request.risks(self, cluster: Cluster, trials: [Trial]) -> Int {
   (if not @leaves_margin_in(@hours, trials) { 1 } else { 0 })
     + (if @forecast.safe_memory_mb > cluster.memory_mb { 1 } else { 0 })
-    + (if trial.has_unanswered_crashes_on(trials, @machines) { 1 } else { 0 })
+    + (if trial.has_unanswered_crashes_on_spec(trials, @machines) { 1 } else { 0 })
 }
 
 // It reaches the researcher's efficiency, and has at most twice the machines of a finished trial.
@@ -153,8 +154,8 @@ spec fn Request.is_as_good_as(
   problem: Problem,
   trials: [Trial],
 ) -> Bool {
-  if trial.is_suspect(trials, @machines) != trial.is_suspect(trials, other.machines) {
-    return trial.is_suspect(trials, other.machines)
+  if trial.is_suspect_spec(trials, @machines) != trial.is_suspect_spec(trials, other.machines) {
+    return trial.is_suspect_spec(trials, other.machines)
   }
 
   if @risks(cluster, trials) != other.risks(cluster, trials) {
@@ -174,7 +175,7 @@ spec fn Request.is_as_good_as(
 pub fn choose(cluster: Cluster, problem: Problem, trials: [Trial], model: Model) -> Request? {
   claim if result is some(request) { request.is_sound(cluster, problem, trials) }
   claim if result is some(request) {
-    not is_ruled_out_by_memory(trials, problem.full_run(request.machines))
+    not is_ruled_out_by_memory_spec(trials, problem.full_run(request.machines))
   }
 
   // There's a request whenever the problem fits, and no other that fits is better.
@@ -202,9 +203,9 @@ pub fn choose(cluster: Cluster, problem: Problem, trials: [Trial], model: Model)
   }
 
   // She's never sent to suspect machines while others fit.
-  claim if result is some(request) and trial.is_suspect(trials, request.machines) {
+  claim if result is some(request) and trial.is_suspect_spec(trials, request.machines) {
     every machines in cluster.machine_counts {
-      if fits(cluster, problem, trials, model, machines) { trial.is_suspect(trials, machines) }
+      if fits(cluster, problem, trials, model, machines) { trial.is_suspect_spec(trials, machines) }
     }
   }
 
@@ -213,7 +214,7 @@ pub fn choose(cluster: Cluster, problem: Problem, trials: [Trial], model: Model)
     every machines in cluster.machine_counts {
       request_on(cluster, problem, trials, model, machines) is not some(other)
         or other.risks(cluster, trials) > 0
-        or trial.is_suspect(trials, machines)
+        or trial.is_suspect_spec(trials, machines)
     }
   }
 
@@ -244,24 +245,24 @@ pub fn alternatives(
   // Each is worked out as the request that `choose` gives is.
   claim every request in result { request.is_sound(cluster, problem, trials) }
   claim every request in result {
-    not is_ruled_out_by_memory(trials, problem.full_run(request.machines))
+    not is_ruled_out_by_memory_spec(trials, problem.full_run(request.machines))
   }
 
   claim every request in result { request.follows_forecast(cluster, problem, trials, model) }
   claim every request in result { request.has_best_split(cluster, problem, trials, model) }
 
   // She's never offered suspect machines while others fit. Every other count that fits is there.
-  spec may_be_suspect =
-    trial.is_suspect(trials, recommended) and only_suspects_fit(cluster, problem, trials, model)
+  spec may_be_suspect = trial.is_suspect_spec(trials, recommended)
+    and only_suspects_fit(cluster, problem, trials, model)
   claim every request in result {
     request.machines != recommended
-      and (may_be_suspect or not trial.is_suspect(trials, request.machines))
+      and (may_be_suspect or not trial.is_suspect_spec(trials, request.machines))
   }
 
   claim every machines in cluster.machine_counts {
     if machines != recommended
         and fits(cluster, problem, trials, model, machines)
-        and (may_be_suspect or not trial.is_suspect(trials, machines)) {
+        and (may_be_suspect or not trial.is_suspect_spec(trials, machines)) {
       result.any(request => request.machines == machines)
     }
   }
@@ -269,8 +270,8 @@ pub fn alternatives(
   claim every at in 1..result.size { result[at - 1].machines <= result[at].machines }
 
   all = requests(cluster, problem, trials, model)
-  has_only_suspects = trial.suspects(trials, recommended)
-    and all.all(request => trial.suspects(trials, request.machines))
+  has_only_suspects = trial.is_suspect(trials, recommended)
+    and all.all(request => trial.is_suspect(trials, request.machines))
 
   prove every request in all { fits(cluster, problem, trials, model, request.machines) }
   prove every machines in cluster.machine_counts {
@@ -283,7 +284,7 @@ pub fn alternatives(
 
   others = all.filter(request => {
     request.machines != recommended
-      and (has_only_suspects or not trial.suspects(trials, request.machines))
+      and (has_only_suspects or not trial.is_suspect(trials, request.machines))
   })
 
   others.sorted_by(request => request.machines)
@@ -296,7 +297,7 @@ spec fn only_suspects_fit(
   model: Model,
 ) -> Bool {
   every machines in cluster.machine_counts {
-    if fits(cluster, problem, trials, model, machines) { trial.is_suspect(trials, machines) }
+    if fits(cluster, problem, trials, model, machines) { trial.is_suspect_spec(trials, machines) }
   }
 }
 
@@ -326,20 +327,20 @@ fn rank(
   request: Request,
   most_tried: Int,
 ) -> (Bool, Int, Bool, Int, Int) {
-  claim result.0 == trial.is_suspect(trials, request.machines)
+  claim result.0 == trial.is_suspect_spec(trials, request.machines)
   claim result.1 == request.risks(cluster, trials)
 
   risks = [
     not request.has_spare_time(trials),
     not request.has_spare_memory(cluster),
-    trial.may_crash_on(trials, request.machines),
+    trial.has_unanswered_crashes_on(trials, request.machines),
   ]
 
   is_justified = request.efficiency_percent >= problem.min_efficiency_percent
     and request.machines <= machine_reach * most_tried
 
   (
-    trial.suspects(trials, request.machines),
+    trial.is_suspect(trials, request.machines),
     risks.count(applies => applies),
     not is_justified,
     if is_justified { request.jobs * request.hours } else { 0 },
@@ -379,7 +380,7 @@ fn request_on(
   claim if has_run_on(cluster, problem, trials, machines) { result is not none }
 
   setup = problem.full_run(machines)
-  if lacks_memory(trials, setup) { return none }
+  if is_ruled_out_by_memory(trials, setup) { return none }
 
   prove problem.job(machines, 1) == setup
   prove if has_run_on(cluster, problem, trials, machines) {

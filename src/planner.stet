@@ -6,8 +6,8 @@ import ./cluster { Cluster }
 import ./model
 import ./problem { Problem }
 import ./trial {
-  is_ruled_out_by_memory, lacks_memory, minutes_too_few, outlasts_earlier_runs, Proposal,
-  ran_out_of_memory, Setup, Trial,
+  is_ruled_out_by_memory_spec, is_ruled_out_by_memory, minutes_too_few, outlasts_earlier_runs,
+  Proposal, ran_out_of_memory, Setup, Trial,
 }
 
 // Each trial takes a researcher's attention, however little it costs.
@@ -37,9 +37,9 @@ spec fn may_be_tried(cluster: Cluster, problem: Problem, trials: [Trial], setup:
   cluster.machine_counts.has(setup.machines)
     and problem.smallest_size <= setup.size <= problem.size
     and problem.fewest_steps() <= setup.steps <= problem.steps()
-    and not is_ruled_out_by_memory(trials, setup)
-    and not trial.repeats_crashes(trials, setup)
-    and not trial.has_only_crashed_on(trials, setup.machines)
+    and not is_ruled_out_by_memory_spec(trials, setup)
+    and not trial.repeats_crashes_spec(trials, setup)
+    and not trial.has_only_crashed_on_spec(trials, setup.machines)
 }
 
 // The shortest limit that's worth giving a candidate.
@@ -63,14 +63,14 @@ spec fn can_run(cluster: Cluster, problem: Problem, trials: [Trial], candidate: 
     and trials.sum(trial => trial.cost()) + cost <= cluster.trial_budget
 }
 
-spec fn ends_in_crashes(trials: [Trial], crashes: Size) -> Bool {
+spec fn ends_in_crashes_spec(trials: [Trial], crashes: Size) -> Bool {
   trials.size >= crashes
     and every at in trials.size - crashes..trials.size { trials[at].outcome is :crashed(_) }
 }
 
 // A trial has finished on these machines, and they aren't suspect.
 spec fn has_worked(trials: [Trial], machines: Int) -> Bool {
-  not trial.is_suspect(trials, machines) and any trial in trials {
+  not trial.is_suspect_spec(trials, machines) and any trial in trials {
     trial.outcome is :finished(_) and trial.proposal.setup.machines == machines
   }
 }
@@ -93,7 +93,7 @@ pub fn next_step(cluster: Cluster, problem: Problem, trials: [Trial]) -> Step {
   // Otherwise it gives the true reason.
   claim (result is :end(:trial_limit)) == (trials.size >= 20)
   claim (result is :end(:keeps_crashing))
-    == (trials.size < 20 and ends_in_crashes(trials, 4) and result is not :run(_))
+    == (trials.size < 20 and ends_in_crashes_spec(trials, 4) and result is not :run(_))
   claim result is not :end(:stopped_early)
   claim if result is :run(proposal) {
     useful = useful_trials(cluster, problem, trials)
@@ -102,11 +102,11 @@ pub fn next_step(cluster: Cluster, problem: Problem, trials: [Trial]) -> Step {
         and proposal.minutes >= candidate.least_minutes
         and every better in useful[..at] {
           if can_run(cluster, problem, trials, better) {
-            if ends_in_crashes(trials, 4) {
+            if ends_in_crashes_spec(trials, 4) {
               not has_worked(trials, better.setup.machines)
             } else {
-              trial.is_suspect(trials, better.setup.machines)
-                and not trial.is_suspect(trials, proposal.setup.machines)
+              trial.is_suspect_spec(trials, better.setup.machines)
+                and not trial.is_suspect_spec(trials, proposal.setup.machines)
             }
           }
         }
@@ -114,10 +114,10 @@ pub fn next_step(cluster: Cluster, problem: Problem, trials: [Trial]) -> Step {
   }
 
   // A trial goes to suspect machines only if no useful one can run on others.
-  claim if result is :run(proposal) and trial.is_suspect(trials, proposal.setup.machines) {
+  claim if result is :run(proposal) and trial.is_suspect_spec(trials, proposal.setup.machines) {
     every candidate in useful_trials(cluster, problem, trials) {
       if can_run(cluster, problem, trials, candidate) {
-        trial.is_suspect(trials, candidate.setup.machines)
+        trial.is_suspect_spec(trials, candidate.setup.machines)
       }
     }
   }
@@ -126,8 +126,8 @@ pub fn next_step(cluster: Cluster, problem: Problem, trials: [Trial]) -> Step {
   // machines that worked, if a useful trial can run there. A fifth crash is one on such machines.
   spec is_stranded = model.fit(cluster, trials) is not some(fitted)
     or advice.choose(cluster, problem, trials, fitted) is not some(request)
-    or trial.is_suspect(trials, request.machines)
-  claim if result is :end(:keeps_crashing) and is_stranded and not ends_in_crashes(trials, 5) {
+    or trial.is_suspect_spec(trials, request.machines)
+  claim if result is :end(:keeps_crashing) and is_stranded and not ends_in_crashes_spec(trials, 5) {
     every candidate in useful_trials(cluster, problem, trials) {
       if has_worked(trials, candidate.setup.machines) {
         not can_run(cluster, problem, trials, candidate)
@@ -135,8 +135,10 @@ pub fn next_step(cluster: Cluster, problem: Problem, trials: [Trial]) -> Step {
     }
   }
 
-  claim if result is :run(proposal) and ends_in_crashes(trials, 4) {
-    has_worked(trials, proposal.setup.machines) and is_stranded and not ends_in_crashes(trials, 5)
+  claim if result is :run(proposal) and ends_in_crashes_spec(trials, 4) {
+    has_worked(trials, proposal.setup.machines)
+      and is_stranded
+      and not ends_in_crashes_spec(trials, 5)
   }
 
   claim if result is :end(:budget_spent) {
@@ -151,7 +153,7 @@ pub fn next_step(cluster: Cluster, problem: Problem, trials: [Trial]) -> Step {
   }
 
   if trials.size >= max_trials { return :end(:trial_limit) }
-  if have_crashed(trials, max_crashes_in_a_row) {
+  if ends_in_crashes(trials, max_crashes_in_a_row) {
     proposal = going_back(cluster, problem, trials) else return :end(:keeps_crashing)
     return :run(proposal)
   }
@@ -164,7 +166,7 @@ pub fn next_step(cluster: Cluster, problem: Problem, trials: [Trial]) -> Step {
   for at, candidate in ranked {
     invariant every passed in ranked[..at] {
       if can_run(cluster, problem, trials, passed) {
-        last_resort is not none and trial.is_suspect(trials, passed.setup.machines)
+        last_resort is not none and trial.is_suspect_spec(trials, passed.setup.machines)
       }
     }
 
@@ -179,7 +181,7 @@ pub fn next_step(cluster: Cluster, problem: Problem, trials: [Trial]) -> Step {
         and every better in ranked[..found_at] { not can_run(cluster, problem, trials, better) }
     }
 
-    is_suspect = trial.suspects(trials, candidate.setup.machines)
+    is_suspect = trial.is_suspect(trials, candidate.setup.machines)
     if is_suspect and last_resort is not none { continue }
     match propose(cluster, problem, trials, remaining, candidate) {
       :accepted(proposal) if is_suspect => {
@@ -196,8 +198,8 @@ pub fn next_step(cluster: Cluster, problem: Problem, trials: [Trial]) -> Step {
 }
 
 // Returns whether the last `crashes` trials all crashed.
-fn have_crashed(trials: [Trial], crashes: Size) -> Bool {
-  claim result == ends_in_crashes(trials, crashes)
+fn ends_in_crashes(trials: [Trial], crashes: Size) -> Bool {
+  claim result == ends_in_crashes_spec(trials, crashes)
 
   trials.size >= crashes and trials.last_items(crashes).all(trial => trial.outcome is :crashed(_))
 }
@@ -205,11 +207,11 @@ fn have_crashed(trials: [Trial], crashes: Size) -> Bool {
 // The trials that crashed may have been the ones that would show that fewer machines will do. So
 // before crashes cost her a request on machines that work, those get one more trial.
 fn going_back(cluster: Cluster, problem: Problem, trials: [Trial]) -> Proposal? {
-  if have_crashed(trials, max_crashes_in_a_row + 1) { return none }
+  if ends_in_crashes(trials, max_crashes_in_a_row + 1) { return none }
 
   fitted = try model.fit(cluster, trials)
   if advice.choose(cluster, problem, trials, fitted) is some(request)
-      and not trial.suspects(trials, request.machines) {
+      and not trial.is_suspect(trials, request.machines) {
     return none
   }
 
@@ -222,7 +224,7 @@ fn going_back(cluster: Cluster, problem: Problem, trials: [Trial]) -> Proposal? 
 
     machines = candidate.setup.machines
     if trials.any(trial => trial.is_finished() and trial.setup().machines == machines)
-        and not trial.suspects(trials, machines)
+        and not trial.is_suspect(trials, machines)
         and propose(cluster, problem, trials, remaining, candidate) is :accepted(proposal) {
       return proposal
     }
@@ -259,9 +261,9 @@ fn propose(
   if not cluster.machine_counts.has(setup.machines)
       or not (problem.smallest_size <= setup.size <= problem.size)
       or not (problem.fewest_steps() <= setup.steps <= problem.steps())
-      or lacks_memory(trials, setup)
-      or trial.keeps_crashing_at(trials, setup)
-      or trial.keeps_crashing_on(trials, setup.machines) {
+      or is_ruled_out_by_memory(trials, setup)
+      or trial.repeats_crashes(trials, setup)
+      or trial.has_only_crashed_on(trials, setup.machines) {
     return :ruled_out
   }
 

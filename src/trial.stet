@@ -101,17 +101,52 @@ pub fn most_machines_finished(trials: [Trial]) -> Int {
   finished_setups(trials).map(setup => setup.machines).max() else 0
 }
 
+// Returns whether a run with at least this size and these steps has finished on as many machines.
+pub fn has_finished_as_large(trials: [Trial], setup: Setup) -> Bool {
+  claim result == has_finished_as_large_spec(trials, setup)
+
+  trials.any(trial => {
+    trial.is_finished()
+      and trial.setup().machines == setup.machines
+      and trial.setup().is_as_large_as(setup)
+  })
+}
+
+pub spec fn has_finished_as_large_spec(trials: [Trial], setup: Setup) -> Bool {
+  any trial in trials {
+    trial.outcome is :finished(_) and trial.proposal.setup.covers(setup)
+  }
+}
+
+// Returns whether a run of at least this size has finished on as many machines, with any steps.
+pub fn has_finished_size(trials: [Trial], setup: Setup) -> Bool {
+  claim result == has_finished_size_spec(trials, setup)
+
+  trials.any(trial => {
+    trial.is_finished()
+      and trial.setup().machines == setup.machines
+      and trial.setup().size >= setup.size
+  })
+}
+
+pub spec fn has_finished_size_spec(trials: [Trial], setup: Setup) -> Bool {
+  any trial in trials {
+    tried = trial.proposal.setup
+    trial.outcome is :finished(_) and tried.machines == setup.machines and tried.size >= setup.size
+  }
+}
+
 // One crash may be a bad machine. Two, with no run that finished, suggest that the program can't
 // use this number of machines.
-pub fn keeps_crashing_on(trials: [Trial], machines: Machines) -> Bool {
-  claim result == has_only_crashed_on(trials, machines)
+pub fn has_only_crashed_on(trials: [Trial], machines: Machines) -> Bool {
+  claim result == has_only_crashed_on_spec(trials, machines)
 
   trials.count(trial => trial.setup().machines == machines and trial.outcome is :crashed(_)) >= 2
     and not trials.any(trial => trial.setup().machines == machines and trial.is_finished())
 }
 
 // For claims: at least two runs on this many machines crashed, and none finished.
-pub spec fn has_only_crashed_on(trials: [Trial], machines: Int) -> Bool {
+pub spec fn has_only_crashed_on_spec(trials: [Trial], machines: Int) -> Bool {
   trials.count(trial => trial.proposal.setup.machines == machines and trial.outcome is :crashed(_))
       > 1
     and every trial in trials {
@@ -120,8 +155,8 @@ pub spec fn has_only_crashed_on(trials: [Trial], machines: Int) -> Bool {
 }
 
 // Returns whether these machines crashed twice on this size, at least once with no more steps.
-pub fn keeps_crashing_at(trials: [Trial], setup: Setup) -> Bool {
-  claim result == repeats_crashes(trials, setup)
+pub fn repeats_crashes(trials: [Trial], setup: Setup) -> Bool {
+  claim result == repeats_crashes_spec(trials, setup)
 
   crashes = trials.filter(trial => {
     trial.outcome is :crashed(_)
@@ -133,7 +168,7 @@ pub fn keeps_crashing_at(trials: [Trial], setup: Setup) -> Bool {
 }
 
 // For claims: `setup` has as many steps as one of two or more crashes of its machines and size.
-pub spec fn repeats_crashes(trials: [Trial], setup: Setup) -> Bool {
+pub spec fn repeats_crashes_spec(trials: [Trial], setup: Setup) -> Bool {
   trials.count(trial => trial.is_crash_of(setup)) > 1 and any trial in trials {
     trial.is_crash_of(setup) and trial.proposal.setup.steps <= setup.steps
   }
@@ -147,57 +182,58 @@ spec fn Trial.is_crash_of(self, setup: Setup) -> Bool {
 
 // A small run that finished doesn't answer for larger ones that crashed, so the full problem is at
 // risk on these machines after two crashes that nothing as large has got past.
-pub fn may_crash_on(trials: [Trial], machines: Machines) -> Bool {
-  claim result == has_unanswered_crashes_on(trials, machines)
+pub fn has_unanswered_crashes_on(trials: [Trial], machines: Machines) -> Bool {
+  claim result == has_unanswered_crashes_on_spec(trials, machines)
 
   crashes = trials.count(trial => {
     trial.setup().machines == machines
       and trial.outcome is :crashed(_)
-      and enough_time_for(trials, trial.setup()) is none
+      and not has_finished_as_large(trials, trial.setup())
   })
 
   crashes >= 2
 }
 
 // For claims: at least two runs on this many machines crashed, and none as large finished there.
-pub spec fn has_unanswered_crashes_on(trials: [Trial], machines: Int) -> Bool {
+pub spec fn has_unanswered_crashes_on_spec(trials: [Trial], machines: Int) -> Bool {
   1 < trials.count(trial => {
     tried = trial.proposal.setup
     tried.machines == machines
       and trial.outcome is :crashed(_)
-      and not has_finished_as_large(trials, tried)
+      and not has_finished_as_large_spec(trials, tried)
   })
 }
 
 // A program that crashes on some machines is likely to crash on more, until a trial shows
 // otherwise.
-pub fn suspects(trials: [Trial], machines: Machines) -> Bool {
-  claim result == is_suspect(trials, machines)
+pub fn is_suspect(trials: [Trial], machines: Machines) -> Bool {
+  claim result == is_suspect_spec(trials, machines)
 
-  may_crash_on(trials, machines)
+  has_unanswered_crashes_on(trials, machines)
     or (machines > most_machines_finished(trials) and trials.any(trial => {
-      trial.setup().machines < machines and may_crash_on(trials, trial.setup().machines)
+      trial.setup().machines < machines
+        and has_unanswered_crashes_on(trials, trial.setup().machines)
     }))
 }
 
 // The rule in NOTES.md, for claims: this count has such crashes, or a lower one has and nothing has
 // finished on this many machines or more.
-pub spec fn is_suspect(trials: [Trial], machines: Int) -> Bool {
+pub spec fn is_suspect_spec(trials: [Trial], machines: Int) -> Bool {
   is_above_crashes = any trial in trials {
     fewer = trial.proposal.setup.machines
-    fewer < machines and has_unanswered_crashes_on(trials, fewer)
+    fewer < machines and has_unanswered_crashes_on_spec(trials, fewer)
   }
 
   is_vouched_for = any trial in trials {
     trial.outcome is :finished(_) and trial.proposal.setup.machines >= machines
   }
 
-  has_unanswered_crashes_on(trials, machines) or (is_above_crashes and not is_vouched_for)
+  has_unanswered_crashes_on_spec(trials, machines) or (is_above_crashes and not is_vouched_for)
 }
 
 // Returns whether it may be the size or the steps that make the program crash, on any machines.
-pub fn may_crash_when_large(trials: [Trial]) -> Bool {
-  claim result == has_crashes_past_finished_runs(trials)
+pub fn has_crashes_past_finished_runs(trials: [Trial]) -> Bool {
+  claim result == has_crashes_past_finished_runs_spec(trials)
 
   crashes = trials.count(trial => {
     trial.outcome is :crashed(_)
@@ -210,7 +246,7 @@ pub fn may_crash_when_large(trials: [Trial]) -> Bool {
 }
 
 // For claims: at least two runs, on any machines, crashed, and none as large finished on any.
-pub spec fn has_crashes_past_finished_runs(trials: [Trial]) -> Bool {
+pub spec fn has_crashes_past_finished_runs_spec(trials: [Trial]) -> Bool {
   1 < trials.count(trial => {
     trial.outcome is :crashed(_) and every other in trials {
       if other.outcome is :finished(_) {
@@ -227,11 +263,11 @@ pub spec fn has_crashes_past_finished_runs(trials: [Trial]) -> Bool {
 // fewer machines have finished as large a problem, then it's adding machines that took the memory,
 // as with a buffer for each peer, and the failure rules out more machines instead. Both are
 // guesses, so neither overrules a run that finished on those other machines.
-pub fn lacks_memory(trials: [Trial], setup: Setup) -> Bool {
+pub fn is_ruled_out_by_memory(trials: [Trial], setup: Setup) -> Bool {
   claim if ran_out_of_memory(trials, setup) { result }
-  claim result == is_ruled_out_by_memory(trials, setup)
+  claim result == is_ruled_out_by_memory_spec(trials, setup)
 
-  has_finished = enough_memory_for(trials, setup) is not none
+  has_finished = has_finished_size(trials, setup)
   trials.any(trial => {
     failed = trial.setup()
     if trial.outcome is not :out_of_memory(_) or setup.size < failed.size { return false }
@@ -263,27 +299,14 @@ pub fn ran_out_of_memory(trials: [Trial], setup: Setup) -> Bool {
 // The wider rule in NOTES.md, for claims. On its size or more, a run that lacked memory rules out
 // its own machines, and either fewer or more, apart from those that have finished as large a
 // problem.
-pub spec fn is_ruled_out_by_memory(trials: [Trial], setup: Setup) -> Bool {
+pub spec fn is_ruled_out_by_memory_spec(trials: [Trial], setup: Setup) -> Bool {
   any trial in trials {
     failed = trial.proposal.setup
     trial.outcome is :out_of_memory(_)
       and failed.size <= setup.size
       and (setup.machines == failed.machines
-        or (not has_finished_size(trials, setup)
+        or (not has_finished_size_spec(trials, setup)
           and (setup.machines > failed.machines) == has_finished_on_fewer(trials, failed)))
-  }
-}
-
-pub spec fn has_finished_as_large(trials: [Trial], setup: Setup) -> Bool {
-  any trial in trials {
-    trial.outcome is :finished(_) and trial.proposal.setup.covers(setup)
-  }
-}
-
-pub spec fn has_finished_size(trials: [Trial], setup: Setup) -> Bool {
-  any trial in trials {
-    tried = trial.proposal.setup
-    trial.outcome is :finished(_) and tried.machines == setup.machines and tried.size >= setup.size
   }
 }
 
@@ -297,7 +320,7 @@ spec fn has_finished_on_fewer(trials: [Trial], setup: Setup) -> Bool {
 // Returns a time that's known to be enough for `setup`: that of the nearest run at least as large
 // that finished on as many machines.
 pub fn enough_time_for(trials: [Trial], setup: Setup) -> RunTime? {
-  claim (result is not none) == has_finished_as_large(trials, setup)
+  claim (result is not none) == has_finished_as_large_spec(trials, setup)
   claim if result is some(seconds) {
     any trial in trials {
       tried = trial.proposal.setup
@@ -324,7 +347,7 @@ pub fn enough_time_for(trials: [Trial], setup: Setup) -> RunTime? {
 // Returns a memory that's known to be enough for `setup`: that of the nearest run of its size or
 // more that finished on as many machines, with any steps.
 pub fn enough_memory_for(trials: [Trial], setup: Setup) -> Megabytes? {
-  claim (result is not none) == has_finished_size(trials, setup)
+  claim (result is not none) == has_finished_size_spec(trials, setup)
   claim if result is some(memory_mb) {
     any trial in trials {
       tried = trial.proposal.setup
@@ -421,7 +444,7 @@ pub fn minutes_after_timeouts(trials: [Trial], machines: Machines) -> Int {
   var least = 0
   for trial in trials {
     if trial.outcome is not :timed_out or trial.setup().machines != machines { continue }
-    if enough_time_for(trials, trial.setup()) is none {
+    if not has_finished_as_large(trials, trial.setup()) {
       least = max(least, 2 * trial.proposal.minutes)
     }
   }
@@ -435,7 +458,7 @@ pub spec fn doubles_timeouts(trials: [Trial], machines: Int, minutes: Int) -> Bo
   every trial in trials {
     tried = trial.proposal
     if trial.outcome is :timed_out and tried.setup.machines == machines {
-      minutes >= 2 * tried.minutes or has_finished_as_large(trials, tried.setup)
+      minutes >= 2 * tried.minutes or has_finished_as_large_spec(trials, tried.setup)
     }
   }
 }

@@ -16,21 +16,21 @@ test "a run of unknown length pays for its whole limit" {
 
 test "running out of memory rules out larger problems and fewer machines" {
   trials = [finished(1, 10, 60), out_of_memory(4, 100)]
-  expect lacks_memory(trials, Setup { machines: 4, size: 100 })
-  expect lacks_memory(trials, Setup { machines: 2, size: 500 })
-  expect not lacks_memory(trials, Setup { machines: 4, size: 99 })
-  expect not lacks_memory(trials, Setup { machines: 5, size: 100 })
+  expect is_ruled_out_by_memory(trials, Setup { machines: 4, size: 100 })
+  expect is_ruled_out_by_memory(trials, Setup { machines: 2, size: 500 })
+  expect not is_ruled_out_by_memory(trials, Setup { machines: 4, size: 99 })
+  expect not is_ruled_out_by_memory(trials, Setup { machines: 5, size: 100 })
 }
 
 test "if fewer machines finished the same problem, it rules out more machines instead" {
   trials = [finished(1, 100, 60), out_of_memory(4, 100)]
-  expect lacks_memory(trials, Setup { machines: 4, size: 100 })
-  expect lacks_memory(trials, Setup { machines: 8, size: 100 })
-  expect not lacks_memory(trials, Setup { machines: 2, size: 100 })
+  expect is_ruled_out_by_memory(trials, Setup { machines: 4, size: 100 })
+  expect is_ruled_out_by_memory(trials, Setup { machines: 8, size: 100 })
+  expect not is_ruled_out_by_memory(trials, Setup { machines: 2, size: 100 })
 }
 
 test "a setup that ran out of memory stays ruled out, even if it has also finished" {
-  expect lacks_memory([out_of_memory(4, 100), finished(4, 100, 60)], Setup {
+  expect is_ruled_out_by_memory([out_of_memory(4, 100), finished(4, 100, 60)], Setup {
     machines: 4,
     size: 100,
   })
@@ -38,14 +38,14 @@ test "a setup that ran out of memory stays ruled out, even if it has also finish
 
 test "a failure on other machines doesn't rule out those that finished as large a problem" {
   trials = [finished(1, 100, 60), out_of_memory(4, 100), finished(8, 500, 60)]
-  expect not lacks_memory(trials, Setup { machines: 8, size: 500 })
-  expect lacks_memory(trials, Setup { machines: 8, size: 501 })
-  expect lacks_memory(trials, Setup { machines: 16, size: 500 })
+  expect not is_ruled_out_by_memory(trials, Setup { machines: 8, size: 500 })
+  expect is_ruled_out_by_memory(trials, Setup { machines: 8, size: 501 })
+  expect is_ruled_out_by_memory(trials, Setup { machines: 16, size: 500 })
 }
 
 test "other failures say nothing about memory" {
   trials = [timed_out(4, 100, 10), ran(4, 100, 10, :crashed(Stop { seconds: 1 }))]
-  expect not lacks_memory(trials, Setup { machines: 4, size: 100 })
+  expect not is_ruled_out_by_memory(trials, Setup { machines: 4, size: 100 })
 }
 
 test "a timeout is a lower bound for as many machines on as large a problem" {
@@ -113,23 +113,23 @@ test "memory ignores steps" {
   trials = [with_steps(10, finished(4, 100, 60, 700)), with_steps(10, out_of_memory(8, 100))]
   expect enough_memory_for(trials, on_four(100, steps)) == 700
   expect most_used(trials, on_four(100, steps)).memory_mb == 700
-  expect not lacks_memory(trials, on_four(100, steps))
-  expect lacks_memory(trials, Setup { machines: 8, size: 100, steps })
+  expect not is_ruled_out_by_memory(trials, on_four(100, steps))
+  expect is_ruled_out_by_memory(trials, Setup { machines: 8, size: 100, steps })
 }
 
 test "crashes are only answered by a run with as many steps" {
   crashes = List.filled(2, with_steps(10, crashed(4, 100)))
   short = crashes + [with_steps(9, finished(4, 500, 60))]
-  expect suspects(short, 4) and may_crash_when_large(short)
+  expect is_suspect(short, 4) and has_crashes_past_finished_runs(short)
 
   as_long = crashes + [with_steps(10, finished(4, 100, 60))]
-  expect not suspects(as_long, 4) and not may_crash_when_large(as_long)
+  expect not is_suspect(as_long, 4) and not has_crashes_past_finished_runs(as_long)
 }
 
 test "a setup that crashed twice may only be tried with fewer steps" {
   crashes = [with_steps(50, crashed(4, 100)), with_steps(10, crashed(4, 100))]
-  expect keeps_crashing_at(crashes, on_four(100, each(10, 50, 51)))
-  expect not keeps_crashing_at(crashes, on_four(100, 9))
-  expect not keeps_crashing_at(crashes, on_four(101, 50))
-  expect not keeps_crashing_at(crashes[1..], on_four(100, 50))
+  expect repeats_crashes(crashes, on_four(100, each(10, 50, 51)))
+  expect not repeats_crashes(crashes, on_four(100, 9))
+  expect not repeats_crashes(crashes, on_four(101, 50))
+  expect not repeats_crashes(crashes[1..], on_four(100, 50))
 }

@@ -43,7 +43,7 @@ pub fn warnings(
     if tried.machines == request.machines
         and trials.count(other => other.outcome is :crashed(_) and other.proposal.setup == tried)
           >= 2
-        and not trial.has_finished_as_large(trials, tried) {
+        and not trial.has_finished_as_large_spec(trials, tried) {
       result.has(:crashed_in_trials)
     }
   }
@@ -73,7 +73,7 @@ pub fn warnings(
     found.push(:uncertain_memory)
   }
 
-  if trial.suspects(trials, setup.machines) or trial.may_crash_when_large(trials) {
+  if trial.is_suspect(trials, setup.machines) or trial.has_crashes_past_finished_runs(trials) {
     found.push(:crashed_in_trials)
   }
 
@@ -86,7 +86,7 @@ const clear_room_factor = 20
 
 fn has_clear_room(cluster: Cluster, trials: [Trial], setup: Setup, forecast: Forecast) -> Bool {
   forecast.memory_mb <= cluster.memory_mb / clear_room_factor
-    or trial.enough_memory_for(trials, setup) is not none
+    or trial.has_finished_size(trials, setup)
 }
 
 // If the full problem has been run, only those runs vouch for a number of machines.
@@ -216,10 +216,10 @@ spec fn Warning.applies(
     :tight_time => not request.leaves_margin_in(request.hours, trials)
     :tight_memory => request.forecast.safe_memory_mb > cluster.memory_mb
     :uncertain_memory => 20 * request.forecast.memory_mb > cluster.memory_mb
-      and not trial.has_finished_size(trials, problem.full_run(machines))
+      and not trial.has_finished_size_spec(trials, problem.full_run(machines))
       and model.could_lack_memory(cluster, trials, problem.full_run(machines))
     :crashed_in_trials =>
-      trial.is_suspect(trials, machines) or trial.has_crashes_past_finished_runs(trials)
+      trial.is_suspect_spec(trials, machines) or trial.has_crashes_past_finished_runs_spec(trials)
   }
 }
 
@@ -273,13 +273,13 @@ fn timeout_message(trials: [Trial]) -> Text {
 
 fn crash_message(problem: Problem, trials: [Trial], machines: Machines) -> Text {
   var reasons = List<Str>()
-  if trial.may_crash_on(trials, machines) {
+  if trial.has_unanswered_crashes_on(trials, machines) {
     reasons.push("Trials on this number of machines crashed, and none as large finished on them.")
-  } else if trial.suspects(trials, machines) {
+  } else if trial.is_suspect(trials, machines) {
     reasons.push("Trials on fewer machines crashed, and none finished on this many or more.")
   }
 
-  if trial.may_crash_when_large(trials) {
+  if trial.has_crashes_past_finished_runs(trials) {
     reasons.push(
       if problem.stepping is none {
         "Trials crashed at sizes larger than any that finished, so the full size may too."
