@@ -1,11 +1,13 @@
 // Choosing what to request for the full problem.
 import ./cluster { Cluster, Machines, Name }
+import ./crash_rules {
+  has_unanswered_crashes_on, has_unanswered_crashes_on_spec, is_suspect, is_suspect_spec,
+}
+import ./memory_rules { is_ruled_out_by_memory, is_ruled_out_by_memory_spec, ran_out_of_memory }
 import ./model { Forecast, Model, Percent }
 import ./problem { Jobs, Problem }
-import ./trial {
-  is_ruled_out_by_memory_spec, is_ruled_out_by_memory, outlasts_earlier_runs, ran_out_of_memory,
-  Setup, Trial,
-}
+import ./time_rules { doubles_timeouts, minutes_after_timeouts, outlasts_earlier_runs }
+import ./trial { Setup, Trial }
 
 pub type Hours = Int where 1 <= it <= 8760
 
@@ -26,12 +28,12 @@ pub fn Request.has_spare_time(self, trials: [Trial]) -> Bool {
 }
 
 fn wanted_seconds(trials: [Trial], machines: Machines, forecast: Forecast) -> Int {
-  max(forecast.safe_seconds, trial.minutes_after_timeouts(trials, machines) * 60)
+  max(forecast.safe_seconds, minutes_after_timeouts(trials, machines) * 60)
 }
 
 // For claims: `hours` allows for the model's doubt, and for the timeouts on these machines.
 pub spec fn Request.leaves_margin_in(self, hours: Int, trials: [Trial]) -> Bool {
-  @forecast.safe_seconds <= hours * 3600 and trial.doubles_timeouts(trials, @machines, hours * 60)
+  @forecast.safe_seconds <= hours * 3600 and doubles_timeouts(trials, @machines, hours * 60)
 }
 
 pub fn Request.has_spare_memory(self, cluster: Cluster) -> Bool {
@@ -110,7 +112,7 @@ spec fn can_leave_margin(
 ) -> Bool {
   cluster.longest_job(machines) is some(longest)
     and forecast.safe_seconds <= longest / 60 * 3600
-    and trial.doubles_timeouts(trials, machines, longest / 60 * 60)
+    and doubles_timeouts(trials, machines, longest / 60 * 60)
 }
 
 // No fewer jobs could leave the margin. If these don't, then no split could, and none is shorter.
@@ -136,7 +138,7 @@ spec fn Request.has_best_split(
 spec fn Request.risks(self, cluster: Cluster, trials: [Trial]) -> Int {
   (if not @leaves_margin_in(@hours, trials) { 1 } else { 0 })
     + (if @forecast.safe_memory_mb > cluster.memory_mb { 1 } else { 0 })
-    + (if trial.has_unanswered_crashes_on_spec(trials, @machines) { 1 } else { 0 })
+    + (if has_unanswered_crashes_on_spec(trials, @machines) { 1 } else { 0 })
 }
 
 // It reaches the researcher's efficiency, and has at most twice the machines of a finished trial.
@@ -154,8 +156,8 @@ spec fn Request.is_as_good_as(
   problem: Problem,
   trials: [Trial],
 ) -> Bool {
-  if trial.is_suspect_spec(trials, @machines) != trial.is_suspect_spec(trials, other.machines) {
-    return trial.is_suspect_spec(trials, other.machines)
+  if is_suspect_spec(trials, @machines) != is_suspect_spec(trials, other.machines) {
+    return is_suspect_spec(trials, other.machines)
   }
 
   if @risks(cluster, trials) != other.risks(cluster, trials) {
@@ -198,14 +200,14 @@ pub fn choose(cluster: Cluster, problem: Problem, trials: [Trial], model: Model)
 
   // A timeout is never taken as nearly enough. She gets twice its limit, or all that a queue gives.
   claim if result is some(request) {
-    trial.doubles_timeouts(trials, request.machines, request.hours * 60)
+    doubles_timeouts(trials, request.machines, request.hours * 60)
       or not cluster.takes(request.machines, (request.hours + 1) * 60)
   }
 
   // She's never sent to suspect machines while others fit.
-  claim if result is some(request) and trial.is_suspect_spec(trials, request.machines) {
+  claim if result is some(request) and is_suspect_spec(trials, request.machines) {
     every machines in cluster.machine_counts {
-      if fits(cluster, problem, trials, model, machines) { trial.is_suspect_spec(trials, machines) }
+      if fits(cluster, problem, trials, model, machines) { is_suspect_spec(trials, machines) }
     }
   }
 
@@ -214,7 +216,7 @@ pub fn choose(cluster: Cluster, problem: Problem, trials: [Trial], model: Model)
     every machines in cluster.machine_counts {
       request_on(cluster, problem, trials, model, machines) is not some(other)
         or other.risks(cluster, trials) > 0
-        or trial.is_suspect_spec(trials, machines)
+        or is_suspect_spec(trials, machines)
     }
   }
 
@@ -252,17 +254,17 @@ pub fn alternatives(
   claim every request in result { request.has_best_split(cluster, problem, trials, model) }
 
   // She's never offered suspect machines while others fit. Every other count that fits is there.
-  spec may_be_suspect = trial.is_suspect_spec(trials, recommended)
-    and only_suspects_fit(cluster, problem, trials, model)
+  spec may_be_suspect =
+    is_suspect_spec(trials, recommended) and only_suspects_fit(cluster, problem, trials, model)
   claim every request in result {
     request.machines != recommended
-      and (may_be_suspect or not trial.is_suspect_spec(trials, request.machines))
+      and (may_be_suspect or not is_suspect_spec(trials, request.machines))
   }
 
   claim every machines in cluster.machine_counts {
     if machines != recommended
         and fits(cluster, problem, trials, model, machines)
-        and (may_be_suspect or not trial.is_suspect_spec(trials, machines)) {
+        and (may_be_suspect or not is_suspect_spec(trials, machines)) {
       result.any(request => request.machines == machines)
     }
   }
@@ -270,8 +272,8 @@ pub fn alternatives(
   claim every at in 1..result.size { result[at - 1].machines <= result[at].machines }
 
   all = requests(cluster, problem, trials, model)
-  has_only_suspects = trial.is_suspect(trials, recommended)
-    and all.all(request => trial.is_suspect(trials, request.machines))
+  has_only_suspects =
+    is_suspect(trials, recommended) and all.all(request => is_suspect(trials, request.machines))
 
   prove every request in all { fits(cluster, problem, trials, model, request.machines) }
   prove every machines in cluster.machine_counts {
@@ -284,7 +286,7 @@ pub fn alternatives(
 
   others = all.filter(request => {
     request.machines != recommended
-      and (has_only_suspects or not trial.is_suspect(trials, request.machines))
+      and (has_only_suspects or not is_suspect(trials, request.machines))
   })
 
   others.sorted_by(request => request.machines)
@@ -297,7 +299,7 @@ spec fn only_suspects_fit(
   model: Model,
 ) -> Bool {
   every machines in cluster.machine_counts {
-    if fits(cluster, problem, trials, model, machines) { trial.is_suspect_spec(trials, machines) }
+    if fits(cluster, problem, trials, model, machines) { is_suspect_spec(trials, machines) }
   }
 }
 
@@ -327,20 +329,20 @@ fn rank(
   request: Request,
   most_tried: Int,
 ) -> (Bool, Int, Bool, Int, Int) {
-  claim result.0 == trial.is_suspect_spec(trials, request.machines)
+  claim result.0 == is_suspect_spec(trials, request.machines)
   claim result.1 == request.risks(cluster, trials)
 
   risks = [
     not request.has_spare_time(trials),
     not request.has_spare_memory(cluster),
-    trial.has_unanswered_crashes_on(trials, request.machines),
+    has_unanswered_crashes_on(trials, request.machines),
   ]
 
   is_justified = request.efficiency_percent >= problem.min_efficiency_percent
     and request.machines <= machine_reach * most_tried
 
   (
-    trial.is_suspect(trials, request.machines),
+    is_suspect(trials, request.machines),
     risks.count(applies => applies),
     not is_justified,
     if is_justified { request.jobs * request.hours } else { 0 },

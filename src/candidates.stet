@@ -1,8 +1,10 @@
 // Which trials would be useful. The planner decides whether each is allowed.
 import ./advice
 import ./cluster { Cluster, Machines }
+import ./crash_rules { is_suspect }
 import ./curve
 import ./estimate { Estimate }
+import ./memory_rules { is_ruled_out_by_memory }
 import ./model { Forecast, Model }
 import ./problem { Problem }
 import ./trial { ProblemSize, Setup, Steps, Trial }
@@ -301,15 +303,15 @@ fn memory_tests(
   }
 
   request = advice.choose(cluster, problem, trials, model)
-  if request is some(it) and not trial.is_suspect(trials, it.machines) { return [] }
+  if request is some(it) and not is_suspect(trials, it.machines) { return [] }
 
   // Time is left out of this, since the trials that would show it may be expected to lack memory.
   flat = model.with_flat_memory(cluster, trials)
   is_in_doubt = cluster.machine_counts.any(machines => {
     full = problem.full_run(machines)
     flat.memory_at(full) <= F64(cluster.memory_mb) < model.memory_at(full)
-      and not trial.is_ruled_out_by_memory(trials, full)
-      and (request is none or not trial.is_suspect(trials, machines))
+      and not is_ruled_out_by_memory(trials, full)
+      and (request is none or not is_suspect(trials, machines))
   })
 
   if not is_in_doubt { return [] }

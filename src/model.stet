@@ -2,8 +2,10 @@
 import ./cluster { Cluster, Machines }
 import ./curve { Curve, Leaning, Point }
 import ./estimate { Estimate }
+import ./memory_rules { enough_memory_for, most_memory_used }
 import ./problem { RestartSeconds }
-import ./trial { enough_memory_for, enough_time_for, minutes_too_few, most_used, Setup, Trial }
+import ./time_rules { enough_time_for, minutes_too_few, most_seconds_used }
+import ./trial { Setup, Trial }
 
 pub type Model {
   pub readonly time: Estimate,          // in seconds
@@ -168,13 +170,14 @@ pub fn Model.forecast(
 
   // Each value is read off its own curve, unless the runs on as many machines show otherwise.
   claim if result is some(it) {
-    least = most_used(trials, setup)
     whole_up_to(@time.at(setup), enough_time_for(trials, setup)) is some(seconds)
-      and it.seconds - restart_seconds
-        == max(max(seconds, least.seconds), minutes_too_few(trials, setup) * 60 + 1)
+      and it.seconds - restart_seconds == max(
+        max(seconds, most_seconds_used(trials, setup)),
+        minutes_too_few(trials, setup) * 60 + 1,
+      )
       and whole_up_to(@memory.at(Setup { ..setup, steps: 1 }), enough_memory_for(trials, setup))
         is some(memory_mb)
-      and it.memory_mb == max(memory_mb, least.memory_mb)
+      and it.memory_mb == max(memory_mb, most_memory_used(trials, setup))
   }
 
   // Nobody is told to expect less than the same machines have used on a problem no larger.
@@ -203,7 +206,7 @@ pub fn Model.forecast(
   ) + restart_seconds
   memory_mb = max(
     try whole_up_to(@memory.at(without_steps(setup)), enough_memory_for(trials, setup)),
-    most_used(trials, setup).memory_mb,
+    most_memory_used(trials, setup),
   )
   Forecast {
     seconds,
@@ -214,7 +217,7 @@ pub fn Model.forecast(
 }
 
 fn least_seconds(trials: [Trial], setup: Setup) -> Int {
-  max(most_used(trials, setup).seconds, minutes_too_few(trials, setup) * 60 + 1)
+  max(most_seconds_used(trials, setup), minutes_too_few(trials, setup) * 60 + 1)
 }
 
 const beyond_any_cluster = 1_000_000_000_000

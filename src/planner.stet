@@ -3,12 +3,15 @@
 import ./advice
 import ./candidates { Candidate }
 import ./cluster { Cluster }
+import ./crash_rules {
+  ends_in_crashes, ends_in_crashes_spec, has_only_crashed_on, has_only_crashed_on_spec, is_suspect,
+  is_suspect_spec, repeats_crashes, repeats_crashes_spec,
+}
+import ./memory_rules { is_ruled_out_by_memory, is_ruled_out_by_memory_spec, ran_out_of_memory }
 import ./model
 import ./problem { Problem }
-import ./trial {
-  is_ruled_out_by_memory_spec, is_ruled_out_by_memory, minutes_too_few, outlasts_earlier_runs,
-  Proposal, ran_out_of_memory, Setup, Trial,
-}
+import ./time_rules { minutes_too_few, outlasts_earlier_runs }
+import ./trial { Proposal, Setup, Trial }
 
 // Each trial takes a researcher's attention, however little it costs.
 pub const max_trials = 20
@@ -38,8 +41,8 @@ spec fn may_be_tried(cluster: Cluster, problem: Problem, trials: [Trial], setup:
     and problem.smallest_size <= setup.size <= problem.size
     and problem.fewest_steps() <= setup.steps <= problem.steps()
     and not is_ruled_out_by_memory_spec(trials, setup)
-    and not trial.repeats_crashes_spec(trials, setup)
-    and not trial.has_only_crashed_on_spec(trials, setup.machines)
+    and not repeats_crashes_spec(trials, setup)
+    and not has_only_crashed_on_spec(trials, setup.machines)
 }
 
 // The shortest limit that's worth giving a candidate.
@@ -63,14 +66,9 @@ spec fn can_run(cluster: Cluster, problem: Problem, trials: [Trial], candidate: 
     and trials.sum(trial => trial.cost()) + cost <= cluster.trial_budget
 }
 
-spec fn ends_in_crashes_spec(trials: [Trial], crashes: Size) -> Bool {
-  trials.size >= crashes
-    and every at in trials.size - crashes..trials.size { trials[at].outcome is :crashed(_) }
-}
-
 // A trial has finished on these machines, and they aren't suspect.
 spec fn has_worked(trials: [Trial], machines: Int) -> Bool {
-  not trial.is_suspect_spec(trials, machines) and any trial in trials {
+  not is_suspect_spec(trials, machines) and any trial in trials {
     trial.outcome is :finished(_) and trial.proposal.setup.machines == machines
   }
 }
@@ -105,8 +103,8 @@ pub fn next_step(cluster: Cluster, problem: Problem, trials: [Trial]) -> Step {
             if ends_in_crashes_spec(trials, 4) {
               not has_worked(trials, better.setup.machines)
             } else {
-              trial.is_suspect_spec(trials, better.setup.machines)
-                and not trial.is_suspect_spec(trials, proposal.setup.machines)
+              is_suspect_spec(trials, better.setup.machines)
+                and not is_suspect_spec(trials, proposal.setup.machines)
             }
           }
         }
@@ -114,10 +112,10 @@ pub fn next_step(cluster: Cluster, problem: Problem, trials: [Trial]) -> Step {
   }
 
   // A trial goes to suspect machines only if no useful one can run on others.
-  claim if result is :run(proposal) and trial.is_suspect_spec(trials, proposal.setup.machines) {
+  claim if result is :run(proposal) and is_suspect_spec(trials, proposal.setup.machines) {
     every candidate in useful_trials(cluster, problem, trials) {
       if can_run(cluster, problem, trials, candidate) {
-        trial.is_suspect_spec(trials, candidate.setup.machines)
+        is_suspect_spec(trials, candidate.setup.machines)
       }
     }
   }
@@ -126,7 +124,7 @@ pub fn next_step(cluster: Cluster, problem: Problem, trials: [Trial]) -> Step {
   // machines that worked, if a useful trial can run there. A fifth crash is one on such machines.
   spec is_stranded = model.fit(cluster, trials) is not some(fitted)
     or advice.choose(cluster, problem, trials, fitted) is not some(request)
-    or trial.is_suspect_spec(trials, request.machines)
+    or is_suspect_spec(trials, request.machines)
   claim if result is :end(:keeps_crashing) and is_stranded and not ends_in_crashes_spec(trials, 5) {
     every candidate in useful_trials(cluster, problem, trials) {
       if has_worked(trials, candidate.setup.machines) {
@@ -166,7 +164,7 @@ pub fn next_step(cluster: Cluster, problem: Problem, trials: [Trial]) -> Step {
   for at, candidate in ranked {
     invariant every passed in ranked[..at] {
       if can_run(cluster, problem, trials, passed) {
-        last_resort is not none and trial.is_suspect_spec(trials, passed.setup.machines)
+        last_resort is not none and is_suspect_spec(trials, passed.setup.machines)
       }
     }
 
@@ -181,10 +179,10 @@ pub fn next_step(cluster: Cluster, problem: Problem, trials: [Trial]) -> Step {
         and every better in ranked[..found_at] { not can_run(cluster, problem, trials, better) }
     }
 
-    is_suspect = trial.is_suspect(trials, candidate.setup.machines)
-    if is_suspect and last_resort is not none { continue }
+    is_last_resort = is_suspect(trials, candidate.setup.machines)
+    if is_last_resort and last_resort is not none { continue }
     match propose(cluster, problem, trials, remaining, candidate) {
-      :accepted(proposal) if is_suspect => {
+      :accepted(proposal) if is_last_resort => {
         last_resort = proposal
         spec found_at = at
       }
@@ -197,13 +195,6 @@ pub fn next_step(cluster: Cluster, problem: Problem, trials: [Trial]) -> Step {
   if last_resort is some(proposal) { :run(proposal) } else { :end(ending) }
 }
 
-// Returns whether the last `crashes` trials all crashed.
-fn ends_in_crashes(trials: [Trial], crashes: Size) -> Bool {
-  claim result == ends_in_crashes_spec(trials, crashes)
-
-  trials.size >= crashes and trials.last_items(crashes).all(trial => trial.outcome is :crashed(_))
-}
-
 // The trials that crashed may have been the ones that would show that fewer machines will do. So
 // before crashes cost her a request on machines that work, those get one more trial.
 fn going_back(cluster: Cluster, problem: Problem, trials: [Trial]) -> Proposal? {
@@ -211,7 +202,7 @@ fn going_back(cluster: Cluster, problem: Problem, trials: [Trial]) -> Proposal? 
 
   fitted = try model.fit(cluster, trials)
   if advice.choose(cluster, problem, trials, fitted) is some(request)
-      and not trial.is_suspect(trials, request.machines) {
+      and not is_suspect(trials, request.machines) {
     return none
   }
 
@@ -224,7 +215,7 @@ fn going_back(cluster: Cluster, problem: Problem, trials: [Trial]) -> Proposal? 
 
     machines = candidate.setup.machines
     if trials.any(trial => trial.is_finished() and trial.setup().machines == machines)
-        and not trial.is_suspect(trials, machines)
+        and not is_suspect(trials, machines)
         and propose(cluster, problem, trials, remaining, candidate) is :accepted(proposal) {
       return proposal
     }
@@ -262,8 +253,8 @@ fn propose(
       or not (problem.smallest_size <= setup.size <= problem.size)
       or not (problem.fewest_steps() <= setup.steps <= problem.steps())
       or is_ruled_out_by_memory(trials, setup)
-      or trial.repeats_crashes(trials, setup)
-      or trial.has_only_crashed_on(trials, setup.machines) {
+      or repeats_crashes(trials, setup)
+      or has_only_crashed_on(trials, setup.machines) {
     return :ruled_out
   }
 

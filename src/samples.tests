@@ -70,3 +70,5 @@ pub fn out_of_memory(machines: Machines, size: ProblemSize) -> Trial {
 pub fn with_steps(steps: Steps, take run: Trial) -> Trial {
   Trial { ..run, proposal: Proposal { ..run.proposal, setup: Setup { ..run.setup(), steps } } }
 }
+
+pub fn on_four(size: ProblemSize, steps: Steps) -> Setup { Setup { machines: 4, size, steps } }

@@ -1,8 +1,13 @@
 // What a researcher should know before she relies on a request.
 import ./advice { Request }
 import ./cluster { Cluster, Machines }
+import ./crash_rules {
+  has_crashes_past_finished_runs, has_crashes_past_finished_runs_spec, has_unanswered_crashes_on,
+  is_suspect, is_suspect_spec,
+}
 import ./model { Forecast, Model }
 import ./problem { Problem }
+import ./time_rules { doubles_timeouts, minutes_after_timeouts }
 import ./trial { Setup, Trial }
 
 pub type Warning =
@@ -49,8 +54,7 @@ pub fn warnings(
   }
 
   // She's warned if she has under twice a limit that was too short.
-  claim trial.doubles_timeouts(trials, request.machines, request.hours * 60)
-    or result.has(:tight_time)
+  claim doubles_timeouts(trials, request.machines, request.hours * 60) or result.has(:tight_time)
 
   // Each warning is given when it applies, and only then.
   claim every code: Warning {
@@ -73,7 +77,7 @@ pub fn warnings(
     found.push(:uncertain_memory)
   }
 
-  if trial.is_suspect(trials, setup.machines) or trial.has_crashes_past_finished_runs(trials) {
+  if is_suspect(trials, setup.machines) or has_crashes_past_finished_runs(trials) {
     found.push(:crashed_in_trials)
   }
 
@@ -219,7 +223,7 @@ spec fn Warning.applies(
       and not trial.has_finished_size_spec(trials, problem.full_run(machines))
       and model.could_lack_memory(cluster, trials, problem.full_run(machines))
     :crashed_in_trials =>
-      trial.is_suspect_spec(trials, machines) or trial.has_crashes_past_finished_runs_spec(trials)
+      is_suspect_spec(trials, machines) or has_crashes_past_finished_runs_spec(trials)
   }
 }
 
@@ -250,7 +254,7 @@ pub fn Warning.message(
     :uncertain_time => "The trials leave the time uncertain by more than a factor of two."
     :low_efficiency if is_alternative => "This many machines are expected to reach {request.efficiency_percent}% efficiency, which is under the {problem.min_efficiency_percent}% that you asked for."
     :low_efficiency => "No setup that safely fits, and is near the machines that were tried, reaches {problem.min_efficiency_percent}% efficiency."
-    :tight_time if request.hours * 60 < trial.minutes_after_timeouts(trials, request.machines) =>
+    :tight_time if request.hours * 60 < minutes_after_timeouts(trials, request.machines) =>
       "No queue gives, in whole hours, twice the limit of a trial that timed out on these machines."
     :tight_time =>
       "The queue's time limit leaves less time to spare than the model's doubt calls for."
@@ -273,13 +277,13 @@ fn timeout_message(trials: [Trial]) -> Text {
 
 fn crash_message(problem: Problem, trials: [Trial], machines: Machines) -> Text {
   var reasons = List<Str>()
-  if trial.has_unanswered_crashes_on(trials, machines) {
+  if has_unanswered_crashes_on(trials, machines) {
     reasons.push("Trials on this number of machines crashed, and none as large finished on them.")
-  } else if trial.is_suspect(trials, machines) {
+  } else if is_suspect(trials, machines) {
     reasons.push("Trials on fewer machines crashed, and none finished on this many or more.")
   }
 
-  if trial.has_crashes_past_finished_runs(trials) {
+  if has_crashes_past_finished_runs(trials) {
     reasons.push(
       if problem.stepping is none {
         "Trials crashed at sizes larger than any that finished, so the full size may too."
