@@ -13,8 +13,23 @@
 //
 // Any part of a start-up that has no term here can be taken for the steps', and scaled up with
 // them. Memory, and the time of a study without steps, are one step with no start-up.
+import arrays
 import ./least_squares { dot, Row, unknowns, Vector }
 import ./trial { Setup }
+
+// The terms above, with the penalty that each leaning puts on their weights. A Vector has a number
+// for each, at `Int(term)`.
+table Term       | is_startup: Bool | simple_penalty: F64 | flat_penalty: F64 {
+  shared         | false            | 0.01                | 1.0
+  serial         | false            | 1.0                 | 1.0
+  fixed          | false            | 1.0                 | 0.0
+  messages       | false            | 1.0                 | 0.01
+  launch         | true             | 1.0                 | 1.0
+  loading        | true             | 1.0                 | 1.0
+  shared_launch  | true             | 1.0                 | 1.0
+  shared_loading | true             | 1.0                 | 1.0
+  joining        | true             | 1.0                 | 1.0
+}
 
 pub type Amount = Int where it >= 1
 
@@ -40,15 +55,13 @@ const max_exponent = 4.0
 pub type Leaning { penalties: Vector, exponent: F64 = 1.0, exponent_penalty: F64 = 1.0 }
 
 // Nearly everything is shared. Forecasts are made with this.
-pub const simple = Leaning { penalties: [0.01, 1.0, 1.0, 1.0, 1.0, 1.0, 1.0, 1.0, 1.0] }
+pub const simple = Leaning { penalties: arrays.map(Term.all, term => term.simple_penalty) }
 
 // As little as possible grows with the size, or is shared.
-pub const flat = Leaning { penalties: [1.0, 1.0, 0.0, 0.01, 1.0, 1.0, 1.0, 1.0, 1.0] }
+pub const flat = Leaning { penalties: arrays.map(Term.all, term => term.flat_penalty) }
 
 // As much as possible is put down to work that grows fast with the size.
 pub const steep = Leaning { ..simple, exponent: 3.0, exponent_penalty: 0.01 }
-
-const startup_terms = [4, 5, 6, 7, 8]
 
 // Falling short of a floor counts this many times as much as missing a measurement. Otherwise a few
 // small runs would outvote the larger one that failed.
@@ -100,15 +113,18 @@ pub const parameters = unknowns + 1
 pub fn Curve.sensitivity(self, setup: Setup) -> [F64; parameters] {
   terms = @terms(setup)
   value = @total(terms)
-  growing = terms[0] * @weights[0] + terms[1] * @weights[1]
+  (shared, serial) = (Int(Term.shared), Int(Term.serial))
+  growing = terms[shared] * @weights[shared] + terms[serial] * @weights[serial]
   by_exponent = growing * (F64(setup.size) / @unit).ln()
 
   // If the measurements all have the same steps, a start-up would come out of the time of those
   // steps. So it only puts other numbers of steps in doubt.
   shift = if @only_steps is some(steps) { 1.0 - F64(setup.steps) / steps } else { 1.0 }
   var slopes = [0.0; parameters]
-  for i, term in terms { slopes[i] = term / value }
-  for i in startup_terms { slopes[i] = shift * terms[i] / value }
+  for i, term in Term.all {
+    slopes[i] = if term.is_startup { shift * terms[i] / value } else { terms[i] / value }
+  }
+
   slopes[unknowns] = by_exponent / value
   slopes
 }
@@ -118,17 +134,20 @@ fn Curve.terms(self, setup: Setup) -> Vector {
   size = F64(setup.size) / @unit
   work = size.pow(@exponent)
   (machines, steps) = (F64(setup.machines), F64(setup.steps))
-  [
-    steps * @ceilings[0] * work / machines,
-    steps * @ceilings[1] * work,
-    steps * @ceilings[2],
-    steps * @ceilings[3] * machines.log2(),
-    @ceilings[4],
-    @ceilings[5] * size,
-    @ceilings[6] / machines,
-    @ceilings[7] * size / machines,
-    @ceilings[8] * machines,
-  ]
+  arrays.map(Term.all, term => {
+    ceiling = @ceilings[Int(term)]
+    match term {
+      :shared => steps * ceiling * work / machines
+      :serial => steps * ceiling * work
+      :fixed => steps * ceiling
+      :messages => steps * ceiling * machines.log2()
+      :launch => ceiling
+      :loading => ceiling * size
+      :shared_launch => ceiling / machines
+      :shared_loading => ceiling * size / machines
+      :joining => ceiling * machines
+    }
+  })
 }
 
 // Searches for the exponent in even steps, and then closes in on the best of them.
@@ -176,7 +195,7 @@ fn with_exponent(measured: [Point], floors: [Point], leaning: Leaning, exponent:
   for point in measured {
     // One machine sends no messages, so it puts no ceiling on them. Treat it as two for that term.
     var terms = curve.terms(point.setup)
-    terms[3] = max(terms[3], 1.0)
+    terms[Int(Term.messages)] = max(terms[Int(Term.messages)], 1.0)
     for i in 0..unknowns { ceilings[i] = min(ceilings[i], F64(point.value) / terms[i]) }
   }
 
@@ -208,7 +227,9 @@ fn Curve.row(self, point: Point, firmness: F64) -> Row {
 fn Curve.fitted_part(self, factors: Vector) -> Vector {
   var kept = factors
   if @only_steps is not none {
-    for i in startup_terms { kept[i] = 0.0 }
+    for i, term in Term.all {
+      if term.is_startup { kept[i] = 0.0 }
+    }
   }
 
   kept

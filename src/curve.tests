@@ -92,7 +92,7 @@ test "runs with different steps tell a start-up that grows with the size from th
 test "runs with the same steps have no start-up, even if a floor suggests one" {
   measured = [after(10, 10, 90), after(10, 100, 720)]
   curve = fit(measured, [after(1, 100, each(1, 600))])
-  expect startup_terms.all(i => curve.weights[i] == 0.0)
+  expect Term.all.all(term => not term.is_startup or curve.weights[Int(term)] == 0.0)
 
   short = measured[1].setup
   expect (curve.at(Setup { ..short, steps: 1000 }) / curve.at(short) - 100.0).abs() < 1e-9
