@@ -148,7 +148,7 @@ spec fn Request.is_justified(self, problem: Problem, trials: [Trial]) -> Bool {
   }
 }
 
-// The order in NOTES.md.
+// The order under "The request" in NOTES.md.
 spec fn Request.is_as_good_as(
   self,
   other: Request,

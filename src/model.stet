@@ -45,21 +45,33 @@ pub fn fit(cluster: Cluster, trials: [Trial]) -> Model? {
   Model {
     time: Estimate(times.measured, times.floors),
     memory: Estimate(memories.measured, memories.floors),
-    rests_on_timeout: not curve.fit(times.measured, []).clears(times.floors),
+    rests_on_timeout: not find_outlasting_timeouts(trials).is_empty(),
   }
 }
 
 // Returns the positions of the timeouts that lasted longer than the finished runs predict.
 pub fn find_outlasting_timeouts(trials: [Trial]) -> List<Int> {
   require trials.any(trial => trial.is_finished())
+  spec time = evidence_of_time(trials)
+  claim result.is_empty() == curve.fit(time.measured, []).clears(time.floors)
+
+  var found = List<Int>()
+  if not trials.any(trial => trial.outcome is :timed_out) { return found }
 
   plain = curve.fit(evidence_of_time(trials).measured, [])
-  var found = List<Int>()
-  for at in 0..trials.size {
-    if not plain.clears(evidence_of_time(trials[at..at + 1]).floors) { found.push(at) }
+  for at, trial in trials {
+    invariant found.is_empty() == every earlier in trials[..at] {
+      if floor_of_time(earlier) is some(floor) { plain.at(floor.setup) >= F64(floor.value) }
+    }
+
+    if trial.outcome is :timed_out and not plain.clears([time_limit_of(trial)]) { found.push(at) }
   }
 
   found
+}
+
+fn time_limit_of(trial: Trial) -> Point {
+  Point { setup: trial.setup(), value: trial.proposal.minutes * 60 }
 }
 
 // Returns another curve that could explain the trials' times.
@@ -102,7 +114,7 @@ fn evidence_of_time(trials: [Trial]) -> Evidence {
     setup = trial.setup()
     match trial.outcome {
       :finished(usage) => evidence.measured.push(Point { setup, value: usage.seconds })
-      :timed_out => evidence.floors.push(Point { setup, value: trial.proposal.minutes * 60 })
+      :timed_out => evidence.floors.push(time_limit_of(trial))
       :out_of_memory(_) | :crashed(_) => {}
     }
   }
@@ -193,17 +205,14 @@ pub fn Model.forecast(
     }
   }
 
-  // The margins in NOTES.md.
+  // The margins under "The request" in NOTES.md.
   claim if result is some(it) {
     115 * it.seconds <= 100 * it.safe_seconds <= 200 * it.seconds
       and 105 * it.memory_mb <= 100 * it.safe_memory_mb <= 200 * it.memory_mb
   }
 
   // The curve is a compromise between the runs, so it can contradict what one of them has shown.
-  seconds = max(
-    try whole_up_to(@time.at(setup), enough_time_for(trials, setup)),
-    least_seconds(trials, setup),
-  ) + restart_seconds
+  seconds = (try @whole_seconds(trials, setup)) + restart_seconds
   memory_mb = max(
     try whole_up_to(@memory.at(without_steps(setup)), enough_memory_for(trials, setup)),
     most_memory_used(trials, setup),
@@ -214,6 +223,21 @@ pub fn Model.forecast(
     memory_mb,
     safe_memory_mb: try with_margin(memory_mb, @memory.doubt(without_steps(setup)), 5),
   }
+}
+
+// The curve's time, kept within what the runs on as many machines have shown. A forecast needs it
+// in whole seconds, which claims can reason about, and has none if no cluster could run the setup.
+fn Model.whole_seconds(self, trials: [Trial], setup: Setup) -> Int? {
+  seconds = try whole_up_to(@time.at(setup), enough_time_for(trials, setup))
+  max(seconds, least_seconds(trials, setup))
+}
+
+// The same time, but unrounded and with no limit. An efficiency needs this, since it compares with
+// an unsplit run on the fewest machines, which may be far too long to have a forecast.
+fn Model.bounded_seconds(self, trials: [Trial], setup: Setup) -> F64 {
+  var seconds = @time.at(setup)
+  if enough_time_for(trials, setup) is some(enough) { seconds = min(seconds, F64(enough)) }
+  max(seconds, F64(least_seconds(trials, setup)))
 }
 
 fn least_seconds(trials: [Trial], setup: Setup) -> Int {
@@ -259,11 +283,4 @@ pub fn Model.efficiency(self, trials: [Trial], setup: Setup, baseline: Machines)
 
   // Rounding, or a slow run on the baseline, can put the share over 1.
   (share * 100.0).round().to_int_clamped(0, 100)
-}
-
-// Like a forecast's seconds, but for a run of any length.
-fn Model.bounded_seconds(self, trials: [Trial], setup: Setup) -> F64 {
-  var seconds = @time.at(setup)
-  if enough_time_for(trials, setup) is some(enough) { seconds = min(seconds, F64(enough)) }
-  max(seconds, F64(least_seconds(trials, setup)))
 }
