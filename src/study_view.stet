@@ -4,9 +4,10 @@ import json { Json }
 import ./planner { Ending }
 import ./problem { Problem }
 import ./state { SavedStudy }
-import ./study { Conclusion, Recommendation, Study }
+import ./study { Recommendation, Study }
 import ./trial { Outcome, Proposal }
 import ./warning { Warning }
+import ./wording
 
 pub data StudyView {
   id: Text,
@@ -170,7 +171,7 @@ pub fn of(id: Str, saved: SavedStudy) -> StudyView {
       none
     },
     ending: if study.stage is :ended(reason, conclusion) {
-      ending_view(study, reason, conclusion)
+      EndingView { reason, message: wording.of_ending(study, reason, conclusion) }
     } else {
       none
     },
@@ -242,7 +243,7 @@ fn recommendation_view(
     is_extrapolated: warnings.any(code => code.is_extrapolation()),
     warnings: warnings.map(code => WarningView {
       code,
-      message: code.message(study.problem, study.trials, request, is_alternative),
+      message: wording.of_warning(code, study.problem, study.trials, request, is_alternative),
     }),
   }
 }
@@ -291,37 +292,6 @@ pub fn alternatives(study: Study) -> AlternativesView? {
   AlternativesView {
     alternatives: others.map(other => recommendation_view(study, other, is_alternative: true)),
   }
-}
-
-fn ending_view(study: Study, reason: Ending, conclusion: Conclusion) -> EndingView {
-  var message = "{why_it_ended(reason)} {what_it_found(conclusion)}"
-  if study.find_deciding_failure() is some(at) {
-    failed = study.trials[at]
-    (happened, doubt) = if failed.outcome is :timed_out {
-      ("timed out", "hung")
-    } else {
-      ("ran out of memory", "was a fluke")
-    }
-
-    message.add(" {failed.label(at + 1)} {happened}, and this result alone rules out a request.")
-    message.add(" If it {doubt}, you can open a new study.")
-  }
-
-  EndingView { reason, message }
-}
-
-table why_it_ended(reason: Ending) -> Str {
-  :no_useful_trial => "No other trial that the cluster allows would teach enough."
-  :budget_spent    => "What's left of the budget can't pay for a useful trial."
-  :trial_limit     => "The study has reached its limit of trials."
-  :keeps_crashing  => "The program keeps crashing."
-  :stopped_early   => "You ended the study."
-}
-
-table what_it_found(conclusion: Conclusion) -> Str {
-  :recommended(_)   => "A request is recommended."
-  :nothing_finished => "No trial finished, so there's nothing to base a request on."
-  :nothing_fits     => "Extrapolating from the trials, the full problem needs more memory or time than any queue gives in whole hours."
 }
 
 // A study's line in a list.

@@ -73,13 +73,6 @@ pub fn Trial.cost(self) -> Int {
 pub fn Trial.setup(self) -> Setup { @proposal.setup }
 pub fn Trial.is_finished(self) -> Bool { @outcome is :finished(_) }
 
-// How a message names a trial.
-pub fn Trial.label(self, number: Int) -> Text {
-  Setup { machines, size, steps: _ } = @setup()
-  noun = if machines == 1 { "machine" } else { "machines" }
-  "Trial {number} ({machines} {noun}, size {size})"
-}
-
 pub fn finished_setups(trials: [Trial]) -> List<Setup> {
   claim every trial in trials {
     if trial.outcome is :finished(_) { result.has(trial.proposal.setup) }

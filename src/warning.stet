@@ -1,13 +1,12 @@
-// What a researcher should know before she relies on a request.
+// What a researcher should know before she relies on a request. wording.stet has the messages.
 import ./advice { Request }
-import ./cluster { Cluster, Machines }
+import ./cluster { Cluster }
 import ./crash_rules {
-  has_crashes_past_finished_runs, has_crashes_past_finished_runs_spec, has_unanswered_crashes_on,
-  is_suspect, is_suspect_spec,
+  has_crashes_past_finished_runs, has_crashes_past_finished_runs_spec, is_suspect, is_suspect_spec,
 }
 import ./model { Forecast, Model }
 import ./problem { Problem }
-import ./time_rules { doubles_timeouts, minutes_after_timeouts }
+import ./time_rules { doubles_timeouts }
 import ./trial { Setup, Trial }
 
 pub type Warning =
@@ -116,7 +115,7 @@ fn extrapolations(trials: [Trial], setup: Setup, baseline: Int) -> List<Warning>
 }
 
 // If a trial of the full size has finished, only those count. Returns 0 if no trial has finished.
-fn most_steps_finished(trials: [Trial], full_size: Int) -> Int {
+pub fn most_steps_finished(trials: [Trial], full_size: Int) -> Int {
   spec comparable = if trials.any(trial => vouches_for(trial, full_size)) { full_size } else { 1 }
   claim every trial in trials {
     if vouches_for(trial, comparable) { trial.proposal.setup.steps <= result }
@@ -225,73 +224,4 @@ spec fn Warning.applies(
     :crashed_in_trials =>
       is_suspect_spec(trials, machines) or has_crashes_past_finished_runs_spec(trials)
   }
-}
-
-pub fn Warning.message(
-  self,
-  problem: Problem,
-  trials: [Trial],
-  request: Request,
-  is_alternative: Bool = false,
-) -> Text {
-  match self {
-    :larger_problem => {
-      largest = trial.finished_setups(trials).map(setup => setup.size).max()
-        else panic("a request needs a finished trial")
-      times = (F64(problem.size) / F64(largest)).to_fixed(1)
-      "The full problem is {times} times the largest that finished in a trial, whose size was {largest}."
-    }
-    :more_machines => "No comparable trial finished on this many machines."
-    :fewer_machines => "No comparable trial finished on this few machines."
-    :untried_baseline =>
-      "Efficiency is relative to the cluster's smallest job, on which no comparable trial finished."
-    :more_steps => {
-      most = most_steps_finished(trials, problem.size)
-      "The full run has {problem.steps()} steps, and the most that a comparable trial finished is {most}."
-    }
-    :rests_on_timeout => timeout_message(trials)
-    :poor_fit => "The scaling model typically misses the trials by over 15%."
-    :uncertain_time => "The trials leave the time uncertain by more than a factor of two."
-    :low_efficiency if is_alternative => "This many machines are expected to reach {request.efficiency_percent}% efficiency, which is under the {problem.min_efficiency_percent}% that you asked for."
-    :low_efficiency => "No setup that safely fits, and is near the machines that were tried, reaches {problem.min_efficiency_percent}% efficiency."
-    :tight_time if request.hours * 60 < minutes_after_timeouts(trials, request.machines) =>
-      "No queue gives, in whole hours, twice the limit of a trial that timed out on these machines."
-    :tight_time =>
-      "The queue's time limit leaves less time to spare than the model's doubt calls for."
-    :tight_memory => "The machines have less memory to spare than the model's doubt calls for."
-    :uncertain_memory =>
-      "The trials can't show that the full problem fits in the memory of this many machines."
-    :crashed_in_trials => crash_message(problem, trials, request.machines)
-  }
-}
-
-fn timeout_message(trials: [Trial]) -> Text {
-  labels = model.find_outlasting_timeouts(trials).map(at => trials[at].label(at + 1))
-
-  // A request that an older model saved may rest on a timeout that today's would expect.
-  who = if labels.is_empty() { "A trial" } else { labels.join(" and ") }
-  which = if labels.size > 1 { "one of them" } else { "it" }
-  "{who} timed out. That's slower than the finished trials predict, by an unknown amount, so the "
-    + "job may take much longer than expected. If {which} hung, you can open a new study."
-}
-
-fn crash_message(problem: Problem, trials: [Trial], machines: Machines) -> Text {
-  var reasons = List<Str>()
-  if has_unanswered_crashes_on(trials, machines) {
-    reasons.push("Trials on this number of machines crashed, and none as large finished on them.")
-  } else if is_suspect(trials, machines) {
-    reasons.push("Trials on fewer machines crashed, and none finished on this many or more.")
-  }
-
-  if has_crashes_past_finished_runs(trials) {
-    reasons.push(
-      if problem.stepping is none {
-        "Trials crashed at sizes larger than any that finished, so the full size may too."
-      } else {
-        "Trials crashed with a larger size or more steps than each that finished, so the full run may too."
-      }
-    )
-  }
-
-  reasons.join(" ")
 }

@@ -1,11 +1,11 @@
-import ./model { Forecast }
+import ./cluster { Machines }
 import ./samples {
   crashed, finished, sample_cluster, sample_problem, stepped_problem, timed_out, with_steps,
 }
 import ./trial { ProblemSize }
 
 // Runs of a program that shares a second for each unit of size.
-fn runs() -> List<Trial> {
+pub fn runs() -> List<Trial> {
   [
     finished(1, 100, 100),
     finished(1, 800, 800),
@@ -15,9 +15,9 @@ fn runs() -> List<Trial> {
   ]
 }
 
-fn runs_with_baseline() -> List<Trial> { runs() + [finished(1, 3200, 3200)] }
+pub fn runs_with_baseline() -> List<Trial> { runs() + [finished(1, 3200, 3200)] }
 
-fn roomy(machines: Machines) -> Request {
+pub fn roomy(machines: Machines) -> Request {
   forecast = Forecast { seconds: 800, safe_seconds: 1000, memory_mb: 1000, safe_memory_mb: 1100 }
   Request { machines, hours: 1, queue: "normal", forecast, efficiency_percent: 90 }
 }
@@ -67,18 +67,6 @@ test "it says when the model is weak" {
   expect warned(runs()[..1], 3200, roomy(1)) == [:larger_problem, :uncertain_time]
 }
 
-test "the warning about timeouts names each that wasn't to be expected" {
-  trials = runs() + [timed_out(8, 3200, 8), timed_out(8, 3200, 2), timed_out(1, 1600, 60)]
-  message = Warning.rests_on_timeout.message(sample_problem(3200), trials, roomy(8))
-  expect message.starts_with("Trial 6 (8 machines, size 3200) and Trial 8 (1 machine, size 1600) ")
-  expect message.ends_with("If one of them hung, you can open a new study.")
-  expect Warning.rests_on_timeout.message(
-    sample_problem(3200),
-    runs() + [timed_out(8, 3200, 2)],
-    roomy(8),
-  ).starts_with("A trial timed out.")
-}
-
 test "it says when the request is inefficient or has little to spare" {
   var request = roomy(8)
   request.efficiency_percent = 69
@@ -112,8 +100,6 @@ test "it says when the request has under twice the limit of a timeout on its mac
   trials = runs() + [timed_out(8, 3200, 31)]
   expect not warned(trials, 3200, roomy(4)).has(:tight_time)
   expect warned(trials, 3200, roomy(8)).has(:tight_time)
-  expect Warning.tight_time.message(sample_problem(3200), trials, roomy(8)).contains("timed out")
-  expect Warning.tight_time.message(sample_problem(3200), runs(), roomy(8)).contains("doubt")
 }
 
 test "it says when trials on those machines have only crashed" {
@@ -144,37 +130,6 @@ test "it says when two runs on any machines crashed at sizes past all that finis
     == [:larger_problem, :crashed_in_trials]
 }
 
-fn about_crashes(crash: Trial, machines: Machines) -> Text {
-  Warning.crashed_in_trials.message(sample_problem(6400), runs() + [crash, crash], roomy(machines))
-}
-
-test "the warning about crashes gives each reason that holds, and no other" {
-  here = "Trials on this number of machines crashed, and none as large finished on them."
-  below = "Trials on fewer machines crashed, and none finished on this many or more."
-  size = "Trials crashed at sizes larger than any that finished, so the full size may too."
-  expect about_crashes(crashed(32, 100), 32) == here
-  expect about_crashes(crashed(32, 100), 64) == below
-  expect about_crashes(crashed(32, 6400), 16) == size
-  expect about_crashes(crashed(32, 6400), 32) == "{here} {size}"
-  expect about_crashes(crashed(32, 6400), 64) == "{below} {size}"
-}
-
-test "the warning about size says how far it reaches" {
-  expect Warning.larger_problem.message(sample_problem(8000), runs(), roomy(8))
-    == "The full problem is 2.5 times the largest that finished in a trial, whose size was 3200."
-}
-
-test "the warning about efficiency doesn't speak for machines far past the trials" {
-  expect Warning.low_efficiency.message(sample_problem(8000), runs(), roomy(8))
-    == "No setup that safely fits, and is near the machines that were tried, reaches 70% efficiency."
-}
-
-test "an alternative's warning about efficiency doesn't speak for other machines at all" {
-  request = Request { ..roomy(8), efficiency_percent: 62 }
-  expect Warning.low_efficiency.message(sample_problem(8000), runs(), request, is_alternative: true)
-    == "This many machines are expected to reach 62% efficiency, which is under the 70% that you asked for."
-}
-
 fn warned_of_50_steps(trials: [Trial], size: ProblemSize) -> List<Warning> {
   fitted = model.fit(sample_cluster(), trials) else panic("a trial has finished")
   found = warnings(sample_cluster(), stepped_problem(size, 50), trials, fitted, roomy(8))
@@ -195,15 +150,6 @@ test "a smaller run's steps only count until the full size has finished" {
     + [with_steps(50, finished(1, 10, 500)), with_steps(7, finished(16, 3200, 1400))]
   expect warned_of_50_steps(trials, 3201) == [:larger_problem]
   expect warned_of_50_steps(trials, 3200) == [:more_steps]
-  expect Warning.more_steps.message(stepped_problem(3200, 50), trials, roomy(8))
-    == "The full run has 50 steps, and the most that a comparable trial finished is 7."
-  expect Warning.more_steps.message(stepped_problem(3201, 60), trials, roomy(8)).ends_with("is 50.")
-}
-
-test "in a study with steps, the warning about crashes doesn't blame the size alone" {
-  trials = runs() + List.filled(2, with_steps(9, crashed(32, 100)))
-  expect Warning.crashed_in_trials.message(stepped_problem(3200, 50), trials, roomy(8))
-    .contains("or more steps")
 }
 
 test "it says that the time is uncertain while the steps are lost in the start-up" {
