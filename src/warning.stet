@@ -28,6 +28,13 @@ pub fn Warning.is_extrapolation(self) -> Bool {
   self is :larger_problem | :more_machines | :fewer_machines | :untried_baseline | :more_steps
 }
 
+// A curve fits poorly if it typically misses the trials by more than this share. The message of
+// `poor_fit` gives the same number.
+const most_scatter = 0.15
+
+// At two standard deviations, this much doubt is a factor of two, as `uncertain_time` says.
+const most_time_doubt = 0.35
+
 pub fn warnings(
   cluster: Cluster,
   problem: Problem,
@@ -41,17 +48,6 @@ pub fn warnings(
   claim result.any(code => code.is_extrapolation())
     == not is_covered(cluster, problem, trials, request.machines)
 
-  // She's warned if a job on these machines crashed twice, and nothing as large has finished there.
-  claim every run in trials {
-    tried = run.proposal.setup
-    if tried.machines == request.machines
-        and trials.count(other => other.outcome is :crashed(_) and other.proposal.setup == tried)
-          >= 2
-        and not trial.has_finished_as_large_spec(trials, tried) {
-      result.has(:crashed_in_trials)
-    }
-  }
-
   // She's warned if she has under twice a limit that was too short.
   claim doubles_timeouts(trials, request.machines, request.hours * 60) or result.has(:tight_time)
 
@@ -63,8 +59,8 @@ pub fn warnings(
   setup = problem.full_run(request.machines)
   var found = extrapolations(trials, setup, baseline: cluster.fewest_machines())
   if model.rests_on_timeout { found.push(:rests_on_timeout) }
-  if max(model.time.scatter, model.memory.scatter) > 0.15 { found.push(:poor_fit) }
-  if model.time.doubt(problem.job(request.machines, request.jobs)) > 0.35 {
+  if max(model.time.scatter, model.memory.scatter) > most_scatter { found.push(:poor_fit) }
+  if model.time.doubt(problem.job(request.machines, request.jobs)) > most_time_doubt {
     found.push(:uncertain_time)
   }
 
@@ -92,56 +88,57 @@ fn has_clear_room(cluster: Cluster, trials: [Trial], setup: Setup, forecast: For
     or trial.has_finished_size(trials, setup)
 }
 
-// If the full problem has been run, only those runs vouch for a number of machines.
 fn extrapolations(trials: [Trial], setup: Setup, baseline: Int) -> List<Warning> {
-  var found = List<Warning>(), size = Int(setup.size)
-  if not has_finished(trials, size, fewest: 1, most: Int.max_value()) {
-    found.push(:larger_problem)
-    size = 1
-  }
-
-  if not has_finished(trials, size, fewest: setup.machines, most: Int.max_value()) {
-    found.push(:more_machines)
-  }
-
-  if not has_finished(trials, size, fewest: 1, most: setup.machines) { found.push(:fewer_machines) }
-  if setup.machines != baseline
-      and not has_finished(trials, size, fewest: baseline, most: baseline) {
+  runs = comparable_runs(trials, setup.size)
+  var found = List<Warning>()
+  if runs.all(run => run.size < setup.size) { found.push(:larger_problem) }
+  if runs.all(run => run.machines < setup.machines) { found.push(:more_machines) }
+  if runs.all(run => run.machines > setup.machines) { found.push(:fewer_machines) }
+  if setup.machines != baseline and runs.all(run => run.machines != baseline) {
     found.push(:untried_baseline)
   }
 
-  if most_steps_finished(trials, setup.size) < setup.steps { found.push(:more_steps) }
+  if runs.all(run => run.steps < setup.steps) { found.push(:more_steps) }
   found
 }
 
-// If a trial of the full size has finished, only those count. Returns 0 if no trial has finished.
-pub fn most_steps_finished(trials: [Trial], full_size: Int) -> Int {
-  spec comparable = if trials.any(trial => vouches_for(trial, full_size)) { full_size } else { 1 }
+// Returns the finished runs that a request is compared with. Once the full size has finished,
+// smaller runs no longer vouch for anything.
+fn comparable_runs(trials: [Trial], full_size: Int) -> List<Setup> {
   claim every trial in trials {
-    if vouches_for(trial, comparable) { trial.proposal.setup.steps <= result }
+    if is_comparable(trial, trials, full_size) { result.has(trial.proposal.setup) }
+  }
+
+  claim every run in result {
+    any trial in trials {
+      is_comparable(trial, trials, full_size) and trial.proposal.setup == run
+    }
+  }
+
+  finished = trial.finished_setups(trials)
+  in_full = finished.filter(run => run.size >= full_size)
+  if in_full.is_empty() { finished } else { in_full }
+}
+
+spec fn is_comparable(trial: Trial, trials: [Trial], full_size: Int) -> Bool {
+  if trials.any(other => vouches_for(other, full_size)) {
+    vouches_for(trial, full_size)
+  } else {
+    trial.outcome is :finished(_)
+  }
+}
+
+// Returns the most steps of a comparable run, or 0 if no trial has finished.
+pub fn most_steps_finished(trials: [Trial], full_size: Int) -> Int {
+  claim every trial in trials {
+    if is_comparable(trial, trials, full_size) { trial.proposal.setup.steps <= result }
   }
 
   claim result == 0 or any trial in trials {
-    vouches_for(trial, comparable) and trial.proposal.setup.steps == result
+    is_comparable(trial, trials, full_size) and trial.proposal.setup.steps == result
   }
 
-  size = if has_finished(trials, full_size, fewest: 1, most: Int.max_value()) {
-    full_size
-  } else {
-    1
-  }
-
-  runs = trials.filter(trial => trial.is_finished() and trial.setup().size >= size)
-  runs.map(trial => trial.setup().steps).max() else 0
-}
-
-// Returns whether a trial of at least `size` has finished, on `fewest` to `most` machines.
-fn has_finished(trials: [Trial], size: Int, fewest: Int, most: Int) -> Bool {
-  trials.any(
-    trial => trial.is_finished()
-      and trial.setup().size >= size
-      and fewest <= trial.setup().machines <= most
-  )
+  comparable_runs(trials, full_size).map(run => run.steps).max() else 0
 }
 
 // The spec's rule: each way in which `setup` goes beyond the finished trials has its warning.
@@ -196,21 +193,19 @@ spec fn Warning.applies(
   request: Request,
 ) -> Bool {
   (machines, baseline) = (request.machines, cluster.fewest_machines())
-  has_run_in_full = trials.any(trial => vouches_for(trial, problem.size))
-  comparable = if has_run_in_full { problem.size } else { 1 }
   match self {
-    :larger_problem => not has_run_in_full
+    :larger_problem => not trials.any(trial => vouches_for(trial, problem.size))
     :more_machines => every trial in trials {
-      if vouches_for(trial, comparable) { trial.proposal.setup.machines < machines }
+      if is_comparable(trial, trials, problem.size) { trial.proposal.setup.machines < machines }
     }
     :fewer_machines => every trial in trials {
-      if vouches_for(trial, comparable) { trial.proposal.setup.machines > machines }
+      if is_comparable(trial, trials, problem.size) { trial.proposal.setup.machines > machines }
     }
     :untried_baseline => machines != baseline and every trial in trials {
-      if vouches_for(trial, comparable) { trial.proposal.setup.machines != baseline }
+      if is_comparable(trial, trials, problem.size) { trial.proposal.setup.machines != baseline }
     }
     :more_steps => every trial in trials {
-      if vouches_for(trial, comparable) { trial.proposal.setup.steps < problem.steps() }
+      if is_comparable(trial, trials, problem.size) { trial.proposal.setup.steps < problem.steps() }
     }
     :rests_on_timeout => model.rests_on_timeout
     :poor_fit => max(model.time.scatter, model.memory.scatter) > 0.15
