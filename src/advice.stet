@@ -235,6 +235,21 @@ pub fn choose(cluster: Cluster, problem: Problem, trials: [Trial], model: Model)
   best
 }
 
+// Returns whether `chosen`, which `choose` gave, leaves her with no request or with suspect
+// machines. A study tries more before it ends like that.
+pub fn is_stranded(trials: [Trial], chosen: Request?) -> Bool {
+  claim result == is_stranded_spec(trials, chosen)
+
+  chosen is not some(request) or is_suspect(trials, request.machines)
+}
+
+pub spec fn is_stranded_spec(trials: [Trial], chosen: Request?) -> Bool {
+  match chosen {
+    some(request) => is_suspect_spec(trials, request.machines)
+    none => true
+  }
+}
+
 // Returns the requests on the counts other than `recommended`, with the fewest machines first.
 // Suspect counts are left out, unless she has no others to go to.
 pub fn alternatives(

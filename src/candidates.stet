@@ -303,7 +303,7 @@ fn memory_tests(
   }
 
   request = advice.choose(cluster, problem, trials, model)
-  if request is some(it) and not is_suspect(trials, it.machines) { return [] }
+  if not advice.is_stranded(trials, request) { return [] }
 
   // Time is left out of this, since the trials that would show it may be expected to lack memory.
   flat = model.with_flat_memory(cluster, trials)

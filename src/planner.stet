@@ -2,7 +2,7 @@
 // decides what's allowed, so the search can change without touching a proof.
 import ./advice
 import ./candidates { Candidate }
-import ./cluster { Cluster }
+import ./cluster { Cluster, Machines }
 import ./crash_rules {
   ends_in_crashes, ends_in_crashes_spec, has_only_crashed_on, has_only_crashed_on_spec, is_suspect,
   is_suspect_spec, repeats_crashes, repeats_crashes_spec,
@@ -35,7 +35,7 @@ pub spec fn is_sound(
     and outlasts_earlier_runs(trials, setup, proposal.minutes)
 }
 
-// The rules in NOTES.md about which setups may be proposed.
+// Which setups may be proposed, by "Crashes" and "Memory" in NOTES.md.
 spec fn may_be_tried(cluster: Cluster, problem: Problem, trials: [Trial], setup: Setup) -> Bool {
   cluster.machine_counts.has(setup.machines)
     and problem.smallest_size <= setup.size <= problem.size
@@ -66,170 +66,194 @@ spec fn can_run(cluster: Cluster, problem: Problem, trials: [Trial], candidate: 
     and trials.sum(trial => trial.cost()) + cost <= cluster.trial_budget
 }
 
-// A trial has finished on these machines, and they aren't suspect.
-spec fn has_worked(trials: [Trial], machines: Int) -> Bool {
-  not is_suspect_spec(trials, machines) and any trial in trials {
-    trial.outcome is :finished(_) and trial.proposal.setup.machines == machines
+// The machine counts that one search of the useful trials looks at.
+type Counts = not_suspect | suspect | known_to_work
+
+fn Counts.include(self, trials: [Trial], machines: Machines) -> Bool {
+  claim result == @include_spec(trials, machines)
+
+  match self {
+    :not_suspect => not is_suspect(trials, machines)
+    :suspect => is_suspect(trials, machines)
+    :known_to_work => trials.any(
+      trial => trial.is_finished() and trial.setup().machines == machines
+    ) and not is_suspect(trials, machines)
   }
 }
 
+spec fn Counts.include_spec(self, trials: [Trial], machines: Int) -> Bool {
+  match self {
+    :not_suspect => not is_suspect_spec(trials, machines)
+    :suspect => is_suspect_spec(trials, machines)
+    :known_to_work => not is_suspect_spec(trials, machines) and any trial in trials {
+      trial.outcome is :finished(_) and trial.proposal.setup.machines == machines
+    }
+  }
+}
+
+// `proposal` is for the first of the `useful` trials that can run on these counts.
+spec fn Counts.lead_to(
+  self,
+  proposal: Proposal,
+  cluster: Cluster,
+  problem: Problem,
+  trials: [Trial],
+  useful: [Candidate],
+) -> Bool {
+  @include_spec(trials, proposal.setup.machines) and any at, candidate in useful {
+    candidate.setup == proposal.setup
+      and proposal.minutes >= candidate.least_minutes
+      and @can_run_none(cluster, problem, trials, useful[..at])
+  }
+}
+
+spec fn Counts.can_run_none(
+  self,
+  cluster: Cluster,
+  problem: Problem,
+  trials: [Trial],
+  useful: [Candidate],
+) -> Bool {
+  every candidate in useful {
+    if @include_spec(trials, candidate.setup.machines) {
+      not can_run(cluster, problem, trials, candidate)
+    }
+  }
+}
+
+// A trial is the most useful one that's allowed and can be paid for, and goes to suspect machines
+// only if none can run on others. After four crashes, it goes to machines that are known to work.
+spec fn Step.is_due(
+  self,
+  cluster: Cluster,
+  problem: Problem,
+  trials: [Trial],
+  useful: [Candidate],
+) -> Bool {
+  if trials.size >= 20 { return self is :end(:trial_limit) }
+
+  has_crashed = ends_in_crashes_spec(trials, 4)
+  any_is_allowed = useful.any(candidate => is_allowed(cluster, problem, trials, candidate))
+  any_can_run = useful.any(candidate => can_run(cluster, problem, trials, candidate))
+  match self {
+    :run(proposal) if has_crashed =>
+      Counts.known_to_work.lead_to(proposal, cluster, problem, trials, useful)
+    :run(proposal) => Counts.not_suspect.lead_to(proposal, cluster, problem, trials, useful)
+      or (Counts.not_suspect.can_run_none(cluster, problem, trials, useful)
+        and Counts.suspect.lead_to(proposal, cluster, problem, trials, useful))
+    :end(:keeps_crashing) => has_crashed
+    :end(:budget_spent) => not has_crashed and any_is_allowed and not any_can_run
+    :end(:no_useful_trial) => not has_crashed and not any_is_allowed
+    :end(:trial_limit | :stopped_early) => false
+  }
+}
+
+// Returns the next trial, or why the study ends.
 pub fn next_step(cluster: Cluster, problem: Problem, trials: [Trial]) -> Step {
   claim if result is :run(proposal) {
-    is_sound(proposal, cluster, problem, trials) and trials.size < max_trials
-  }
-
-  claim if result is :run(proposal) {
-    may_be_tried(cluster, problem, trials, proposal.setup)
+    is_sound(proposal, cluster, problem, trials)
+      and may_be_tried(cluster, problem, trials, proposal.setup)
       and cluster.is_shortest_for(proposal.queue, proposal.setup.machines, proposal.minutes)
   }
 
   // A study always gets a first trial, on any cluster that staff can enter.
   claim if trials.is_empty() and cluster.can_start_a_study() { result is :run(_) }
 
-  // It goes on whenever it can, with the most useful trial that's allowed and can be paid for,
-  // passing over only those on suspect machines, or after four crashes on any that haven't worked.
-  // Otherwise it gives the true reason.
-  claim (result is :end(:trial_limit)) == (trials.size >= 20)
-  claim (result is :end(:keeps_crashing))
-    == (trials.size < 20 and ends_in_crashes_spec(trials, 4) and result is not :run(_))
-  claim result is not :end(:stopped_early)
-  claim if result is :run(proposal) {
-    useful = useful_trials(cluster, problem, trials)
-    any at, candidate in useful {
-      candidate.setup == proposal.setup
-        and proposal.minutes >= candidate.least_minutes
-        and every better in useful[..at] {
-          if can_run(cluster, problem, trials, better) {
-            if ends_in_crashes_spec(trials, 4) {
-              not has_worked(trials, better.setup.machines)
-            } else {
-              is_suspect_spec(trials, better.setup.machines)
-                and not is_suspect_spec(trials, proposal.setup.machines)
-            }
-          }
-        }
-    }
-  }
+  // It goes on whenever it can, and otherwise gives the true reason.
+  spec listed = candidates.best_first(cluster, problem, trials, budget_left(cluster, trials))
+  claim result.is_due(cluster, problem, trials, listed)
 
-  // A trial goes to suspect machines only if no useful one can run on others.
-  claim if result is :run(proposal) and is_suspect_spec(trials, proposal.setup.machines) {
-    every candidate in useful_trials(cluster, problem, trials) {
-      if can_run(cluster, problem, trials, candidate) {
-        is_suspect_spec(trials, candidate.setup.machines)
-      }
-    }
-  }
-
-  // Crashes never leave her with suspect machines or no request before the study has gone back to
-  // machines that worked, if a useful trial can run there. A fifth crash is one on such machines.
+  // Rule 9 in NOTES.md: after four crashes, it goes back exactly when she'd be stranded and it can.
   spec is_stranded = model.fit(cluster, trials) is not some(fitted)
-    or advice.choose(cluster, problem, trials, fitted) is not some(request)
-    or is_suspect_spec(trials, request.machines)
-  claim if result is :end(:keeps_crashing) and is_stranded and not ends_in_crashes_spec(trials, 5) {
-    every candidate in useful_trials(cluster, problem, trials) {
-      if has_worked(trials, candidate.setup.machines) {
-        not can_run(cluster, problem, trials, candidate)
-      }
-    }
-  }
-
-  claim if result is :run(proposal) and ends_in_crashes_spec(trials, 4) {
-    has_worked(trials, proposal.setup.machines)
-      and is_stranded
-      and not ends_in_crashes_spec(trials, 5)
-  }
-
-  claim if result is :end(:budget_spent) {
-    useful = useful_trials(cluster, problem, trials)
-    useful.any(candidate => is_allowed(cluster, problem, trials, candidate))
-      and not useful.any(candidate => can_run(cluster, problem, trials, candidate))
-  }
-
-  claim if result is :end(:no_useful_trial) {
-    useful = useful_trials(cluster, problem, trials)
-    not useful.any(candidate => is_allowed(cluster, problem, trials, candidate))
+    or advice.is_stranded_spec(trials, advice.choose(cluster, problem, trials, fitted))
+  claim if trials.size < 20 and ends_in_crashes_spec(trials, 4) {
+    (result is :run(_))
+      == (is_stranded
+        and not ends_in_crashes_spec(trials, 5)
+        and not Counts.known_to_work.can_run_none(cluster, problem, trials, listed))
   }
 
   if trials.size >= max_trials { return :end(:trial_limit) }
-  if ends_in_crashes(trials, max_crashes_in_a_row) {
-    proposal = going_back(cluster, problem, trials) else return :end(:keeps_crashing)
-    return :run(proposal)
+  has_crashed = ends_in_crashes(trials, max_crashes_in_a_row)
+  if has_crashed and not may_go_back(cluster, problem, trials) { return :end(:keeps_crashing) }
+
+  remaining = budget_left(cluster, trials)
+  useful = candidates.best_first(cluster, problem, trials, remaining)
+  if has_crashed {
+    back = search(:known_to_work, useful, cluster, problem, trials, remaining)
+    return if back is :accepted(proposal) { :run(proposal) } else { :end(:keeps_crashing) }
   }
 
-  remaining = cluster.trial_budget - trials.sum(trial => trial.cost())
-  var ending = Ending.no_useful_trial
-  var last_resort: Proposal? = none
-  spec var found_at = 0
-  ranked = useful_trials(cluster, problem, trials)
-  for at, candidate in ranked {
-    invariant every passed in ranked[..at] {
-      if can_run(cluster, problem, trials, passed) {
-        last_resort is not none and is_suspect_spec(trials, passed.setup.machines)
-      }
-    }
+  usual = search(:not_suspect, useful, cluster, problem, trials, remaining)
+  if usual is :accepted(proposal) { return :run(proposal) }
 
-    invariant if last_resort is none {
-      (ending is :budget_spent)
-        == ranked[..at].any(passed => is_allowed(cluster, problem, trials, passed))
-    }
+  last_resort = search(:suspect, useful, cluster, problem, trials, remaining)
+  if last_resort is :accepted(proposal) { return :run(proposal) }
+  if usual is :too_costly or last_resort is :too_costly { return :end(:budget_spent) }
+  :end(:no_useful_trial)
+}
 
-    invariant if last_resort is some(proposal) {
-      0 <= found_at < at
-        and propose(cluster, problem, trials, remaining, ranked[found_at]) == :accepted(proposal)
-        and every better in ranked[..found_at] { not can_run(cluster, problem, trials, better) }
-    }
-
-    is_last_resort = is_suspect(trials, candidate.setup.machines)
-    if is_last_resort and last_resort is not none { continue }
-    match propose(cluster, problem, trials, remaining, candidate) {
-      :accepted(proposal) if is_last_resort => {
-        last_resort = proposal
-        spec found_at = at
-      }
-      :accepted(proposal) => return :run(proposal)
-      :too_costly => ending = :budget_spent
-      :ruled_out => {}
-    }
-  }
-
-  if last_resort is some(proposal) { :run(proposal) } else { :end(ending) }
+// In machine minutes.
+fn budget_left(cluster: Cluster, trials: [Trial]) -> Int {
+  cluster.trial_budget - trials.sum(trial => trial.cost())
 }
 
 // The trials that crashed may have been the ones that would show that fewer machines will do. So
 // before crashes cost her a request on machines that work, those get one more trial.
-fn going_back(cluster: Cluster, problem: Problem, trials: [Trial]) -> Proposal? {
-  if ends_in_crashes(trials, max_crashes_in_a_row + 1) { return none }
+fn may_go_back(cluster: Cluster, problem: Problem, trials: [Trial]) -> Bool {
+  if ends_in_crashes(trials, max_crashes_in_a_row + 1) { return false }
 
-  fitted = try model.fit(cluster, trials)
-  if advice.choose(cluster, problem, trials, fitted) is some(request)
-      and not is_suspect(trials, request.machines) {
-    return none
-  }
-
-  remaining = cluster.trial_budget - trials.sum(trial => trial.cost())
-  ranked = useful_trials(cluster, problem, trials)
-  for at, candidate in ranked {
-    invariant every passed in ranked[..at] {
-      not has_worked(trials, passed.setup.machines) or not can_run(cluster, problem, trials, passed)
-    }
-
-    machines = candidate.setup.machines
-    if trials.any(trial => trial.is_finished() and trial.setup().machines == machines)
-        and not is_suspect(trials, machines)
-        and propose(cluster, problem, trials, remaining, candidate) is :accepted(proposal) {
-      return proposal
-    }
-  }
-
-  none
-}
-
-fn useful_trials(cluster: Cluster, problem: Problem, trials: [Trial]) -> List<Candidate> {
-  remaining = cluster.trial_budget - trials.sum(trial => trial.cost())
-  candidates.best_first(cluster, problem, trials, remaining)
+  fitted = model.fit(cluster, trials) else return false
+  advice.is_stranded(trials, advice.choose(cluster, problem, trials, fitted))
 }
 
 type Verdict = accepted(Proposal) | too_costly | ruled_out
+
+// Accepts the first of the `useful` trials that can run on `counts`. Otherwise they're too costly
+// if any of them is allowed.
+fn search(
+  counts: Counts,
+  useful: [Candidate],
+  cluster: Cluster,
+  problem: Problem,
+  trials: [Trial],
+  remaining: Int,
+) -> Verdict {
+  proved require remaining == cluster.trial_budget - trials.sum(trial => trial.cost())
+  claim if result is :accepted(proposal) {
+    counts.lead_to(proposal, cluster, problem, trials, useful)
+      and is_sound(proposal, cluster, problem, trials)
+      and may_be_tried(cluster, problem, trials, proposal.setup)
+      and cluster.is_shortest_for(proposal.queue, proposal.setup.machines, proposal.minutes)
+  }
+
+  claim (result is not :accepted(_)) == counts.can_run_none(cluster, problem, trials, useful)
+  claim if result is not :accepted(_) {
+    (result is :too_costly) == any candidate in useful {
+      counts.include_spec(trials, candidate.setup.machines)
+        and is_allowed(cluster, problem, trials, candidate)
+    }
+  }
+
+  var verdict = Verdict.ruled_out
+  for at, candidate in useful {
+    invariant verdict is not :accepted(_)
+    invariant counts.can_run_none(cluster, problem, trials, useful[..at])
+    invariant (verdict is :too_costly) == any passed in useful[..at] {
+      counts.include_spec(trials, passed.setup.machines)
+        and is_allowed(cluster, problem, trials, passed)
+    }
+
+    if not counts.include(trials, candidate.setup.machines) { continue }
+    match propose(cluster, problem, trials, remaining, candidate) {
+      :accepted(proposal) => return :accepted(proposal)
+      :too_costly => verdict = :too_costly
+      :ruled_out => {}
+    }
+  }
+
+  verdict
+}
 
 fn propose(
   cluster: Cluster,
