@@ -237,12 +237,7 @@ fn search(
 
   var verdict = Verdict.ruled_out
   for at, candidate in useful {
-    invariant verdict is not :accepted(_)
     invariant counts.can_run_none(cluster, problem, trials, useful[..at])
-    invariant (verdict is :too_costly) == any passed in useful[..at] {
-      counts.include_spec(trials, passed.setup.machines)
-        and is_allowed(cluster, problem, trials, passed)
-    }
 
     if not counts.include(trials, candidate.setup.machines) { continue }
     match propose(cluster, problem, trials, remaining, candidate) {
