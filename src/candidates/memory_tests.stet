@@ -43,6 +43,7 @@ fn second_size_tests(
   trials: [Trial],
   model: Model,
 ) -> List<Candidate> {
+  proved require advice.choose(cluster, problem, trials, model) is none
   claim every candidate in result {
     candidate.is_short_and_new(trials, model) and candidate.is_second_size(trials)
   }
