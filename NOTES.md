@@ -31,19 +31,23 @@ another only if it has at least its size and at least its steps. The rules about
   each count. A job goes to the queue with the shortest time limit that takes it.
 - A cluster's or a queue's name is 1 to 64 lower-case letters, digits, hyphens or underscores. Any
   other name in a path gets 404.
-- A name with an @ after its first character is an e-mail address. Such a member may run studies, but
-  dismissing them is refused just as appointing them is.
+- A member whose name has an @ after its first character may run studies, but can't be staff, since the
+  service can't confirm an e-mail address. Appointing or dismissing them gets 422, with
+  `unconfirmed_address`. No route changes a name, so they need a second account.
 - The last admin can delete their own account. Starting with a new `ADMIN_NAME` adds another.
 - Anyone who can reach the service may sign up. Each study gets the whole of its cluster's trial budget,
   however many others its researcher has.
 - A study keeps the cluster's limits and budget from when it was opened, even if staff change or
   remove the cluster.
-- A study's field that's out of its range gets 400, naming the field. For the four fields about steps, a
-  null is the same as leaving the field out.
+- A title has 1 to 200 characters, and isn't blank. A study's field that's out of its range gets 400,
+  naming the field. For the four fields about steps, a null is the same as leaving the field out. In a
+  study without `steps`, `jobs` is 1, and all the other fields about steps are null.
 - A result is final. Another one for the same trial gets 409. One that's over the trial's time limit
   or a machine's memory gets 422. Seconds and megabytes are whole numbers, and a finished run has at
   least 1 of each.
 - Ending a study early withdraws its waiting trial, which isn't charged and can't be reported.
+- If nothing fits, `ending.message` names the first memory failure without which the other trials would
+  give a request, or else the first such timeout.
 
 ### Trials
 - A study ends after 20 trials, after 4 crashes in a row (but see rule 9), or when no useful trial is
@@ -83,13 +87,16 @@ another only if it has at least its size and at least its steps. The rules about
 - A job is expected to need at least what each run on its machines used, if that run was no larger.
   Otherwise it needs no more than the nearest run at least as large that finished there. For
   time, that's the nearest in size, and then in steps.
+- If the finished runs already predict every timeout, the model of time is what it would be without them.
 - Efficiency is relative to the cluster's smallest machine count, and compares unsplit runs of the full
   problem.
 
 ### The request
 - A request is in whole hours. So a queue of under an hour is only used for trials, and a 70-minute
   job gets no request if the longest queue gives 90 minutes.
-- Its margins are 15% to 100% more time than expected, and 5% to 100% more memory, by the model's doubt.
+- Whatever the model says, a count fits if the full problem finished all its steps there, it never ran
+  out of memory, and a queue gives whole hours that are enough for every run there.
+- A request's margins are 15% to 100% more time than expected, and 5% to 100% more memory, by the model's doubt.
   Time to spare also means twice the limit of each trial that timed out on its machines, unless one as
   large has finished on them. That holds even if the trial had more steps than the job, so a short job may
   get more hours than it needs. If no queue gives time to spare, the job gets all that a queue gives.
@@ -108,9 +115,15 @@ another only if it has at least its size and at least its steps. The rules about
 - Alternatives are worked out when they're asked for, from the study's own cluster and trials, and every
   rule for a request applies to them. A saved recommendation never changes, so one from an older model may
   not be in line with them. Its count is still the one that's left out, and still counts as fitting.
+- Alternatives are listed with the fewest machines first, however tight or inefficient. There are none if
+  there's no recommendation, and asking before the study has ended gets 409, with `not_ended`.
 
 ### Warnings
-- A request with less than its margins has `tight_time` or `tight_memory`.
+- A request is extrapolated unless the full size has finished in all three of these ways: on its machines,
+  or on both fewer and more; on the cluster's smallest count; and with all its steps, on any count.
+- A request with less than its margins has `tight_time` or `tight_memory`, and one that's under her
+  efficiency has `low_efficiency`.
+- The message of `rests_on_timeout` names each timeout that outlasted what the finished runs predict.
 - `more_steps` is given exactly when no finished trial ran all the steps, however short the jobs are. If
   any trial of the full size finished, only those count. Its message gives the most steps that such a
   trial ran, and it makes the request extrapolated. The other four such warnings ignore steps.
