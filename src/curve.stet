@@ -13,7 +13,6 @@
 //
 // Any part of a start-up that has no term here can be taken for the steps', and scaled up with
 // them. Memory, and the time of a study without steps, are one step with no start-up.
-import arrays
 import ./least_squares { dot, Row, unknowns, Vector }
 import ./trial { Setup }
 
@@ -29,6 +28,12 @@ table Term       | is_startup: Bool | simple_penalty: F64 | flat_penalty: F64 {
   shared_launch  | true             | 1.0                 | 1.0
   shared_loading | true             | 1.0                 | 1.0
   joining        | true             | 1.0                 | 1.0
+}
+
+fn by_term(value_of: fn(Term) -> F64) -> Vector {
+  var values = [0.0; unknowns]
+  for at, term in Term.all { values[at] = value_of(term) }
+  values
 }
 
 pub type Amount = Int where it >= 1
@@ -55,10 +60,10 @@ const max_exponent = 4.0
 pub type Leaning { penalties: Vector, exponent: F64 = 1.0, exponent_penalty: F64 = 1.0 }
 
 // Nearly everything is shared. Forecasts are made with this.
-pub const simple = Leaning { penalties: arrays.map(Term.all, term => term.simple_penalty) }
+pub const simple = Leaning { penalties: by_term(term => term.simple_penalty) }
 
 // As little as possible grows with the size, or is shared.
-pub const flat = Leaning { penalties: arrays.map(Term.all, term => term.flat_penalty) }
+pub const flat = Leaning { penalties: by_term(term => term.flat_penalty) }
 
 // As much as possible is put down to work that grows fast with the size.
 pub const steep = Leaning { ..simple, exponent: 3.0, exponent_penalty: 0.01 }
@@ -134,7 +139,7 @@ fn Curve.terms(self, setup: Setup) -> Vector {
   size = F64(setup.size) / @unit
   work = size.pow(@exponent)
   (machines, steps) = (F64(setup.machines), F64(setup.steps))
-  arrays.map(Term.all, term => {
+  by_term(term => {
     ceiling = @ceilings[Int(term)]
     match term {
       :shared => steps * ceiling * work / machines
